@@ -1,9 +1,9 @@
 import server/scenarios { anonymous, kill, start }
-import ./scene { log_in, named, with_server }
+import ./scene { signed_in, named, with_server }
 
 test "a company is registered once, and survives a crash" with scenarios {
   with_server(() => {
-    admin = log_in("admin")
+    admin = signed_in("admin")
     expect anonymous().post("/companies", named("光物産")).status() == 401
     expect admin.post("/companies", named("光物産")).status() == 201
 
@@ -15,7 +15,7 @@ test "a company is registered once, and survives a crash" with scenarios {
 
 test "a name is short, printable and trimmed" with scenarios {
   with_server(() => {
-    admin = log_in("admin")
+    admin = signed_in("admin")
     expect admin.post("/companies", named("光".repeat(100))).status() == 201
     for name in ["", " a", "a\u{3000}", "a\nb", "光".repeat(101)] {
       expect admin.post("/companies", named(name)).status() == 400

@@ -1,15 +1,40 @@
 // Helpers for the tests that run the real server on a simulated network, disk and clock.
 import json
-import server/scenarios { TestClient, anonymous, as_user }
+import server/scenarios { Reply, TestClient, anonymous, as_user }
 import ./main
 
 pub fn with_server(scene: fn()) {
   scenarios.run(main.main, settings: ["ADMIN_NAME=admin", "ADMIN_PASSWORD=admin password"], scene)
 }
 
-pub fn log_in(name: Str) -> TestClient {
+pub fn signed_in(name: Str) -> TestClient {
   login = json.object().put("name", name).put("password", "{name} password").finish()
   as_user(name).with_login(anonymous().post("/login", login))
 }
 
 pub fn named(name: Str) -> Text { json.object().put("name", name).finish() }
+
+pub fn enroll(admin: TestClient, name: Str, role: Str, company: Str? = none) -> Reply {
+  var person = json.object().put("name", name).put("password", "{name} password").put("role", role)
+  if company is some(employer) { person = person.put("company", employer) }
+  admin.post("/people", person.finish())
+}
+
+// The people in most scenes. Hikari is the company that will be sold, and Sakura is its sister.
+pub data Cast { admin: TestClient, hikari: TestClient, sakura: TestClient, buyer: TestClient }
+
+pub fn set_up() -> Cast {
+  admin = signed_in("admin")
+  for company in ["hikari", "sakura"] {
+    expect admin.post("/companies", named(company)).status() == 201
+    expect enroll(admin, company, "staff", company).status() == 201
+  }
+
+  expect enroll(admin, "buyer", "buyer").status() == 201
+  Cast {
+    admin,
+    hikari: signed_in("hikari"),
+    sakura: signed_in("sakura"),
+    buyer: signed_in("buyer"),
+  }
+}

@@ -6,6 +6,8 @@ import ./tags { Name }
 pub type State {
   // The group's companies, with the time that each was registered.
   pub companies: store.Table<Name, Moment> = store.Table(max_rows: 10_000),
+  // The company that each member of staff works for, by their account's id.
+  pub employers: store.Table<Text, Name> = store.Table(),
 }
 
 pub State is store.Tables
@@ -16,7 +18,7 @@ pub State is saved_state.Stored {
   keeps_members = true
 
   fn rules(before: State, after: State, edit tx: Tx) {
-    State { companies } = after  // A new table won't compile until it's listed here.
+    State { companies, employers: _ } = after  // A new table won't compile until it's listed here.
 
     tx.guard_rule("a registered name stays", companies.all_old_rows(before.companies, _ => false))
   }
