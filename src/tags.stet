@@ -1,8 +1,18 @@
 // What staff say about a file.
+import json { Json }
 import unicode
+
+pub type FileId = Text
 
 // The name of a company or a deal.
 pub type Name = Text where is_label(it, 100), "must be 1 to 100 printable characters, trimmed"
+
+pub type Owners = List<Name> where 1 <= it.size <= 20, "must list 1 to 20 companies"
+pub type Deals = List<Name> where it.size <= 20, "must list at most 20 deals"
+pub type Attachments = List<FileId> where it.size <= 100, "must list at most 100 files"
+
+// No field has a default, so a request that forgets one can't quietly loosen it.
+pub data Tags is Json { owners: Owners, deals: Deals, requires: Attachments, confidential: Bool }
 
 fn is_label(text: Str, max_chars: Int) -> Bool {
   1 <= text.char_count() <= max_chars

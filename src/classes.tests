@@ -1,0 +1,111 @@
+import ./samples { Sample, hikari_sale, sample_files, tagged }
+
+fn reasons_of(files: [Tags]) -> List<Reason> {
+  var by_id = Map<FileId, Tags>()
+  for at, tags in files { by_id["{at}"] = tags }
+  classify(by_id, hikari_sale()).values()
+}
+
+expect reasons_of([]) == []
+
+test "a file with no attachments goes by its owners and deals" {
+  expect reasons_of([tagged(["hikari"])]) == [:only_departing]
+  expect reasons_of([tagged(["hikari"], ["lng"], confidential: true)]) == [:only_departing]
+  expect reasons_of([tagged(["sakura"], ["steel"], confidential: true)]) == [:only_remaining]
+  expect reasons_of([tagged(["hikari", "sakura"])]) == [:jointly_owned("sakura")]
+  expect reasons_of([tagged(["sakura"], ["lng"])]) == [:in_departing_deal("lng")]
+  expect reasons_of([tagged(["hikari"], ["lng", "steel"])]) == [:in_staying_deal("steel")]
+  expect reasons_of([tagged(["sakura"], ["lng"], confidential: true)])
+    == [:confidential_to("sakura")]
+  expect reasons_of([tagged(["hikari", "sakura"], confidential: true)])
+    == [:confidential_to("sakura")]
+}
+
+test "an attachment that the other side needs is shared" {
+  expect reasons_of([tagged(["hikari"], requires: ["1"]), tagged(["sakura"])])
+    == [:only_departing, :needed_by_departing("0")]
+  expect reasons_of([tagged(["sakura"], requires: ["1"]), tagged(["hikari"])])
+    == [:only_remaining, :needed_by_remaining("0")]
+}
+
+test "a confidential file holds a document from any depth, and nothing else leaves for it" {
+  files = [
+    tagged(["hikari"], requires: ["1", "3"]),
+    tagged(["sakura"], requires: ["2"]),
+    tagged(["sakura"], confidential: true),
+    tagged(["hikari"]),
+  ]
+
+  expect reasons_of(files)
+    == [:requires_confidential("2"), :only_remaining, :only_remaining, :needed_by_remaining("0")]
+}
+
+test "documents that require each other move together" {
+  expect reasons_of([tagged(["hikari"], requires: ["1"]), tagged(["hikari"], requires: ["0", "1"])])
+    == [:only_departing, :only_departing]
+}
+
+// A slow model, from the words of SPEC.md and NOTES.md.
+data Model { files: Map<FileId, Tags> }
+
+// The file itself, and all that it requires at any depth.
+fn Model.bundle(self, id: FileId) -> List<FileId> {
+  var found: List<FileId> = [id]
+  for _ in 0..@files.size {
+    for known in copy found {
+      for required in @files[known].requires { found.push_unique(required) }
+    }
+  }
+
+  found
+}
+
+fn Model.departs(self, id: FileId) -> Bool {
+  @files[id].owners.has("hikari") or @files[id].deals.has("lng")
+}
+
+fn Model.remains(self, id: FileId) -> Bool {
+  @files[id].owners.has("sakura") or @files[id].deals.has("steel")
+}
+
+fn Model.is_secret(self, id: FileId) -> Bool {
+  @files[id].confidential and @files[id].owners.has("sakura")
+}
+
+fn Model.is_held(self, id: FileId) -> Bool {
+  @departs(id) and @bundle(id).any(part => @is_secret(part))
+}
+
+fn Model.class(self, id: FileId) -> Class {
+  if @is_held(id) { return :disputed }
+  users = @files.keys().filter(other => @bundle(other).has(id))
+  if not users.any(user => @departs(user) and not @is_held(user)) { return :staying }
+  if users.any(user => @remains(user) or @is_held(user)) { :shared } else { :moving }
+}
+
+fn Model.bears_out(self, id: FileId, reason: Reason) -> Bool {
+  tags = @files[id]
+  match reason {
+    :only_departing => not @remains(id)
+    :only_remaining => not @departs(id)
+    :jointly_owned(owner) => owner == "sakura" and tags.owners.size == 2
+    :in_departing_deal(deal) => deal == "lng" and tags.deals.has(deal) and tags.owners == ["sakura"]
+    :in_staying_deal(deal) => deal == "steel" and tags.deals.has(deal) and tags.owners == ["hikari"]
+    :needed_by_departing(other) =>
+      other != id and @files[other].requires.has(id) and @class(other) is :moving | :shared
+    :needed_by_remaining(other) =>
+      other != id and @files[other].requires.has(id) and @class(other) is not :moving
+    :confidential_to(owner) => owner == "sakura" and @is_secret(id)
+    :requires_confidential(other) => other != id and @is_secret(other) and @bundle(id).has(other)
+  }
+}
+
+test "every file has the model's class, and a true reason" (samples: List<Sample>) {
+  model = Model { files: sample_files(samples.first_items(12)) }
+  reasons = classify(model.files, hikari_sale())
+  expect reasons.keys() == model.files.keys()
+  for id, reason in reasons {
+    expect reason.class() == model.class(id)
+    expect model.bears_out(id, reason)
+  }
+}

@@ -1,0 +1,49 @@
+// Small stores for tests. Hikari is being sold with the deal "lng", while Sakura and "steel" stay.
+import ./classes { Sale }
+import ./tags { FileId, Name, Tags }
+
+pub fn hikari_sale() -> Sale { Sale { company: "hikari", deals: Set.of<Name>(["lng"]) } }
+
+pub fn tagged(
+  owners: List<Name>,
+  deals: List<Name> = [],
+  requires: List<FileId> = [],
+  confidential: Bool = false,
+) -> Tags {
+  Tags { owners, deals, requires, confidential }
+}
+
+// A file to generate. The choices are few, so that files often overlap.
+pub type SampleOwners = hikari | hikari_again | sakura | both
+pub type SampleDeals = no_deal | no_deal_again | lng | steel | both
+
+pub data Sample {
+  owners: SampleOwners,
+  deals: SampleDeals,
+  requires: (u8?, u8?),
+  confidential: Bool,
+}
+
+// The files' ids are their positions.
+pub fn sample_files(samples: [Sample]) -> Map<FileId, Tags> {
+  var files = Map<FileId, Tags>()
+  for at, sample in samples {
+    owners: List<Name> = match sample.owners {
+      :hikari | :hikari_again => ["hikari"]
+      :sakura => ["sakura"]
+      :both => ["sakura", "hikari"]
+    }
+
+    deals: List<Name> = match sample.deals {
+      :no_deal | :no_deal_again => []
+      :lng => ["lng"]
+      :steel => ["steel"]
+      :both => ["steel", "lng"]
+    }
+
+    requires = [sample.requires.0, sample.requires.1].filter_map(n => "{Int(try n) % samples.size}")
+    files["{at}"] = tagged(owners, deals, requires, sample.confidential)
+  }
+
+  files
+}
