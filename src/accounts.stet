@@ -7,6 +7,7 @@ import server/members
 import server/verbs { Verbs }
 import ./access { Admin, Role }
 import ./paging
+import ./register
 import ./state { database }
 import ./tags { Name }
 
@@ -53,11 +54,7 @@ fn add_person(admin: Admin, request: Request, new: NewPerson) -> Response {
     id = members.add_account(edit tx, new.name, password, database).id
     members.set_role(edit tx, id, new.role.rank, members.as_staff(admin), database)
     if new.company is some(company) {
-      error.check(
-        state.companies.has(company),
-        "That company isn't registered.",
-        code: "unknown_company",
-      )
+      register.check_company(state, company)
       state.employers.insert(id, company)
     }
 

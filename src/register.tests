@@ -1,5 +1,5 @@
 import server/scenarios { anonymous, kill, start }
-import ./scene { signed_in, named, with_server }
+import ./scene { signed_in, named, set_up, with_server }
 
 test "a company is registered once, and survives a crash" with scenarios {
   with_server(() => {
@@ -20,5 +20,21 @@ test "a name is short, printable and trimmed" with scenarios {
     for name in ["", " a", "a\u{3000}", "a\nb", "光".repeat(101)] {
       expect admin.post("/companies", named(name)).status() == 400
     }
+  })
+}
+
+test "staff register deals but not companies, and the buyer sees neither" with scenarios {
+  with_server(() => {
+    cast = set_up()
+    expect cast.hikari.post("/deals", named("copper")).status() == 201
+    expect cast.hikari.post("/companies", named("fuji")).status() == 403
+    expect cast.buyer.post("/deals", named("tin")).status() == 403
+    expect cast.buyer.get(each("/deals", "/companies")).status() == 403
+
+    first = cast.sakura.get("/deals?limit=2")
+    expect first.json_at("items") == `[{"name":"copper"},{"name":"lng"}]`
+    expect cast.sakura.get("/deals?from={first.text_at("next")}").body
+      == `{"items":[{"name":"steel"}],"next":null}`
+    expect cast.sakura.get("/companies").int_at("items.size") == 2
   })
 }

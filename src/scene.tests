@@ -30,6 +30,7 @@ pub fn set_up() -> Cast {
     expect enroll(admin, company, "staff", company).status() == 201
   }
 
+  for deal in ["lng", "steel"] { expect admin.post("/deals", named(deal)).status() == 201 }
   expect enroll(admin, "buyer", "buyer").status() == 201
   Cast {
     admin,

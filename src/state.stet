@@ -3,9 +3,12 @@ import server/saved_state { Tx }
 import server/store
 import ./tags { Name }
 
+// Names, with the time that each was registered.
+pub type Register = store.Table<Name, Moment>
+
 pub type State {
-  // The group's companies, with the time that each was registered.
-  pub companies: store.Table<Name, Moment> = store.Table(max_rows: 10_000),
+  pub companies: Register = store.Table(max_rows: 10_000),
+  pub deals: Register = store.Table(max_rows: 100_000),
   // The company that each member of staff works for, by their account's id.
   pub employers: store.Table<Text, Name> = store.Table(),
 }
@@ -18,8 +21,11 @@ pub State is saved_state.Stored {
   keeps_members = true
 
   fn rules(before: State, after: State, edit tx: Tx) {
-    State { companies, employers: _ } = after  // A new table won't compile until it's listed here.
+    // A new table won't compile until it's listed here.
+    State { companies, deals, employers: _ } = after
 
-    tx.guard_rule("a registered name stays", companies.all_old_rows(before.companies, _ => false))
+    names_stay = companies.all_old_rows(before.companies, _ => false)
+      and deals.all_old_rows(before.deals, _ => false)
+    tx.guard_rule("a registered name stays", names_stay)
   }
 }
