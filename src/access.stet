@@ -1,7 +1,11 @@
 // Who may do what.
+import error
 import json { Json }
 import server/http
+import server/saved_state { Tx }
 import server/verbs
+import ./state { Document, State }
+import ./tags { FileId, Name, Tags }
 
 // The rank is the role's number in server/members, so it's saved with each account.
 pub table Role | rank: Int {
@@ -17,3 +21,44 @@ pub type Admin = http.Staff<Text>
 
 // Someone who works for the group: one of its staff, or an administrator.
 pub type Insider = verbs.HasRole<Text, 1>
+
+// An insider, as the rules about files see them.
+pub type Worker = admin | staff_of(Name)
+
+pub fn reader(state: State, insider: Insider) -> Worker {
+  worker(state, insider.caller.id, insider.caller.role)
+}
+
+// Who a change is made for.
+pub fn writer(state: State, tx: Tx) -> Worker { worker(state, tx.user_id, tx.role) }
+
+fn worker(state: State, id: Str, rank: Int) -> Worker {
+  if rank == Role.admin.rank { return :admin }
+  :staff_of(state.employers.get(id) else panic("staff are added with their company"))
+}
+
+fn Worker.acts_for_owner(self, tags: Tags) -> Bool {
+  match self {
+    :admin => true
+    :staff_of(company) => tags.owners.has(company)
+  }
+}
+
+pub fn Worker.may_read(self, tags: Tags) -> Bool { not tags.confidential or @acts_for_owner(tags) }
+
+// A file that the worker may not read gets 404, as if it didn't exist.
+pub fn Worker.file_to_read(self, state: State, id: FileId) -> Document {
+  claim if succeeds {
+    if self is :staff_of(company) and result.tags.confidential { result.tags.owners.has(company) }
+  }
+
+  file = error.found(state.files.get(id))
+  if not @may_read(file.tags) { fail error.not_found() }
+  file
+}
+
+pub fn Worker.check_owner(self, tags: Tags) {
+  if not @acts_for_owner(tags) {
+    fail error.forbidden("Your company has to be one of the file's owners.", code: "not_owner")
+  }
+}

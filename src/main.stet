@@ -4,6 +4,7 @@
 import cores
 import settings
 import system
+import server/attachments
 import server/auth
 import server/config
 import server/http
@@ -11,12 +12,20 @@ import server/members
 import server/saved_state
 import ./access { Role }
 import ./accounts
+import ./documents
 import ./register
-import ./state { database }
+import ./state { database, max_files }
+
+// These are for each person who uploads. One may fill the store and still replace its files.
+const quotas = attachments.Options {
+  max_bytes_per_owner: 1 << 40,
+  max_files_per_owner: 2 * max_files,
+}
 
 fn add_routes(edit router: http.Router<Text>) {
   accounts.add_routes(edit router)
   register.add_routes(edit router)
+  documents.add_routes(edit router)
   router.health("/healthz", () => true)
 }
 
@@ -32,7 +41,7 @@ fn main() {
 
   // Check the settings first, since opening the data may upgrade it, and that can't be undone.
   http_config.validate(host)
-  with saved_state.Store = database.open() {
+  with saved_state.Store = database.open(saved_state.Options { files: quotas }) {
     members.add_admin_from_env("ADMIN_NAME", "ADMIN_PASSWORD", database, role: Role.admin.rank)
     cores.each(config.core_count(port), _ => {
       http.serve(

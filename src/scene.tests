@@ -39,3 +39,11 @@ pub fn set_up() -> Cast {
     buyer: signed_in("buyer"),
   }
 }
+
+// Uploads a file that isn't confidential unless `tags` says so, and returns its id.
+pub fn upload_as(client: TestClient, tags: Str, content: Str = "text") -> Text {
+  rest = if tags.contains("confidential=") { "" } else { "&confidential=false" }
+  reply = client.post("/files?name=doc.txt&{tags}{rest}", content, :text)
+  expect reply.status() == 201
+  reply.text_at("id")
+}

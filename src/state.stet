@@ -1,7 +1,20 @@
 // The stored data, and the rules that every change has to pass.
+import server/attachments
 import server/saved_state { Tx }
 import server/store
-import ./tags { Name }
+import ./tags { FileId, FileName, Name, Tags }
+
+// The latest version of a file. `changed_by` is an account's id.
+pub data Document {
+  name: FileName,
+  tags: Tags,
+  content: attachments.File,
+  version: Int,
+  changed_by: Text,
+  changed_at: Moment,
+}
+
+pub const max_files = 100_000
 
 // Names, with the time that each was registered.
 pub type Register = store.Table<Name, Moment>
@@ -11,6 +24,7 @@ pub type State {
   pub deals: Register = store.Table(max_rows: 100_000),
   // The company that each member of staff works for, by their account's id.
   pub employers: store.Table<Text, Name> = store.Table(),
+  pub files: store.Table<FileId, Document> = store.Table(max_rows: max_files),
 }
 
 pub State is store.Tables
@@ -19,13 +33,21 @@ pub const database = saved_state.Database<State>.new()
 
 pub State is saved_state.Stored {
   keeps_members = true
+  keeps_files = true
 
   fn rules(before: State, after: State, edit tx: Tx) {
     // A new table won't compile until it's listed here.
-    State { companies, deals, employers: _ } = after
+    State { companies, deals, employers: _, files } = after
 
     names_stay = companies.all_old_rows(before.companies, _ => false)
       and deals.all_old_rows(before.deals, _ => false)
     tx.guard_rule("a registered name stays", names_stay)
+
+    attachments_exist = files.all_changes(before.files, (_, _, new_file) => match new_file {
+      some(file) => file.tags.requires.all(id => files.has(id))
+      none => true
+    })
+
+    tx.guard_rule("a file requires only files that are in the store", attachments_exist)
   }
 }

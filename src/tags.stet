@@ -7,6 +7,8 @@ pub type FileId = Text
 // The name of a company or a deal.
 pub type Name = Text where is_label(it, 100), "must be 1 to 100 printable characters, trimmed"
 
+pub type FileName = Text where is_label(it, 255), "must be 1 to 255 printable characters, trimmed"
+
 pub type Owners = List<Name> where 1 <= it.size <= 20, "must list 1 to 20 companies"
 pub type Deals = List<Name> where it.size <= 20, "must list at most 20 deals"
 pub type Attachments = List<FileId> where it.size <= 100, "must list at most 100 files"

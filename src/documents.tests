@@ -1,0 +1,71 @@
+import codec
+import sha256
+import server/scenarios { kill, start }
+import ./scene { set_up, upload_as, with_server }
+
+test "a file keeps its bytes and its tags through a crash" with scenarios {
+  with_server(() => {
+    cast = set_up()
+    annex = upload_as(cast.sakura, "owners=sakura", "")
+    bytes: List<u8> = [0, 255, 13, 10]
+    query =
+      "name={"契約書.pdf".percent_encode()}&owners=hikari&owners=sakura&deals=lng&requires={annex}"
+    id = cast.hikari.call_with_bytes("POST", "/files?{query}&confidential=true", bytes)
+      .text_at("id")
+
+    kill()
+    start([])
+    file = cast.sakura.get("/files/{id}")
+    expect file.text_at("name") == "契約書.pdf"
+      and file.int_at("version") == 1
+      and file.int_at("size") == 4
+    expect file.text_at("sha256") == codec.hex(sha256.sha256(bytes))
+    expect file.json_at("tags")
+      == "\{\"owners\":[\"hikari\",\"sakura\"],\"deals\":[\"lng\"],\"requires\":[\"{annex}\"],\"confidential\":true}"
+    expect cast.sakura.get("/files/{id}/content").bytes() == bytes
+    expect cast.sakura.get("/files/{annex}/content").bytes() == []
+  })
+}
+
+test "an upload with a missing or misspelled tag is refused" with scenarios {
+  with_server(() => {
+    cast = set_up()
+    refusals = [
+      ("owners=hikari", 400),
+      ("confidential=false", 400),
+      ("confidential=&owners=hikari", 400),
+      ("confidential=false&owners=hikari&owners=Sakura", 400),
+      ("confidential=false&owners=hikari&deals=tin", 400),
+      ("confidential=false&owners=hikari&deal=lng", 400),
+      ("confidential=false&owners=hikari&requires=nothing", 400),
+      ("confidential=false{"&owners=hikari".repeat(21)}", 400),
+      ("confidential=false&owners=sakura", 403),
+    ]
+
+    for (query, status) in refusals {
+      expect cast.hikari.post("/files?name=a&{query}", "text", :text).status() == status
+    }
+
+    expect cast.admin.get("/files").int_at("items.size") == 0
+  })
+}
+
+test "a confidential file is for its owners' staff, and the buyer can't browse" with scenarios {
+  with_server(() => {
+    cast = set_up()
+    secret = upload_as(cast.sakura, "owners=sakura&confidential=true")
+    open = upload_as(cast.sakura, "owners=sakura")
+    for ending in ["", "/content"] {
+      expect cast.sakura.get("/files/{secret}{ending}").status() == 200
+      expect cast.admin.get("/files/{secret}{ending}").status() == 200
+      expect cast.hikari.get("/files/{secret}{ending}").status() == 404
+      expect cast.hikari.get("/files/{open}{ending}").status() == 200
+      expect cast.buyer.get("/files/{open}{ending}").status() == 403
+    }
+
+    expect cast.sakura.get("/files").int_at("items.size") == 2
+    expect not cast.hikari.get("/files").contains(secret)
+      and cast.hikari.get("/files").contains(open)
+    expect cast.buyer.get("/files").status() == 403
+  })
+}
