@@ -62,3 +62,23 @@ pub fn Worker.check_owner(self, tags: Tags) {
     fail error.forbidden("Your company has to be one of the file's owners.", code: "not_owner")
   }
 }
+
+pub fn Worker.file_to_edit(self, state: State, id: FileId) -> Document {
+  file = @file_to_read(state, id)
+  @check_owner(file.tags)
+  file
+}
+
+// One owner of a joint file mustn't take it from the others, or publish their secrets.
+pub fn Worker.check_retagging(self, current: Tags, wanted: Tags) {
+  @check_owner(wanted)
+  :staff_of(company) = self else return
+  keeps_terms =
+    wanted.confidential == current.confidential and Set.of(wanted.owners) == Set.of(current.owners)
+  if not keeps_terms and current.owners.any(owner => owner != company) {
+    fail error.forbidden(
+      "Only an administrator changes a joint file's owners or confidentiality.",
+      code: "jointly_owned",
+    )
+  }
+}

@@ -2,8 +2,9 @@
 import error
 import json { Json }
 import server/attachments
-import server/http { Created, Reply, Request }
+import server/http { Created, Reply, Request, Response }
 import server/rules
+import server/saved_state { Tx }
 import server/verbs { Verbs }
 import ./access { Insider }
 import ./paging { Page, Wanted }
@@ -16,10 +17,16 @@ const max_file_bytes = 1 << 30
 pub fn add_routes(edit router: http.Router<Text>) {
   router.read("GET /files", list)
   router.read("GET /files/:id", show)
+  router.write("PUT /files/:id", retag)
   router.stream("GET /files/:id/content", download)
   router.with(
     http.Options { max_body: max_file_bytes, stream_body: true, time_limit: 2h },
-    group => { group.write_stream("POST /files", upload) },
+    group => {
+      {
+        group.write_stream("POST /files", upload)
+        group.write_stream("PUT /files/:id/content", replace_content)
+      }
+    },
   )
 }
 
@@ -127,6 +134,66 @@ fn check_query_names(request: Request) {
     is_known = pair.cut('=').0 is "" | "name" | "owners" | "deals" | "requires" | "confidential"
     error.check(is_known, "The query has an unknown name.", code: "unknown_name")
   }
+}
+
+// The version that an edit was based on, so that nobody overwrites work that they haven't seen.
+data Base is http.Query { version: Int }
+
+fn replace_content(
+  insider: Insider,
+  edit out: http.Stream,
+  request: Request,
+  id: FileId,
+  base: Base,
+) {
+  attachments.receive(
+    request,
+    rules.caller(insider.caller),
+    database.upload_folder(),
+    max_file_bytes,
+    edit out,
+    database,
+    (state, tx) => {
+      _ = file_at_version(state, tx, id, base.version)
+      tx.user_id
+    },
+    (state, tx, content) => {
+      file = file_at_version(state, tx, id, base.version)
+      save_next_version(edit state, tx, id, Document { ..file, content })
+    },
+  )
+}
+
+data Retagging is Json { version: Int, name: FileName, tags: Tags }
+
+fn retag(insider: Insider, request: Request, id: FileId, wanted: Retagging) -> Response {
+  database.write(request, insider.caller, (state, tx) => {
+    file = file_at_version(state, tx, id, wanted.version)
+    access.writer(state, tx).check_retagging(file.tags, wanted.tags)
+    check_tags(state, wanted.tags)
+    save_next_version(edit state, tx, id, Document { ..file, name: wanted.name, tags: wanted.tags })
+  })
+}
+
+fn file_at_version(state: State, tx: Tx, id: FileId, version: Int) -> Document {
+  file = access.writer(state, tx).file_to_edit(state, id)
+  if file.version != version {
+    fail error.conflict("The file is at version {file.version}.", code: "wrong_version")
+  }
+
+  file
+}
+
+fn save_next_version(edit state: State, tx: Tx, id: FileId, edited: Document) -> Response {
+  file = Document {
+    ..edited,
+    version: edited.version + 1,
+    changed_by: tx.user_id,
+    changed_at: tx.now,
+  }
+
+  state.files.put(id, file)
+  http.json_of(200, view_of(id, file))
 }
 
 fn check_tags(state: State, tags: Tags) {

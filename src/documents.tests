@@ -1,7 +1,9 @@
 import codec
 import sha256
+import tasks
 import server/scenarios { kill, start }
-import ./scene { set_up, upload_as, with_server }
+import ./samples { tagged }
+import ./scene { retag_as, set_up, upload_as, with_server }
 
 test "a file keeps its bytes and its tags through a crash" with scenarios {
   with_server(() => {
@@ -67,5 +69,53 @@ test "a confidential file is for its owners' staff, and the buyer can't browse" 
     expect not cast.hikari.get("/files").contains(secret)
       and cast.hikari.get("/files").contains(open)
     expect cast.buyer.get("/files").status() == 403
+  })
+}
+
+test "new content and new tags each make a version" with scenarios {
+  with_server(() => {
+    cast = set_up()
+    id = upload_as(cast.hikari, "owners=hikari", "draft")
+    expect cast.hikari.put("/files/{id}/content?version=1", "final", :text).int_at("version") == 2
+    expect retag_as(cast.hikari, id, tagged(["hikari"], ["lng"])).int_at("version") == 3
+    expect retag_as(cast.hikari, id, tagged(["hikari"], ["tin"])).status() == 400
+    expect cast.hikari.put("/files/{id}/content?version=2", "stale", :text).status() == 409
+    expect cast.hikari.get("/files/{id}/content").body == "final"
+    expect cast.hikari.get("/files/{id}").json_at("tags.deals") == `["lng"]`
+  })
+}
+
+test "of two edits to the same version, one wins" with scenarios {
+  with_server(() => {
+    cast = set_up()
+    id = upload_as(cast.hikari, "owners=hikari")
+    statuses = simulate(only: [], () => tasks.map_index(2, i => {
+      cast.hikari.put("/files/{id}/content?version=1", "edit {i}", :text).status()
+    }))
+
+    expect statuses.sorted() == [200, 409]
+    expect statuses.find(200) is some(winner)
+      and cast.hikari.get("/files/{id}/content").body == "edit {winner}"
+  })
+}
+
+test "staff can't take or publish another company's file" with scenarios {
+  with_server(() => {
+    cast = set_up()
+    theirs = upload_as(cast.sakura, "owners=sakura")
+    expect cast.hikari.put("/files/{theirs}/content?version=1", "mine", :text).status() == 403
+    expect retag_as(cast.hikari, theirs, tagged(["hikari"])).status() == 403
+    expect retag_as(cast.sakura, theirs, tagged(["hikari"])).status() == 403
+    expect retag_as(cast.sakura, theirs, tagged(["sakura", "hikari"], confidential: true)).status()
+      == 200
+
+    for tags in [tagged(["hikari"], confidential: true), tagged(["sakura", "hikari"])] {
+      expect retag_as(cast.hikari, theirs, tags).text_at("error") == "jointly_owned"
+    }
+
+    expect retag_as(cast.hikari, theirs, tagged(["hikari", "sakura"], ["lng"], confidential: true))
+        .status()
+      == 200
+    expect retag_as(cast.admin, theirs, tagged(["hikari"])).status() == 200
   })
 }

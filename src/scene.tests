@@ -2,6 +2,7 @@
 import json
 import server/scenarios { Reply, TestClient, anonymous, as_user }
 import ./main
+import ./tags { Tags }
 
 pub fn with_server(scene: fn()) {
   scenarios.run(main.main, settings: ["ADMIN_NAME=admin", "ADMIN_PASSWORD=admin password"], scene)
@@ -46,4 +47,13 @@ pub fn upload_as(client: TestClient, tags: Str, content: Str = "text") -> Text {
   reply = client.post("/files?name=doc.txt&{tags}{rest}", content, :text)
   expect reply.status() == 201
   reply.text_at("id")
+}
+
+// Makes the file's next version, with these tags.
+pub fn retag_as(client: TestClient, id: Str, tags: Tags) -> Reply {
+  version = client.get("/files/{id}").int_at("version")
+  client.put(
+    "/files/{id}",
+    json.object().put("version", version).put("name", "doc.txt").put("tags", tags).finish(),
+  )
 }

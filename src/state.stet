@@ -2,6 +2,7 @@
 import server/attachments
 import server/saved_state { Tx }
 import server/store
+import ./access { Role }
 import ./tags { FileId, FileName, Name, Tags }
 
 // The latest version of a file. `changed_by` is an account's id.
@@ -49,5 +50,21 @@ pub State is saved_state.Stored {
     })
 
     tx.guard_rule("a file requires only files that are in the store", attachments_exist)
+
+    // A receipt is for one version, so this is what makes it stop counting after an edit.
+    versions_rise = files.all_changes(
+      before.files,
+      (_, old_file, new_file) => match (old_file, new_file) {
+        (some(earlier), some(later)) => later.version > earlier.version
+        else => true
+      },
+    )
+    tx.guard_rule("every edit makes a new version", versions_rise)
+
+    only_owners_edit = tx.role == Role.admin.rank or files.all_old_rows(before.files, file => {
+      before.employers.get(tx.user_id) is some(company) and file.tags.owners.has(company)
+    })
+
+    tx.guard_rule("staff change only their own company's files", only_owners_edit)
   }
 }
