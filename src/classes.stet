@@ -27,6 +27,8 @@ pub type Reason =
   | confidential_to(Name)
   | requires_confidential(FileId)
 
+pub Reason is Json
+
 pub fn Reason.class(self) -> Class {
   match self {
     :only_departing => :moving
@@ -34,6 +36,27 @@ pub fn Reason.class(self) -> Class {
     :jointly_owned(_) | :in_departing_deal(_) | :in_staying_deal(_) => :shared
     :needed_by_departing(_) | :needed_by_remaining(_) => :shared
     :confidential_to(_) | :requires_confidential(_) => :disputed
+  }
+}
+
+pub fn Reason.explanation(self) -> Text {
+  match self {
+    :only_departing => "Only the departing company owns it, and nothing that remains needs it."
+    :only_remaining =>
+      "Only remaining companies own it, and nothing that goes to the buyer needs it."
+    :jointly_owned(company) => "The departing company owns it with {company}, which remains."
+    :in_departing_deal(deal) =>
+      "A remaining company owns it, but it's in the departing deal {deal}."
+    :in_staying_deal(deal) =>
+      "The departing company owns it, but it's in the deal {deal}, which stays."
+    :needed_by_departing(id) =>
+      "A remaining company owns it, but the departing file {id} requires it."
+    :needed_by_remaining(id) =>
+      "The departing company owns it, but the remaining file {id} requires it."
+    :confidential_to(company) =>
+      "It would depart, but it's confidential to {company}, which remains."
+    :requires_confidential(id) =>
+      "It would depart, but it requires {id}, a remaining company's confidential file."
   }
 }
 

@@ -14,6 +14,7 @@ import ./access { Role }
 import ./accounts
 import ./documents
 import ./register
+import ./sale
 import ./state { database, max_files }
 
 // These are for each person who uploads. One may fill the store and still replace its files.
@@ -26,6 +27,7 @@ fn add_routes(edit router: http.Router<Text>) {
   accounts.add_routes(edit router)
   register.add_routes(edit router)
   documents.add_routes(edit router)
+  sale.add_routes(edit router)
   router.health("/healthz", () => true)
 }
 

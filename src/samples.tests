@@ -1,5 +1,7 @@
 // Small stores for tests. Hikari is being sold with the deal "lng", while Sakura and "steel" stay.
+import server/attachments
 import ./classes { Sale }
+import ./state { Document, State }
 import ./tags { FileId, Name, Tags }
 
 pub fn hikari_sale() -> Sale { Sale { company: "hikari", deals: Set.of<Name>(["lng"]) } }
@@ -46,4 +48,22 @@ pub fn sample_files(samples: [Sample]) -> Map<FileId, Tags> {
   }
 
   files
+}
+
+pub fn state_with(files: Map<FileId, Tags>) -> State {
+  var state = State { sale: hikari_sale() }
+  for id, tags in files {
+    file = Document {
+      name: "doc.txt",
+      tags,
+      content: attachments.fake_file(id),
+      version: 1,
+      changed_by: "ann",
+      changed_at: Moment.epoch(),
+    }
+
+    state.files.insert(id, file)
+  }
+
+  state
 }

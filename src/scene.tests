@@ -57,3 +57,7 @@ pub fn retag_as(client: TestClient, id: Str, tags: Tags) -> Reply {
     json.object().put("version", version).put("name", "doc.txt").put("tags", tags).finish(),
   )
 }
+
+pub fn sell_hikari(admin: TestClient) {
+  expect admin.put("/sale", `{"company":"hikari","deals":["lng"]}`).status() == 200
+}

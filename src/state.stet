@@ -3,6 +3,7 @@ import server/attachments
 import server/saved_state { Tx }
 import server/store
 import ./access { Role }
+import ./classes { Sale }
 import ./tags { FileId, FileName, Name, Tags }
 
 // The latest version of a file. `changed_by` is an account's id.
@@ -15,6 +16,14 @@ pub data Document {
   changed_at: Moment,
 }
 
+pub data FileIndexes { required: store.Index<FileId> }
+
+pub FileIndexes is store.Indexes<FileId, Document> {
+  fn add_keys(edit self, _id: FileId, file: Document) {
+    for required in file.tags.requires { @required.add(required) }
+  }
+}
+
 pub const max_files = 100_000
 
 // Names, with the time that each was registered.
@@ -25,7 +34,9 @@ pub type State {
   pub deals: Register = store.Table(max_rows: 100_000),
   // The company that each member of staff works for, by their account's id.
   pub employers: store.Table<Text, Name> = store.Table(),
-  pub files: store.Table<FileId, Document> = store.Table(max_rows: max_files),
+  pub files: store.Table<FileId, Document, store.InMemory, FileIndexes> =
+    store.Table(max_rows: max_files),
+  pub sale: Sale? = none,
 }
 
 pub State is store.Tables
@@ -38,7 +49,7 @@ pub State is saved_state.Stored {
 
   fn rules(before: State, after: State, edit tx: Tx) {
     // A new table won't compile until it's listed here.
-    State { companies, deals, employers: _, files } = after
+    State { companies, deals, employers: _, files, sale: _ } = after
 
     names_stay = companies.all_old_rows(before.companies, _ => false)
       and deals.all_old_rows(before.deals, _ => false)

@@ -1,0 +1,34 @@
+// Classifies the stored files. Classes are never saved, so they can't go out of date.
+import error
+import graph
+import ./classes { Reason, Sale }
+import ./state { Document, State }
+import ./tags { FileId, Tags }
+
+pub fn current_sale(state: State) -> Sale {
+  state.sale else fail error.conflict("No departing company has been named.", code: "no_sale")
+}
+
+// In the order of the files' ids.
+pub fn all_reasons(state: State) -> Map<FileId, Reason> {
+  var files = Map<FileId, Tags>()
+  for row in state.files.all() { files[row.key()] = row.value().tags }
+  classes.classify(files, current_sale(state))
+}
+
+// The same as `all_reasons` gives for this file. A reason depends only on the files that require
+// this one and on all that those require, so a download needn't read the whole store.
+pub fn reason_of(state: State, id: FileId) -> Reason {
+  users = graph.reachable([id], file => files_requiring(state, file))
+  nearby = graph.reachable(users.keys(), file => stored(state, file).tags.requires)
+  files = Map.of(nearby.keys().sorted(), file => (file, stored(state, file).tags))
+  classes.classify(files, current_sale(state))[id]
+}
+
+fn files_requiring(state: State, id: FileId) -> List<FileId> {
+  state.files.all_with_key(it => it.required, id).keys()
+}
+
+pub fn stored(state: State, id: FileId) -> Document {
+  state.files.get(id) else panic("the id was taken from this state")
+}

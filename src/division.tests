@@ -1,0 +1,6 @@
+import ./samples { Sample, sample_files, state_with }
+
+test "a file has the same reason alone as in the whole store" (samples: List<Sample>) {
+  state = state_with(sample_files(samples.first_items(20)))
+  for id, reason in all_reasons(state) { expect reason_of(state, id) == reason }
+}

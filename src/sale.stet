@@ -1,0 +1,69 @@
+// The routes that name the departing company, and show how the files divide.
+import json { Json }
+import server/http { Request, Response }
+import server/verbs { Verbs }
+import ./access { Admin, Insider }
+import ./classes { Class, Reason, Sale }
+import ./division
+import ./paging { Page, PageSize }
+import ./register
+import ./state { database }
+import ./tags { FileId, Name }
+
+pub fn add_routes(edit router: http.Router<Text>) {
+  router.write("PUT /sale", set_sale)
+  router.read("GET /sale", show_sale)
+  router.read("GET /classification", list_classes)
+  router.read("GET /files/:id/classification", show_class)
+}
+
+type DepartingDeals = List<Name> where it.size <= 1_000, "must list at most 1,000 deals"
+data Terms is Json { company: Name, deals: DepartingDeals }
+
+fn set_sale(admin: Admin, request: Request, terms: Terms) -> Response {
+  database.write(request, admin, (state, _) => {
+    register.check_company(state, terms.company)
+    for deal in terms.deals { register.check_deal(state, deal) }
+    state.sale = Sale { company: terms.company, deals: Set.of(terms.deals) }
+    http.json_of(200, terms)
+  })
+}
+
+data SaleView is Json { company: Name, deals: List<Name>, files: Map<Text, Int> }
+
+fn show_sale(_: Admin, request: Request) -> SaleView {
+  database.read(request, state => {
+    sale = division.current_sale(state)
+    reasons = division.all_reasons(state)
+    files = Map.of(
+      Class.all,
+      class => ("{class.name}", reasons.count((_, reason) => reason.class() == class)),
+    )
+    SaleView { company: sale.company, deals: sale.deals.keys(), files }
+  })
+}
+
+data Verdict is Json { id: FileId, name: Text, class: Class, reason: Reason, explanation: Text }
+
+fn verdict_of(id: FileId, name: Str, reason: Reason) -> Verdict {
+  Verdict { id, name, class: reason.class(), reason, explanation: reason.explanation() }
+}
+
+data Filter is http.Query { class: Class?, from: Text = "", limit: PageSize = 100 }
+
+fn list_classes(_: Admin, request: Request, filter: Filter) -> Page<Verdict> {
+  database.read(request, state => {
+    reasons = division.all_reasons(state)
+    paging.page_of(state.files.all().page(filter.from, filter.limit, (id, file) => {
+      if filter.class is some(class) and reasons[id].class() != class { return none }
+      some(verdict_of(id, file.name, reasons[id]))
+    }))
+  })
+}
+
+fn show_class(insider: Insider, request: Request, id: FileId) -> Verdict {
+  database.read(request, state => {
+    file = access.reader(state, insider).file_to_read(state, id)
+    verdict_of(id, file.name, division.reason_of(state, id))
+  })
+}
