@@ -22,6 +22,17 @@ pub type Admin = http.Staff<Text>
 // Someone who works for the group: one of its staff, or an administrator.
 pub type Insider = verbs.HasRole<Text, 1>
 
+// Someone who may read the handover's records: the buyer, or an administrator.
+pub check Party {}
+
+pub Party is verbs.Caller<Text> {
+  checks = ["not_staff"]
+  fn admit(take by: http.SignedIn<Text>, _given: (), edit _tx: verbs.NoDatabase) -> Party {
+    if by.role == Role.staff.rank { fail error.forbidden() }
+    Party {}
+  }
+}
+
 // An insider, as the rules about files see them.
 pub type Worker = admin | staff_of(Name)
 

@@ -13,6 +13,7 @@ import server/saved_state
 import ./access { Role }
 import ./accounts
 import ./documents
+import ./manifests
 import ./register
 import ./sale
 import ./state { database, max_files }
@@ -28,6 +29,7 @@ fn add_routes(edit router: http.Router<Text>) {
   register.add_routes(edit router)
   documents.add_routes(edit router)
   sale.add_routes(edit router)
+  manifests.add_routes(edit router)
   router.health("/healthz", () => true)
 }
 

@@ -61,3 +61,8 @@ pub fn retag_as(client: TestClient, id: Str, tags: Tags) -> Reply {
 pub fn sell_hikari(admin: TestClient) {
   expect admin.put("/sale", `{"company":"hikari","deals":["lng"]}`).status() == 200
 }
+
+// Issues the next manifest, and returns it as the buyer reads it.
+pub fn Cast.next_manifest(self) -> Reply {
+  @buyer.get("/manifests/{@admin.post("/manifests", "").int_at("number")}")
+}

@@ -1,9 +1,10 @@
 // The stored data, and the rules that every change has to pass.
+import json { Json }
 import server/attachments
 import server/saved_state { Tx }
 import server/store
 import ./access { Role }
-import ./classes { Sale }
+import ./classes { Class, Sale }
 import ./tags { FileId, FileName, Name, Tags }
 
 // The latest version of a file. `changed_by` is an account's id.
@@ -24,6 +25,24 @@ pub FileIndexes is store.Indexes<FileId, Document> {
   }
 }
 
+// A manifest lists what has changed for the buyer since the ones before it. `has_more` means that
+// there were too many changes for one.
+pub data Manifest { issued_by: Text, issued_at: Moment, has_more: Bool }
+
+pub type Entry = offered(Offer) | withdrawn
+
+// All that the buyer is told of a file. It leaves out owners, deals and reasons, which are about
+// the group's own business.
+pub data Offer is Json {
+  name: FileName,
+  version: Int,
+  class: Class,
+  size: Int,
+  sha256: Text,
+  requires: List<FileId>,
+  confidential: Bool,
+}
+
 pub const max_files = 100_000
 
 // Names, with the time that each was registered.
@@ -37,6 +56,11 @@ pub type State {
   pub files: store.Table<FileId, Document, store.InMemory, FileIndexes> =
     store.Table(max_rows: max_files),
   pub sale: Sale? = none,
+  // By number, from 1.
+  pub manifests: store.Table<Int, Manifest> = store.Table(),
+  pub entries: store.Table<(Int, FileId), Entry> = store.Table(),
+  // For each file that's on offer, the manifest with its latest entry.
+  pub offered_in: store.Table<FileId, Int> = store.Table(),
 }
 
 pub State is store.Tables
@@ -49,7 +73,7 @@ pub State is saved_state.Stored {
 
   fn rules(before: State, after: State, edit tx: Tx) {
     // A new table won't compile until it's listed here.
-    State { companies, deals, employers: _, files, sale: _ } = after
+    State { companies, deals, employers: _, files, sale, manifests, entries, offered_in: _ } = after
 
     names_stay = companies.all_old_rows(before.companies, _ => false)
       and deals.all_old_rows(before.deals, _ => false)
@@ -77,5 +101,30 @@ pub State is saved_state.Stored {
     })
 
     tx.guard_rule("staff change only their own company's files", only_owners_edit)
+
+    company_is_fixed = before.manifests.size() == 0 or sale?.company == before.sale?.company
+    tx.guard_rule(
+      "the first manifest fixes the departing company",
+      company_is_fixed,
+      message: "The departing company can't change once a manifest has been issued.",
+    )
+
+    // This reads the tags for itself, so it doesn't depend on the classifier.
+    no_secret_offered = entries.all_changes(before.entries, ((_, id), _, new_entry) => {
+      if new_entry is not some(:offered(_)) { return true }
+      files.get(id) is some(file)
+        and sale is some(terms)
+        and (not file.tags.confidential or file.tags.owners.all(owner => owner == terms.company))
+    })
+
+    tx.guard_rule("no manifest offers a remaining company's confidential file", no_secret_offered)
+
+    records_stay = manifests.all_old_rows(before.manifests, _ => false)
+      and entries.all_old_rows(before.entries, _ => false)
+      and entries.all_changes(
+        before.entries,
+        ((number, _), _, _) => not before.manifests.has(number),
+      )
+    tx.guard_rule("the handover's records never change", records_stay)
   }
 }

@@ -1,0 +1,65 @@
+// The steps of the handover, as changes to the State.
+import error
+import server/saved_state { Tx }
+import ./classes { Class }
+import ./division
+import ./state { Document, Entry, Manifest, Offer, State }
+import ./tags { FileId }
+
+// Issues a manifest of at most `limit` entries, and returns its number.
+pub fn issue_manifest(edit state: State, tx: Tx, limit: Int) -> Int {
+  due = due_entries(state)
+  if due.is_empty() {
+    fail error.conflict("Nothing has changed since the last manifest.", code: "nothing_new")
+  }
+
+  number = state.manifests.size() + 1
+  manifest = Manifest { issued_by: tx.user_id, issued_at: tx.now, has_more: due.size > limit }
+  state.manifests.insert(number, manifest)
+  for (id, class) in due.first_items(limit) {
+    if class.goes_to_buyer {
+      state.entries.insert((number, id), :offered(offer_of(division.stored(state, id), class)))
+      state.offered_in.put(id, number)
+    } else {
+      state.entries.insert((number, id), :withdrawn)
+      state.offered_in.remove(id)
+    }
+  }
+
+  number
+}
+
+// The files that the manifests so far are wrong or silent about. Withdrawals come first.
+fn due_entries(state: State) -> List<(FileId, Class)> {
+  var withdrawals = List<(FileId, Class)>(), offers = List<(FileId, Class)>()
+  for id, reason in division.all_reasons(state) {
+    class = reason.class()
+    if class.goes_to_buyer {
+      if current_offer(state, id, class) is none { offers.push((id, class)) }
+    } else if state.offered_in.has(id) {
+      withdrawals.push((id, class))
+    }
+  }
+
+  withdrawals + offers
+}
+
+// Returns the number of the manifest that offers a file, if it has the latest version and class.
+pub fn current_offer(state: State, id: FileId, class: Class) -> Int? {
+  number = try state.offered_in.get(id)
+  :offered(offer) = try state.entries.get((number, id)) else return none
+  file = try state.files.get(id)
+  if offer.version == file.version and offer.class == class { number } else { none }
+}
+
+fn offer_of(file: Document, class: Class) -> Offer {
+  Offer {
+    name: file.name,
+    version: file.version,
+    class,
+    size: file.content.blob.size,
+    sha256: file.content.sha256,
+    requires: file.tags.requires,
+    confidential: file.tags.confidential,
+  }
+}

@@ -1,0 +1,67 @@
+import codec
+import sha256
+import server/scenarios
+import ./samples { tagged }
+import ./scene { retag_as, sell_hikari, set_up, upload_as, with_server }
+
+test "a manifest offers the moving and shared files, and says nothing of the rest" with scenarios {
+  with_server(() => {
+    cast = set_up()
+    form = upload_as(cast.sakura, "owners=sakura&deals=steel")
+    contract = upload_as(cast.hikari, "owners=hikari&requires={form}", "terms")
+    secret = upload_as(cast.sakura, "owners=sakura&confidential=true")
+    held = upload_as(cast.hikari, "owners=hikari&requires={secret}")
+    expect cast.admin.post("/manifests", "").text_at("error") == "no_sale"
+
+    sell_hikari(cast.admin)
+    manifest = cast.next_manifest()
+    expect manifest.int_at("files.size") == 2 and manifest.json_at("has_more") == "false"
+    expect manifest.text_at("files.0.id") == form and manifest.text_at("files.0.class") == "shared"
+    expect manifest.text_at("files.1.id") == contract
+      and manifest.text_at("files.1.class") == "moving"
+    expect manifest.text_at("files.1.sha256") == codec.hex(sha256.sha256("terms"))
+    expect manifest.int_at("files.1.size") == 5 and manifest.text_at("files.1.requires.0") == form
+    expect not [secret, held, "sakura", "steel"].any(text => manifest.contains(text))
+
+    expect cast.admin.get("/manifests/1").body == manifest.body
+    expect cast.buyer.get("/manifests").int_at("items.0.entries") == 2
+    expect cast.buyer.get("/manifests/2").status() == 404
+    expect cast.buyer.post("/manifests", "").status() == 403
+    expect cast.hikari.get(each("/manifests", "/manifests/1")).status() == 403
+  })
+}
+
+test "later manifests have just what changed, and earlier ones stay as they were" with scenarios {
+  with_server(() => {
+    cast = set_up()
+    ids = ["hikari", "hikari", "sakura&deals=lng"].map(
+      tags => upload_as(cast.admin, "owners={tags}")
+    )
+    sell_hikari(cast.admin)
+    first = cast.next_manifest()
+    expect cast.admin.post("/manifests", "").text_at("error") == "nothing_new"
+
+    expect cast.hikari.put("/files/{ids[1]}/content?version=1", "more", :text).status() == 200
+    expect retag_as(cast.sakura, ids[2], tagged(["sakura"], ["lng"], confidential: true)).status()
+      == 200
+    second = cast.next_manifest()
+    expect second.int_at("files.size") == 1 and second.text_at("files.0.id") == ids[1]
+    expect second.int_at("files.0.version") == 2
+      and second.json_at("withdrawn") == json.encode([ids[2]])
+    expect cast.admin.post("/manifests", "").text_at("error") == "nothing_new"
+    expect cast.buyer.get("/manifests/1").body == first.body
+  })
+}
+
+test "after the first manifest, the deals can change but the company can't" with scenarios {
+  with_server(() => {
+    cast = set_up()
+    _ = upload_as(cast.sakura, "owners=sakura&deals=lng")
+    expect cast.admin.put("/sale", `{"company":"sakura","deals":[]}`).status() == 200
+    sell_hikari(cast.admin)
+    expect cast.next_manifest().int_at("files.size") == 1
+    expect cast.admin.put("/sale", `{"company":"sakura","deals":[]}`).status() == 409
+    expect cast.admin.put("/sale", `{"company":"hikari","deals":[]}`).status() == 200
+    expect cast.next_manifest().int_at("withdrawn.size") == 1
+  })
+}
