@@ -22,6 +22,17 @@ pub type Admin = http.Staff<Text>
 // Someone who works for the group: one of its staff, or an administrator.
 pub type Insider = verbs.HasRole<Text, 1>
 
+// One of the buyer's people. Not even an administrator may act for them.
+pub check Buyer { pub readonly caller: http.SignedIn<Text> }
+
+pub Buyer is verbs.Caller<Text> {
+  checks = ["not_staff", "not_admin"]
+  fn admit(take by: http.SignedIn<Text>, _given: (), edit _tx: verbs.NoDatabase) -> Buyer {
+    if by.role != Role.buyer.rank { fail error.forbidden() }
+    Buyer { caller: by }
+  }
+}
+
 // Someone who may read the handover's records: the buyer, or an administrator.
 pub check Party {}
 

@@ -3,7 +3,7 @@ import error
 import server/saved_state { Tx }
 import ./classes { Class }
 import ./division
-import ./state { Document, Entry, Manifest, Offer, State }
+import ./state { Document, Entry, Manifest, Offer, Receipt, State }
 import ./tags { FileId }
 
 // Issues a manifest of at most `limit` entries, and returns its number.
@@ -47,7 +47,7 @@ fn due_entries(state: State) -> List<(FileId, Class)> {
 // Returns the number of the manifest that offers a file, if it has the latest version and class.
 pub fn current_offer(state: State, id: FileId, class: Class) -> Int? {
   number = try state.offered_in.get(id)
-  :offered(offer) = try state.entries.get((number, id)) else return none
+  offer = try offer_in(state, number, id)
   file = try state.files.get(id)
   if offer.version == file.version and offer.class == class { number } else { none }
 }
@@ -62,4 +62,35 @@ fn offer_of(file: Document, class: Class) -> Offer {
     requires: file.tags.requires,
     confidential: file.tags.confidential,
   }
+}
+
+// Returns the file that a manifest offers. It's classified again, since it may have been held or
+// withdrawn after the manifest was issued.
+pub fn file_to_deliver(state: State, number: Int, id: FileId) -> Document {
+  offer = offer_in(state, number, id) else fail error.not_found()
+  file = division.stored(state, id)
+  is_latest = state.offered_in.get(id) == number and file.version == offer.version
+  if not (is_latest and division.reason_of(state, id).class().goes_to_buyer) {
+    fail error.conflict("This entry is out of date. See a later manifest.", code: "superseded")
+  }
+
+  file
+}
+
+// Records that the buyer has the bytes that a manifest offers. The file may have changed since, and
+// the receipt is then true but lets nothing be removed.
+pub fn confirm(edit state: State, tx: Tx, number: Int, id: FileId, sha256: Str) {
+  offer = offer_in(state, number, id)
+    else fail error.conflict("This manifest doesn't offer that file.", code: "not_offered")
+  if not offer.sha256.equals_no_case_ascii(sha256) {
+    fail error.conflict("That isn't the file's SHA-256.", code: "wrong_hash")
+  }
+
+  if not state.receipts.has((number, id)) {
+    state.receipts.insert((number, id), Receipt { confirmed_by: tx.user_id, confirmed_at: tx.now })
+  }
+}
+
+fn offer_in(state: State, number: Int, id: FileId) -> Offer? {
+  if state.entries.get((number, id)) is some(:offered(offer)) { offer } else { none }
 }

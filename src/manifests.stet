@@ -4,10 +4,11 @@ import format
 import json { Json }
 import server/http { Created, Reply, Request, Response }
 import server/verbs { Verbs }
-import ./access { Admin, Party }
+import ./access { Admin, Buyer, Party }
+import ./documents
 import ./handover
 import ./paging { Page, Wanted }
-import ./state { database, Manifest, Offer, State }
+import ./state { database, Manifest, Offer, Receipt, State }
 import ./tags { FileId }
 
 // Other writers wait while a manifest is saved, so a large handover takes several.
@@ -17,13 +18,22 @@ pub fn add_routes(edit router: http.Router<Text>) {
   router.write("POST /manifests", issue)
   router.read("GET /manifests", list)
   router.read("GET /manifests/:number", show)
+  router.stream("GET /manifests/:number/files/:id", download)
+  router.with(http.Options { max_body: 1 << 20 }, group => {
+    group.write("POST /manifests/:number/receipts", confirm)
+  })
 }
 
-data Summary is Json { number: Int, issued_at: Moment, entries: Int, has_more: Bool }
+data Summary is Json { number: Int, issued_at: Moment, entries: Int, receipts: Int, has_more: Bool }
 
 fn summary_of(state: State, number: Int, manifest: Manifest) -> Summary {
-  entries = state.entries.count_under(number)
-  Summary { number, issued_at: manifest.issued_at, entries, has_more: manifest.has_more }
+  Summary {
+    number,
+    issued_at: manifest.issued_at,
+    entries: state.entries.count_under(number),
+    receipts: state.receipts.count_under(number),
+    has_more: manifest.has_more,
+  }
 }
 
 fn issue(admin: Admin, request: Request) -> Response {
@@ -47,7 +57,7 @@ fn list(_: Party, request: Request, wanted: Wanted) -> Page<Summary> {
   })
 }
 
-data OfferView is Json { id: FileId, offer: format.Flat<Offer> }
+data OfferView is Json { id: FileId, offer: format.Flat<Offer>, receipt: Receipt? }
 
 data ManifestView is Json {
   number: Int,
@@ -63,11 +73,37 @@ fn show(_: Party, request: Request, number: Int) -> ManifestView {
     var view = ManifestView { number, issued_at: manifest.issued_at, has_more: manifest.has_more }
     for ((_, id), entry) in state.entries.all().under(number).to_list() {
       match entry {
-        :offered(offer) => view.files.push(OfferView { id, offer: format.Flat { value: offer } })
+        :offered(offer) => {
+          receipt = state.receipts.get((number, id))
+          view.files.push(OfferView { id, offer: format.Flat { value: offer }, receipt })
+        }
         :withdrawn => view.withdrawn.push(id)
       }
     }
 
     view
+  })
+}
+
+fn download(_: Party, edit out: http.Stream, request: Request, number: Int, id: FileId) {
+  file = database.read(request, state => handover.file_to_deliver(state, number, id))
+  documents.send_content(request, file, edit out)
+}
+
+// `sha256` is what the buyer computed from the bytes that it has stored.
+data Received is Json { id: FileId, sha256: Text }
+type ReceivedFiles = List<Received> where 1 <= it.size <= max_entries, "must list 1 to 1,000 files"
+data Confirmation is Json { files: ReceivedFiles }
+
+fn confirm(buyer: Buyer, request: Request, number: Int, confirmation: Confirmation) -> Response {
+  database.write(request, buyer.caller, (state, tx) => {
+    manifest = error.found(state.manifests.get(number))
+    for at, file in confirmation.files {
+      handover.confirm(edit state, tx, number, file.id, file.sha256) catch e {
+        fail error.with_field(e, "files[{at}]")
+      }
+    }
+
+    http.json_of(200, summary_of(state, number, manifest))
   })
 }

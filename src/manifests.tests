@@ -2,7 +2,7 @@ import codec
 import sha256
 import server/scenarios
 import ./samples { tagged }
-import ./scene { retag_as, sell_hikari, set_up, upload_as, with_server }
+import ./scene { receipts_for, retag_as, sell_hikari, set_up, upload_as, with_server }
 
 test "a manifest offers the moving and shared files, and says nothing of the rest" with scenarios {
   with_server(() => {
@@ -63,5 +63,68 @@ test "after the first manifest, the deals can change but the company can't" with
     expect cast.admin.put("/sale", `{"company":"sakura","deals":[]}`).status() == 409
     expect cast.admin.put("/sale", `{"company":"hikari","deals":[]}`).status() == 200
     expect cast.next_manifest().int_at("withdrawn.size") == 1
+  })
+}
+
+test "the buyer downloads just what a manifest offers, while that's still true" with scenarios {
+  with_server(() => {
+    cast = set_up()
+    form = upload_as(cast.sakura, "owners=sakura", "form")
+    contract = upload_as(cast.hikari, "owners=hikari&requires={form}", "terms")
+    memo = upload_as(cast.hikari, "owners=hikari", "draft")
+    staying = upload_as(cast.sakura, "owners=sakura")
+    sell_hikari(cast.admin)
+    _ = cast.next_manifest()
+    unlisted = upload_as(cast.hikari, "owners=hikari")
+    expect cast.buyer.get("/manifests/1/files/{contract}").body == "terms"
+    expect cast.buyer.get("/manifests/1/files/{form}").body == "form"
+    expect cast.hikari.get("/manifests/1/files/{form}").status() == 403
+    for id in [staying, unlisted] {
+      expect cast.buyer.get("/manifests/1/files/{id}").status() == 404
+    }
+
+    // The contract itself isn't edited, and no manifest says so yet, but it's held at once.
+    expect retag_as(cast.sakura, form, tagged(["sakura"], confidential: true)).status() == 200
+    expect cast.hikari.put("/files/{memo}/content?version=1", "final", :text).status() == 200
+    for id in [form, contract, memo] {
+      expect cast.buyer.get("/manifests/1/files/{id}").text_at("error") == "superseded"
+    }
+
+    expect cast.next_manifest().int_at("withdrawn.size") == 2
+    expect cast.buyer.get("/manifests/2/files/{memo}").body == "final"
+    expect cast.buyer.get("/manifests/2/files/{form}").status() == 404
+
+    // Only a new manifest undoes a withdrawal.
+    expect retag_as(cast.sakura, form, tagged(["sakura"])).status() == 200
+    expect cast.buyer.get("/manifests/1/files/{contract}").status() == 409
+  })
+}
+
+test "receipts come from the buyer, match the hashes, and are saved all or none" with scenarios {
+  with_server(() => {
+    cast = set_up()
+    (a, b) =
+      (upload_as(cast.hikari, "owners=hikari", "a"), upload_as(cast.hikari, "owners=hikari", "b"))
+    staying = upload_as(cast.sakura, "owners=sakura", "c")
+    sell_hikari(cast.admin)
+    _ = cast.next_manifest()
+    both = receipts_for([(a, "a"), (b, "b")])
+    for client in [cast.admin, cast.hikari] {
+      expect client.post("/manifests/1/receipts", both).status() == 403
+    }
+
+    damaged = cast.buyer.post("/manifests/1/receipts", receipts_for([(a, "a"), (b, "damaged")]))
+    expect damaged.text_at("error") == "wrong_hash" and damaged.text_at("field") == "files[1]"
+    expect cast.buyer.post("/manifests/1/receipts", receipts_for([(staying, "c")])).text_at("error")
+      == "not_offered"
+    expect cast.buyer.post("/manifests/2/receipts", both).status() == 404
+    expect cast.buyer.get("/manifests").int_at("items.0.receipts") == 0
+
+    expect cast.buyer.post("/manifests/1/receipts", receipts_for([(a, "a")])).int_at("receipts")
+      == 1
+    first = cast.buyer.get("/manifests/1").json_at("files.0.receipt")
+    scenarios.wait(1h)
+    expect cast.buyer.post("/manifests/1/receipts", both).int_at("receipts") == 2
+    expect cast.buyer.get("/manifests/1").json_at("files.0.receipt") == first
   })
 }

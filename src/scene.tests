@@ -1,5 +1,7 @@
 // Helpers for the tests that run the real server on a simulated network, disk and clock.
+import codec
 import json
+import sha256
 import server/scenarios { Reply, TestClient, anonymous, as_user }
 import ./main
 import ./tags { Tags }
@@ -65,4 +67,13 @@ pub fn sell_hikari(admin: TestClient) {
 // Issues the next manifest, and returns it as the buyer reads it.
 pub fn Cast.next_manifest(self) -> Reply {
   @buyer.get("/manifests/{@admin.post("/manifests", "").int_at("number")}")
+}
+
+// The body of a confirmation, for pairs of a file's id and its bytes.
+pub fn receipts_for(files: [(Text, Text)]) -> Text {
+  items = files.map(((id, content)) => {
+    json.object().put("id", id).put("sha256", codec.hex(sha256.sha256(content))).finish()
+  })
+
+  "\{\"files\":[{items.join(",")}]}"
 }

@@ -43,6 +43,9 @@ pub data Offer is Json {
   confidential: Bool,
 }
 
+// The buyer's word that it has the file that one entry offers.
+pub data Receipt is Json { confirmed_by: Text, confirmed_at: Moment }
+
 pub const max_files = 100_000
 
 // Names, with the time that each was registered.
@@ -61,6 +64,8 @@ pub type State {
   pub entries: store.Table<(Int, FileId), Entry> = store.Table(),
   // For each file that's on offer, the manifest with its latest entry.
   pub offered_in: store.Table<FileId, Int> = store.Table(),
+  // Under the keys of their entries.
+  pub receipts: store.Table<(Int, FileId), Receipt> = store.Table(),
 }
 
 pub State is store.Tables
@@ -73,7 +78,17 @@ pub State is saved_state.Stored {
 
   fn rules(before: State, after: State, edit tx: Tx) {
     // A new table won't compile until it's listed here.
-    State { companies, deals, employers: _, files, sale, manifests, entries, offered_in: _ } = after
+    State {
+      companies,
+      deals,
+      employers: _,
+      files,
+      sale,
+      manifests,
+      entries,
+      offered_in: _,
+      receipts,
+    } = after
 
     names_stay = companies.all_old_rows(before.companies, _ => false)
       and deals.all_old_rows(before.deals, _ => false)
@@ -119,7 +134,14 @@ pub State is saved_state.Stored {
 
     tx.guard_rule("no manifest offers a remaining company's confidential file", no_secret_offered)
 
+    buyer_confirms = receipts.all_changes(before.receipts, (key, _, _) => {
+      tx.role == Role.buyer.rank and tx.user_id != "" and entries.get(key) is some(:offered(_))
+    })
+
+    tx.guard_rule("only the buyer gives a receipt, and only for an offer", buyer_confirms)
+
     records_stay = manifests.all_old_rows(before.manifests, _ => false)
+      and receipts.all_old_rows(before.receipts, _ => false)
       and entries.all_old_rows(before.entries, _ => false)
       and entries.all_changes(
         before.entries,
