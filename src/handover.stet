@@ -68,7 +68,8 @@ fn offer_of(file: Document, class: Class) -> Offer {
 // withdrawn after the manifest was issued.
 pub fn file_to_deliver(state: State, number: Int, id: FileId) -> Document {
   offer = offer_in(state, number, id) else fail error.not_found()
-  file = division.stored(state, id)
+  file = state.files.get(id)
+    else fail error.new(410, "That file has been handed over and removed.", code: "removed")
   is_latest = state.offered_in.get(id) == number and file.version == offer.version
   if not (is_latest and division.reason_of(state, id).class().goes_to_buyer) {
     fail error.conflict("This entry is out of date. See a later manifest.", code: "superseded")

@@ -15,6 +15,7 @@ import ./accounts
 import ./documents
 import ./manifests
 import ./register
+import ./removals
 import ./sale
 import ./state { database, max_files }
 
@@ -30,6 +31,7 @@ fn add_routes(edit router: http.Router<Text>) {
   documents.add_routes(edit router)
   sale.add_routes(edit router)
   manifests.add_routes(edit router)
+  removals.add_routes(edit router)
   router.health("/healthz", () => true)
 }
 

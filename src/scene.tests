@@ -77,3 +77,17 @@ pub fn receipts_for(files: [(Text, Text)]) -> Text {
 
   "\{\"files\":[{items.join(",")}]}"
 }
+
+// As the buyer, downloads each file that a manifest offers, and confirms what arrived.
+pub fn Cast.take_delivery(self, manifest: Reply) {
+  number = manifest.int_at("number")
+  files = List.filled_by(manifest.int_at("files.size"), i => {
+    id = manifest.text_at("files.{i}.id")
+    (id, @buyer.get("/manifests/{number}/files/{id}").body)
+  })
+
+  expect @buyer.post("/manifests/{number}/receipts", receipts_for(files)).status() == 200
+}
+
+// Returns how many files were removed.
+pub fn Cast.remove_ready(self) -> Int { @admin.post("/removals", "").int_at("removed") }

@@ -46,6 +46,15 @@ pub data Offer is Json {
 // The buyer's word that it has the file that one entry offers.
 pub data Receipt is Json { confirmed_by: Text, confirmed_at: Moment }
 
+// What's left of a removed file. `manifest` has the entry that the buyer confirmed.
+pub data Removal is Json {
+  name: FileName,
+  version: Int,
+  manifest: Int,
+  removed_by: Text,
+  removed_at: Moment,
+}
+
 pub const max_files = 100_000
 
 // Names, with the time that each was registered.
@@ -66,11 +75,21 @@ pub type State {
   pub offered_in: store.Table<FileId, Int> = store.Table(),
   // Under the keys of their entries.
   pub receipts: store.Table<(Int, FileId), Receipt> = store.Table(),
+  pub removals: store.Table<FileId, Removal> = store.Table(),
 }
 
 pub State is store.Tables
 
 pub const database = saved_state.Database<State>.new()
+
+// Whether the file's standing offer is of this very version, and the buyer has confirmed it.
+fn State.has_receipt_for(self, id: FileId, file: Document) -> Bool {
+  @offered_in.get(id) is some(number)
+    and @receipts.has((number, id))
+    and @entries.get((number, id)) is some(:offered(offer))
+    and offer.version == file.version
+    and offer.sha256 == file.content.sha256
+}
 
 pub State is saved_state.Stored {
   keeps_members = true
@@ -88,6 +107,7 @@ pub State is saved_state.Stored {
       entries,
       offered_in: _,
       receipts,
+      removals,
     } = after
 
     names_stay = companies.all_old_rows(before.companies, _ => false)
@@ -140,8 +160,38 @@ pub State is saved_state.Stored {
 
     tx.guard_rule("only the buyer gives a receipt, and only for an offer", buyer_confirms)
 
+    removed_with_receipt = files.all_changes(
+      before.files,
+      (id, old_file, new_file) => match (old_file, new_file) {
+        (some(file), none) => before.has_receipt_for(id, file) and removals.has(id)
+        else => true
+      },
+    )
+    tx.guard_rule(
+      "a file is removed only once the buyer has confirmed its latest version",
+      removed_with_receipt,
+    )
+
+    group_keeps_its_own = files.all_changes(
+      before.files,
+      (_, old_file, new_file) => match (old_file, new_file) {
+        (some(file), none) => sale is some(terms)
+          and file.tags.owners.all(owner => owner == terms.company)
+          and file.tags.deals.all(deal => terms.deals.has(deal))
+        else => true
+      },
+    )
+    tx.guard_rule("a file that the group has a claim on isn't removed", group_keeps_its_own)
+
+    nothing_needs_it = files.all_changes(before.files, (id, _, _) => {
+      files.has(id) or files.count_by(it => it.required, id) == 0
+    })
+
+    tx.guard_rule("a file isn't removed while another requires it", nothing_needs_it)
+
     records_stay = manifests.all_old_rows(before.manifests, _ => false)
       and receipts.all_old_rows(before.receipts, _ => false)
+      and removals.all_old_rows(before.removals, _ => false)
       and entries.all_old_rows(before.entries, _ => false)
       and entries.all_changes(
         before.entries,

@@ -1,0 +1,93 @@
+import server/scenarios
+import ./samples { tagged }
+import ./scene { receipts_for, retag_as, sell_hikari, set_up, upload_as, with_server }
+
+test "a moving file is removed once it's confirmed, and a shared one never is" with scenarios {
+  with_server(() => {
+    cast = set_up()
+    (own, joint) = (
+      upload_as(cast.hikari, "owners=hikari"),
+      upload_as(cast.hikari, "owners=hikari&owners=sakura"),
+    )
+    sell_hikari(cast.admin)
+    expect cast.admin.get("/removals/pending").text_at("items.0.progress") == "awaiting_manifest"
+    expect cast.remove_ready() == 0
+
+    manifest = cast.next_manifest()
+    expect cast.admin.get("/removals/pending").text_at("items.0.progress") == "awaiting_receipt"
+    expect cast.remove_ready() == 0
+
+    cast.take_delivery(manifest)
+    expect cast.admin.get("/removals/pending").text_at("items.0.progress") == "ready"
+    for client in [cast.buyer, cast.hikari] { expect client.post("/removals", "").status() == 403 }
+    expect cast.admin.post("/removals", "").body == `{"removed":1,"has_more":false}`
+    expect cast.admin.get("/files/{own}").status() == 404
+      and cast.admin.get("/files/{joint}").status() == 200
+    expect cast.buyer.get("/manifests/1/files/{own}").status() == 410
+    expect cast.buyer.get("/removals").text_at("items.0.id") == own
+    expect cast.admin.post("/manifests", "").text_at("error") == "nothing_new"
+    expect cast.sakura.post(
+      "/files?name=a&owners=sakura&confidential=false&requires={own}",
+      "",
+      :text,
+    ).status() == 400
+  })
+}
+
+test "a receipt for an earlier version removes nothing" with scenarios {
+  with_server(() => {
+    cast = set_up()
+    id = upload_as(cast.hikari, "owners=hikari", "draft")
+    sell_hikari(cast.admin)
+    _ = cast.next_manifest()
+    expect cast.hikari.put("/files/{id}/content?version=1", "final", :text).status() == 200
+    second = cast.next_manifest()
+    expect cast.buyer.post("/manifests/1/receipts", receipts_for([(id, "draft")])).status() == 200
+    expect cast.remove_ready() == 0
+
+    cast.take_delivery(second)
+    expect cast.hikari.put("/files/{id}/content?version=2", "signed", :text).status() == 200
+    expect cast.remove_ready() == 0
+
+    cast.take_delivery(cast.next_manifest())
+    expect cast.remove_ready() == 1 and cast.buyer.get("/removals").int_at("items.0.version") == 3
+  })
+}
+
+test "a confirmed file stays while any document in the store needs it" with scenarios {
+  with_server(() => {
+    cast = set_up()
+    annex = upload_as(cast.hikari, "owners=hikari")
+    sell_hikari(cast.admin)
+    cast.take_delivery(cast.next_manifest())
+    report = upload_as(cast.sakura, "owners=sakura&requires={annex}")
+    expect cast.remove_ready() == 0
+
+    contract = upload_as(cast.hikari, "owners=hikari&requires={annex}")
+    expect retag_as(cast.sakura, report, tagged(["sakura"])).status() == 200
+    expect cast.admin.get("/removals/pending").text_at("items.0.progress.needed_by") == contract
+    expect cast.remove_ready() == 0
+
+    cast.take_delivery(cast.next_manifest())
+    expect cast.remove_ready() == 2
+  })
+}
+
+// The buyer may have deleted its copy when it was told of the withdrawal.
+test "a file that was withdrawn has to be confirmed again" with scenarios {
+  with_server(() => {
+    cast = set_up()
+    form = upload_as(cast.sakura, "owners=sakura")
+    _ = upload_as(cast.hikari, "owners=hikari&requires={form}")
+    sell_hikari(cast.admin)
+    cast.take_delivery(cast.next_manifest())
+    expect retag_as(cast.sakura, form, tagged(["sakura"], confidential: true)).status() == 200
+    expect cast.remove_ready() == 0 and cast.next_manifest().int_at("withdrawn.size") == 2
+
+    expect retag_as(cast.sakura, form, tagged(["sakura"])).status() == 200
+    again = cast.next_manifest()
+    expect cast.remove_ready() == 0
+    cast.take_delivery(again)
+    expect cast.remove_ready() == 1
+  })
+}
