@@ -6,6 +6,10 @@ import ./tags { FileId, Name, Tags }
 // The company that leaves the group, and the deals that go with it.
 pub data Sale { company: Name, deals: Set<Name> }
 
+// A file to classify. `owed_with` is a document that requires it, and that has already been handed
+// over and removed. The buyer still needs that document's attachments.
+pub data Holding { tags: Tags, owed_with: FileId? = none }
+
 pub table Class | goes_to_buyer: Bool {
   moving        | true
   staying       | false
@@ -60,26 +64,31 @@ pub fn Reason.explanation(self) -> Text {
   }
 }
 
-// What a file's own tags say, before its attachments are looked at.
+// What ties a file to each side, before its attachments are looked at.
 data Ties {
   has_departing_owner: Bool,
   remaining_owner: Name?,
   departing_deal: Name?,
   staying_deal: Name?,
   is_confidential: Bool,
+  owed_with: FileId?,
 }
 
-fn Sale.ties(self, tags: Tags) -> Ties {
+fn Sale.ties(self, file: Holding) -> Ties {
+  tags = file.tags
   Ties {
     has_departing_owner: tags.owners.has(@company),
     remaining_owner: tags.owners.first_where(owner => owner != @company),
     departing_deal: tags.deals.first_where(deal => @deals.has(deal)),
     staying_deal: tags.deals.first_where(deal => not @deals.has(deal)),
     is_confidential: tags.confidential,
+    owed_with: file.owed_with,
   }
 }
 
-fn Ties.is_departing(self) -> Bool { @has_departing_owner or @departing_deal is not none }
+fn Ties.is_departing(self) -> Bool {
+  @has_departing_owner or @departing_deal is not none or @owed_with is not none
+}
 
 fn Ties.is_claimed_by_group(self) -> Bool {
   @remaining_owner is not none or @staying_deal is not none
@@ -88,11 +97,11 @@ fn Ties.is_claimed_by_group(self) -> Bool {
 fn Ties.is_group_secret(self) -> Bool { @is_confidential and @remaining_owner is not none }
 
 // Gives each file its reason. `files` has to include everything that they require.
-pub fn classify(files: Map<FileId, Tags>, sale: Sale) -> Map<FileId, Reason> {
+pub fn classify(files: Map<FileId, Holding>, sale: Sale) -> Map<FileId, Reason> {
   var ties = Map<FileId, Ties>(), requires = Links()
-  for id, tags in files {
-    ties[id] = sale.ties(tags)
-    requires[id] = tags.requires
+  for id, file in files {
+    ties[id] = sale.ties(file)
+    requires[id] = file.tags.requires
   }
 
   ids = ties.keys()
@@ -123,7 +132,7 @@ fn reason_for(own: Ties, secret: FileId?, sent_with: FileId?, kept_with: FileId?
   remaining_id = kept_with else return :only_departing
   if not own.has_departing_owner {
     if own.departing_deal is some(deal) { return :in_departing_deal(deal) }
-    return :needed_by_departing(departing_id)
+    return :needed_by_departing(own.owed_with else departing_id)
   }
 
   if own.remaining_owner is some(owner) { return :jointly_owned(owner) }

@@ -1,8 +1,8 @@
 import ./samples { Sample, hikari_sale, sample_files, tagged }
 
 fn reasons_of(files: [Tags]) -> List<Reason> {
-  var by_id = Map<FileId, Tags>()
-  for at, tags in files { by_id["{at}"] = tags }
+  var by_id = Map<FileId, Holding>()
+  for at, tags in files { by_id["{at}"] = Holding { tags } }
   classify(by_id, hikari_sale()).values()
 }
 
@@ -46,7 +46,7 @@ test "documents that require each other move together" {
 }
 
 // A slow model, from the words of SPEC.md and NOTES.md.
-data Model { files: Map<FileId, Tags> }
+data Model { files: Map<FileId, Tags>, owed: Set<FileId> }
 
 // The file itself, and all that it requires at any depth.
 fn Model.bundle(self, id: FileId) -> List<FileId> {
@@ -61,7 +61,7 @@ fn Model.bundle(self, id: FileId) -> List<FileId> {
 }
 
 fn Model.departs(self, id: FileId) -> Bool {
-  @files[id].owners.has("hikari") or @files[id].deals.has("lng")
+  @files[id].owners.has("hikari") or @files[id].deals.has("lng") or @owed.has(id)
 }
 
 fn Model.remains(self, id: FileId) -> Bool {
@@ -91,6 +91,7 @@ fn Model.bears_out(self, id: FileId, reason: Reason) -> Bool {
     :jointly_owned(owner) => owner == "sakura" and tags.owners.size == 2
     :in_departing_deal(deal) => deal == "lng" and tags.deals.has(deal) and tags.owners == ["sakura"]
     :in_staying_deal(deal) => deal == "steel" and tags.deals.has(deal) and tags.owners == ["hikari"]
+    :needed_by_departing(other) if other == "removed" => @owed.has(id)
     :needed_by_departing(other) =>
       other != id and @files[other].requires.has(id) and @class(other) is :moving | :shared
     :needed_by_remaining(other) =>
@@ -100,9 +101,23 @@ fn Model.bears_out(self, id: FileId, reason: Reason) -> Bool {
   }
 }
 
-test "every file has the model's class, and a true reason" (samples: List<Sample>) {
-  model = Model { files: sample_files(samples.first_items(12)) }
-  reasons = classify(model.files, hikari_sale())
+test "every file has the model's class, and a true reason" (samples: List<Sample>, owed: List<u8>) {
+  model = Model {
+    files: sample_files(samples.first_items(12)),
+    owed: Set.of(owed.first_items(2).map(n => "{n % 12}")),
+  }
+
+  files = Map.of(model.files.keys(), id => {
+    (
+      id,
+      Holding {
+        tags: model.files[id],
+        owed_with: if model.owed.has(id) { "removed" } else { none },
+      },
+    )
+  })
+
+  reasons = classify(files, hikari_sale())
   expect reasons.keys() == model.files.keys()
   for id, reason in reasons {
     expect reason.class() == model.class(id)

@@ -78,5 +78,11 @@ fn remove(edit state: State, tx: Tx, id: FileId) {
   })
 
   state.offered_in.remove(id)
+  state.owed_with.remove(id)
   state.files.remove(id)
+  for required in file.tags.requires {
+    if state.files.has(required) and not state.owed_with.has(required) {
+      state.owed_with.insert(required, id)
+    }
+  }
 }

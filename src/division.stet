@@ -1,9 +1,9 @@
 // Classifies the stored files. Classes are never saved, so they can't go out of date.
 import error
 import graph
-import ./classes { Reason, Sale }
+import ./classes { Holding, Reason, Sale }
 import ./state { Document, State }
-import ./tags { FileId, Tags }
+import ./tags { FileId }
 
 pub fn current_sale(state: State) -> Sale {
   state.sale else fail error.conflict("No departing company has been named.", code: "no_sale")
@@ -11,8 +11,8 @@ pub fn current_sale(state: State) -> Sale {
 
 // In the order of the files' ids.
 pub fn all_reasons(state: State) -> Map<FileId, Reason> {
-  var files = Map<FileId, Tags>()
-  for row in state.files.all() { files[row.key()] = row.value().tags }
+  var files = Map<FileId, Holding>()
+  for row in state.files.all() { files[row.key()] = holding(state, row.key(), row.value()) }
   classes.classify(files, current_sale(state))
 }
 
@@ -21,8 +21,12 @@ pub fn all_reasons(state: State) -> Map<FileId, Reason> {
 pub fn reason_of(state: State, id: FileId) -> Reason {
   users = graph.reachable([id], file => files_requiring(state, file))
   nearby = graph.reachable(users.keys(), file => stored(state, file).tags.requires)
-  files = Map.of(nearby.keys().sorted(), file => (file, stored(state, file).tags))
+  files = Map.of(nearby.keys().sorted(), file => (file, holding(state, file, stored(state, file))))
   classes.classify(files, current_sale(state))[id]
+}
+
+fn holding(state: State, id: FileId, file: Document) -> Holding {
+  Holding { tags: file.tags, owed_with: state.owed_with.get(id) }
 }
 
 fn files_requiring(state: State, id: FileId) -> List<FileId> {

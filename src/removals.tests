@@ -91,3 +91,25 @@ test "a file that was withdrawn has to be confirmed again" with scenarios {
     expect cast.remove_ready() == 1
   })
 }
+
+test "the buyer is still owed the attachments of a document that has been removed" with scenarios {
+  with_server(() => {
+    cast = set_up()
+    form = upload_as(cast.sakura, "owners=sakura", "form")
+    contract = upload_as(cast.hikari, "owners=hikari&requires={form}", "terms")
+    sell_hikari(cast.admin)
+    _ = cast.next_manifest()
+    expect cast.buyer.post("/manifests/1/receipts", receipts_for([(contract, "terms")])).status()
+      == 200
+    expect cast.remove_ready() == 1
+
+    expect cast.admin.get("/files/{form}/classification").text_at("reason.needed_by_departing")
+      == contract
+    expect cast.admin.post("/manifests", "").text_at("error") == "nothing_new"
+    expect cast.buyer.get("/manifests/1/files/{form}").body == "form"
+
+    expect retag_as(cast.sakura, form, tagged(["sakura"], confidential: true)).status() == 200
+    expect cast.admin.get("/files/{form}/classification").text_at("class") == "disputed"
+    expect cast.buyer.get("/manifests/1/files/{form}").status() == 409
+  })
+}

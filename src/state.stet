@@ -76,6 +76,8 @@ pub type State {
   // Under the keys of their entries.
   pub receipts: store.Table<(Int, FileId), Receipt> = store.Table(),
   pub removals: store.Table<FileId, Removal> = store.Table(),
+  // For each file that a removed document required, one such document.
+  pub owed_with: store.Table<FileId, FileId> = store.Table(),
 }
 
 pub State is store.Tables
@@ -108,6 +110,7 @@ pub State is saved_state.Stored {
       offered_in: _,
       receipts,
       removals,
+      owed_with: _,
     } = after
 
     names_stay = companies.all_old_rows(before.companies, _ => false)
