@@ -6,7 +6,7 @@ import ./division
 import ./handover
 import ./links { Links }
 import ./state { Removal, State }
-import ./tags { FileId }
+import ./tags { Attachments, FileId }
 
 // How far a moving file has come. Only its latest version counts.
 pub type Progress = awaiting_manifest | awaiting_receipt | needed_by(FileId) | ready
@@ -19,7 +19,7 @@ pub fn progress_of_moving(state: State) -> Map<FileId, Progress> {
   for id, reason in division.all_reasons(state) {
     if reason.class() is :moving {
       progress[id] = own_progress(state, id)
-      requires[id] = division.stored(state, id).tags.requires
+      requires[id] = division.requires_of(state, id)
     }
   }
 
@@ -43,7 +43,7 @@ pub fn remove_ready(edit state: State, tx: Tx, limit: Int) -> Cleared {
   ready = progress_of_moving(state)
     .filter_map((id, progress) => if progress is :ready { some(id) } else { none })
   batch = next_batch(state, ready, limit)
-  for id in batch { remove(edit state, tx, id) }
+  remove_all(edit state, tx, batch)
   Cleared { removed: batch.size, has_more: batch.size < ready.size }
 }
 
@@ -52,9 +52,7 @@ pub fn remove_ready(edit state: State, tx: Tx, limit: Int) -> Cleared {
 fn next_batch(state: State, ready: [FileId], limit: Int) -> List<FileId> {
   positions = Map.of_pairs(List.filled_by(ready.size, at => (ready[at], at)))
   needs = graph.Graph.of(ready, (edges, id) => {
-    edges.add_all(
-      division.stored(state, id).tags.requires.filter_map(required => positions.get(required))
-    )
+    edges.add_all(division.requires_of(state, id).filter_map(required => positions.get(required)))
   })
 
   var batch = List<FileId>()
@@ -66,23 +64,22 @@ fn next_batch(state: State, ready: [FileId], limit: Int) -> List<FileId> {
   batch
 }
 
-fn remove(edit state: State, tx: Tx, id: FileId) {
-  file = division.stored(state, id)
-  manifest = state.offered_in.get(id) else panic("a file that's ready has been offered")
-  state.removals.insert(id, Removal {
-    name: file.name,
-    version: file.version,
-    manifest,
-    removed_by: tx.user_id,
-    removed_at: tx.now,
-  })
+fn remove_all(edit state: State, tx: Tx, batch: [FileId]) {
+  var attachments = List<(FileId, Attachments)>()
+  for id in batch {
+    attachments.push((id, division.requires_of(state, id)))
+    manifest = state.offered_in.get(id) else panic("a file that's ready has been offered")
+    state.removals.insert(id, Removal { manifest, removed_by: tx.user_id, removed_at: tx.now })
+    state.offered_in.remove(id)
+    state.owed_with.remove(id)
+    state.files.remove(id)
+  }
 
-  state.offered_in.remove(id)
-  state.owed_with.remove(id)
-  state.files.remove(id)
-  for required in file.tags.requires {
-    if state.files.has(required) and not state.owed_with.has(required) {
-      state.owed_with.insert(required, id)
+  for (id, requires) in attachments {
+    for required in requires {
+      if state.files.has(required) and not state.owed_with.has(required) {
+        state.owed_with.insert(required, id)
+      }
     }
   }
 }

@@ -1,9 +1,10 @@
 // Classifies the stored files. Classes are never saved, so they can't go out of date.
 import error
 import graph
+import server/http
 import ./classes { Holding, Reason, Sale }
 import ./state { Document, State }
-import ./tags { FileId }
+import ./tags { Attachments, FileId }
 
 pub fn current_sale(state: State) -> Sale {
   state.sale else fail error.conflict("No departing company has been named.", code: "no_sale")
@@ -20,7 +21,7 @@ pub fn all_reasons(state: State) -> Map<FileId, Reason> {
 // this one and on all that those require, so a download needn't read the whole store.
 pub fn reason_of(state: State, id: FileId) -> Reason {
   users = graph.reachable([id], file => files_requiring(state, file))
-  nearby = graph.reachable(users.keys(), file => stored(state, file).tags.requires)
+  nearby = graph.reachable(users.keys(), file => requires_of(state, file))
   files = Map.of(nearby.keys().sorted(), file => (file, holding(state, file, stored(state, file))))
   classes.classify(files, current_sale(state))[id]
 }
@@ -33,6 +34,13 @@ fn files_requiring(state: State, id: FileId) -> List<FileId> {
   state.files.all_with_key(it => it.required, id).keys()
 }
 
+pub fn requires_of(state: State, id: FileId) -> Attachments {
+  state.files.read(id, file => file.tags.requires) else panic("the id was taken from this state")
+}
+
 pub fn stored(state: State, id: FileId) -> Document {
   state.files.get(id) else panic("the id was taken from this state")
 }
+
+// For the routes that may classify every file in the store.
+pub const whole_store = http.Options { cpu: 60s, memory: 2 << 30 }

@@ -48,8 +48,8 @@ fn due_entries(state: State) -> List<(FileId, Class)> {
 pub fn current_offer(state: State, id: FileId, class: Class) -> Int? {
   number = try state.offered_in.get(id)
   offer = try offer_in(state, number, id)
-  file = try state.files.get(id)
-  if offer.version == file.version and offer.class == class { number } else { none }
+  version = try state.files.read(id, file => file.version)
+  if offer.version == version and offer.class == class { number } else { none }
 }
 
 fn offer_of(file: Document, class: Class) -> Offer {
@@ -92,6 +92,6 @@ pub fn confirm(edit state: State, tx: Tx, number: Int, id: FileId, sha256: Str) 
   }
 }
 
-fn offer_in(state: State, number: Int, id: FileId) -> Offer? {
+pub fn offer_in(state: State, number: Int, id: FileId) -> Offer? {
   if state.entries.get((number, id)) is some(:offered(offer)) { offer } else { none }
 }

@@ -5,6 +5,7 @@ import json { Json }
 import server/http { Created, Reply, Request, Response }
 import server/verbs { Verbs }
 import ./access { Admin, Buyer, Party }
+import ./division
 import ./documents
 import ./handover
 import ./paging { Page, Wanted }
@@ -15,10 +16,13 @@ import ./tags { FileId }
 const max_entries = 1_000
 
 pub fn add_routes(edit router: http.Router<Text>) {
-  router.write("POST /manifests", issue)
   router.read("GET /manifests", list)
   router.read("GET /manifests/:number", show)
-  router.stream("GET /manifests/:number/files/:id", download)
+  router.with(division.whole_store, group => {
+    group.write("POST /manifests", issue)
+    group.stream("GET /manifests/:number/files/:id", download)
+  })
+
   router.with(http.Options { max_body: 1 << 20 }, group => {
     group.write("POST /manifests/:number/receipts", confirm)
   })

@@ -1,10 +1,11 @@
 // The routes that remove the files that the buyer has taken over.
-import format
 import json { Json }
 import server/http { Request, Response }
 import server/verbs { Verbs }
 import ./access { Admin, Party }
 import ./clearance { Progress }
+import ./division
+import ./handover
 import ./paging { Page, Wanted }
 import ./state { database, Removal }
 import ./tags { FileId }
@@ -13,9 +14,11 @@ import ./tags { FileId }
 const batch_size = 1_000
 
 pub fn add_routes(edit router: http.Router<Text>) {
-  router.read("GET /removals/pending", list_pending)
-  router.write("POST /removals", remove_ready)
   router.read("GET /removals", list_done)
+  router.with(division.whole_store, group => {
+    group.read("GET /removals/pending", list_pending)
+    group.write("POST /removals", remove_ready)
+  })
 }
 
 data Pending is Json { id: FileId, name: Text, progress: Progress }
@@ -35,12 +38,21 @@ fn remove_ready(admin: Admin, request: Request) -> Response {
   })
 }
 
-data Removed is Json { id: FileId, removal: format.Flat<Removal> }
+data Removed is Json {
+  id: FileId,
+  name: Text,
+  version: Int,
+  manifest: Int,
+  removed_by: Text,
+  removed_at: Moment,
+}
 
 fn list_done(_: Party, request: Request, wanted: Wanted) -> Page<Removed> {
   database.read(request, state => {
     paging.page_of(state.removals.all().page(wanted.from, wanted.limit, (id, removal) => {
-      Removed { id, removal: format.Flat { value: removal } }
+      Removal { manifest, removed_by, removed_at } = removal
+      offer = handover.offer_in(state, manifest, id) else panic("a removed file was offered")
+      Removed { id, name: offer.name, version: offer.version, manifest, removed_by, removed_at }
     }))
   })
 }

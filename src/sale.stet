@@ -11,10 +11,12 @@ import ./state { database }
 import ./tags { FileId, Name }
 
 pub fn add_routes(edit router: http.Router<Text>) {
-  router.write("PUT /sale", set_sale)
-  router.read("GET /sale", show_sale)
-  router.read("GET /classification", list_classes)
-  router.read("GET /files/:id/classification", show_class)
+  router.with(http.Options { max_body: 2 << 20 }, group => group.write("PUT /sale", set_sale))
+  router.with(division.whole_store, group => {
+    group.read("GET /sale", show_sale)
+    group.read("GET /classification", list_classes)
+    group.read("GET /files/:id/classification", show_class)
+  })
 }
 
 type DepartingDeals = List<Name> where it.size <= 1_000, "must list at most 1,000 deals"

@@ -26,28 +26,29 @@ pub data Sample {
   confidential: Bool,
 }
 
-// The files' ids are their positions.
-pub fn sample_files(samples: [Sample]) -> Map<FileId, Tags> {
-  var files = Map<FileId, Tags>()
-  for at, sample in samples {
-    owners: List<Name> = match sample.owners {
-      :hikari | :hikari_again => ["hikari"]
-      :sakura => ["sakura"]
-      :both => ["sakura", "hikari"]
-    }
-
-    deals: List<Name> = match sample.deals {
-      :no_deal | :no_deal_again => []
-      :lng => ["lng"]
-      :steel => ["steel"]
-      :both => ["steel", "lng"]
-    }
-
-    requires = [sample.requires.0, sample.requires.1].filter_map(n => "{Int(try n) % samples.size}")
-    files["{at}"] = tagged(owners, deals, requires, sample.confidential)
+// `ids` are the files that it may require.
+pub fn sample_tags(sample: Sample, ids: [FileId]) -> Tags {
+  owners: List<Name> = match sample.owners {
+    :hikari | :hikari_again => ["hikari"]
+    :sakura => ["sakura"]
+    :both => ["sakura", "hikari"]
   }
 
-  files
+  deals: List<Name> = match sample.deals {
+    :no_deal | :no_deal_again => []
+    :lng => ["lng"]
+    :steel => ["steel"]
+    :both => ["steel", "lng"]
+  }
+
+  requires = [sample.requires.0, sample.requires.1].filter_map(n => ids[Int(try n) % ids.size])
+  tagged(owners, deals, requires, sample.confidential)
+}
+
+// The files' ids are their positions.
+pub fn sample_files(samples: [Sample]) -> Map<FileId, Tags> {
+  ids = List.filled_by(samples.size, at => "{at}")
+  Map.of_pairs(List.filled_by(samples.size, at => (ids[at], sample_tags(samples[at], ids))))
 }
 
 pub fn state_with(files: Map<FileId, Tags>) -> State {

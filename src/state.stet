@@ -47,15 +47,11 @@ pub data Offer is Json {
 pub data Receipt is Json { confirmed_by: Text, confirmed_at: Moment }
 
 // What's left of a removed file. `manifest` has the entry that the buyer confirmed.
-pub data Removal is Json {
-  name: FileName,
-  version: Int,
-  manifest: Int,
-  removed_by: Text,
-  removed_at: Moment,
-}
+pub data Removal { manifest: Int, removed_by: Text, removed_at: Moment }
 
+// These bound the time that it takes to classify the whole store.
 pub const max_files = 100_000
+const max_attachments = 500_000
 
 // Names, with the time that each was registered.
 pub type Register = store.Table<Name, Moment>
@@ -67,6 +63,8 @@ pub type State {
   pub employers: store.Table<Text, Name> = store.Table(),
   pub files: store.Table<FileId, Document, store.InMemory, FileIndexes> =
     store.Table(max_rows: max_files),
+  // How many entries all the files' `requires` have together.
+  pub attachment_count: Int = 0,
   pub sale: Sale? = none,
   // By number, from 1.
   pub manifests: store.Table<Int, Manifest> = store.Table(),
@@ -97,6 +95,12 @@ pub State is saved_state.Stored {
   keeps_members = true
   keeps_files = true
 
+  fn add_to_change(before: State, edit after: State, edit _tx: Tx) {
+    after.attachment_count += Int(
+      after.files.total_change(before.files, file => file.tags.requires.size)
+    )
+  }
+
   fn rules(before: State, after: State, edit tx: Tx) {
     // A new table won't compile until it's listed here.
     State {
@@ -104,6 +108,7 @@ pub State is saved_state.Stored {
       deals,
       employers: _,
       files,
+      attachment_count,
       sale,
       manifests,
       entries,
@@ -123,6 +128,12 @@ pub State is saved_state.Stored {
     })
 
     tx.guard_rule("a file requires only files that are in the store", attachments_exist)
+
+    tx.guard_rule(
+      "the files have at most 500,000 attachments in all",
+      attachment_count <= max_attachments,
+      message: "The store has too many required attachments.",
+    )
 
     // A receipt is for one version, so this is what makes it stop counting after an edit.
     versions_rise = files.all_changes(

@@ -1,0 +1,110 @@
+#!/usr/bin/env python3
+"""Hands over a store that's at its limits, and prints how long each route takes.
+
+Usage: slow/full_store.py PROGRAM [FILES [LINKS]]
+
+Every file has the longest name and the most deals, and they all form one cycle of attachments,
+which has to be removed in a single change.
+"""
+import hashlib, http.client, json, os, random, socket, subprocess, sys, tempfile, threading, time
+from concurrent.futures import ThreadPoolExecutor
+from urllib.parse import urlencode
+
+program = sys.argv[1]
+file_count = int(sys.argv[2]) if len(sys.argv) > 2 else 100_000
+link_count = int(sys.argv[3]) if len(sys.argv) > 3 else 500_000
+with socket.socket() as probe:
+    probe.bind(("127.0.0.1", 0))
+    port = probe.getsockname()[1]
+
+connections, slowest = threading.local(), {}
+
+
+def call(token, method, path, body=None, expect=(200, 201), label=None):
+    if not hasattr(connections, "open") or time.time() - connections.used > 20:
+        connections.open = http.client.HTTPConnection("127.0.0.1", port, timeout=120)
+    headers = {"authorization": f"Bearer {token}"} if token else {}
+    if isinstance(body, dict):
+        body, headers["content-type"] = json.dumps(body), "application/json"
+    began = time.time()
+    connections.open.request(method, path, body, headers)
+    response = connections.open.getresponse()
+    reply, connections.used = response.read(), time.time()
+    label = label or f"{method} {path.split('?')[0]}"
+    slowest[label] = max(slowest.get(label, 0), time.time() - began)
+    assert response.status in expect, (label, response.status, reply[:200])
+    return json.loads(reply) if "json" in response.getheader("content-type", "") else reply
+
+
+def log_in(name):
+    return call(None, "POST", "/login", {"name": name, "password": "a long password"})["token"]
+
+
+def hand_over():
+    admin = log_in("admin")
+    call(admin, "POST", "/people", {"name": "buyer", "password": "a long password", "role": "buyer"})
+    buyer = log_in("buyer")
+    company, deals = "光" * 100, [f"{n:04}" + "鉄" * 96 for n in range(1_000)]
+    call(admin, "POST", "/companies", {"name": company})
+    for deal in deals:
+        call(admin, "POST", "/deals", {"name": deal})
+
+    def upload(requires, content=b"text", expect=(201,)):
+        query = {"name": "書" * 255, "owners": company, "deals": random.sample(deals, 20),
+                 "requires": requires, "confidential": "false"}
+        return call(admin, "POST", "/files?" + urlencode(query, True), content, expect)
+
+    # Each wave's files require the last of the wave before, which in turn requires the rest of its
+    # own. So every file leads to the first, and the last leads to every file.
+    ids = [upload([], bytes(1 << 30))["id"]]
+    links = 1  # The one that closes the cycle.
+    with ThreadPoolExecutor(32) as pool:
+        while len(ids) < file_count:
+            size = min(99, file_count - len(ids) - 1)
+            each = max(1, min(100, (link_count - links) // (file_count - len(ids)) - 1))
+            wanted = [[ids[-1]] + random.choices(ids, k=each - 1) for _ in range(size)]
+            wave = [file["id"] for file in pool.map(upload, wanted)]
+            ids += wave + [upload(wave + [ids[-1]])["id"]]
+            links += size * each + size + 1
+
+    first = call(admin, "GET", f"/files/{ids[0]}", label="GET /files/:id")
+    tags = {**first["tags"], "requires": [ids[-1]]}
+    call(admin, "PUT", f"/files/{ids[0]}", {"version": 1, "name": "first", "tags": tags}, label="PUT /files/:id")
+    print(f"stored {len(ids)} files with {links} attachments", flush=True)
+    if file_count == 100_000:
+        upload([], expect=(507,))
+
+    if link_count == 500_000:
+        tags["requires"] *= link_count - links + 2
+        call(admin, "PUT", f"/files/{ids[0]}", {"version": 2, "name": "first", "tags": tags}, (409,), "PUT /files/:id")
+
+    call(admin, "PUT", "/sale", {"company": company, "deals": deals})
+    assert call(admin, "GET", "/sale")["files"]["moving"] == file_count
+    for path in ["/files", "/classification", "/removals/pending"]:
+        assert len(call(admin, "GET", path + "?limit=1000")["items"]) > 0
+
+    has_more = True
+    while has_more:
+        issued = call(admin, "POST", "/manifests")
+        path, has_more = f"/manifests/{issued['number']}", issued["has_more"]
+        files = call(buyer, "GET", path, label="GET /manifests/:number")["files"]
+        content = call(buyer, "GET", f"{path}/files/{files[0]['id']}", label="download")
+        assert hashlib.sha256(content).hexdigest() == files[0]["sha256"]
+        receipts = {"files": [{"id": file["id"], "sha256": file["sha256"]} for file in files]}
+        call(buyer, "POST", path + "/receipts", receipts, label="receipts")
+
+    assert call(admin, "POST", "/removals") == {"removed": file_count, "has_more": False}
+    assert call(admin, "GET", "/files")["items"] == []
+
+
+with tempfile.TemporaryDirectory() as folder:
+    settings = {"PORT": str(port), "DATA": folder, "ADMIN_NAME": "admin", "ADMIN_PASSWORD": "a long password"}
+    server = subprocess.Popen([program], env={**os.environ, **settings}, stdout=subprocess.PIPE)
+    try:
+        server.stdout.readline()
+        hand_over()
+    finally:
+        for label, seconds in slowest.items():
+            print(f"{seconds:7.3f} s  {label}")
+        server.kill()
+        print(f"peak memory: {os.wait4(server.pid, 0)[2].ru_maxrss // 1024} MiB")

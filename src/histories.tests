@@ -1,0 +1,159 @@
+// Plays generated handovers against a buyer who keeps what it downloads and deletes what's
+// withdrawn, and looks for the harm that must never happen.
+import error
+import server/attachments
+import server/saved_state { Tx }
+import ./access { Role }
+import ./classes { Sale }
+import ./clearance
+import ./division
+import ./handover
+import ./samples { Sample, sample_files, sample_tags, state_with }
+import ./state { Document, State }
+import ./tags { FileId, Name, Tags }
+
+type Step =
+  | rewrite(u8)
+  | retag(u8, Sample)
+  | set_deals(lng: Bool, steel: Bool)
+  | issue
+  | fetch(u8)
+  | fetch_all
+  | remove
+
+// `delivered` has the hash of each of the buyer's copies.
+type World {
+  state: State,
+  delivered: Map<FileId, Text> = Map(),
+  removed: Map<FileId, Tags> = Map(),
+}
+
+// Makes a change that has to pass the store's rules.
+fn World.change(edit self, role: Role, make_edit: fn(edit State, Tx) fails error.Error) {
+  before = copy @state
+  var after = copy before, tx = saved_state.fake_tx(role.name, Moment.epoch(), role.rank)
+  make_edit(edit after, tx)
+  saved_state.run_rules(before, after, edit tx)
+  expect tx.broken_rule is none
+  @state = after
+}
+
+fn World.revise(edit self, choice: u8, make_edit: fn(edit Document, [FileId])) {
+  ids = @state.files.all().keys()
+  if ids.is_empty() { return }
+  @change(:admin, (state, _) => {
+    expect state.files.update(ids[Int(choice) % ids.size], file => {
+      file.version += 1
+      make_edit(edit file, ids)
+    })
+  })
+}
+
+// Returns false if there was nothing new.
+fn World.issue(edit self) -> Bool {
+  @change(
+    :admin,
+    (state, tx) => _ = handover.issue_manifest(edit state, tx, 3),
+  ) catch error.Error { status: 409, .. } {
+    return false
+  }
+
+  for ((_, id), entry) in @state.entries.all().under(@state.manifests.size()).to_list() {
+    if entry is :withdrawn { _ = @delivered.swap_remove(id) }
+  }
+
+  true
+}
+
+fn World.fetch(edit self, number: Int, id: FileId) {
+  file = handover.file_to_deliver(@state, number, id) catch error.Error {
+    status: 404 | 409 | 410,
+    ..,
+  } {
+    return
+  }
+
+  expect not needs_secret(@state, id, @state.files.size())
+  @delivered[id] = file.content.sha256
+  @change(:buyer, (state, tx) => handover.confirm(edit state, tx, number, id, file.content.sha256))
+}
+
+fn World.fetch_all(edit self) {
+  for (number, id) in @state.entries.all().keys() { @fetch(number, id) }
+}
+
+fn needs_secret(state: State, id: FileId, rounds: Int) -> Bool {
+  var bundle: List<FileId> = [id]
+  for _ in 0..rounds {
+    for part in copy bundle {
+      for required in division.stored(state, part).tags.requires { bundle.push_unique(required) }
+    }
+  }
+
+  bundle
+    .map(part => division.stored(state, part).tags)
+    .any(tags => tags.confidential and tags.owners.has("sakura"))
+}
+
+// Returns false if nothing was removed.
+fn World.remove(edit self) -> Bool {
+  before = @state.files.all().to_list()
+  @change(:admin, (state, tx) => _ = clearance.remove_ready(edit state, tx, 2))
+  for (id, file) in before {
+    if @state.files.has(id) {
+      expect file.tags.requires.all(required => @state.files.has(required))
+    } else {
+      expect @delivered.get(id) == file.content.sha256 and file.tags.owners == ["hikari"]
+      @removed[id] = file.tags
+    }
+  }
+
+  @state.files.size() < before.size
+}
+
+fn World.play(edit self, step: Step) {
+  match step {
+    :rewrite(choice) =>
+      @revise(choice, (file, _) => file.content = attachments.fake_file("{file.content.sha256}!"))
+    :retag(choice, sample) => @revise(choice, (file, ids) => file.tags = sample_tags(sample, ids))
+    :set_deals(lng, steel) => {
+      var deals = Set<Name>()
+      if lng { deals.add("lng") }
+      if steel { deals.add("steel") }
+      @change(:admin, (state, _) => state.sale = Sale { company: "hikari", deals })
+    }
+    :issue => _ = @issue()
+    :fetch(choice) => {
+      keys = @state.entries.all().reversed().keys()
+      (number, id) = keys.get(Int(choice) % 6) else return
+      @fetch(number, id)
+    }
+    :fetch_all => @fetch_all()
+    :remove => _ = @remove()
+  }
+}
+
+test "no history loses or leaks a file, and every handover can be finished" (
+  samples: List<Sample>,
+  steps: List<Step>,
+) {
+  var world = World { state: state_with(sample_files(samples.first_items(6))) }
+  for step in steps { world.play(step) }
+
+  while world.issue() {}
+  world.fetch_all()
+  while world.remove() {}
+  expect not world.issue()
+  for id, reason in division.all_reasons(world.state) {
+    expect reason.class() is not :moving
+    latest = division.stored(world.state, id).content.sha256
+    expect world.delivered.get(id) == if reason.class() is :shared { some(latest) } else { none }
+  }
+
+  // The buyer has all that a removed document requires, unless that has since come to be held.
+  for _, tags in world.removed {
+    for id in tags.requires {
+      expect world.delivered.has(id) or needs_secret(world.state, id, world.state.files.size())
+    }
+  }
+}

@@ -1,0 +1,122 @@
+// These tests break each rule on purpose. The routes never do, so nothing else would notice if a
+// rule were weakened.
+import ./clearance
+import ./division
+import ./handover
+import ./samples { state_with, tagged }
+
+fn tx_of(role: Role) -> Tx { saved_state.fake_tx(role.name, Moment.epoch(), role.rank) }
+
+// Every file but "secret" is offered in manifest 1, and all of those but "unconfirmed" are
+// confirmed. "old" has been removed. The member of staff works for Sakura.
+fn midway() -> State {
+  var state = state_with(Map.of_pairs<FileId, Tags>([
+    ("annex", tagged(["hikari"])),
+    ("joint", tagged(["hikari", "sakura"], requires: ["annex"])),
+    ("old", tagged(["hikari"])),
+    ("own", tagged(["hikari"], ["lng"])),
+    ("secret", tagged(["hikari", "sakura"], confidential: true)),
+    ("steel", tagged(["hikari"], ["steel"])),
+    ("unconfirmed", tagged(["hikari"])),
+  ]))
+
+  state.companies.insert("sakura", Moment.epoch())
+  state.deals.insert("lng", Moment.epoch())
+  state.employers.insert("staff", "sakura")
+  _ = handover.issue_manifest(edit state, tx_of(:admin), 100)
+  confirm(edit state, "old")
+  expect clearance.remove_ready(edit state, tx_of(:admin), 100).removed == 1
+  for id in ["annex", "joint", "own", "steel"] { confirm(edit state, id) }
+  state
+}
+
+fn confirm(edit state: State, id: FileId) {
+  handover.confirm(edit state, tx_of(:buyer), 1, id, division.stored(state, id).content.sha256)
+}
+
+fn drop(edit state: State, id: FileId) {
+  state.removals.insert(id, state.removals.get("old") else panic("it was removed"))
+  state.files.remove(id)
+}
+
+fn revise(edit state: State, id: FileId, tags: Tags) {
+  expect state.files.update(id, file => file = Document { ..file, tags, version: file.version + 1 })
+}
+
+// Returns the name or the message of the first rule that the edit breaks, or else "".
+fn refusal(role: Role, before: State, make_edit: fn(edit State)) -> Text {
+  var after = copy before, tx = tx_of(role)
+  make_edit(edit after)
+  saved_state.run_rules(before, after, edit tx)
+  if tx.broken_rule is some(broken) { "{broken.text()}" } else { "" }
+}
+
+fn breaks(words: Str, role: Role, make_edit: fn(edit State)) -> Bool {
+  refusal(role, midway(), make_edit).contains(words)
+}
+
+fn is_allowed(role: Role, make_edit: fn(edit State)) -> Bool {
+  refusal(role, midway(), make_edit) == ""
+}
+
+test "removal needs a receipt for the latest version" {
+  expect is_allowed(:admin, state => drop(edit state, "own"))
+  expect breaks("confirmed", :admin, state => drop(edit state, "unconfirmed"))
+  expect breaks("confirmed", :admin, state => drop(edit state, "secret"))
+  expect breaks("confirmed", :admin, state => state.files.remove("own"))
+
+  var edited = midway()
+  revise(edit edited, "own", tagged(["hikari"]))
+  expect refusal(:admin, edited, state => drop(edit state, "own")).contains("confirmed")
+}
+
+test "what the group has a claim on, or needs, stays" {
+  expect breaks("claim", :admin, state => drop(edit state, "joint"))
+  expect breaks("claim", :admin, state => drop(edit state, "steel"))
+  expect breaks("another requires it", :admin, state => drop(edit state, "annex"))
+  expect breaks(
+    "in the store",
+    :admin,
+    state => revise(edit state, "own", tagged(["hikari"], requires: ["old"])),
+  )
+}
+
+test "an edit makes a version, and is by an owner" {
+  expect is_allowed(:staff, state => revise(edit state, "joint", tagged(["sakura"])))
+  expect breaks("own company", :staff, state => revise(edit state, "own", tagged(["sakura"])))
+  expect breaks("own company", :buyer, state => revise(edit state, "own", tagged(["hikari"])))
+  expect breaks(
+    "new version",
+    :admin,
+    state => _ = state.files.update("own", file => file.name = "b"),
+  )
+}
+
+test "a remaining company's confidential file can't be offered" {
+  offer = midway().entries.get((1, "own")) else panic("it was offered")
+  expect is_allowed(:admin, state => state.entries.insert((2, "own"), offer))
+  expect breaks("confidential", :admin, state => state.entries.insert((2, "secret"), offer))
+}
+
+test "only the buyer gives a receipt" {
+  receipt = Receipt { confirmed_by: "buyer", confirmed_at: Moment.epoch() }
+  expect is_allowed(:buyer, state => confirm(edit state, "unconfirmed"))
+  expect breaks("only the buyer", each(:admin, :staff), state => confirm(edit state, "unconfirmed"))
+  expect breaks("only the buyer", :buyer, state => state.receipts.insert((1, "secret"), receipt))
+}
+
+test "records and names never change" {
+  expect breaks("never change", :admin, state => state.manifests.remove(1))
+  expect breaks("never change", :admin, state => state.entries.put((1, "own"), :withdrawn))
+  expect breaks("never change", :admin, state => state.entries.put((1, "secret"), :withdrawn))
+  expect breaks("never change", :buyer, state => state.receipts.remove((1, "own")))
+  expect breaks("never change", :admin, state => state.removals.remove("old"))
+  expect breaks("name stays", :admin, state => state.companies.remove("sakura"))
+  expect breaks("name stays", :admin, state => state.deals.remove("lng"))
+  expect breaks("can't change", :admin, state => state.sale = none)
+}
+
+test "the store has at most 500,000 attachments" {
+  expect is_allowed(:admin, state => state.attachment_count = 500_000)
+  expect breaks("too many", :admin, state => state.attachment_count = 500_001)
+}
