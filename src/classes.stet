@@ -1,6 +1,6 @@
 // Decides which files move, stay, are shared or are disputed.
 import json { Json }
-import ./links { Links }
+import ./links { Links, Trails }
 import ./tags { FileId, Name, Tags }
 
 // The company that leaves the group, and the deals that go with it.
@@ -74,7 +74,16 @@ data Ties {
   owed_with: FileId?,
 }
 
+spec fn Ties.describes(self, file: Holding, sale: Sale) -> Bool {
+  @is_departing() == departs(file, sale)
+    and @is_claimed_by_group() == is_groups_own(file.tags, sale)
+    and @is_group_secret() == is_groups_secret(file.tags, sale)
+    and (@is_departing() or @is_claimed_by_group())
+}
+
 fn Sale.ties(self, file: Holding) -> Ties {
+  claim result.describes(file, self)
+
   tags = file.tags
   Ties {
     has_departing_owner: tags.owners.has(@company),
@@ -96,20 +105,141 @@ fn Ties.is_claimed_by_group(self) -> Bool {
 
 fn Ties.is_group_secret(self) -> Bool { @is_confidential and @remaining_owner is not none }
 
+// The terms of the claims below. They read the tags for themselves, and share nothing with `Ties`.
+spec fn departs(file: Holding, sale: Sale) -> Bool {
+  file.tags.owners.has(sale.company)
+    or (any deal in file.tags.deals { sale.deals.has(deal) })
+    or file.owed_with is not none
+}
+
+spec fn is_groups_own(tags: Tags, sale: Sale) -> Bool {
+  (any owner in tags.owners { owner != sale.company })
+    or any deal in tags.deals { not sale.deals.has(deal) }
+}
+
+spec fn is_groups_secret(tags: Tags, sale: Sale) -> Bool {
+  tags.confidential and any owner in tags.owners { owner != sale.company }
+}
+
+spec fn is_sent(reasons: Map<FileId, Reason>, id: FileId) -> Bool {
+  reasons.get(id) is some(reason) and reason.class() is :moving | :shared
+}
+
+spec fn is_in(class: Class, reasons: Map<FileId, Reason>, id: FileId) -> Bool {
+  reasons.get(id) is some(reason) and reason.class() == class
+}
+
 // Gives each file its reason. `files` has to include everything that they require.
 pub fn classify(files: Map<FileId, Holding>, sale: Sale) -> Map<FileId, Reason> {
+  claim every id: FileId { result.has(id) == files.has(id) }
+
+  // The buyer gets no secret, and gets all that its files require, so none of those leads to a
+  // secret at any depth. A departing file that doesn't go to the buyer is disputed.
+  claim every id, file in files {
+    if is_groups_secret(file.tags, sale) { not is_sent(result, id) }
+  }
+
+  claim every id, file in files {
+    every required in file.tags.requires {
+      if is_sent(result, id) and files.has(required) { is_sent(result, required) }
+    }
+  }
+
+  claim every id, file in files {
+    if departs(file, sale) { is_sent(result, id) or is_in(:disputed, result, id) }
+  }
+
+  // The group loses nothing that it has a claim on, or that a file which doesn't move requires.
+  claim every id, file in files {
+    if is_groups_own(file.tags, sale) { not is_in(:moving, result, id) }
+  }
+
+  claim every id, file in files {
+    every required in file.tags.requires {
+      if is_in(:moving, result, required) { is_in(:moving, result, id) }
+    }
+  }
+
   var ties = Map<FileId, Ties>(), requires = Links()
   for id, file in files {
+    invariant every known, _ in ties { files.has(known) }
+    invariant every known, _ in requires { files.has(known) }
+    invariant every known, held in files {
+      _rest.has(known)
+        or ties.get(known) is some(own)
+          and own.describes(held, sale)
+          and requires.get(known) == held.tags.requires
+    }
+
     ties[id] = sale.ties(file)
     requires[id] = file.tags.requires
   }
 
-  ids = ties.keys()
-  blocked = links.follow(ids.filter(id => ties[id].is_group_secret()), links.reversed(requires))
-  sent = links.follow(ids.filter(id => ties[id].is_departing() and not blocked.has(id)), requires)
+  blocked = blocked_files(ties, requires)
+  sent = sent_files(ties, requires, blocked)
+  reasons_for(ties, blocked, sent, kept_files(ties, requires, blocked))
+}
 
-  // A disputed file stays for now, so it keeps its attachments in the store too.
-  kept = links.follow(ids.filter(id => ties[id].is_claimed_by_group() or blocked.has(id)), requires)
+// The group's secrets, and every file that leads to one.
+fn blocked_files(ties: Map<FileId, Ties>, requires: Links) -> Trails {
+  claim every id, own in ties {
+    if own.is_group_secret() { result.has(id) }
+  }
+
+  claim links.is_closed_backward(result, requires)
+
+  links.follow(ids_where(ties, (_, own) => own.is_group_secret()), links.reversed(requires))
+}
+
+// The departing files that aren't blocked, and all that they require.
+fn sent_files(ties: Map<FileId, Ties>, requires: Links, blocked: Trails) -> Trails {
+  proved require links.is_closed_backward(blocked, requires)
+  claim every id, own in ties {
+    if own.is_departing() and not blocked.has(id) { result.has(id) }
+  }
+
+  claim links.is_closed(result, requires)
+  claim every id, _ in result { not blocked.has(id) }
+
+  starts = ids_where(ties, (id, own) => own.is_departing() and not blocked.has(id))
+  sent = links.follow(starts, requires)
+  prove every id, _ in sent { not blocked.has(id) } by {
+    links.stays_outside(sent, starts, requires, blocked, id)
+  }
+
+  sent
+}
+
+// The files that remain, and all that they require. A disputed file remains for now.
+fn kept_files(ties: Map<FileId, Ties>, requires: Links, blocked: Trails) -> Trails {
+  claim every id, own in ties {
+    if own.is_claimed_by_group() or blocked.has(id) { result.has(id) }
+  }
+
+  claim links.is_closed(result, requires)
+
+  links.follow(ids_where(ties, (id, own) => own.is_claimed_by_group() or blocked.has(id)), requires)
+}
+
+fn ids_where(ties: Map<FileId, Ties>, test: pure fn(FileId, Ties) -> Bool) -> List<FileId> {
+  ties.keys().filter(id => test(id, ties[id]))
+}
+
+spec fn class_from(own: Ties, is_blocked: Bool, is_wanted: Bool, is_kept: Bool) -> Class {
+  if own.is_departing() and is_blocked { return :disputed }
+  if not is_wanted { :staying } else if is_kept { :shared } else { :moving }
+}
+
+fn reasons_for(
+  ties: Map<FileId, Ties>,
+  blocked: Trails,
+  sent: Trails,
+  kept: Trails,
+) -> Map<FileId, Reason> {
+  claim every id, _ in result { ties.has(id) }
+  claim every id, own in ties {
+    is_in(class_from(own, blocked.has(id), sent.has(id), kept.has(id)), result, id)
+  }
 
   var reasons = Map<FileId, Reason>()
   for id, own in ties {
@@ -123,6 +253,9 @@ pub fn classify(files: Map<FileId, Holding>, sale: Sale) -> Map<FileId, Reason> 
 // `secret` is a confidential file of the group's that this one leads to. `sent_with` and
 // `kept_with` are the files that make the buyer and the group need it, which may be this one.
 fn reason_for(own: Ties, secret: FileId?, sent_with: FileId?, kept_with: FileId?) -> Reason {
+  claim result.class()
+    == class_from(own, secret is not none, sent_with is not none, kept_with is not none)
+
   if own.is_departing() and secret is some(secret_id) {
     if own.is_confidential and own.remaining_owner is some(owner) { return :confidential_to(owner) }
     return :requires_confidential(secret_id)

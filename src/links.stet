@@ -4,25 +4,74 @@ import ./tags { FileId }
 // The files that each file leads to.
 pub type Links = Map<FileId, List<FileId>>
 
-// How a file was reached. For a starting file, both fields are that file.
-pub data Trail { start: FileId, previous: FileId }
+// How a file was reached. For a starting file, `start` and `previous` are that file.
+pub data Trail { start: FileId, previous: FileId, steps: Int }
+
+pub type Trails = Map<FileId, Trail>
+
+pub spec fn leads(links: Links, source: FileId, target: FileId) -> Bool {
+  links.get(source) is some(targets) and targets.has(target)
+}
+
+spec fn has_targets_of(trails: Trails, links: Links, source: FileId) -> Bool {
+  if links.get(source) is some(targets) {
+    every target in targets { trails.has(target) }
+  }
+}
+
+pub spec fn is_closed(trails: Trails, links: Links) -> Bool {
+  every source, _ in trails { has_targets_of(trails, links, source) }
+}
+
+pub spec fn are_true(trails: Trails, starts: [FileId], links: Links) -> Bool {
+  every id, trail in trails {
+    starts.has(trail.start)
+      and trail.steps >= 0
+      and (starts.has(id)
+        or leads(links, trail.previous, id)
+          and trails.get(trail.previous) is some(earlier)
+          and earlier.steps < trail.steps)
+  }
+}
+
+spec fn lists_keys(queue: [FileId], trails: Trails) -> Bool {
+  (every id in queue { trails.has(id) }) and every id, _ in trails { queue.has(id) }
+}
 
 // Returns the starting files and all that they lead to, each by a shortest way.
-pub fn follow(starts: [FileId], links: Links) -> Map<FileId, Trail> {
-  var trails = Map<FileId, Trail>(), queue = List<FileId>()
+pub fn follow(starts: [FileId], links: Links) -> Trails {
+  claim every start in starts { result.has(start) }
+  claim is_closed(result, links)
+  claim are_true(result, starts, links)
+
+  var trails = Trails(), queue = List<FileId>()
   for start in starts {
-    trails[start] = Trail { start, previous: start }
+    invariant lists_keys(queue, trails) and are_true(trails, starts, links)
+    invariant every id, _ in trails { starts.has(id) }
+
+    trails[start] = Trail { start, previous: start, steps: 0 }
     queue.push(start)
   }
 
   var done = 0
   while done < queue.size {
+    invariant lists_keys(queue, trails) and are_true(trails, starts, links)
+    invariant 0 <= done <= queue.size
+      and every i in 0..done { has_targets_of(trails, links, queue[i]) }
+
     previous = queue[done]
-    start = trails[previous].start
+    Trail { start, steps, .. } = copy trails[previous]
     if links.get(previous) is some(targets) {
-      for target in targets {
+      for at, target in targets {
+        invariant lists_keys(queue, trails) and are_true(trails, starts, links)
+        invariant done < queue.size
+          and queue[done] == previous
+          and trails.get(previous)?.steps == steps
+        invariant every i in 0..done { has_targets_of(trails, links, queue[i]) }
+        invariant every i in 0..at { trails.has(targets[i]) }
+
         if not trails.has(target) {
-          trails[target] = Trail { start, previous }
+          trails[target] = Trail { start, previous, steps: steps + 1 }
           queue.push(target)
         }
       }
@@ -35,10 +84,46 @@ pub fn follow(starts: [FileId], links: Links) -> Map<FileId, Trail> {
 }
 
 pub fn reversed(links: Links) -> Links {
+  claim every source, targets in links {
+    every target in targets { leads(result, target, source) }
+  }
+
+  claim every target, sources in result {
+    every source in sources { leads(links, source, target) }
+  }
+
   var sources = Links()
   for source, targets in links {
     for target in targets { sources.get_or_insert(target, []).push(source) }
   }
 
   sources
+}
+
+// Whether `trails` has every file that leads to one of its own.
+pub spec fn is_closed_backward(trails: Trails, links: Links) -> Bool {
+  every source, targets in links {
+    every target in targets {
+      if trails.has(target) { trails.has(source) }
+    }
+  }
+}
+
+// A search that starts outside such a set stays outside it.
+pub proof fn stays_outside(
+  trails: Trails,
+  starts: [FileId],
+  links: Links,
+  behind: Trails,
+  id: FileId,
+) {
+  require are_true(trails, starts, links) and trails.has(id)
+  require every start in starts { not behind.has(start) }
+  require is_closed_backward(behind, links)
+  claim not behind.has(id)
+  decreases trails[id].steps
+
+  if not starts.has(id) {
+    stays_outside(trails, starts, links, behind, trails[id].previous)
+  }
 }
