@@ -117,7 +117,7 @@ spec fn is_groups_own(tags: Tags, sale: Sale) -> Bool {
     or any deal in tags.deals { not sale.deals.has(deal) }
 }
 
-spec fn is_groups_secret(tags: Tags, sale: Sale) -> Bool {
+pub spec fn is_groups_secret(tags: Tags, sale: Sale) -> Bool {
   tags.confidential and any owner in tags.owners { owner != sale.company }
 }
 

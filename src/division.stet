@@ -20,6 +20,11 @@ pub fn all_reasons(state: State) -> Map<FileId, Reason> {
 // The same as `all_reasons` gives for this file. A reason depends only on the files that require
 // this one and on all that those require, so a download needn't read the whole store.
 pub fn reason_of(state: State, id: FileId) -> Reason {
+  claim if succeeds and state.files.row(id) is some(file) {
+    state.sale is some(sale)
+      and not (classes.is_groups_secret(file.tags, sale) and result.class().goes_to_buyer)
+  }
+
   users = graph.reachable([id], file => files_requiring(state, file))
   nearby = graph.reachable(users.keys(), file => requires_of(state, file))
   files = Map.of(nearby.keys().sorted(), file => (file, holding(state, file, stored(state, file))))

@@ -67,6 +67,14 @@ fn offer_of(file: Document, class: Class) -> Offer {
 // Returns the file that a manifest offers. It's classified again, since it may have been held or
 // withdrawn after the manifest was issued.
 pub fn file_to_deliver(state: State, number: Int, id: FileId) -> Document {
+  claim if succeeds {
+    state.sale is some(sale) and not classes.is_groups_secret(result.tags, sale)
+  }
+
+  claim if succeeds {
+    state.entries.row((number, id)) is some(:offered(offered)) and offered.version == result.version
+  }
+
   offer = offer_in(state, number, id) else fail error.not_found()
   file = state.files.get(id)
     else fail error.new(410, "That file has been handed over and removed.", code: "removed")
