@@ -26,7 +26,7 @@ test "a manifest offers the moving and shared files, and says nothing of the res
     expect cast.admin.get("/manifests/1").body == manifest.body
     expect cast.buyer.get("/manifests").int_at("items.0.entries") == 2
     expect cast.buyer.get("/manifests/2").status() == 404
-    expect cast.buyer.post("/manifests", "").status() == 403
+    for client in [cast.buyer, cast.hikari] { expect client.post("/manifests", "").status() == 403 }
     expect cast.hikari.get(each("/manifests", "/manifests/1")).status() == 403
   })
 }

@@ -1,0 +1,156 @@
+// Tests of the whole server: races, failures, and who may use which route.
+import tasks
+import server/access_test { Customer }
+import server/request_search
+import server/scenarios { Reply, TestClient, power_loss, start }
+import ./samples { tagged }
+import ./scene {
+  enroll, named, receipts_for, retag_as, sell_hikari, set_up, signed_in, upload_as, with_server,
+}
+
+test "an edit or a new dependent that races with a removal is never lost" with scenarios {
+  with_server(() => {
+    cast = set_up()
+    (edited, needed) =
+      (upload_as(cast.hikari, "owners=hikari"), upload_as(cast.hikari, "owners=hikari"))
+    sell_hikari(cast.admin)
+    cast.take_delivery(cast.next_manifest())
+    replies = simulate(only: [], () => tasks.map_index(3, i => match i {
+      0 => cast.hikari.put("/files/{edited}/content?version=1", "new work", :text)
+      1 => cast.sakura.post(
+        "/files?name=a&owners=sakura&confidential=false&requires={needed}",
+        "",
+        :text,
+      )
+      else => cast.admin.post("/removals", "")
+    }))
+
+    (after_edit, after_need) =
+      (cast.admin.get("/files/{edited}/content"), cast.admin.get("/files/{needed}"))
+    expect (replies[0].status(), after_edit.status()) is (200, 200) | (404, 404)
+    expect after_edit.status() == 404 or after_edit.body == "new work"
+    expect (replies[1].status(), after_need.status()) is (201, 200) | (400, 404)
+    expect replies[2].int_at("removed")
+      == [after_edit, after_need].count(reply => reply.status() == 404)
+  })
+}
+
+test "two administrators who issue at once get one manifest" with scenarios {
+  with_server(() => {
+    cast = set_up()
+    _ = upload_as(cast.hikari, "owners=hikari")
+    sell_hikari(cast.admin)
+    statuses =
+      simulate(only: [], () => tasks.map_index(2, _ => cast.admin.post("/manifests", "").status()))
+    expect statuses.sorted() == [201, 409]
+  })
+}
+
+fn upload_once(client: TestClient) -> Reply {
+  client.with_header("idempotency-key", "k")
+    .post("/files?name=a&owners=hikari&confidential=false", "terms", :text)
+}
+
+test "whatever fails, an acknowledged upload is kept and a retry doesn't store it twice"
+    with scenarios {
+  set_time_limit(5m)
+  with_server(() => {
+    cast = set_up()
+    first = simulate(() => upload_once(cast.hikari))
+    if first.end is :status(201) {
+      expect cast.hikari.get("/files/{first.text_at("id")}/content").body == "terms"
+    }
+
+    id = upload_once(cast.hikari).text_at("id")
+    expect cast.hikari.get("/files/{id}/content").body == "terms"
+    expect cast.hikari.get("/files").int_at("items.size") == 1
+  })
+}
+
+test "whatever fails, a file is either whole or removed with its receipt" with scenarios {
+  set_time_limit(5m)
+  with_server(() => {
+    cast = set_up()
+    id = upload_as(cast.hikari, "owners=hikari", "terms")
+    sell_hikari(cast.admin)
+    receipts = receipts_for([(id, "terms")])
+    simulate(() => {
+      _ = cast.admin.post("/manifests", "")
+      _ = cast.buyer.post("/manifests/1/receipts", receipts)
+      _ = cast.admin.post("/removals", "")
+    })
+
+    if cast.admin.get("/removals").int_at("items.size") == 1 {
+      expect cast.buyer.get("/manifests").int_at("items.0.receipts") == 1
+    } else {
+      expect cast.hikari.get("/files/{id}/content").body == "terms"
+      if cast.buyer.get("/manifests").int_at("items.size") == 0 { _ = cast.next_manifest() }
+      expect cast.buyer.post("/manifests/1/receipts", receipts).status() == 200
+      expect cast.remove_ready() == 1
+    }
+
+    expect cast.admin.post("/deals", named("tin")).status() == 201
+    power_loss()
+    start([])
+    expect cast.admin.get("/files").int_at("items.size") == 0
+    expect cast.buyer.get("/removals").text_at("items.0.id") == id
+  })
+}
+
+fn with_sale(play: fn()) {
+  with_server(() => {
+    admin = signed_in("admin")
+    expect admin.post("/companies", named("hikari")).status() == 201
+    expect admin.post("/deals", named("lng")).status() == 201
+    sell_hikari(admin)
+    play()
+  })
+}
+
+// Everyone shares one store, so a "customer" here is a sister company, and a round of the handover.
+fn set_up_customer(name: Str) -> Customer {
+  admin = signed_in("admin")
+  for register in ["/companies", "/deals"] {
+    expect admin.post(register, named(name)).status() == 201
+  }
+
+  expect enroll(admin, name, "staff", name).status() == 201
+  expect enroll(admin, "{name}-admin", "admin").status() == 201
+  expect enroll(admin, "{name}-buyer", "buyer").status() == 201
+  (staff, buyer) = (signed_in(name), signed_in("{name}-buyer"))
+
+  form = upload_as(staff, "owners={name}&deals={name}")
+  expect staff.put("/files/{form}/content?version=1", "form", :text).status() == 200
+  annexes = List.filled_by(2, _ => upload_as(staff, "owners={name}"))
+  expect retag_as(staff, form, tagged([name], ["lng"], annexes)).status() == 200
+  contract = upload_as(admin, "owners=hikari&requires={form}", "terms")
+
+  // The test may have uploaded files of its own by now, so this confirms just the contract.
+  manifest = "/manifests/{admin.post("/manifests", "").int_at("number")}"
+  expect buyer.get("{manifest}/files/{form}").body == "form"
+  expect buyer.post("{manifest}/receipts", receipts_for([(contract, "terms")])).status() == 200
+  expect admin.post("/removals", "").int_at("removed") == 1
+
+  Customer {
+    people: [admin, staff, buyer],
+    refused: [
+      (staff, "/* except /files/* /deals /companies /login /logout /password /healthz"),
+      (staff, "POST /companies"),
+      (buyer, "/* except /manifests/* /removals /login /logout /password /healthz"),
+      (buyer, "POST /removals"),
+      (admin, "POST /manifests/:number/receipts"),
+    ],
+  }
+}
+
+test "each role is refused the routes that aren't its own" with scenarios {
+  set_time_limit(5m)
+
+  // The same manifest can't be issued twice, so manifests.tests checks who may issue one.
+  access_test.run(with_sale, set_up_customer, [:shared("/*"), :untested("POST /manifests")])
+}
+
+test "no sequence of requests breaks a rule" (seed: request_search.Seed) with scenarios {
+  set_time_limit(5m)
+  request_search.run(with_sale, seed, set_up_customer)
+}
