@@ -11,6 +11,10 @@
 - **Does "requires" reach through other attachments?** Yes, at any depth, and cycles are allowed.
 - **Who settles a dispute?** Nobody can overrule one. It ends when the tags change, as when the
   owner lifts the confidentiality or a redacted copy is attached instead.
+- **Are earlier versions kept?** No. New content replaces the old, and only the latest is handed over.
+- **What does a receipt show?** That one of the buyer's people sent the hash that the manifest lists.
+  The server can't tell whether they stored the file. An administrator can't give a receipt, but does
+  create the buyer's accounts, and so is trusted not to use one.
 - **Can there be a second sale?** No. One store carries out one sale.
 
 ## Rules that must always hold
@@ -23,3 +27,31 @@
 5. Nothing is removed that the group has a claim on, or that a document still in the store needs.
 6. A manifest, a receipt or a record of removal never changes, and only the buyer gives a receipt.
 7. Staff can't change another company's file, or read its confidential ones.
+
+## Other rules
+
+- A company or a deal has to be registered before it's used. Names match exactly, with case and
+  width, have at most 100 characters, and can't be changed or deleted. A file's name has at most 255,
+  and needn't be unique.
+- Staff may read any file that isn't confidential. Another company's confidential file gets 404, but
+  they may require it if they know its id.
+- Staff's own company has to be an owner of what they upload or edit. Only an administrator changes a
+  joint file's owners or confidentiality.
+- An upload has to say whether it's confidential, and an unknown name in its query is refused.
+- A change of name or tags is a new version too, so it needs a new receipt. An edit that names an
+  older version gets 409.
+- There's no way to delete a file but the handover, and a removed file can't be required.
+- A deal that the sale doesn't list stays. The sale's deals can change at any time, though that brings
+  back nothing that was removed. Its company can't change after the first manifest.
+- A disputed file counts as remaining, so its attachments aren't removed, and none is sent for its sake.
+- A removed document's attachments count as departing from then on, so the buyer still gets them.
+- A file that's edited or held after its manifest can't be downloaded from that one (409). Its name
+  and hash stay in the manifest, even if it has become confidential.
+- A receipt for an outdated entry is recorded, but lets nothing be removed. So a file that was
+  withdrawn, or that went from shared to moving, has to be confirmed again.
+- A manifest with nothing new in it is refused (409). When one can't hold everything, withdrawals go
+  first, and an attachment may come in a later one than its document.
+- A moving file isn't removed before the moving files that require it, and a cycle is removed whole.
+- The buyer isn't told a file's owners, deals or reason, and staff can't read manifests.
+- Disabling an account is for good. An administrator can disable any account but their own.
+- There can be 10,000 companies and 100,000 deals, and each person may have 1 TiB of uploads stored.
