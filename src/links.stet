@@ -46,17 +46,16 @@ pub fn follow(starts: [FileId], links: Links) -> Trails {
 
   var trails = Trails(), queue = List<FileId>()
   for start in starts {
-    invariant lists_keys(queue, trails) and are_true(trails, starts, links)
-    invariant every id, _ in trails { starts.has(id) }
-
     trails[start] = Trail { start, previous: start, steps: 0 }
     queue.push(start)
   }
 
   var done = 0
   while done < queue.size {
-    invariant lists_keys(queue, trails) and are_true(trails, starts, links)
-    invariant 0 <= done <= queue.size
+    // The queue has every file that's been reached, and those before `done` have been followed.
+    invariant lists_keys(queue, trails)
+      and are_true(trails, starts, links)
+      and 0 <= done <= queue.size
       and every i in 0..done { has_targets_of(trails, links, queue[i]) }
 
     previous = queue[done]
