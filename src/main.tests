@@ -35,6 +35,27 @@ test "an edit or a new dependent that races with a removal is never lost" with s
   })
 }
 
+// This has a short set-up and two requests, so that the simulation can try many more orders.
+test "a file that's edited as it's removed is kept, or else the edit is refused" with scenarios {
+  with_server(() => {
+    admin = signed_in("admin")
+    expect admin.post("/companies", named("hikari")).status() == 201
+    expect enroll(admin, "buyer", "buyer").status() == 201
+    id = upload_as(admin, "owners=hikari", "terms")
+    expect admin.put("/sale", `{"company":"hikari","deals":[]}`).status() == 200
+    expect admin.post("/manifests", "").status() == 201
+    expect signed_in("buyer").post("/manifests/1/receipts", receipts_for([(id, "terms")])).status()
+      == 200
+
+    renamed = `{"version":1,"name":"b","tags":{"owners":["hikari"],"deals":[],"requires":[],"confidential":false}}`
+    replies = simulate(only: [], () => tasks.map_index(2, i => {
+      if i == 0 { admin.put("/files/{id}", renamed) } else { admin.post("/removals", "") }
+    }))
+
+    expect (replies[0].status(), replies[1].int_at("removed")) is (200, 0) | (404, 1)
+  })
+}
+
 test "two administrators who issue at once get one manifest" with scenarios {
   with_server(() => {
     cast = set_up()
