@@ -88,7 +88,7 @@ A list is `{items, next}`, and takes `?limit=` (up to 1,000) and `?from=NEXT`. A
 The store holds 100,000 files of up to 1 GiB, with 500,000 required attachments in all. A file has up
 to 20 owners, 20 deals and 100 attachments, and a sale has up to 1,000 deals. With that many files,
 each with the longest name and deals, the server took 2 GiB of memory, and a manifest took 2 s, while
-other writes waited. Removing all 100,000 as one cycle took 15 s. `slow/full_store.py tmp/main`
+other writes waited. Removing all 100,000 as one cycle took 18 s. `slow/full_store.py tmp/main`
 measures that.
 
 ## What's proved and what's tested
