@@ -1,4 +1,4 @@
-import ./samples { Sample, hikari_sale, sample_files, tagged }
+import ./samples { Company, Deal, Sample, hikari_sale, sale_of, sample_files, tagged }
 
 fn reasons_of(files: [Tags]) -> List<Reason> {
   var by_id = Map<FileId, Holding>()
@@ -19,6 +19,14 @@ test "a file with no attachments goes by its owners and deals" {
     == [:confidential_to("sakura")]
   expect reasons_of([tagged(["hikari", "sakura"], confidential: true)])
     == [:confidential_to("sakura")]
+}
+
+test "a reason names the owner or the deal that it's about, wherever that's listed" {
+  expect reasons_of([tagged(["hikari", "hikari"], ["solar", "lng"])]) == [:only_departing]
+  expect reasons_of([tagged(["fuji", "sakura"], ["rice", "steel"])]) == [:only_remaining]
+  expect reasons_of([tagged(["hikari", "fuji", "sakura"])]) == [:jointly_owned("fuji")]
+  expect reasons_of([tagged(["fuji"], ["rice", "steel", "solar"])]) == [:in_departing_deal("solar")]
+  expect reasons_of([tagged(["hikari"], ["lng", "solar", "rice"])]) == [:in_staying_deal("rice")]
 }
 
 test "an attachment that the other side needs is shared" {
@@ -46,7 +54,7 @@ test "documents that require each other move together" {
 }
 
 // A slow model, from the words of SPEC.md and NOTES.md.
-data Model { files: Map<FileId, Tags>, owed: Set<FileId> }
+data Model { files: Map<FileId, Tags>, owed: Set<FileId>, sale: Sale }
 
 // The file itself, and all that it requires at any depth.
 fn Model.bundle(self, id: FileId) -> List<FileId> {
@@ -60,16 +68,22 @@ fn Model.bundle(self, id: FileId) -> List<FileId> {
   found
 }
 
+fn Model.remaining_owners(self, id: FileId) -> List<Name> {
+  @files[id].owners.filter(owner => owner != @sale.company)
+}
+
 fn Model.departs(self, id: FileId) -> Bool {
-  @files[id].owners.has("hikari") or @files[id].deals.has("lng") or @owed.has(id)
+  @files[id].owners.has(@sale.company)
+    or @files[id].deals.any(deal => @sale.deals.has(deal))
+    or @owed.has(id)
 }
 
 fn Model.remains(self, id: FileId) -> Bool {
-  @files[id].owners.has("sakura") or @files[id].deals.has("steel")
+  not @remaining_owners(id).is_empty() or @files[id].deals.any(deal => not @sale.deals.has(deal))
 }
 
 fn Model.is_secret(self, id: FileId) -> Bool {
-  @files[id].confidential and @files[id].owners.has("sakura")
+  @files[id].confidential and not @remaining_owners(id).is_empty()
 }
 
 fn Model.is_held(self, id: FileId) -> Bool {
@@ -85,26 +99,29 @@ fn Model.class(self, id: FileId) -> Class {
 
 fn Model.bears_out(self, id: FileId, reason: Reason) -> Bool {
   tags = @files[id]
+  is_owned = tags.owners.has(@sale.company)
   match reason {
     :only_departing => not @remains(id)
     :only_remaining => not @departs(id)
-    :jointly_owned(owner) => owner == "sakura" and tags.owners.size == 2
-    :in_departing_deal(deal) => deal == "lng" and tags.deals.has(deal) and tags.owners == ["sakura"]
-    :in_staying_deal(deal) => deal == "steel" and tags.deals.has(deal) and tags.owners == ["hikari"]
+    :jointly_owned(owner) => is_owned and @remaining_owners(id).has(owner)
+    :in_departing_deal(deal) => @sale.deals.has(deal) and tags.deals.has(deal) and not is_owned
+    :in_staying_deal(deal) =>
+      not @sale.deals.has(deal) and tags.deals.has(deal) and @remaining_owners(id).is_empty()
     :needed_by_departing(other) if other == "removed" => @owed.has(id)
     :needed_by_departing(other) =>
       other != id and @files[other].requires.has(id) and @class(other) is :moving | :shared
     :needed_by_remaining(other) =>
       other != id and @files[other].requires.has(id) and @class(other) is not :moving
-    :confidential_to(owner) => owner == "sakura" and @is_secret(id)
+    :confidential_to(owner) => @remaining_owners(id).has(owner) and @is_secret(id)
     :requires_confidential(other) => other != id and @is_secret(other) and @bundle(id).has(other)
   }
 }
 
-test "every file has the model's class, and a true reason" (samples: List<Sample>, owed: List<u8>) {
+fn expect_models_answers(samples: [Sample], owed: [u8], sale: Sale) {
   model = Model {
     files: sample_files(samples.first_items(12)),
     owed: Set.of(owed.first_items(2).map(n => "{n % 12}")),
+    sale,
   }
 
   files = Map.of(model.files.keys(), id => {
@@ -117,10 +134,21 @@ test "every file has the model's class, and a true reason" (samples: List<Sample
     )
   })
 
-  reasons = classify(files, hikari_sale())
+  reasons = classify(files, sale)
   expect reasons.keys() == model.files.keys()
   for id, reason in reasons {
     expect reason.class() == model.class(id)
     expect model.bears_out(id, reason)
+  }
+}
+
+test "every file has the model's class, and a true reason" (
+  samples: List<Sample>,
+  owed: List<u8>,
+  company: Company,
+  deals: List<Deal>,
+) {
+  for sale in [hikari_sale(), sale_of(company, deals)] {
+    expect_models_answers(samples, owed, sale)
   }
 }

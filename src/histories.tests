@@ -4,18 +4,17 @@ import error
 import server/attachments
 import server/saved_state { Tx }
 import ./access { Role }
-import ./classes { Sale }
 import ./clearance
 import ./division
 import ./handover
-import ./samples { Sample, sample_files, sample_tags, state_with }
+import ./samples { Deal, Sample, sale_of, sample_files, sample_tags, state_with }
 import ./state { Document, State }
-import ./tags { FileId, Name, Tags }
+import ./tags { FileId, Tags }
 
 type Step =
   | rewrite(u8)
   | retag(u8, Sample)
-  | set_deals(lng: Bool, steel: Bool)
+  | set_deals(List<Deal>)
   | issue
   | fetch(u8)
   | fetch_all
@@ -92,7 +91,7 @@ fn needs_secret(state: State, id: FileId, rounds: Int) -> Bool {
 
   bundle
     .map(part => division.stored(state, part).tags)
-    .any(tags => tags.confidential and tags.owners.has("sakura"))
+    .any(tags => tags.confidential and tags.owners.any(owner => owner != "hikari"))
 }
 
 // Returns false if nothing was removed.
@@ -103,7 +102,8 @@ fn World.remove(edit self) -> Bool {
     if @state.files.has(id) {
       expect file.tags.requires.all(required => @state.files.has(required))
     } else {
-      expect @delivered.get(id) == file.content.sha256 and file.tags.owners == ["hikari"]
+      expect @delivered.get(id) == file.content.sha256
+      expect file.tags.owners.all(owner => owner == "hikari")
       @removed[id] = file.tags
     }
   }
@@ -116,12 +116,7 @@ fn World.play(edit self, step: Step) {
     :rewrite(choice) =>
       @revise(choice, (file, _) => file.content = attachments.fake_file("{file.content.sha256}!"))
     :retag(choice, sample) => @revise(choice, (file, ids) => file.tags = sample_tags(sample, ids))
-    :set_deals(lng, steel) => {
-      var deals = Set<Name>()
-      if lng { deals.add("lng") }
-      if steel { deals.add("steel") }
-      @change(:admin, (state, _) => state.sale = Sale { company: "hikari", deals })
-    }
+    :set_deals(deals) => @change(:admin, (state, _) => state.sale = sale_of(:hikari, deals))
     :issue => _ = @issue()
     :fetch(choice) => {
       keys = @state.entries.all().reversed().keys()

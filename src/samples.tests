@@ -1,10 +1,11 @@
-// Small stores for tests. Hikari is being sold with the deal "lng", while Sakura and "steel" stay.
+// Small stores for tests. Hikari is being sold with the deals "lng" and "solar", while Sakura, Fuji
+// and the deals "steel" and "rice" stay.
 import server/attachments
 import ./classes { Sale }
 import ./state { Document, State }
 import ./tags { FileId, Name, Tags }
 
-pub fn hikari_sale() -> Sale { Sale { company: "hikari", deals: Set.of<Name>(["lng"]) } }
+pub fn hikari_sale() -> Sale { sale_of(:hikari, [:lng, :solar]) }
 
 pub fn tagged(
   owners: List<Name>,
@@ -15,10 +16,15 @@ pub fn tagged(
   Tags { owners, deals, requires, confidential }
 }
 
-// A file to generate. The choices are few, so that files often overlap.
-pub type SampleOwners = hikari | hikari_again | sakura | both
-pub type SampleDeals = no_deal | no_deal_again | lng | steel | both
+pub type Company = sakura | fuji | hikari
+pub type Deal = lng | steel | solar | rice
 
+// Only a file that's Hikari's alone can move, so that has a case of its own. The lists come in any
+// order, and may repeat a name.
+pub type SampleOwners = only_hikari | listed(Company, Company?, Company?)
+pub type SampleDeals = no_deal | listed(Deal, Deal?, Deal?)
+
+// A file to generate. The choices are few, so that files often overlap.
 pub data Sample {
   owners: SampleOwners,
   deals: SampleDeals,
@@ -28,21 +34,29 @@ pub data Sample {
 
 // `ids` are the files that it may require.
 pub fn sample_tags(sample: Sample, ids: [FileId]) -> Tags {
-  owners: List<Name> = match sample.owners {
-    :hikari | :hikari_again => ["hikari"]
-    :sakura => ["sakura"]
-    :both => ["sakura", "hikari"]
+  companies: List<Company> = match sample.owners {
+    :only_hikari => [:hikari]
+    :listed(first, second, third) => [some(first), second, third].filter_map(company => company)
   }
 
-  deals: List<Name> = match sample.deals {
-    :no_deal | :no_deal_again => []
-    :lng => ["lng"]
-    :steel => ["steel"]
-    :both => ["steel", "lng"]
+  deals: List<Deal> = match sample.deals {
+    :no_deal => []
+    :listed(first, second, third) => [some(first), second, third].filter_map(deal => deal)
   }
 
   requires = [sample.requires.0, sample.requires.1].filter_map(n => ids[Int(try n) % ids.size])
-  tagged(owners, deals, requires, sample.confidential)
+  tagged(
+    companies.map(company => name_of(company.name)),
+    deals.map(deal => name_of(deal.name)),
+    requires,
+    sample.confidential,
+  )
+}
+
+fn name_of(text: Str) -> Name { text }
+
+pub fn sale_of(company: Company, deals: [Deal]) -> Sale {
+  Sale { company: company.name, deals: Set.of(deals.map(deal => name_of(deal.name))) }
 }
 
 // The files' ids are their positions.
