@@ -7,11 +7,12 @@ import ./access { Role }
 import ./clearance
 import ./division
 import ./handover
-import ./samples { Deal, Sample, sale_of, sample_files, sample_tags, state_with }
+import ./samples { Deal, Sample, new_document, sale_of, sample_files, sample_tags, state_with }
 import ./state { Document, State }
 import ./tags { FileId, Tags }
 
 type Step =
+  | upload(Sample)
   | rewrite(u8)
   | retag(u8, Sample)
   | set_deals(List<Deal>)
@@ -35,6 +36,12 @@ fn World.change(edit self, role: Role, make_edit: fn(edit State, Tx) fails error
   saved_state.run_rules(before, after, edit tx)
   expect tx.broken_rule is none
   @state = after
+}
+
+fn World.upload(edit self, sample: Sample) {
+  id = "{@state.files.size() + @removed.size}"
+  file = new_document(id, sample_tags(sample, @state.files.all().keys()))
+  @change(:admin, (state, _) => state.files.insert(id, file))
 }
 
 fn World.revise(edit self, choice: u8, make_edit: fn(edit Document, [FileId])) {
@@ -113,6 +120,7 @@ fn World.remove(edit self) -> Bool {
 
 fn World.play(edit self, step: Step) {
   match step {
+    :upload(sample) => @upload(sample)
     :rewrite(choice) =>
       @revise(choice, (file, _) => file.content = attachments.fake_file("{file.content.sha256}!"))
     :retag(choice, sample) => @revise(choice, (file, ids) => file.tags = sample_tags(sample, ids))

@@ -128,3 +128,21 @@ test "receipts come from the buyer, match the hashes, and are saved all or none"
     expect cast.buyer.get("/manifests/1").json_at("files.0.receipt") == first
   })
 }
+
+test "a file that's uploaded after the first removal is handed over too" with scenarios {
+  with_server(() => {
+    cast = set_up()
+    form = upload_as(cast.sakura, "owners=sakura")
+    _ = upload_as(cast.hikari, "owners=hikari")
+    sell_hikari(cast.admin)
+    cast.take_delivery(cast.next_manifest())
+    expect cast.remove_ready() == 1
+
+    late = upload_as(cast.hikari, "owners=hikari&requires={form}")
+    expect cast.remove_ready() == 0
+    second = cast.next_manifest()
+    expect second.text_at("files.0.id") == form and second.text_at("files.1.id") == late
+    cast.take_delivery(second)
+    expect cast.remove_ready() == 1 and cast.sakura.get("/files/{form}").status() == 200
+  })
+}

@@ -44,7 +44,8 @@ pub fn sample_tags(sample: Sample, ids: [FileId]) -> Tags {
     :listed(first, second, third) => [some(first), second, third].filter_map(deal => deal)
   }
 
-  requires = [sample.requires.0, sample.requires.1].filter_map(n => ids[Int(try n) % ids.size])
+  requires =
+    [sample.requires.0, sample.requires.1].filter_map(n => ids.get(Int(try n) % max(ids.size, 1)))
   tagged(
     companies.map(company => name_of(company.name)),
     deals.map(deal => name_of(deal.name)),
@@ -65,20 +66,19 @@ pub fn sample_files(samples: [Sample]) -> Map<FileId, Tags> {
   Map.of_pairs(List.filled_by(samples.size, at => (ids[at], sample_tags(samples[at], ids))))
 }
 
+pub fn new_document(id: FileId, tags: Tags) -> Document {
+  Document {
+    name: "doc.txt",
+    tags,
+    content: attachments.fake_file(id),
+    version: 1,
+    changed_by: "ann",
+    changed_at: Moment.epoch(),
+  }
+}
+
 pub fn state_with(files: Map<FileId, Tags>) -> State {
   var state = State { sale: hikari_sale() }
-  for id, tags in files {
-    file = Document {
-      name: "doc.txt",
-      tags,
-      content: attachments.fake_file(id),
-      version: 1,
-      changed_by: "ann",
-      changed_at: Moment.epoch(),
-    }
-
-    state.files.insert(id, file)
-  }
-
+  for id, tags in files { state.files.insert(id, new_document(id, tags)) }
   state
 }
