@@ -54,9 +54,9 @@ pub fn Reason.explanation(self) -> Text {
     :in_staying_deal(deal) =>
       "The departing company owns it, but it's in the deal {deal}, which stays."
     :needed_by_departing(id) =>
-      "A remaining company owns it, but the departing file {id} requires it."
+      "A remaining company owns it, but it's required by {id}, which the buyer gets."
     :needed_by_remaining(id) =>
-      "The departing company owns it, but the remaining file {id} requires it."
+      "The departing company owns it, but it's required by {id}, which the group keeps."
     :confidential_to(company) =>
       "It would depart, but it's confidential to {company}, which remains."
     :requires_confidential(id) =>

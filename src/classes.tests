@@ -53,6 +53,52 @@ test "documents that require each other move together" {
     == [:only_departing, :only_departing]
 }
 
+fn explanations_of(files: [Tags]) -> List<Text> {
+  reasons_of(files).map(reason => reason.explanation())
+}
+
+test "an explanation says which owner or deal decides the class" {
+  files = [
+    tagged(["hikari"], ["solar"]),
+    tagged(["fuji"], ["rice"]),
+    tagged(["hikari", "fuji"]),
+    tagged(["sakura"], ["steel", "solar"]),
+    tagged(["hikari"], ["lng", "rice"]),
+    tagged(["hikari", "fuji"], confidential: true),
+  ]
+
+  expect explanations_of(files) == [
+    "Only the departing company owns it, and nothing that remains needs it.",
+    "Only remaining companies own it, and nothing that goes to the buyer needs it.",
+    "The departing company owns it with fuji, which remains.",
+    "A remaining company owns it, but it's in the departing deal solar.",
+    "The departing company owns it, but it's in the deal rice, which stays.",
+    "It would depart, but it's confidential to fuji, which remains.",
+  ]
+}
+
+test "an explanation doesn't call a remaining company's attachment departing" {
+  files = [
+    tagged(["hikari"], requires: ["1"]),
+    tagged(["sakura"], requires: ["2"]),
+    tagged(["sakura"]),
+  ]
+  expect explanations_of(files)[2]
+    == "A remaining company owns it, but it's required by 1, which the buyer gets."
+}
+
+test "an explanation doesn't call the departing company's disputed document remaining" {
+  files = [
+    tagged(["hikari"], requires: ["1", "2"]),
+    tagged(["hikari"]),
+    tagged(["sakura"], confidential: true),
+  ]
+  expect explanations_of(files)[..2] == [
+    "It would depart, but it requires 2, a remaining company's confidential file.",
+    "The departing company owns it, but it's required by 0, which the group keeps.",
+  ]
+}
+
 // A slow model, from the words of SPEC.md and NOTES.md.
 data Model { files: Map<FileId, Tags>, owed: Set<FileId>, sale: Sale }
 
@@ -66,6 +112,11 @@ fn Model.bundle(self, id: FileId) -> List<FileId> {
   }
 
   found
+}
+
+// The file itself, and all that require it at any depth.
+fn Model.users(self, id: FileId) -> List<FileId> {
+  @files.keys().filter(other => @bundle(other).has(id))
 }
 
 fn Model.remaining_owners(self, id: FileId) -> List<Name> {
@@ -92,26 +143,31 @@ fn Model.is_held(self, id: FileId) -> Bool {
 
 fn Model.class(self, id: FileId) -> Class {
   if @is_held(id) { return :disputed }
-  users = @files.keys().filter(other => @bundle(other).has(id))
+  users = @users(id)
   if not users.any(user => @departs(user) and not @is_held(user)) { return :staying }
   if users.any(user => @remains(user) or @is_held(user)) { :shared } else { :moving }
 }
 
+// Whether all that the reason's explanation says is true.
 fn Model.bears_out(self, id: FileId, reason: Reason) -> Bool {
   tags = @files[id]
   is_owned = tags.owners.has(@sale.company)
   match reason {
-    :only_departing => not @remains(id)
-    :only_remaining => not @departs(id)
+    :only_departing =>
+      is_owned and not @remains(id) and @users(id).all(user => @class(user) is :moving)
+    :only_remaining =>
+      not @departs(id) and @users(id).all(user => @class(user) is :staying | :disputed)
     :jointly_owned(owner) => is_owned and @remaining_owners(id).has(owner)
     :in_departing_deal(deal) => @sale.deals.has(deal) and tags.deals.has(deal) and not is_owned
     :in_staying_deal(deal) =>
       not @sale.deals.has(deal) and tags.deals.has(deal) and @remaining_owners(id).is_empty()
-    :needed_by_departing(other) if other == "removed" => @owed.has(id)
-    :needed_by_departing(other) =>
-      other != id and @files[other].requires.has(id) and @class(other) is :moving | :shared
+    :needed_by_departing(other) if other == "removed" => not is_owned and @owed.has(id)
+    :needed_by_departing(other) => not is_owned
+      and other != id
+      and @files[other].requires.has(id)
+      and @class(other) is :moving | :shared
     :needed_by_remaining(other) =>
-      other != id and @files[other].requires.has(id) and @class(other) is not :moving
+      is_owned and other != id and @files[other].requires.has(id) and @class(other) is not :moving
     :confidential_to(owner) => @remaining_owners(id).has(owner) and @is_secret(id)
     :requires_confidential(other) => other != id and @is_secret(other) and @bundle(id).has(other)
   }
