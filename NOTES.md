@@ -22,7 +22,8 @@
 1. Every file is in exactly one class, with a reason that's true.
 2. The buyer never gets a confidential file that a remaining company owns, and a departing document
    that requires one is held as disputed.
-3. A document goes to the buyer with everything that it requires.
+3. A document goes to the buyer with everything that it requires. It isn't removed until the buyer has
+   confirmed the latest version of all of that.
 4. Nothing is removed until the buyer has confirmed its latest version.
 5. Nothing is removed that the group has a claim on, or that a document still in the store needs.
 6. A manifest, a receipt or a record of removal never changes, and only the buyer gives a receipt.

@@ -7,7 +7,8 @@ its group, and then carries out a verified handover.
 2. An administrator names the departing company and its deals, and every file gets a class.
 3. The administrator issues manifests as work goes on. The buyer downloads the files, and confirms
    each by its SHA-256.
-4. The administrator removes the moving files that are confirmed and that nothing needs.
+4. The administrator removes the moving files that are confirmed, with all that they require, and that
+   nothing needs.
 
 A file is *departing* if the departing company owns it or it's in a departing deal.
 

@@ -79,7 +79,7 @@ fn World.fetch(edit self, number: Int, id: FileId) {
     return
   }
 
-  expect not needs_secret(@state, id, @state.files.size())
+  expect not needs_secret(@state, id)
   @delivered[id] = file.content.sha256
   @change(:buyer, (state, tx) => handover.confirm(edit state, tx, number, id, file.content.sha256))
 }
@@ -88,34 +88,43 @@ fn World.fetch_all(edit self) {
   for (number, id) in @state.entries.all().keys() { @fetch(number, id) }
 }
 
-fn needs_secret(state: State, id: FileId, rounds: Int) -> Bool {
+// The file itself, and all that it requires at any depth.
+fn bundle_of(state: State, id: FileId) -> List<FileId> {
   var bundle: List<FileId> = [id]
-  for _ in 0..rounds {
+  for _ in 0..state.files.size() {
     for part in copy bundle {
       for required in division.stored(state, part).tags.requires { bundle.push_unique(required) }
     }
   }
 
   bundle
+}
+
+fn needs_secret(state: State, id: FileId) -> Bool {
+  bundle_of(state, id)
     .map(part => division.stored(state, part).tags)
     .any(tags => tags.confidential and tags.owners.any(owner => owner != "hikari"))
 }
 
 // Returns false if nothing was removed.
 fn World.remove(edit self) -> Bool {
-  before = @state.files.all().to_list()
+  before = copy @state
   @change(:admin, (state, tx) => _ = clearance.remove_ready(edit state, tx, 2))
-  for (id, file) in before {
+  for (id, file) in before.files.all().to_list() {
     if @state.files.has(id) {
       expect file.tags.requires.all(required => @state.files.has(required))
-    } else {
-      expect @delivered.get(id) == file.content.sha256
-      expect file.tags.owners.all(owner => owner == "hikari")
-      @removed[id] = file.tags
+      continue
     }
+
+    expect file.tags.owners.all(owner => owner == "hikari")
+    for part in bundle_of(before, id) {
+      expect @delivered.get(part) == division.stored(before, part).content.sha256
+    }
+
+    @removed[id] = file.tags
   }
 
-  @state.files.size() < before.size
+  @state.files.size() < before.files.size()
 }
 
 fn World.play(edit self, step: Step) {
@@ -156,7 +165,7 @@ test "no history loses or leaks a file, and every handover can be finished" (
   // The buyer has all that a removed document requires, unless that has since come to be held.
   for _, tags in world.removed {
     for id in tags.requires {
-      expect world.delivered.has(id) or needs_secret(world.state, id, world.state.files.size())
+      expect world.delivered.has(id) or needs_secret(world.state, id)
     }
   }
 }

@@ -146,10 +146,13 @@ fn set_up_customer(name: Str) -> Customer {
   expect retag_as(staff, form, tagged([name], ["lng"], annexes)).status() == 200
   contract = upload_as(admin, "owners=hikari&requires={form}", "terms")
 
-  // The test may have uploaded files of its own by now, so this confirms just the contract.
+  // The test may have uploaded files of its own by now, so this confirms just the contract and
+  // what it requires.
   manifest = "/manifests/{admin.post("/manifests", "").int_at("number")}"
   expect buyer.get("{manifest}/files/{form}").body == "form"
-  expect buyer.post("{manifest}/receipts", receipts_for([(contract, "terms")])).status() == 200
+  received =
+    receipts_for([(contract, "terms"), (form, "form"), (annexes[0], "text"), (annexes[1], "text")])
+  expect buyer.post("{manifest}/receipts", received).status() == 200
   expect admin.post("/removals", "").int_at("removed") == 1
 
   Customer {

@@ -25,9 +25,9 @@ data Pending is Json { id: FileId, name: Text, progress: Progress }
 
 fn list_pending(_: Admin, request: Request, wanted: Wanted) -> Page<Pending> {
   database.read(request, state => {
-    moving = clearance.progress_of_moving(state)
+    survey = clearance.Survey(state)
     paging.page_of(state.files.all().page(wanted.from, wanted.limit, (id, file) => {
-      Pending { id, name: file.name, progress: try moving.get(id) }
+      Pending { id, name: file.name, progress: try survey.progress(state, id) }
     }))
   })
 }

@@ -92,15 +92,57 @@ test "a file that was withdrawn has to be confirmed again" with scenarios {
   })
 }
 
+test "a document stays until the buyer has the latest of all that it requires" with scenarios {
+  with_server(() => {
+    cast = set_up()
+    rates = upload_as(cast.sakura, "owners=sakura", "rates")
+    annex = upload_as(cast.admin, "owners={each("sakura", "hikari")}&requires={rates}", "annex")
+    contract = upload_as(cast.hikari, "owners=hikari&requires={annex}", "terms")
+    sell_hikari(cast.admin)
+    manifest = cast.next_manifest()
+    for received in [receipts_for([(contract, "terms")]), receipts_for([(annex, "annex")])] {
+      expect cast.buyer.post("/manifests/1/receipts", received).status() == 200
+      expect cast.remove_ready() == 0
+    }
+
+    expect cast.admin.get("/removals/pending").text_at("items.0.progress.awaiting_attachment")
+      == rates
+    cast.take_delivery(manifest)
+    expect cast.sakura.put("/files/{rates}/content?version=1", "new rates", :text).status() == 200
+    expect cast.remove_ready() == 0
+
+    cast.take_delivery(cast.next_manifest())
+    _ = cast.remove_ready()
+    expect cast.admin.get("/files/{contract}").status() == 404
+  })
+}
+
+test "a confirmed document is still held if its annex turns confidential before delivery"
+    with scenarios {
+  with_server(() => {
+    cast = set_up()
+    annex = upload_as(cast.sakura, "owners=sakura")
+    contract = upload_as(cast.hikari, "owners=hikari&requires={annex}", "terms")
+    sell_hikari(cast.admin)
+    _ = cast.next_manifest()
+    expect cast.buyer.post("/manifests/1/receipts", receipts_for([(contract, "terms")])).status()
+      == 200
+    expect cast.remove_ready() == 0
+
+    expect retag_as(cast.sakura, annex, tagged(["sakura"], confidential: true)).status() == 200
+    expect cast.admin.get("/files/{contract}/classification").text_at("class") == "disputed"
+    expect cast.next_manifest().json_at("withdrawn") == json.encode([annex, contract])
+    expect cast.remove_ready() == 0
+  })
+}
+
 test "the buyer is still owed the attachments of a document that has been removed" with scenarios {
   with_server(() => {
     cast = set_up()
     form = upload_as(cast.sakura, "owners=sakura", "form")
     contract = upload_as(cast.hikari, "owners=hikari&requires={form}", "terms")
     sell_hikari(cast.admin)
-    _ = cast.next_manifest()
-    expect cast.buyer.post("/manifests/1/receipts", receipts_for([(contract, "terms")])).status()
-      == 200
+    cast.take_delivery(cast.next_manifest())
     expect cast.remove_ready() == 1
 
     expect cast.admin.get("/files/{form}/classification").text_at("reason.needed_by_departing")

@@ -186,6 +186,22 @@ pub State is saved_state.Stored {
       removed_with_receipt,
     )
 
+    // An attachment that goes in the same change is covered by the rule above.
+    attachments_confirmed = files.all_changes(
+      before.files,
+      (_, old_file, new_file) => match (old_file, new_file) {
+        (some(file), none) => file.tags.requires.all(id => match files.get(id) {
+          some(attachment) => before.has_receipt_for(id, attachment)
+          none => true
+        })
+        else => true
+      },
+    )
+    tx.guard_rule(
+      "a document isn't removed until the buyer has its attachments",
+      attachments_confirmed,
+    )
+
     group_keeps_its_own = files.all_changes(
       before.files,
       (_, old_file, new_file) => match (old_file, new_file) {

@@ -12,6 +12,7 @@ fn tx_of(role: Role) -> Tx { saved_state.fake_tx(role.name, Moment.epoch(), role
 fn midway() -> State {
   var state = state_with(Map.of_pairs<FileId, Tags>([
     ("annex", tagged(["hikari"])),
+    ("cover", tagged(["hikari"], requires: ["unconfirmed"])),
     ("joint", tagged(["hikari", "sakura"], requires: ["annex"])),
     ("old", tagged(["hikari"])),
     ("own", tagged(["hikari"], ["lng"])),
@@ -26,7 +27,7 @@ fn midway() -> State {
   _ = handover.issue_manifest(edit state, tx_of(:admin), 100)
   confirm(edit state, "old")
   expect clearance.remove_ready(edit state, tx_of(:admin), 100).removed == 1
-  for id in ["annex", "joint", "own", "steel"] { confirm(edit state, id) }
+  for id in ["annex", "cover", "joint", "own", "steel"] { confirm(edit state, id) }
   state
 }
 
@@ -68,6 +69,10 @@ test "removal needs a receipt for the latest version" {
   var edited = midway()
   revise(edit edited, "own", tagged(["hikari"]))
   expect refusal(:admin, edited, state => drop(edit state, "own")).contains("confirmed")
+}
+
+test "removal needs a receipt for each attachment too" {
+  expect breaks("has its attachments", :admin, state => drop(edit state, "cover"))
 }
 
 test "what the group has a claim on, or needs, stays" {
