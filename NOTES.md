@@ -2,6 +2,10 @@
 
 ## Open questions about the spec
 
+- **What if an attachment turns confidential after its document has been removed?** The document can't
+  be taken back, so the buyer keeps the copy of the attachment that it has. The attachment is disputed
+  and can't be downloaded any more, but no manifest withdraws it, even if the buyer has fetched a later
+  version since the removal. A file that only such a later version requires can still be withdrawn.
 - **What if a file's owners and its deals point different ways?** It's shared. A remaining company's
   file in a departing deal is copied to the buyer, and a departing company's file in a deal that
   stays is kept. Only a file that the group has no claim on moves.
@@ -23,7 +27,7 @@
 2. The buyer never gets a confidential file that a remaining company owns, and a departing document
    that requires one is held as disputed.
 3. A document goes to the buyer with everything that it requires. It isn't removed until the buyer has
-   confirmed the latest version of all of that.
+   confirmed the latest version of all of that, and none of that is withdrawn afterward.
 4. Nothing is removed until the buyer has confirmed its latest version.
 5. Nothing is removed that the group has a claim on, or that a document still in the store needs.
 6. A manifest, a receipt or a record of removal never changes, and only the buyer gives a receipt.
@@ -45,7 +49,8 @@
 - A deal that the sale doesn't list stays. The sale's deals can change at any time, though that brings
   back nothing that was removed. Its company can't change after the first manifest.
 - A disputed file counts as remaining, so its attachments aren't removed, and none is sent for its sake.
-- A removed document's attachments count as departing from then on, so the buyer still gets them.
+- All that a document required when it was removed, at any depth, counts as departing from then on, so
+  the buyer is offered its later versions.
 - A file that's edited or held after its manifest can't be downloaded from that one (409). Its name
   and hash stay in the manifest, even if it has become confidential.
 - A receipt for an outdated entry is recorded, but lets nothing be removed. So a file that was

@@ -72,6 +72,7 @@ pub fn remove_ready(edit state: State, tx: Tx, limit: Int) -> Cleared {
   ready = survey.reasons.keys().filter(id => survey.progress(state, id) is some(:ready))
   batch = next_batch(ready, survey.requires, limit)
   remove_all(edit state, tx, batch)
+  record_owed(edit state, links.follow(batch, survey.requires))
   Cleared { removed: batch.size, has_more: batch.size < ready.size }
 }
 
@@ -93,21 +94,21 @@ fn next_batch(ready: [FileId], requires: Links, limit: Int) -> List<FileId> {
 }
 
 fn remove_all(edit state: State, tx: Tx, batch: [FileId]) {
-  var attachments = List<(FileId, Attachments)>()
   for id in batch {
-    attachments.push((id, division.requires_of(state, id)))
     manifest = state.offered_in.get(id) else panic("a file that's ready has been offered")
     state.removals.insert(id, Removal { manifest, removed_by: tx.user_id, removed_at: tx.now })
     state.offered_in.remove(id)
     state.owed_with.remove(id)
     state.files.remove(id)
   }
+}
 
-  for (id, requires) in attachments {
-    for required in requires {
-      if state.files.has(required) and not state.owed_with.has(required) {
-        state.owed_with.insert(required, id)
-      }
+// `parts` has all that the removed documents required, at any depth, so that retagging one of them
+// can't take another back from the buyer.
+fn record_owed(edit state: State, parts: Trails) {
+  for id, trail in parts {
+    if state.files.has(id) and not state.owed_with.has(id) {
+      state.owed_with.insert(id, trail.start)
     }
   }
 }

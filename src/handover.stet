@@ -29,14 +29,15 @@ pub fn issue_manifest(edit state: State, tx: Tx, limit: Int) -> Int {
   number
 }
 
-// The files that the manifests so far are wrong or silent about. Withdrawals come first.
+// The files that the manifests so far are wrong or silent about. Withdrawals come first. A removed
+// document can't be taken back, so what it required is never withdrawn.
 fn due_entries(state: State) -> List<(FileId, Class)> {
   var withdrawals = List<(FileId, Class)>(), offers = List<(FileId, Class)>()
   for id, reason in division.all_reasons(state) {
     class = reason.class()
     if class.goes_to_buyer {
       if current_offer(state, id, class) is none { offers.push((id, class)) }
-    } else if state.offered_in.has(id) {
+    } else if state.offered_in.has(id) and not state.owed_with.has(id) {
       withdrawals.push((id, class))
     }
   }

@@ -7,7 +7,9 @@ import ./access { Role }
 import ./clearance
 import ./division
 import ./handover
-import ./samples { Deal, Sample, new_document, sale_of, sample_files, sample_tags, state_with }
+import ./samples {
+  Deal, Sample, new_document, sale_of, sample_files, sample_tags, state_with, tagged,
+}
 import ./state { Document, State }
 import ./tags { FileId, Tags }
 
@@ -21,11 +23,12 @@ type Step =
   | fetch_all
   | remove
 
-// `delivered` has the hash of each of the buyer's copies.
+// `delivered` has the hash of each of the buyer's copies, and `removed` has the bundle that each
+// removed document left with.
 type World {
   state: State,
   delivered: Map<FileId, Text> = Map(),
-  removed: Map<FileId, Tags> = Map(),
+  removed: Map<FileId, List<FileId>> = Map(),
 }
 
 // Makes a change that has to pass the store's rules.
@@ -68,6 +71,7 @@ fn World.issue(edit self) -> Bool {
     if entry is :withdrawn { _ = @delivered.swap_remove(id) }
   }
 
+  for _, bundle in @removed { expect bundle.all(part => @delivered.has(part)) }
   true
 }
 
@@ -117,11 +121,10 @@ fn World.remove(edit self) -> Bool {
     }
 
     expect file.tags.owners.all(owner => owner == "hikari")
-    for part in bundle_of(before, id) {
+    @removed[id] = bundle_of(before, id)
+    for part in @removed[id] {
       expect @delivered.get(part) == division.stored(before, part).content.sha256
     }
-
-    @removed[id] = file.tags
   }
 
   @state.files.size() < before.files.size()
@@ -145,11 +148,8 @@ fn World.play(edit self, step: Step) {
   }
 }
 
-test "no history loses or leaks a file, and every handover can be finished" (
-  samples: List<Sample>,
-  steps: List<Step>,
-) {
-  var world = World { state: state_with(sample_files(samples.first_items(6))) }
+fn play_to_the_end(files: Map<FileId, Tags>, steps: [Step]) {
+  var world = World { state: state_with(files) }
   for step in steps { world.play(step) }
 
   while world.issue() {}
@@ -157,15 +157,32 @@ test "no history loses or leaks a file, and every handover can be finished" (
   while world.remove() {}
   expect not world.issue()
   for id, reason in division.all_reasons(world.state) {
+    file = division.stored(world.state, id)
     expect reason.class() is not :moving
-    latest = division.stored(world.state, id).content.sha256
-    expect world.delivered.get(id) == if reason.class() is :shared { some(latest) } else { none }
-  }
-
-  // The buyer has all that a removed document requires, unless that has since come to be held.
-  for _, tags in world.removed {
-    for id in tags.requires {
-      expect world.delivered.has(id) or needs_secret(world.state, id)
+    if reason.class() is :shared {
+      expect world.delivered.get(id) == file.content.sha256
+      expect file.tags.requires.all(required => world.delivered.has(required))
+    } else {
+      expect world.delivered.has(id) == world.removed.any((_, bundle) => bundle.has(id))
     }
   }
+}
+
+test "no history loses or leaks a file, and every handover can be finished" (
+  samples: List<Sample>,
+  steps: List<Step>,
+) {
+  play_to_the_end(sample_files(samples.first_items(6)), steps)
+}
+
+// A drawn history seldom removes a document whose attachments stay, so these start from there.
+test "whatever follows a removal, the buyer keeps what the document required" (steps: List<Step>) {
+  chain = Map.of_pairs<FileId, Tags>([
+    ("0", tagged(["hikari"], requires: ["1"])),
+    ("1", tagged(["sakura"], requires: ["2"])),
+    ("2", tagged(["fuji"])),
+  ])
+
+  opening: List<Step> = [:issue, :fetch_all, :remove]
+  play_to_the_end(chain, opening + steps)
 }

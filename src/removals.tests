@@ -153,5 +153,8 @@ test "the buyer is still owed the attachments of a document that has been remove
     expect retag_as(cast.sakura, form, tagged(["sakura"], confidential: true)).status() == 200
     expect cast.admin.get("/files/{form}/classification").text_at("class") == "disputed"
     expect cast.buyer.get("/manifests/1/files/{form}").status() == 409
+
+    // The confidential version isn't offered, and the one that the buyer has isn't withdrawn.
+    expect cast.admin.post("/manifests", "").text_at("error") == "nothing_new"
   })
 }

@@ -74,7 +74,7 @@ pub type State {
   // Under the keys of their entries.
   pub receipts: store.Table<(Int, FileId), Receipt> = store.Table(),
   pub removals: store.Table<FileId, Removal> = store.Table(),
-  // For each file that a removed document required, one such document.
+  // For each file that a removed document required at any depth, one such document.
   pub owed_with: store.Table<FileId, FileId> = store.Table(),
 }
 
@@ -115,7 +115,7 @@ pub State is saved_state.Stored {
       offered_in: _,
       receipts,
       removals,
-      owed_with: _,
+      owed_with,
     } = after
 
     names_stay = companies.all_old_rows(before.companies, _ => false)
@@ -186,22 +186,6 @@ pub State is saved_state.Stored {
       removed_with_receipt,
     )
 
-    // An attachment that goes in the same change is covered by the rule above.
-    attachments_confirmed = files.all_changes(
-      before.files,
-      (_, old_file, new_file) => match (old_file, new_file) {
-        (some(file), none) => file.tags.requires.all(id => match files.get(id) {
-          some(attachment) => before.has_receipt_for(id, attachment)
-          none => true
-        })
-        else => true
-      },
-    )
-    tx.guard_rule(
-      "a document isn't removed until the buyer has its attachments",
-      attachments_confirmed,
-    )
-
     group_keeps_its_own = files.all_changes(
       before.files,
       (_, old_file, new_file) => match (old_file, new_file) {
@@ -218,6 +202,32 @@ pub State is saved_state.Stored {
     })
 
     tx.guard_rule("a file isn't removed while another requires it", nothing_needs_it)
+
+    // An attachment that goes in the same change is covered by the rule above.
+    attachments_confirmed = files.all_changes(
+      before.files,
+      (_, old_file, new_file) => match (old_file, new_file) {
+        (some(file), none) => file.tags.requires.all(id => match files.get(id) {
+          some(attachment) => before.has_receipt_for(id, attachment) and owed_with.has(id)
+          none => true
+        })
+        else => true
+      },
+    )
+    tx.guard_rule(
+      "a document isn't removed until the buyer has its attachments",
+      attachments_confirmed,
+    )
+
+    buyer_keeps_attachments = owed_with.all_changes(
+      before.owed_with,
+      (id, _, _) => owed_with.has(id) or not files.has(id),
+    )
+      and entries.all_changes(before.entries, ((_, id), _, new_entry) => {
+        new_entry is not some(:withdrawn) or not owed_with.has(id)
+      })
+
+    tx.guard_rule("what a removed document required isn't withdrawn", buyer_keeps_attachments)
 
     records_stay = manifests.all_old_rows(before.manifests, _ => false)
       and receipts.all_old_rows(before.receipts, _ => false)

@@ -75,6 +75,21 @@ test "removal needs a receipt for each attachment too" {
   expect breaks("has its attachments", :admin, state => drop(edit state, "cover"))
 }
 
+test "a removed document's attachments stay with the buyer" {
+  var confirmed = midway()
+  confirm(edit confirmed, "unconfirmed")
+  expect refusal(:admin, confirmed, state => drop(edit state, "cover"))
+    .contains("has its attachments")
+
+  confirmed.owed_with.insert("unconfirmed", "cover")
+  expect refusal(:admin, confirmed, state => drop(edit state, "cover")) == ""
+  expect refusal(:admin, confirmed, state => state.entries.insert((2, "own"), :withdrawn)) == ""
+  expect refusal(:admin, confirmed, state => state.entries.insert((2, "unconfirmed"), :withdrawn))
+    .contains("isn't withdrawn")
+  expect refusal(:admin, confirmed, state => state.owed_with.remove("unconfirmed"))
+    .contains("isn't withdrawn")
+}
+
 test "what the group has a claim on, or needs, stays" {
   expect breaks("claim", :admin, state => drop(edit state, "joint"))
   expect breaks("claim", :admin, state => drop(edit state, "steel"))
