@@ -31,7 +31,8 @@
 4. Nothing is removed until the buyer has confirmed its latest version.
 5. Nothing is removed that the group has a claim on, or that a document still in the store needs.
 6. A manifest, a receipt or a record of removal never changes, and only the buyer gives a receipt.
-7. Staff can't change another company's file, or read its confidential ones.
+7. Staff can't change another company's file, or read its confidential ones. No reply tells them
+   such a file's id, unless a file that they may read requires it.
 
 ## Other rules
 
@@ -39,7 +40,9 @@
   width, have at most 100 characters, and can't be changed or deleted. A file's name has at most 255,
   and needn't be unique.
 - Staff may read any file that isn't confidential. Another company's confidential file gets 404, but
-  they may require it if they know its id.
+  they may require it if they know its id, which tells them that it exists.
+- A reason that's shown to staff has null for the id of a file that they can't read or that has been
+  removed, unless it's one of that file's own attachments. They do learn that there is such a file.
 - Staff's own company has to be an owner of what they upload or edit. Only an administrator changes a
   joint file's owners or confidentiality.
 - An upload has to say whether it's confidential, and an unknown name in its query is refused.

@@ -4,6 +4,7 @@ import json { Json }
 import server/http
 import server/saved_state { Tx }
 import server/verbs
+import ./classes { Reason }
 import ./state { Document, State }
 import ./tags { FileId, Name, Tags }
 
@@ -77,6 +78,24 @@ pub fn Worker.file_to_read(self, state: State, id: FileId) -> Document {
   file = error.found(state.files.get(id))
   if not @may_read(file.tags) { fail error.not_found() }
   file
+}
+
+// Hides the id in a file's reason, unless the worker could learn it from that file's `tags` or from
+// the list of files.
+pub fn Worker.reason_to_read(self, state: State, tags: Tags, reason: Reason) -> Reason {
+  match reason {
+    :needed_by_departing(id) => :needed_by_departing(@id_to_read(state, tags, id))
+    :needed_by_remaining(id) => :needed_by_remaining(@id_to_read(state, tags, id))
+    :requires_confidential(id) => :requires_confidential(@id_to_read(state, tags, id))
+    :only_departing | :only_remaining | :jointly_owned(_) | :confidential_to(_) => reason
+    :in_departing_deal(_) | :in_staying_deal(_) => reason
+  }
+}
+
+fn Worker.id_to_read(self, state: State, tags: Tags, named: FileId?) -> FileId? {
+  id = try named
+  is_listed = state.files.read(id, file => @may_read(file.tags)) == true
+  if self is :admin or is_listed or tags.requires.has(id) { id } else { none }
 }
 
 pub fn Worker.check_owner(self, tags: Tags) {

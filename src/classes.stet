@@ -19,17 +19,18 @@ pub table Class | goes_to_buyer: Bool {
 
 pub Class is Json
 
-// Why a file is in its class. The class follows from the reason, so the two can't disagree.
+// Why a file is in its class. The class follows from the reason, so the two can't disagree. An id
+// is none only where it's hidden from the reader.
 pub type Reason =
   | only_departing
   | only_remaining
   | jointly_owned(Name)
   | in_departing_deal(Name)
   | in_staying_deal(Name)
-  | needed_by_departing(FileId)
-  | needed_by_remaining(FileId)
+  | needed_by_departing(FileId?)
+  | needed_by_remaining(FileId?)
   | confidential_to(Name)
-  | requires_confidential(FileId)
+  | requires_confidential(FileId?)
 
 pub Reason is Json
 
@@ -54,15 +55,17 @@ pub fn Reason.explanation(self) -> Text {
     :in_staying_deal(deal) =>
       "The departing company owns it, but it's in the deal {deal}, which stays."
     :needed_by_departing(id) =>
-      "A remaining company owns it, but it's required by {id}, which the buyer gets."
+      "A remaining company owns it, but it's required by {mention(id)}, which the buyer gets."
     :needed_by_remaining(id) =>
-      "The departing company owns it, but it's required by {id}, which the group keeps."
+      "The departing company owns it, but it's required by {mention(id)}, which the group keeps."
     :confidential_to(company) =>
       "It would depart, but it's confidential to {company}, which remains."
     :requires_confidential(id) =>
-      "It would depart, but it requires {id}, a remaining company's confidential file."
+      "It would depart, but it requires {mention(id)}, a remaining company's confidential file."
   }
 }
+
+fn mention(id: FileId?) -> Text { id else "another file" }
 
 // What ties a file to each side, before its attachments are looked at.
 data Ties {

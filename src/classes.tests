@@ -161,15 +161,17 @@ fn Model.bears_out(self, id: FileId, reason: Reason) -> Bool {
     :in_departing_deal(deal) => @sale.deals.has(deal) and tags.deals.has(deal) and not is_owned
     :in_staying_deal(deal) =>
       not @sale.deals.has(deal) and tags.deals.has(deal) and @remaining_owners(id).is_empty()
-    :needed_by_departing(other) if other == "removed" => not is_owned and @owed.has(id)
-    :needed_by_departing(other) => not is_owned
+    :needed_by_departing(some(other)) if other == "removed" => not is_owned and @owed.has(id)
+    :needed_by_departing(some(other)) => not is_owned
       and other != id
       and @files[other].requires.has(id)
       and @class(other) is :moving | :shared
-    :needed_by_remaining(other) =>
+    :needed_by_remaining(some(other)) =>
       is_owned and other != id and @files[other].requires.has(id) and @class(other) is not :moving
     :confidential_to(owner) => @remaining_owners(id).has(owner) and @is_secret(id)
-    :requires_confidential(other) => other != id and @is_secret(other) and @bundle(id).has(other)
+    :requires_confidential(some(other)) =>
+      other != id and @is_secret(other) and @bundle(id).has(other)
+    :needed_by_departing(none) | :needed_by_remaining(none) | :requires_confidential(none) => false
   }
 }
 

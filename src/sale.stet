@@ -65,7 +65,12 @@ fn list_classes(_: Admin, request: Request, filter: Filter) -> Page<Verdict> {
 
 fn show_class(insider: Insider, request: Request, id: FileId) -> Verdict {
   database.read(request, state => {
-    file = access.reader(state, insider).file_to_read(state, id)
-    verdict_of(id, file.name, division.reason_of(state, id))
+    reader = access.reader(state, insider)
+    file = reader.file_to_read(state, id)
+    verdict_of(
+      id,
+      file.name,
+      reader.reason_to_read(state, file.tags, division.reason_of(state, id)),
+    )
   })
 }

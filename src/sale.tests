@@ -42,3 +42,45 @@ test "classes follow the tags, so a dispute ends when the owner lifts the secrec
     expect cast.hikari.get("/files/{prices}/classification").text_at("class") == "shared"
   })
 }
+
+test "a reason names a file to staff only while they may read it" with scenarios {
+  with_server(() => {
+    cast = set_up()
+    annex = upload_as(cast.hikari, "owners=hikari")
+    plan = upload_as(cast.sakura, "owners=sakura&confidential=true&requires={annex}")
+    sell_hikari(cast.admin)
+    path = "/files/{annex}/classification"
+    for client in [cast.admin, cast.sakura] {
+      expect client.get(path).text_at("reason.needed_by_remaining") == plan
+    }
+
+    verdict = cast.hikari.get(path)
+    expect verdict.text_at("class") == "shared"
+      and verdict.json_at("reason") == `{"needed_by_remaining":null}`
+    expect verdict.text_at("explanation")
+      == "The departing company owns it, but it's required by another file, which the group keeps."
+
+    expect retag_as(cast.sakura, plan, tagged(["sakura"], requires: [annex])).status() == 200
+    expect cast.hikari.get(path).text_at("reason.needed_by_remaining") == plan
+  })
+}
+
+test "a reason doesn't name a secret behind an attachment, or a removed file, to staff"
+    with scenarios {
+  with_server(() => {
+    cast = set_up()
+    prices = upload_as(cast.sakura, "owners=sakura&confidential=true")
+    annex = upload_as(cast.sakura, "owners=sakura&requires={prices}")
+    held = upload_as(cast.hikari, "owners=hikari&requires={annex}")
+    form = upload_as(cast.sakura, "owners=sakura")
+    _ = upload_as(cast.hikari, "owners=hikari&confidential=true&requires={form}")
+    sell_hikari(cast.admin)
+    cast.take_delivery(cast.next_manifest())
+    expect cast.remove_ready() == 1
+
+    expect cast.hikari.get("/files/{held}/classification").json_at("reason")
+      == `{"requires_confidential":null}`
+    expect cast.sakura.get("/files/{form}/classification").json_at("reason")
+      == `{"needed_by_departing":null}`
+  })
+}
