@@ -1,6 +1,8 @@
 // Decides which files move, stay, are shared or are disputed.
+part proofs/classes
+
 import json { Json }
-import ./links { Links, Trails }
+import ./links { Links, Trail, Trails }
 import ./tags { FileId, Name, Tags }
 
 // The company that leaves the group, and the deals that go with it.
@@ -81,7 +83,14 @@ spec fn Ties.describes(self, file: Holding, sale: Sale) -> Bool {
   @is_departing() == departs(file, sale)
     and @is_claimed_by_group() == is_groups_own(file.tags, sale)
     and @is_group_secret() == is_groups_secret(file.tags, sale)
-    and (@is_departing() or @is_claimed_by_group())
+    and (@has_departing_owner or @remaining_owner is not none)
+    and @has_departing_owner == file.tags.owners.has(sale.company)
+    and @owed_with == file.owed_with
+    and (if @remaining_owner is some(owner) {
+      file.tags.owners.has(owner) and owner != sale.company
+    })
+    and (if @departing_deal is some(deal) { file.tags.deals.has(deal) and sale.deals.has(deal) })
+    and (if @staying_deal is some(deal) { file.tags.deals.has(deal) and not sale.deals.has(deal) })
 }
 
 fn Sale.ties(self, file: Holding) -> Ties {
@@ -132,9 +141,71 @@ spec fn is_in(class: Class, reasons: Map<FileId, Reason>, id: FileId) -> Bool {
   reasons.get(id) is some(reason) and reason.class() == class
 }
 
+spec fn attaches(files: Map<FileId, Holding>, document: FileId, attachment: FileId) -> Bool {
+  files.get(document) is some(file) and file.tags.requires.has(attachment)
+}
+
+// Whether `part` is the document itself, or a file that it requires at any depth.
+spec fn needs(files: Map<FileId, Holding>, document: FileId, part: FileId) -> Bool {
+  any depth: Int { needs_within(files, document, part, depth) }
+}
+
+spec fn needs_within(
+  files: Map<FileId, Holding>,
+  document: FileId,
+  part: FileId,
+  depth: Int,
+) -> Bool {
+  document == part
+    or depth > 0
+      and files.get(document) is some(file)
+      and any next in file.tags.requires { needs_within(files, next, part, depth - 1) }
+}
+
+// What each reason's explanation says. That nothing on the other side needs a moving or a staying
+// file has its own claims below.
+spec fn Reason.is_true_of(
+  self,
+  id: FileId,
+  files: Map<FileId, Holding>,
+  sale: Sale,
+  reasons: Map<FileId, Reason>,
+) -> Bool {
+  opaque
+
+  file = files.get(id) else return false
+  tags = file.tags
+  is_owned = tags.owners.has(sale.company)
+  match self {
+    :only_departing => is_owned and not is_groups_own(tags, sale)
+    :only_remaining => not departs(file, sale)
+    :jointly_owned(owner) => is_owned and tags.owners.has(owner) and owner != sale.company
+    :in_departing_deal(deal) => not is_owned and tags.deals.has(deal) and sale.deals.has(deal)
+    :in_staying_deal(deal) => is_owned and tags.deals.has(deal) and not sale.deals.has(deal)
+    :needed_by_departing(named) => not is_owned
+      and named is some(user)
+      and (file.owed_with == user
+        or user != id and attaches(files, user, id) and is_sent(reasons, user))
+    :needed_by_remaining(named) => is_owned
+      and named is some(user)
+      and user != id
+      and attaches(files, user, id)
+      and not is_in(:moving, reasons, user)
+    :confidential_to(owner) =>
+      departs(file, sale) and tags.confidential and tags.owners.has(owner) and owner != sale.company
+    :requires_confidential(named) => departs(file, sale)
+      and named is some(secret)
+      and secret != id
+      and needs(files, id, secret)
+      and files.get(secret) is some(part)
+      and is_groups_secret(part.tags, sale)
+  }
+}
+
 // Gives each file its reason. `files` has to include everything that they require.
 pub fn classify(files: Map<FileId, Holding>, sale: Sale) -> Map<FileId, Reason> {
   claim every id: FileId { result.has(id) == files.has(id) }
+  claim every id, reason in result { reason.is_true_of(id, files, sale, result) }
 
   // The buyer gets no secret, and gets all that its files require, so none of those leads to a
   // secret at any depth. A departing file that doesn't go to the buyer is disputed.
@@ -163,6 +234,69 @@ pub fn classify(files: Map<FileId, Holding>, sale: Sale) -> Map<FileId, Reason> 
     }
   }
 
+  // Nothing is sent or kept without cause, as it would be if the files of a cycle were each other's
+  // reasons.
+  claim every id, _ in files {
+    if is_sent(result, id) {
+      any user, file in files {
+        departs(file, sale) and is_sent(result, user) and needs(files, user, id)
+      }
+    }
+  }
+
+  claim every id, _ in files {
+    if is_in(:shared, result, id) {
+      any user, file in files {
+        (is_groups_own(file.tags, sale) or is_in(:disputed, result, user))
+          and needs(files, user, id)
+      }
+    }
+  }
+
+  (ties, requires) = read_tags(files, sale)
+  blocked = blocked_files(ties, requires)
+  sent = sent_files(ties, requires, blocked)
+  kept = kept_files(ties, requires, blocked)
+  prove every id, trail in blocked { needs(files, id, trail.start) } by {
+    needs_its_start(files, requires, blocked, id, trail)
+  }
+
+  prove every id, trail in sent { needs(files, trail.start, id) } by {
+    start_needs(files, requires, sent, id, trail, id, 0)
+  }
+
+  prove every id, trail in kept { needs(files, trail.start, id) } by {
+    start_needs(files, requires, kept, id, trail, id, 0)
+  }
+
+  reasons = reasons_for(ties, blocked, sent, kept)
+  prove every id, _ in files { is_sent(reasons, id) == sent.has(id) }
+  prove every id, _ in files {
+    is_in(:moving, reasons, id) == (sent.has(id) and not kept.has(id))
+  }
+
+  prove every id, trail in sent {
+    files.get(trail.start) is some(file)
+      and departs(file, sale)
+      and is_sent(reasons, trail.start)
+      and needs(files, trail.start, id)
+  }
+
+  prove every id, trail in kept {
+    files.get(trail.start) is some(file)
+      and (is_groups_own(file.tags, sale) or is_in(:disputed, reasons, trail.start))
+      and needs(files, trail.start, id)
+  }
+
+  proof reasons_are_true(files, sale, ties, blocked, sent, kept, reasons)
+  reasons
+}
+
+fn read_tags(files: Map<FileId, Holding>, sale: Sale) -> (Map<FileId, Ties>, Links) {
+  claim every id, _ in result.0 { files.has(id) }
+  claim every id, file in files { result.0.get(id) is some(own) and own.describes(file, sale) }
+  claim lists_attachments(result.1, files)
+
   var ties = Map<FileId, Ties>(), requires = Links()
   for id, file in files {
     invariant every known, _ in ties { files.has(known) }
@@ -178,9 +312,7 @@ pub fn classify(files: Map<FileId, Holding>, sale: Sale) -> Map<FileId, Reason> 
     requires[id] = file.tags.requires
   }
 
-  blocked = blocked_files(ties, requires)
-  sent = sent_files(ties, requires, blocked)
-  reasons_for(ties, blocked, sent, kept_files(ties, requires, blocked))
+  (ties, requires)
 }
 
 // The group's secrets, and every file that leads to one.
@@ -189,7 +321,8 @@ fn blocked_files(ties: Map<FileId, Ties>, requires: Links) -> Trails {
     if own.is_group_secret() { result.has(id) }
   }
 
-  claim links.is_closed_backward(result, requires)
+  claim links.is_closed_backward(result, requires) and links.run_backward(result, requires)
+  claim every _, trail in result { ties.get(trail.start) is some(own) and own.is_group_secret() }
 
   links.follow(ids_where(ties, (_, own) => own.is_group_secret()), links.reversed(requires))
 }
@@ -201,8 +334,11 @@ fn sent_files(ties: Map<FileId, Ties>, requires: Links, blocked: Trails) -> Trai
     if own.is_departing() and not blocked.has(id) { result.has(id) }
   }
 
-  claim links.is_closed(result, requires)
+  claim links.is_closed(result, requires) and links.run_forward(result, requires)
   claim every id, _ in result { not blocked.has(id) }
+  claim every _, trail in result {
+    ties.get(trail.start) is some(own) and own.is_departing() and result.has(trail.start)
+  }
 
   starts = ids_where(ties, (id, own) => own.is_departing() and not blocked.has(id))
   sent = links.follow(starts, requires)
@@ -219,7 +355,10 @@ fn kept_files(ties: Map<FileId, Ties>, requires: Links, blocked: Trails) -> Trai
     if own.is_claimed_by_group() or blocked.has(id) { result.has(id) }
   }
 
-  claim links.is_closed(result, requires)
+  claim links.is_closed(result, requires) and links.run_forward(result, requires)
+  claim every _, trail in result {
+    ties.get(trail.start) is some(own) and (own.is_claimed_by_group() or blocked.has(trail.start))
+  }
 
   links.follow(ids_where(ties, (id, own) => own.is_claimed_by_group() or blocked.has(id)), requires)
 }
@@ -244,6 +383,16 @@ fn reasons_for(
     is_in(class_from(own, blocked.has(id), sent.has(id), kept.has(id)), result, id)
   }
 
+  claim every id, own in ties {
+    result.get(id) is some(reason)
+      and reason.follows_from(
+        own,
+        blocked.get(id)?.start,
+        sent.get(id)?.previous,
+        kept.get(id)?.previous,
+      )
+  }
+
   var reasons = Map<FileId, Reason>()
   for id, own in ties {
     reasons[id] =
@@ -256,6 +405,7 @@ fn reasons_for(
 // `secret` is a confidential file of the group's that this one leads to. `sent_with` and
 // `kept_with` are the files that make the buyer and the group need it, which may be this one.
 fn reason_for(own: Ties, secret: FileId?, sent_with: FileId?, kept_with: FileId?) -> Reason {
+  claim result.follows_from(own, secret, sent_with, kept_with)
   claim result.class()
     == class_from(own, secret is not none, sent_with is not none, kept_with is not none)
 

@@ -23,15 +23,29 @@ pub spec fn is_closed(trails: Trails, links: Links) -> Bool {
   every source, _ in trails { has_targets_of(trails, links, source) }
 }
 
-pub spec fn are_true(trails: Trails, starts: [FileId], links: Links) -> Bool {
+// Whether a trail is that of its previous file, with one more step.
+pub spec fn Trail.extends_one_of(self, trails: Trails) -> Bool {
+  trails.get(@previous) is some(earlier) and earlier.start == @start and earlier.steps + 1 == @steps
+}
+
+pub spec fn run_forward(trails: Trails, links: Links) -> Bool {
   every id, trail in trails {
-    starts.has(trail.start)
-      and trail.steps >= 0
-      and (starts.has(id)
-        or leads(links, trail.previous, id)
-          and trails.get(trail.previous) is some(earlier)
-          and earlier.steps < trail.steps)
+    trail.steps >= 0
+      and (trail.start == id and trail.steps == 0
+        or leads(links, trail.previous, id) and trail.extends_one_of(trails))
   }
+}
+
+pub spec fn run_backward(trails: Trails, links: Links) -> Bool {
+  every id, trail in trails {
+    trail.steps >= 0
+      and (trail.start == id and trail.steps == 0
+        or leads(links, id, trail.previous) and trail.extends_one_of(trails))
+  }
+}
+
+pub spec fn are_true(trails: Trails, starts: [FileId], links: Links) -> Bool {
+  run_forward(trails, links) and every _, trail in trails { starts.has(trail.start) }
 }
 
 spec fn lists_keys(queue: [FileId], trails: Trails) -> Bool {
@@ -66,6 +80,7 @@ pub fn follow(starts: [FileId], links: Links) -> Trails {
         invariant done < queue.size
           and queue[done] == previous
           and trails.get(previous)?.steps == steps
+          and trails.get(previous)?.start == start
         invariant every i in 0..done { has_targets_of(trails, links, queue[i]) }
         invariant every i in 0..at { trails.has(targets[i]) }
 

@@ -1,0 +1,167 @@
+// Turns the trails that the classifier followed into chains of attachments.
+part of classes
+
+spec fn lists_attachments(requires: Links, files: Map<FileId, Holding>) -> Bool {
+  (every id, _ in requires { files.has(id) })
+    and every id, file in files { requires.get(id) == file.tags.requires }
+}
+
+proof fn needs_its_start(
+  files: Map<FileId, Holding>,
+  requires: Links,
+  trails: Trails,
+  id: FileId,
+  trail: Trail,
+) {
+  require lists_attachments(requires, files) and links.run_backward(trails, requires)
+  require trails.get(id) == trail
+  claim needs_within(files, id, trail.start, trail.steps)
+  decreases trail.steps
+
+  if trail.steps > 0 and trails.get(trail.previous) is some(earlier) {
+    needs_its_start(files, requires, trails, trail.previous, earlier)
+  }
+}
+
+// The start of a file's trail needs whatever that file does.
+proof fn start_needs(
+  files: Map<FileId, Holding>,
+  requires: Links,
+  trails: Trails,
+  id: FileId,
+  trail: Trail,
+  part: FileId,
+  depth: Int,
+) {
+  require lists_attachments(requires, files) and links.run_forward(trails, requires)
+  require trails.get(id) == trail and depth >= 0 and needs_within(files, id, part, depth)
+  claim needs_within(files, trail.start, part, trail.steps + depth)
+  decreases trail.steps
+
+  if trail.steps > 0 and trails.get(trail.previous) is some(earlier) {
+    start_needs(files, requires, trails, trail.previous, earlier, part, depth + 1)
+  }
+}
+
+proof fn reasons_are_true(
+  files: Map<FileId, Holding>,
+  sale: Sale,
+  ties: Map<FileId, Ties>,
+  blocked: Trails,
+  sent: Trails,
+  kept: Trails,
+  reasons: Map<FileId, Reason>,
+) {
+  require every id, reason in reasons {
+    ties.get(id) is some(own)
+      and reason.follows_from(
+        own,
+        blocked.get(id)?.start,
+        sent.get(id)?.previous,
+        kept.get(id)?.previous,
+      )
+  }
+
+  require every id, own in ties {
+    files.get(id) is some(file)
+      and own.describes(file, sale)
+      and (not own.is_departing() or sent.has(id) or blocked.has(id))
+      and (not own.is_claimed_by_group() or kept.has(id))
+  }
+
+  require every id, trail in blocked {
+    needs(files, id, trail.start)
+      and files.get(trail.start) is some(file)
+      and is_groups_secret(file.tags, sale)
+  }
+
+  require every id, trail in sent {
+    (ties.get(id) is some(own) and own.is_departing())
+      or trail.previous != id
+        and attaches(files, trail.previous, id)
+        and is_sent(reasons, trail.previous)
+  }
+
+  require every id, trail in kept {
+    (ties.get(id) is some(own) and own.is_claimed_by_group())
+      or blocked.has(id)
+      or trail.previous != id
+        and attaches(files, trail.previous, id)
+        and not is_in(:moving, reasons, trail.previous)
+  }
+
+  claim every id, reason in reasons { reason.is_true_of(id, files, sale, reasons) } by {
+    reason_is_true(
+      files,
+      sale,
+      reasons,
+      id,
+      reason,
+      ties[id],
+      blocked.get(id)?.start,
+      sent.get(id)?.previous,
+      kept.get(id)?.previous,
+    )
+  }
+}
+
+// A reason is true if the facts that it was chosen from are.
+proof fn reason_is_true(
+  files: Map<FileId, Holding>,
+  sale: Sale,
+  reasons: Map<FileId, Reason>,
+  id: FileId,
+  reason: Reason,
+  own: Ties,
+  secret: FileId?,
+  sent_with: FileId?,
+  kept_with: FileId?,
+) {
+  require reason.follows_from(own, secret, sent_with, kept_with)
+  require files.get(id) is some(file) and own.describes(file, sale)
+  require if secret is some(part) {
+    needs(files, id, part) and files.get(part) is some(held) and is_groups_secret(held.tags, sale)
+  }
+
+  require match sent_with {
+    some(user) =>
+      own.is_departing() or user != id and attaches(files, user, id) and is_sent(reasons, user)
+    none => not own.is_departing() or secret is not none
+  }
+
+  require match kept_with {
+    some(user) => own.is_claimed_by_group()
+      or secret is not none
+      or user != id and attaches(files, user, id) and not is_in(:moving, reasons, user)
+    none => not own.is_claimed_by_group()
+  }
+
+  claim reason.is_true_of(id, files, sale, reasons)
+}
+
+spec fn Reason.follows_from(
+  self,
+  own: Ties,
+  secret: FileId?,
+  sent_with: FileId?,
+  kept_with: FileId?,
+) -> Bool {
+  is_held = own.is_departing() and secret is not none
+  match self {
+    :only_departing => kept_with is none
+    :only_remaining => not is_held and sent_with is none
+    :jointly_owned(owner) => own.has_departing_owner and own.remaining_owner == owner
+    :in_departing_deal(deal) => not own.has_departing_owner and own.departing_deal == deal
+    :in_staying_deal(deal) => own.has_departing_owner and own.staying_deal == deal
+    :needed_by_departing(user) => not own.has_departing_owner
+      and user is not none
+      and user == if own.is_departing() { own.owed_with } else { sent_with }
+    :needed_by_remaining(user) => own.has_departing_owner
+      and not is_held
+      and not own.is_claimed_by_group()
+      and user is not none
+      and user == kept_with
+    :confidential_to(owner) => is_held and own.is_confidential and own.remaining_owner == owner
+    :requires_confidential(part) => is_held and not own.is_group_secret() and part == secret
+  }
+}
