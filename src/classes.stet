@@ -133,7 +133,7 @@ pub spec fn is_groups_secret(tags: Tags, sale: Sale) -> Bool {
   tags.confidential and any owner in tags.owners { owner != sale.company }
 }
 
-spec fn is_sent(reasons: Map<FileId, Reason>, id: FileId) -> Bool {
+pub spec fn is_sent(reasons: Map<FileId, Reason>, id: FileId) -> Bool {
   reasons.get(id) is some(reason) and reason.class() is :moving | :shared
 }
 

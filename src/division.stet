@@ -2,6 +2,7 @@
 import error
 import graph
 import server/http
+import ./bundles
 import ./classes { Holding, Reason, Sale }
 import ./state { Document, State }
 import ./tags { Attachments, FileId }
@@ -12,23 +13,71 @@ pub fn current_sale(state: State) -> Sale {
 
 // In the order of the files' ids.
 pub fn all_reasons(state: State) -> Map<FileId, Reason> {
+  claim if succeeds { sends_no_secret(state, result) }
+
   var files = Map<FileId, Holding>()
-  for row in state.files.all() { files[row.key()] = holding(state, row.key(), row.value()) }
-  classes.classify(files, current_sale(state))
+  for row in state.files.all() {
+    invariant every id: FileId {
+      state.files.row(id) is none or files.has(id) or _rest.rows_left().has(id)
+    }
+
+    files[row.key()] = holding(state, row.key(), row.value())
+  }
+
+  classify_stored(state, files)
 }
 
 // The same as `all_reasons` gives for this file. A reason depends only on the files that require
 // this one and on all that those require, so a download needn't read the whole store.
 pub fn reason_of(state: State, id: FileId) -> Reason {
-  claim if succeeds and state.files.row(id) is some(file) {
-    state.sale is some(sale)
-      and not (classes.is_groups_secret(file.tags, sale) and result.class().goes_to_buyer)
+  claim if succeeds and result.class().goes_to_buyer {
+    bundles.needs_no_secret(state.files, state.sale, id)
   }
 
   users = graph.reachable([id], file => files_requiring(state, file))
-  nearby = graph.reachable(users.keys(), file => requires_of(state, file))
-  files = Map.of(nearby.keys().sorted(), file => (file, holding(state, file, stored(state, file))))
-  classes.classify(files, current_sale(state))[id]
+  nearby = graph.reachable(users.keys(), file => files_required(state, file))
+  classify_stored(state, holdings(state, nearby))[id]
+}
+
+fn holdings(state: State, ids: Set<FileId>) -> Map<FileId, Holding> {
+  claim every id: FileId { result.has(id) == ids.has(id) }
+  claim has_stored_tags(result, state)
+
+  var files = Map<FileId, Holding>()
+  for id in ids.keys().sorted() { files[id] = holding(state, id, stored(state, id)) }
+  files
+}
+
+spec fn has_stored_tags(files: Map<FileId, Holding>, state: State) -> Bool {
+  every id, file in files {
+    state.files.row(id) is some(saved) and identical(saved.tags, file.tags)
+  }
+}
+
+spec fn sends_no_secret(state: State, reasons: Map<FileId, Reason>) -> Bool {
+  every id, reason in reasons {
+    if reason.class().goes_to_buyer { bundles.needs_no_secret(state.files, state.sale, id) }
+  }
+}
+
+fn classify_stored(state: State, files: Map<FileId, Holding>) -> Map<FileId, Reason> {
+  proved require has_stored_tags(files, state)
+  proved require every _, file in files {
+    every required in file.tags.requires {
+      state.files.row(required) is none or files.has(required)
+    }
+  }
+
+  claim if succeeds { sends_no_secret(state, result) }
+
+  reasons = classes.classify(files, current_sale(state))
+  prove every id, reason in reasons {
+    if reason.class().goes_to_buyer { bundles.needs_no_secret(state.files, state.sale, id) }
+  } by {
+    bundles.parts_inherit(state.files, id, part => classes.is_sent(reasons, part))
+  }
+
+  reasons
 }
 
 fn holding(state: State, id: FileId, file: Document) -> Holding {
@@ -37,6 +86,11 @@ fn holding(state: State, id: FileId, file: Document) -> Holding {
 
 fn files_requiring(state: State, id: FileId) -> List<FileId> {
   state.files.all_with_key(it => it.required, id).keys()
+}
+
+// Unlike `requires_of`, this can't panic, as the proof about a search needs.
+fn files_required(state: State, id: FileId) -> List<FileId> {
+  state.files.read(id, file => file.tags.requires) else []
 }
 
 pub fn requires_of(state: State, id: FileId) -> Attachments {

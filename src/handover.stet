@@ -1,6 +1,7 @@
 // The steps of the handover, as changes to the State.
 import error
 import server/saved_state { Tx }
+import ./bundles
 import ./classes { Class }
 import ./division
 import ./state { Document, Entry, Manifest, Offer, Receipt, State }
@@ -32,6 +33,16 @@ pub fn issue_manifest(edit state: State, tx: Tx, limit: Int) -> Int {
 // The files that the manifests so far are wrong or silent about. Withdrawals come first. A removed
 // document can't be taken back, so what it required is never withdrawn.
 fn due_entries(state: State) -> List<(FileId, Class)> {
+  claim if succeeds {
+    every (id, class) in result {
+      if class.goes_to_buyer {
+        bundles.needs_no_secret(state.files, state.sale, id)
+      } else {
+        state.owed_with.row(id) is none
+      }
+    }
+  }
+
   var withdrawals = List<(FileId, Class)>(), offers = List<(FileId, Class)>()
   for id, reason in division.all_reasons(state) {
     class = reason.class()
@@ -72,6 +83,8 @@ pub fn file_to_deliver(state: State, number: Int, id: FileId) -> Document {
     state.sale is some(sale) and not classes.is_groups_secret(result.tags, sale)
   }
 
+  claim if succeeds { identical(state.files.row(id), some(result)) }
+  claim if succeeds { bundles.needs_no_secret(state.files, state.sale, id) }
   claim if succeeds {
     state.entries.row((number, id)) is some(:offered(offered)) and offered.version == result.version
   }

@@ -4,6 +4,7 @@ import server/attachments
 import server/saved_state { Tx }
 import server/store
 import ./access { Role }
+import ./bundles
 import ./classes { Class, Sale }
 import ./tags { FileId, FileName, Name, Tags }
 
@@ -166,7 +167,9 @@ pub State is saved_state.Stored {
         and (not file.tags.confidential or file.tags.owners.all(owner => owner == terms.company))
     })
 
-    tx.guard_rule("no manifest offers a remaining company's confidential file", no_secret_offered)
+    kept_no_secret_offered =
+      tx.keeps_rule("no manifest offers a remaining company's confidential file", no_secret_offered)
+    proved require kept_no_secret_offered
 
     buyer_confirms = receipts.all_changes(before.receipts, (key, _, _) => {
       tx.role == Role.buyer.rank and tx.user_id != "" and entries.get(key) is some(:offered(_))
@@ -238,5 +241,18 @@ pub State is saved_state.Stored {
         ((number, _), _, _) => not before.manifests.has(number),
       )
     tx.guard_rule("the handover's records never change", records_stay)
+
+    // Following attachments to any depth is too slow to do at each change, so this is only proved.
+    if not tx.skips_proof {
+      proved require offers_need_no_secret(before, after)
+    }
+  }
+}
+
+spec fn offers_need_no_secret(before: State, after: State) -> Bool {
+  every key: (Int, FileId) {
+    if before.entries.row(key) is none and after.entries.row(key) is some(:offered(_)) {
+      bundles.needs_no_secret(after.files, after.sale, key.1)
+    }
   }
 }
