@@ -124,7 +124,7 @@ spec fn departs(file: Holding, sale: Sale) -> Bool {
     or file.owed_with is not none
 }
 
-spec fn is_groups_own(tags: Tags, sale: Sale) -> Bool {
+pub spec fn is_groups_own(tags: Tags, sale: Sale) -> Bool {
   (any owner in tags.owners { owner != sale.company })
     or any deal in tags.deals { not sale.deals.has(deal) }
 }
@@ -137,7 +137,7 @@ pub spec fn is_sent(reasons: Map<FileId, Reason>, id: FileId) -> Bool {
   reasons.get(id) is some(reason) and reason.class() is :moving | :shared
 }
 
-spec fn is_in(class: Class, reasons: Map<FileId, Reason>, id: FileId) -> Bool {
+pub spec fn is_in(class: Class, reasons: Map<FileId, Reason>, id: FileId) -> Bool {
   reasons.get(id) is some(reason) and reason.class() == class
 }
 

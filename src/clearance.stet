@@ -1,13 +1,16 @@
 // Decides which moving files may leave the store, and removes them.
+part proofs/clearance
+
 import graph
 import json { Json }
 import server/saved_state { Tx }
-import ./classes { Class, Reason }
+import ./bundles
+import ./classes { Class, Reason, is_in, is_sent }
 import ./division
 import ./handover
 import ./links { Links, Trails }
-import ./state { Removal, State }
-import ./tags { Attachments, FileId }
+import ./state { Removal, State, removes_whole_bundles }
+import ./tags { FileId }
 
 // How far a moving file has come. Only its latest version counts.
 pub type Progress =
@@ -22,7 +25,9 @@ pub Progress is Json
 // What holds the moving files back.
 pub type Survey {
   reasons: Map<FileId, Reason>,
+  // These two cover the files that go to the buyer.
   requires: Links,
+  required_by: Links,
   // The files that the buyer has yet to confirm, and all that require one of them.
   incomplete: Trails,
   // The incomplete files, and all that they require. Only moving files require a moving one, so no
@@ -31,54 +36,131 @@ pub type Survey {
 }
 
 pub fn Survey.new(state: State) -> Survey {
+  claim if succeeds { result.describes(state) }
+
   reasons = division.all_reasons(state)
-  var requires = Links(), unconfirmed = List<FileId>()
+  sent = reasons.keys().filter(id => reasons[id].class().goes_to_buyer)
+  requires = attachments_of(state, sent)
+  required_by = links.reversed(requires)
+  incomplete = links.follow(unconfirmed_files(state, reasons), required_by)
+  needed = links.follow(incomplete.keys(), requires)
+  Survey { reasons, requires, required_by, incomplete, needed }
+}
+
+fn attachments_of(state: State, ids: [FileId]) -> Links {
+  claim every id: FileId { result.has(id) == ids.has(id) }
+  claim are_stored(result, state)
+
+  var requires = Links()
+  for id in ids { requires[id] = division.requires_of(state, id) }
+  requires
+}
+
+fn unconfirmed_files(state: State, reasons: Map<FileId, Reason>) -> List<FileId> {
+  claim every id, reason in reasons {
+    if reason.class().goes_to_buyer { result.has(id) or state.is_confirmed(id) }
+  }
+
+  var ids = List<FileId>()
   for id, reason in reasons {
-    if reason.class().goes_to_buyer {
-      requires[id] = division.requires_of(state, id)
-      if own_progress(state, id, reason.class()) is not :ready { unconfirmed.push(id) }
+    if reason.class().goes_to_buyer and own_progress(state, id, reason.class()) is not :ready {
+      ids.push(id)
     }
   }
 
-  incomplete = links.follow(unconfirmed, links.reversed(requires))
-  needed = links.follow(incomplete.keys(), requires)
-  Survey { reasons, requires, incomplete, needed }
+  ids
 }
 
 fn own_progress(state: State, id: FileId, class: Class) -> Progress {
+  claim if result is :ready { state.is_confirmed(id) }
+
   number = handover.current_offer(state, id, class) else return :awaiting_manifest
   if state.receipts.has((number, id)) { :ready } else { :awaiting_receipt }
+}
+
+fn Survey.is_ready(self, id: FileId) -> Bool {
+  @reasons.get(id) is some(reason) and reason.class() is :moving and not @needed.has(id)
 }
 
 // Returns none for a file that doesn't move.
 pub fn Survey.progress(self, state: State, id: FileId) -> Progress? {
   if (try @reasons.get(id)).class() is not :moving { return none }
-  if @incomplete.get(id)?.start is some(missing) {
-    return if missing == id {
-      own_progress(state, id, :moving)
-    } else {
-      :awaiting_attachment(missing)
-    }
-  }
-
-  if @needed.get(id) is some(trail) { :needed_by(trail.start) } else { :ready }
+  if @is_ready(id) { return :ready }
+  missing = @incomplete.get(id)?.start else return :needed_by(@needed[id].start)
+  if missing == id { own_progress(state, id, :moving) } else { :awaiting_attachment(missing) }
 }
 
 pub data Cleared is Json { removed: Int, has_more: Bool }
 
 // Removes about `limit` of the files that are ready.
 pub fn remove_ready(edit state: State, tx: Tx, limit: Int) -> Cleared {
+  claim if succeeds {
+    is_safe_removal(old state, state) and removes_whole_bundles(old state, state)
+  }
+
+  claim every id: FileId {
+    if (old state).owed_with.row(id) is not none {
+      state.owed_with.row(id) is not none or state.files.row(id) is none
+    }
+  }
+
   survey = Survey(state)
-  ready = survey.reasons.keys().filter(id => survey.progress(state, id) is some(:ready))
-  batch = next_batch(ready, survey.requires, limit)
+  ready = survey.reasons.keys().filter(id => survey.is_ready(id))
+  batch = survey.with_users(next_batch(ready, survey.requires, limit), state)
+  parts = survey.parts_of(batch, state)
   remove_all(edit state, tx, batch)
-  record_owed(edit state, links.follow(batch, survey.requires))
+  record_owed(edit state, parts)
   Cleared { removed: batch.size, has_more: batch.size < ready.size }
+}
+
+// Adds every file that requires one of these. `next_batch` should have left none out, but the proof
+// can't see into the library's ordering, and so doesn't rely on it.
+fn Survey.with_users(self, batch: [FileId], state: State) -> List<FileId> {
+  proved require @describes(state) and every id in batch { @is_ready(id) }
+  claim may_remove(state, result) and every id in result { @is_ready(id) }
+
+  users = links.follow(batch, @required_by)
+  proof users_are_ready(self, state)
+  prove every id, trail in users { @is_ready(id) } by {
+    links.passes_on(users, @required_by, id, trail, file => @is_ready(file))
+  }
+
+  proof ready_files_may_go(self, state, users.keys())
+  users.keys()
+}
+
+fn Survey.parts_of(self, batch: [FileId], state: State) -> Trails {
+  proved require @describes(state) and every id in batch { @is_ready(id) }
+  claim every id in batch {
+    every part: FileId {
+      if bundles.needs(state.files, id, part) { result.has(part) and state.is_confirmed(part) }
+    }
+  }
+
+  claim every id in batch {
+    state.files.row(id) is some(file) and every part in file.tags.requires {
+      state.files.row(part) is none or result.has(part) and state.is_confirmed(part)
+    }
+  }
+
+  parts = links.follow(batch, @requires)
+  proof parts_are_complete(self, state, parts)
+  prove every id in batch {
+    every part: FileId {
+      if bundles.needs(state.files, id, part) { parts.has(part) and state.is_confirmed(part) }
+    }
+  } by {
+    bundles.parts_inherit(state.files, id, file => parts.has(file) and @is_complete(file))
+  }
+
+  parts
 }
 
 // A file goes no sooner than those that require it. So the files of a cycle go together, even if
 // that takes the batch over `limit`.
 fn next_batch(ready: [FileId], requires: Links, limit: Int) -> List<FileId> {
+  claim every id in result { ready.has(id) }
+
   positions = Map.of_pairs(List.filled_by(ready.size, at => (ready[at], at)))
   needs = graph.Graph.of(ready, (edges, id) => {
     edges.add_all(requires[id].filter_map(required => positions.get(required)))
@@ -94,6 +176,15 @@ fn next_batch(ready: [FileId], requires: Links, limit: Int) -> List<FileId> {
 }
 
 fn remove_all(edit state: State, tx: Tx, batch: [FileId]) {
+  claim every id: FileId {
+    if batch.has(id) {
+      state.files.row(id) is none and state.removals.row(id) is not none
+    } else {
+      identical(state.files.row(id), (old state).files.row(id))
+        and state.owed_with.row(id) == (old state).owed_with.row(id)
+    }
+  }
+
   for id in batch {
     manifest = state.offered_in.get(id) else panic("a file that's ready has been offered")
     state.removals.insert(id, Removal { manifest, removed_by: tx.user_id, removed_at: tx.now })
@@ -106,6 +197,14 @@ fn remove_all(edit state: State, tx: Tx, batch: [FileId]) {
 // `parts` has all that the removed documents required, at any depth, so that retagging one of them
 // can't take another back from the buyer.
 fn record_owed(edit state: State, parts: Trails) {
+  claim every id: FileId {
+    (old state).owed_with.row(id) is none or state.owed_with.row(id) is not none
+  }
+
+  claim every id, _ in parts {
+    state.files.row(id) is none or state.owed_with.row(id) is not none
+  }
+
   for id, trail in parts {
     if state.files.has(id) and not state.owed_with.has(id) {
       state.owed_with.insert(id, trail.start)

@@ -3,7 +3,7 @@ import error
 import graph
 import server/http
 import ./bundles
-import ./classes { Holding, Reason, Sale }
+import ./classes { Holding, Reason, Sale, is_in, is_sent }
 import ./state { Document, State }
 import ./tags { Attachments, FileId }
 
@@ -13,7 +13,7 @@ pub fn current_sale(state: State) -> Sale {
 
 // In the order of the files' ids.
 pub fn all_reasons(state: State) -> Map<FileId, Reason> {
-  claim if succeeds { sends_no_secret(state, result) }
+  claim if succeeds { sends_no_secret(state, result) and divides(state, result) }
 
   var files = Map<FileId, Holding>()
   for row in state.files.all() {
@@ -60,6 +60,24 @@ spec fn sends_no_secret(state: State, reasons: Map<FileId, Reason>) -> Bool {
   }
 }
 
+// Every stored file has a class, and neither side goes without a file that it needs.
+pub spec fn divides(state: State, reasons: Map<FileId, Reason>) -> Bool {
+  (every id: FileId { reasons.has(id) == (state.files.row(id) is not none) })
+    and (every id: FileId {
+      if state.files.row(id) is some(file) and is_in(:moving, reasons, id) {
+        state.sale is some(sale) and not classes.is_groups_own(file.tags, sale)
+      }
+    })
+    and every id: FileId {
+      if state.files.row(id) is some(file) {
+        every required in file.tags.requires {
+          (if is_in(:moving, reasons, required) { is_in(:moving, reasons, id) })
+            and if is_sent(reasons, id) and reasons.has(required) { is_sent(reasons, required) }
+        }
+      }
+    }
+}
+
 fn classify_stored(state: State, files: Map<FileId, Holding>) -> Map<FileId, Reason> {
   proved require has_stored_tags(files, state)
   proved require every _, file in files {
@@ -69,12 +87,15 @@ fn classify_stored(state: State, files: Map<FileId, Holding>) -> Map<FileId, Rea
   }
 
   claim if succeeds { sends_no_secret(state, result) }
+  claim if succeeds and (every id: FileId { state.files.row(id) is none or files.has(id) }) {
+    divides(state, result)
+  }
 
   reasons = classes.classify(files, current_sale(state))
   prove every id, reason in reasons {
     if reason.class().goes_to_buyer { bundles.needs_no_secret(state.files, state.sale, id) }
   } by {
-    bundles.parts_inherit(state.files, id, part => classes.is_sent(reasons, part))
+    bundles.parts_inherit(state.files, id, part => is_sent(reasons, part))
   }
 
   reasons

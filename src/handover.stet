@@ -60,8 +60,11 @@ fn due_entries(state: State) -> List<(FileId, Class)> {
 pub fn current_offer(state: State, id: FileId, class: Class) -> Int? {
   number = try state.offered_in.get(id)
   offer = try offer_in(state, number, id)
-  version = try state.files.read(id, file => file.version)
-  if offer.version == version and offer.class == class { number } else { none }
+  is_latest = try state.files.read(
+    id,
+    file => file.version == offer.version and file.content.sha256 == offer.sha256,
+  )
+  if is_latest and offer.class == class { number } else { none }
 }
 
 fn offer_of(file: Document, class: Class) -> Offer {

@@ -141,3 +141,26 @@ pub proof fn stays_outside(
     stays_outside(trails, starts, links, behind, trails[id].previous)
   }
 }
+
+// A property of the starting files that every link passes on is a property of all that's reached.
+pub proof fn passes_on(
+  trails: Trails,
+  links: Links,
+  id: FileId,
+  trail: Trail,
+  property: pure fn(FileId) -> Bool,
+) {
+  require run_forward(trails, links) and trails.get(id) == trail and property(trail.start)
+  require every source, targets in links {
+    every target in targets {
+      if property(source) { property(target) }
+    }
+  }
+
+  claim property(id)
+  decreases trail.steps
+
+  if trail.steps > 0 and trails.get(trail.previous) is some(earlier) {
+    passes_on(trails, links, trail.previous, earlier, property)
+  }
+}

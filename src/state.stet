@@ -22,6 +22,10 @@ pub data FileIndexes { required: store.Index<FileId> }
 
 pub FileIndexes is store.Indexes<FileId, Document> {
   fn add_keys(edit self, _id: FileId, file: Document) {
+    claim every key: FileId {
+      @required.has(key) == ((old @required).has(key) or file.tags.requires.has(key))
+    }
+
     for required in file.tags.requires { @required.add(required) }
   }
 }
@@ -184,10 +188,11 @@ pub State is saved_state.Stored {
         else => true
       },
     )
-    tx.guard_rule(
+    kept_removed_with_receipt = tx.keeps_rule(
       "a file is removed only once the buyer has confirmed its latest version",
       removed_with_receipt,
     )
+    proved require kept_removed_with_receipt
 
     group_keeps_its_own = files.all_changes(
       before.files,
@@ -198,13 +203,17 @@ pub State is saved_state.Stored {
         else => true
       },
     )
-    tx.guard_rule("a file that the group has a claim on isn't removed", group_keeps_its_own)
+    kept_group_keeps_its_own =
+      tx.keeps_rule("a file that the group has a claim on isn't removed", group_keeps_its_own)
+    proved require kept_group_keeps_its_own
 
     nothing_needs_it = files.all_changes(before.files, (id, _, _) => {
       files.has(id) or files.count_by(it => it.required, id) == 0
     })
 
-    tx.guard_rule("a file isn't removed while another requires it", nothing_needs_it)
+    kept_nothing_needs_it =
+      tx.keeps_rule("a file isn't removed while another requires it", nothing_needs_it)
+    proved require kept_nothing_needs_it
 
     // An attachment that goes in the same change is covered by the rule above.
     attachments_confirmed = files.all_changes(
@@ -217,10 +226,11 @@ pub State is saved_state.Stored {
         else => true
       },
     )
-    tx.guard_rule(
+    kept_attachments_confirmed = tx.keeps_rule(
       "a document isn't removed until the buyer has its attachments",
       attachments_confirmed,
     )
+    proved require kept_attachments_confirmed
 
     buyer_keeps_attachments = owed_with.all_changes(
       before.owed_with,
@@ -230,7 +240,9 @@ pub State is saved_state.Stored {
         new_entry is not some(:withdrawn) or not owed_with.has(id)
       })
 
-    tx.guard_rule("what a removed document required isn't withdrawn", buyer_keeps_attachments)
+    kept_buyer_keeps_attachments =
+      tx.keeps_rule("what a removed document required isn't withdrawn", buyer_keeps_attachments)
+    proved require kept_buyer_keeps_attachments
 
     records_stay = manifests.all_old_rows(before.manifests, _ => false)
       and receipts.all_old_rows(before.receipts, _ => false)
@@ -245,6 +257,7 @@ pub State is saved_state.Stored {
     // Following attachments to any depth is too slow to do at each change, so this is only proved.
     if not tx.skips_proof {
       proved require offers_need_no_secret(before, after)
+      proved require removes_whole_bundles(before, after)
     }
   }
 }
@@ -255,4 +268,23 @@ spec fn offers_need_no_secret(before: State, after: State) -> Bool {
       bundles.needs_no_secret(after.files, after.sale, key.1)
     }
   }
+}
+
+// The buyer has confirmed all that a removed document required, and will keep it.
+pub spec fn removes_whole_bundles(before: State, after: State) -> Bool {
+  every id: FileId, part: FileId {
+    if after.files.row(id) is none and bundles.needs(before.files, id, part) {
+      before.is_confirmed(part)
+        and (after.files.row(part) is none or after.owed_with.row(part) is not none)
+    }
+  }
+}
+
+pub spec fn State.is_confirmed(self, id: FileId) -> Bool {
+  @files.row(id) is some(file)
+    and @offered_in.row(id) is some(number)
+    and @receipts.row((number, id)) is not none
+    and @entries.row((number, id)) is some(:offered(offer))
+    and offer.version == file.version
+    and offer.sha256 == file.content.sha256
 }
