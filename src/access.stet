@@ -45,6 +45,11 @@ pub Party is verbs.Caller<Text> {
   }
 }
 
+// For a change whose proof rests on the role, since a proof can't see who the route admits.
+pub fn check_admin(tx: Tx) {
+  if tx.role != Role.admin.rank { fail error.forbidden() }
+}
+
 // An insider, as the rules about files see them.
 pub type Worker = admin | staff_of(Name)
 
@@ -112,6 +117,12 @@ pub fn Worker.file_to_edit(self, state: State, id: FileId) -> Document {
 
 // One owner of a joint file mustn't take it from the others, or publish their secrets.
 pub fn Worker.check_retagging(self, current: Tags, wanted: Tags) {
+  claim if succeeds and self is :staff_of(employer) {
+    every owner in current.owners {
+      owner == employer or wanted.owners.has(owner) and wanted.confidential == current.confidential
+    }
+  }
+
   @check_owner(wanted)
   :staff_of(company) = self else return
   keeps_terms =

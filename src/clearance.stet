@@ -98,11 +98,7 @@ pub fn remove_ready(edit state: State, tx: Tx, limit: Int) -> Cleared {
     is_safe_removal(old state, state) and removes_whole_bundles(old state, state)
   }
 
-  claim every id: FileId {
-    if (old state).owed_with.row(id) is not none {
-      state.owed_with.row(id) is not none or state.files.row(id) is none
-    }
-  }
+  claim keeps_records(old state, state)
 
   survey = Survey(state)
   ready = survey.reasons.keys().filter(id => survey.is_ready(id))
@@ -176,12 +172,12 @@ fn next_batch(ready: [FileId], requires: Links, limit: Int) -> List<FileId> {
 }
 
 fn remove_all(edit state: State, tx: Tx, batch: [FileId]) {
+  claim keeps_records(old state, state)
   claim every id: FileId {
     if batch.has(id) {
       state.files.row(id) is none and state.removals.row(id) is not none
     } else {
       identical(state.files.row(id), (old state).files.row(id))
-        and state.owed_with.row(id) == (old state).owed_with.row(id)
     }
   }
 

@@ -111,6 +111,8 @@ fn upload(insider: Insider, edit out: http.Stream, request: Request, new: NewFil
       tx.user_id
     },
     (state, tx, content) => {
+      // The library has just run the closure above again, but a proof doesn't know that.
+      check_tags(state, tags)
       id = tx.new_id()
       file = Document {
         name: new.name,

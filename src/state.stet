@@ -125,7 +125,8 @@ pub State is saved_state.Stored {
 
     names_stay = companies.all_old_rows(before.companies, _ => false)
       and deals.all_old_rows(before.deals, _ => false)
-    tx.guard_rule("a registered name stays", names_stay)
+    kept_names_stay = tx.keeps_rule("a registered name stays", names_stay)
+    proved require kept_names_stay
 
     attachments_exist = files.all_changes(before.files, (_, _, new_file) => match new_file {
       some(file) => file.tags.requires.all(id => files.has(id))
@@ -148,13 +149,16 @@ pub State is saved_state.Stored {
         else => true
       },
     )
-    tx.guard_rule("every edit makes a new version", versions_rise)
+    kept_versions_rise = tx.keeps_rule("every edit makes a new version", versions_rise)
+    proved require kept_versions_rise
 
     only_owners_edit = tx.role == Role.admin.rank or files.all_old_rows(before.files, file => {
       before.employers.get(tx.user_id) is some(company) and file.tags.owners.has(company)
     })
 
-    tx.guard_rule("staff change only their own company's files", only_owners_edit)
+    kept_only_owners_edit =
+      tx.keeps_rule("staff change only their own company's files", only_owners_edit)
+    proved require kept_only_owners_edit
 
     company_is_fixed = before.manifests.size() == 0 or sale?.company == before.sale?.company
     tx.guard_rule(
@@ -252,11 +256,14 @@ pub State is saved_state.Stored {
         before.entries,
         ((number, _), _, _) => not before.manifests.has(number),
       )
-    tx.guard_rule("the handover's records never change", records_stay)
+    kept_records_stay = tx.keeps_rule("the handover's records never change", records_stay)
+    proved require kept_records_stay
 
-    // Following attachments to any depth is too slow to do at each change, so this is only proved.
+    // These look at the whole store, which is too slow to do at each change, so they're only
+    // proved.
     if not tx.skips_proof {
       proved require offers_need_no_secret(before, after)
+      proved require if before.has_every_attachment() { after.has_every_attachment() }
       proved require removes_whole_bundles(before, after)
     }
   }
@@ -288,3 +295,13 @@ pub spec fn State.is_confirmed(self, id: FileId) -> Bool {
     and offer.version == file.version
     and offer.sha256 == file.content.sha256
 }
+
+spec fn State.has_every_attachment(self) -> Bool {
+  every id: FileId {
+    if @files.row(id) is some(file) {
+      every part in file.tags.requires { @files.row(part) is not none }
+    }
+  }
+}
+
+pub proof fn new_store_has_every_attachment() { claim State {}.has_every_attachment() }

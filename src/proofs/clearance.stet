@@ -49,6 +49,16 @@ spec fn may_remove(state: State, batch: [FileId]) -> Bool {
     }
 }
 
+spec fn keeps_records(before: State, after: State) -> Bool {
+  every id: FileId {
+    (before.removals.row(id) is none or identical(after.removals.row(id), before.removals.row(id)))
+      and if before.owed_with.row(id) is not none {
+        after.owed_with.row(id) is not none or after.files.row(id) is none
+      }
+  }
+}
+
+// What the proofs of State.rules need to know of each file.
 spec fn is_safe_removal(before: State, after: State) -> Bool {
   every id: FileId {
     match (before.files.row(id), after.files.row(id)) {
