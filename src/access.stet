@@ -74,11 +74,20 @@ fn Worker.acts_for_owner(self, tags: Tags) -> Bool {
 
 pub fn Worker.may_read(self, tags: Tags) -> Bool { not tags.confidential or @acts_for_owner(tags) }
 
+// For claims. This doesn't call `may_read`, or a slip there would change them too.
+pub spec fn Worker.is_barred_from(self, tags: Tags) -> Bool {
+  self is :staff_of(company)
+    and tags.confidential
+    and every owner in tags.owners { owner != company }
+}
+
 // A file that the worker may not read gets 404, as if it didn't exist.
 pub fn Worker.file_to_read(self, state: State, id: FileId) -> Document {
   claim if succeeds {
     if self is :staff_of(company) and result.tags.confidential { result.tags.owners.has(company) }
   }
+
+  claim succeeds == (state.files.row(id) is some(saved) and not @is_barred_from(saved.tags))
 
   file = error.found(state.files.get(id))
   if not @may_read(file.tags) { fail error.not_found() }
@@ -88,6 +97,8 @@ pub fn Worker.file_to_read(self, state: State, id: FileId) -> Document {
 // Hides the id in a file's reason, unless the worker could learn it from that file's `tags` or from
 // the list of files.
 pub fn Worker.reason_to_read(self, state: State, tags: Tags, reason: Reason) -> Reason {
+  claim result.class() == reason.class()
+
   match reason {
     :needed_by_departing(id) => :needed_by_departing(@id_to_read(state, tags, id))
     :needed_by_remaining(id) => :needed_by_remaining(@id_to_read(state, tags, id))

@@ -67,6 +67,14 @@ pub fn Reason.explanation(self) -> Text {
   }
 }
 
+pub spec fn Reason.named_file(self) -> FileId? {
+  match self {
+    :needed_by_departing(id) | :needed_by_remaining(id) | :requires_confidential(id) => id
+    :only_departing | :only_remaining | :jointly_owned(_) | :confidential_to(_) => none
+    :in_departing_deal(_) | :in_staying_deal(_) => none
+  }
+}
+
 fn mention(id: FileId?) -> Text { id else "another file" }
 
 // What ties a file to each side, before its attachments are looked at.

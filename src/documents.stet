@@ -6,7 +6,7 @@ import server/http { Created, Reply, Request, Response }
 import server/rules
 import server/saved_state { Tx }
 import server/verbs { Verbs }
-import ./access { Insider }
+import ./access { Insider, Worker }
 import ./paging { Page, Wanted }
 import ./register
 import ./state { database, Document, State }
@@ -55,12 +55,19 @@ fn view_of(id: FileId, file: Document) -> FileView {
 }
 
 fn list(insider: Insider, request: Request, wanted: Wanted) -> Page<FileView> {
-  database.read(request, state => {
-    reader = access.reader(state, insider)
-    paging.page_of(state.files.all().page(wanted.from, wanted.limit, (id, file) => {
-      if reader.may_read(file.tags) { some(view_of(id, file)) } else { none }
-    }))
-  })
+  database.read(request, state => page_for(access.reader(state, insider), state, wanted))
+}
+
+fn page_for(reader: Worker, state: State, wanted: Wanted) -> Page<FileView> {
+  claim every item in result.items {
+    state.files.row(item.id) is some(file)
+      and not reader.is_barred_from(file.tags)
+      and item == view_of(item.id, file)
+  }
+
+  paging.page_of(state.files.all().page(wanted.from, wanted.limit, (id, file) => {
+    if reader.may_read(file.tags) { some(view_of(id, file)) } else { none }
+  }))
 }
 
 fn show(insider: Insider, request: Request, id: FileId) -> FileView {

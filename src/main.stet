@@ -14,6 +14,7 @@ import ./access { Role }
 import ./accounts
 import ./documents
 import ./manifests
+import ./privacy
 import ./register
 import ./removals
 import ./sale

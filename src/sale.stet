@@ -2,12 +2,12 @@
 import json { Json }
 import server/http { Request, Response }
 import server/verbs { Verbs }
-import ./access { Admin, Insider }
+import ./access { Admin, Insider, Worker }
 import ./classes { Class, Reason, Sale }
 import ./division
 import ./paging { Page, PageSize }
 import ./register
-import ./state { database }
+import ./state { database, State }
 import ./tags { FileId, Name }
 
 pub fn add_routes(edit router: http.Router<Text>) {
@@ -64,13 +64,20 @@ fn list_classes(_: Admin, request: Request, filter: Filter) -> Page<Verdict> {
 }
 
 fn show_class(insider: Insider, request: Request, id: FileId) -> Verdict {
-  database.read(request, state => {
-    reader = access.reader(state, insider)
-    file = reader.file_to_read(state, id)
-    verdict_of(
-      id,
-      file.name,
-      reader.reason_to_read(state, file.tags, division.reason_of(state, id)),
-    )
-  })
+  database.read(request, state => verdict_for(access.reader(state, insider), state, id))
+}
+
+fn verdict_for(reader: Worker, state: State, id: FileId) -> Verdict {
+  claim if succeeds {
+    state.files.row(id) is some(own) and not reader.is_barred_from(own.tags)
+  }
+
+  claim if succeeds { result.explanation == result.reason.explanation() }
+  claim if succeeds and reader is :staff_of(_) and result.reason.named_file() is some(named) {
+    (state.files.row(id) is some(own) and own.tags.requires.has(named))
+      or state.files.row(named) is some(other) and not reader.is_barred_from(other.tags)
+  }
+
+  file = reader.file_to_read(state, id)
+  verdict_of(id, file.name, reader.reason_to_read(state, file.tags, division.reason_of(state, id)))
 }
