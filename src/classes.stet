@@ -307,7 +307,6 @@ fn read_tags(files: Map<FileId, Holding>, sale: Sale) -> (Map<FileId, Ties>, Lin
 
   var ties = Map<FileId, Ties>(), requires = Links()
   for id, file in files {
-    invariant every known, _ in ties { files.has(known) }
     invariant every known, _ in requires { files.has(known) }
     invariant every known, held in files {
       _rest.has(known)

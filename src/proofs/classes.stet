@@ -43,6 +43,7 @@ proof fn start_needs(
   }
 }
 
+// A reason is true if the facts that it was chosen from are.
 proof fn reasons_are_true(
   files: Map<FileId, Holding>,
   sale: Sale,
@@ -90,53 +91,7 @@ proof fn reasons_are_true(
         and not is_in(:moving, reasons, trail.previous)
   }
 
-  claim every id, reason in reasons { reason.is_true_of(id, files, sale, reasons) } by {
-    reason_is_true(
-      files,
-      sale,
-      reasons,
-      id,
-      reason,
-      ties[id],
-      blocked.get(id)?.start,
-      sent.get(id)?.previous,
-      kept.get(id)?.previous,
-    )
-  }
-}
-
-// A reason is true if the facts that it was chosen from are.
-proof fn reason_is_true(
-  files: Map<FileId, Holding>,
-  sale: Sale,
-  reasons: Map<FileId, Reason>,
-  id: FileId,
-  reason: Reason,
-  own: Ties,
-  secret: FileId?,
-  sent_with: FileId?,
-  kept_with: FileId?,
-) {
-  require reason.follows_from(own, secret, sent_with, kept_with)
-  require files.get(id) is some(file) and own.describes(file, sale)
-  require if secret is some(part) {
-    needs(files, id, part) and files.get(part) is some(held) and is_groups_secret(held.tags, sale)
-  }
-
-  require match sent_with {
-    some(user) =>
-      own.is_departing() or user != id and attaches(files, user, id) and is_sent(reasons, user)
-    none => not own.is_departing() or secret is not none
-  }
-
-  require match kept_with {
-    some(user) => own.is_claimed_by_group()
-      or secret is not none
-      or user != id and attaches(files, user, id) and not is_in(:moving, reasons, user)
-    none => not own.is_claimed_by_group()
-  }
-
-  claim reason.is_true_of(id, files, sale, reasons)
+  claim every id, reason in reasons { reason.is_true_of(id, files, sale, reasons) }
 }
 
 spec fn Reason.follows_from(
