@@ -63,4 +63,5 @@
 - A moving file isn't removed before the moving files that require it, and a cycle is removed whole.
 - The buyer isn't told a file's owners, deals or reason, and staff can't read manifests.
 - Disabling an account is for good. An administrator can disable any account but their own.
+- The store's limits on files and attachments count those that the uploader can't read.
 - There can be 10,000 companies and 100,000 deals, and each person may have 1 TiB of uploads stored.

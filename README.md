@@ -10,7 +10,8 @@ its group, and then carries out a verified handover.
 4. The administrator removes the moving files that are confirmed, with all that they require, and that
    nothing needs.
 
-A file is *departing* if the departing company owns it or it's in a departing deal.
+A file is *departing* if the departing company owns it or it's in a departing deal, or if a document that
+required it has been removed.
 
 | Class | Which files | The buyer gets it | The group keeps it |
 |-|-|-|-|
@@ -79,7 +80,11 @@ An administrator may use the routes for staff too.
 
 A manifest has only what's changed since the earlier ones: `files` that are new or have a new version
 or class, and `withdrawn` ones, which the buyer should delete. Manifests and removals go about 1,000
-files at a time, so repeat either while its reply says `has_more`.
+files at a time, so repeat either while its reply says `has_more`. What a removed document required is
+never withdrawn.
+
+A pending file's `progress` is `awaiting_manifest`, `awaiting_receipt`, `{awaiting_attachment: id}`,
+`{needed_by: id}` or `ready`.
 
 A list is `{items, next}`, and takes `?limit=` (up to 1,000) and `?from=NEXT`. An error is
 `{error, message}`. Send an `idempotency-key` header to make a write safe to retry.
@@ -89,35 +94,58 @@ A list is `{items, next}`, and takes `?limit=` (up to 1,000) and `?from=NEXT`. A
 The store holds 100,000 files of up to 1 GiB, with 500,000 required attachments in all. A file has up
 to 20 owners, 20 deals and 100 attachments, and a sale has up to 1,000 deals. With that many files,
 each with the longest name and deals, the server took 2 GiB of memory, and a manifest took 2 s, while
-other writes waited. Removing all 100,000 as one cycle took 18 s. `slow/full_store.py tmp/main`
+other writes waited. Removing all 100,000 as one cycle took 12 s. `slow/full_store.py tmp/main`
 measures that.
 
 ## What's proved and what's tested
 
-**Proved of the classifier,** for any files and any sale:
-- Every file gets exactly one class.
-- A confidential file that a remaining company owns is never moving or shared.
-- All that a moving or shared file requires is moving or shared too, and a departing file that's
-  neither is disputed. So one that requires such a confidential file, at any depth, is disputed.
-- A file never moves if it has a remaining owner or a deal that stays, or if a file that doesn't move
-  requires it.
+Here a *secret* is a confidential file that a remaining company owns, and *requires* means at any
+depth. The proofs take the library's word for how rows are stored, and don't cover a call that panics.
 
-**Proved of the functions that pick a file to download:** the buyer's is never a confidential file
-that a remaining company owns, and is the version that the manifest offers. A confidential file is
-picked for staff only if their company owns it. That the routes call these functions, for the right
-caller, is tested.
-
-**Checked on every change,** by rules that don't rely on the classifier, and which refuse the change:
-- A file is removed only if the buyer has confirmed its latest version, the group has no claim on
-  it, and no file in the store requires it.
-- No manifest offers a remaining company's confidential file.
-- Manifests, receipts and records of removal never change, and only the buyer gives a receipt.
+**Proved of every change that any route can save,** in `State.rules`:
+- A file is removed only if the buyer has confirmed its latest version, and that of every file that it
+  requires. None of those that remain is withdrawn afterward.
+- A file isn't removed if it has a remaining owner or a deal that stays, or if a file that's left in
+  the store requires it. So no stored file ever lacks an attachment.
+- No manifest offers a file that, when it's issued, is a secret or requires one.
+- Manifests, receipts and records of removal never change.
 - Every edit makes a new version, and staff edit only files that their company owns.
 
+These are checked at run time too, though there only a removed file's direct attachments are looked
+at, and none of an offered file's. A server that refused everything would keep them all, so see what's
+only tested, below.
+
+**Proved of the classifier,** for any files and any sale:
+- Every file gets exactly one class, and a true reason: the owner, deal or file that it names is what
+  the reason says it is.
+- A secret is never moving or shared, and all that a moving or shared file requires is moving or
+  shared too. A file is disputed if, and only if, it's departing and is or requires a secret.
+- A file never moves if it has a remaining owner or a deal that stays, or if a file that doesn't move
+  requires it.
+- A file goes to the buyer only if it's departing, or a departing file that goes requires it. It's
+  shared only if the group has a claim on it, or such a file or a disputed one requires it.
+
+**Proved of the functions that choose what a reply holds.** That the routes call these, for the right
+caller, and send nothing else, is tested.
+- The buyer's download is the version that the manifest offers, and at that moment neither is nor
+  requires a secret. Asking for a file that the manifest doesn't offer doesn't show whether it exists.
+- Staff can read every file but another company's confidential ones. If they ask to read or edit one
+  of those, they're refused exactly as if it didn't exist, and it's never an item in their list of files.
+- A reason that's shown to staff names only a file that they may read, or one in the classified
+  file's own `requires`. Its explanation is made from that reason alone.
+- Staff can't take another company off a file's owners, or change a joint file's confidentiality.
+
+**Only checked on every change,** which is refused if it breaks the rule:
+- Only the buyer gives a receipt, and only for an offer.
+- The first manifest fixes the departing company, and there are at most 500,000 attachments.
+
 **Only tested:**
-- That no file is disputed, shared or sent without cause, and that each stated reason is true. These
-  are compared with a slow model.
-- Reading the stored files into the classifier, which includes refusing to deliver a document whose
-  attachment has just become confidential.
-- That manifests are complete and a handover can always be finished, in generated histories.
+- That manifests are complete, that files which are ready do get removed, and so that a handover can
+  always be finished, in generated histories.
+- That a receipt needs the right hash.
+- The wording of each explanation, what a pending file is said to wait for, and that a file has the
+  same reason by itself as in the list of all.
+- That whole replies, with their counts and cursors, tell other staff and the buyer nothing of a
+  secret. Scenes are played with it and without it, and every route is compared. NOTES.md lists what
+  they're meant to learn. Timing isn't compared.
 - The roles, and what happens in races, crashes, power failures and on a full disk.
