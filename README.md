@@ -142,10 +142,10 @@ caller, and send nothing else, is tested.
 **Only tested:**
 - That manifests are complete, that files which are ready do get removed, and so that a handover can
   always be finished, in generated histories.
-- That a receipt needs the right hash.
+- That a receipt needs the right hash, and that a list leaves out nothing that the caller may see.
 - The wording of each explanation, what a pending file is said to wait for, and that a file has the
   same reason by itself as in the list of all.
 - That whole replies, with their counts and cursors, tell other staff and the buyer nothing of a
-  secret. Scenes are played with it and without it, and every route is compared. NOTES.md lists what
-  they're meant to learn. Timing isn't compared.
+  secret. Scenes are played with it and without it, and every route is compared, apart from an upload
+  that requires it. NOTES.md lists what they're meant to learn. Timing isn't compared.
 - The roles, and what happens in races, crashes, power failures and on a full disk.

@@ -219,7 +219,7 @@ pub State is saved_state.Stored {
       tx.keeps_rule("a file isn't removed while another requires it", nothing_needs_it)
     proved require kept_nothing_needs_it
 
-    // An attachment that goes in the same change is covered by the rule above.
+    // An attachment that goes in the same change is covered by `removed_with_receipt`.
     attachments_confirmed = files.all_changes(
       before.files,
       (_, old_file, new_file) => match (old_file, new_file) {
