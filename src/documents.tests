@@ -119,3 +119,13 @@ test "staff can't take or publish another company's file" with scenarios {
     expect retag_as(cast.admin, theirs, tagged(["hikari"])).status() == 200
   })
 }
+
+test "new content that's sent as confidential isn't stored as open" with scenarios {
+  with_server(() => {
+    cast = set_up()
+    id = upload_as(cast.sakura, "owners=sakura&deals=lng", "blank form")
+    path = "/files/{id}/content"
+    expect cast.sakura.put("{path}?version=1&confidential=true", "prices", :text).status() == 400
+    expect cast.hikari.get(path).body == "blank form"
+  })
+}
