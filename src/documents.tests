@@ -129,3 +129,39 @@ test "new content that's sent as confidential isn't stored as open" with scenari
     expect cast.hikari.get(path).body == "blank form"
   })
 }
+
+// Pairs of a query's item and what it shows in the file's description, if it's obeyed.
+const requests: List<(Text, Text)> = [
+  ("name=prices.txt", "prices.txt"),
+  ("owners=hikari", "hikari"),
+  ("deals=steel", "steel"),
+  ("deal=steel", "steel"),
+  ("requires=missing", "missing"),
+  ("%72equires=missing", "missing"),
+  ("confidential=true", "true"),
+  ("Confidential=true", "true"),
+  ("confidential", "true"),
+]
+
+test "a route that takes content does all that its query asks, or else nothing" with scenarios {
+  with_server(() => {
+    staff = set_up().sakura
+    for (item, sign) in requests {
+      id = upload_as(staff, "owners=sakura")
+      routes: List<(Text, Text)> = [
+        ("POST", "/files?name=a&owners=sakura&confidential=false"),
+        ("PUT", "/files/{id}/content?version=1"),
+      ]
+
+      for (method, path) in routes {
+        before = staff.get("/files").body
+        reply = staff.call(method, "{path}&{item}", "prices", :text)
+        if reply.status() == 400 {
+          expect staff.get("/files").body == before
+        } else {
+          expect reply.status() is 200 | 201 and reply.body.contains(sign)
+        }
+      }
+    }
+  })
+}
