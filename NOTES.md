@@ -45,7 +45,8 @@
   removed, unless it's one of that file's own attachments. They do learn that there is such a file.
 - Staff's own company has to be an owner of what they upload or edit. Only an administrator changes a
   joint file's owners or confidentiality.
-- An upload has to say whether it's confidential, and an unknown name in its query is refused.
+- An upload has to say whether it's confidential, and an unknown name in its query is refused. New
+  content keeps the file's tags, so its query takes only `version`.
 - A change of name or tags is a new version too, so it needs a new receipt. An edit that names an
   older version gets 409.
 - There's no way to delete a file but the handover, and a removed file can't be required.

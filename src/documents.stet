@@ -97,7 +97,7 @@ data NewFile is http.Query {
 }
 
 fn upload(insider: Insider, edit out: http.Stream, request: Request, new: NewFile) {
-  check_query_names(request)
+  check_query_names(request, ["name", "owners", "deals", "requires", "confidential"])
   tags = Tags {
     owners: new.owners,
     deals: new.deals,
@@ -136,11 +136,11 @@ fn upload(insider: Insider, edit out: http.Stream, request: Request, new: NewFil
   )
 }
 
-// The library ignores a query's unknown names, but a misspelled `requires` would lose a dispute.
-fn check_query_names(request: Request) {
+// The library ignores a query's unknown names, but a tag that's dropped could give a secret away.
+fn check_query_names(request: Request, known: [Str]) {
   query = request.target().cut('?').1 else return
   for pair in query.split('&') {
-    is_known = pair.cut('=').0 is "" | "name" | "owners" | "deals" | "requires" | "confidential"
+    is_known = pair.is_empty() or known.has(pair.cut('=').0)
     error.check(is_known, "The query has an unknown name.", code: "unknown_name")
   }
 }
@@ -155,6 +155,7 @@ fn replace_content(
   id: FileId,
   base: Base,
 ) {
+  check_query_names(request, ["version"])
   attachments.receive(
     request,
     rules.caller(insider.caller),
