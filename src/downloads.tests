@@ -2,6 +2,7 @@
 import server/scenarios { TestClient, wait, write_bytes_until }
 import ./samples { tagged }
 import ./scene { retag_as, sell_hikari, set_up, upload_as, with_server }
+import ./tags { Tags }
 
 // More than a connection can hold unread.
 fn long_content() -> Text { "x".repeat(300_000) + "the end" }
@@ -17,6 +18,7 @@ fn gets_to_the_end(client: TestClient, path: Str, meanwhile: fn()) -> Bool {
   wait(2s)
 
   received = write_bytes_until("download", "", 5s, _ => false).body
+  scenarios.close("download")
   expect received.starts_with("HTTP/1.1 200")
   received.ends_with(long_content())
 }
@@ -31,5 +33,30 @@ test "the buyer's download is cut off when the file turns confidential" with sce
     expect not gets_to_the_end(cast.buyer, "/manifests/1/files/{id}", () => {
       expect retag_as(cast.sakura, id, secret).status() == 200
     })
+  })
+}
+
+test "after any retagging, just those who may have the file finish their downloads" with scenarios {
+  cases: List<(Tags, Text)> = [
+    (tagged(["sakura"], ["lng", "steel"]), "admin hikari sakura buyer"),
+    (tagged(["sakura"], ["lng"], confidential: true), "admin sakura"),
+    (tagged(["hikari", "sakura"], confidential: true), "admin hikari sakura"),
+    (tagged(["hikari"], confidential: true), "admin hikari buyer"),
+  ]
+
+  (tags, allowed) = each(cases)
+  with_server(() => {
+    cast = set_up()
+    sell_hikari(cast.admin)
+    for client in [cast.admin, cast.hikari, cast.sakura, cast.buyer] {
+      id = upload_as(cast.sakura, "owners=sakura&deals=lng", long_content())
+      offer = "/manifests/{cast.next_manifest().int_at("number")}/files/{id}"
+      path = if client.name == "buyer" { offer } else { "/files/{id}/content" }
+      finishes = gets_to_the_end(client, path, () => {
+        expect retag_as(cast.admin, id, tags).status() == 200
+      })
+
+      expect finishes == allowed.contains(client.name)
+    }
   })
 }
