@@ -57,6 +57,8 @@
   the buyer is offered its later versions.
 - A file that's edited or held after its manifest can't be downloaded from that one (409). Its name
   and hash stay in the manifest, even if it has become confidential.
+- A download that has begun is cut off within about a second if the file becomes confidential to its
+  reader. Any other edit, a hold or a removal lets it finish.
 - A receipt for an outdated entry is recorded, but lets nothing be removed. So a file that was
   withdrawn, or that went from shared to moving, has to be confirmed again.
 - A manifest with nothing new in it is refused (409). When one can't hold everything, withdrawals go

@@ -125,6 +125,13 @@ fn Ties.is_claimed_by_group(self) -> Bool {
 
 fn Ties.is_group_secret(self) -> Bool { @is_confidential and @remaining_owner is not none }
 
+// Whether these are the tags of a confidential file that a remaining company owns.
+pub fn Sale.keeps_secret(self, tags: Tags) -> Bool {
+  claim result == is_groups_secret(tags, self)
+
+  @ties(Holding { tags }).is_group_secret()
+}
+
 // The terms of the claims below. They read the tags for themselves, and share nothing with `Ties`.
 spec fn departs(file: Holding, sale: Sale) -> Bool {
   file.tags.owners.has(sale.company)

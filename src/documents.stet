@@ -7,6 +7,7 @@ import server/rules
 import server/saved_state { Tx }
 import server/verbs { Verbs }
 import ./access { Insider, Worker }
+import ./downloads
 import ./paging { Page, Wanted }
 import ./register
 import ./state { database, Document, State }
@@ -78,13 +79,13 @@ fn show(insider: Insider, request: Request, id: FileId) -> FileView {
 }
 
 fn download(insider: Insider, edit out: http.Stream, request: Request, id: FileId) {
-  file = database.read(request, state => access.reader(state, insider).file_to_read(state, id))
-  send_content(request, file, edit out)
-}
-
-pub fn send_content(request: Request, file: Document, edit out: http.Stream) {
-  folder = database.upload_folder()
-  attachments.send(request, folder, file.content, "application/octet-stream", file.name, edit out)
+  downloads.send(
+    request,
+    edit out,
+    id,
+    state => access.reader(state, insider).file_to_read(state, id),
+    (state, tags) => access.reader(state, insider).may_read(tags),
+  )
 }
 
 // The body is the file itself, so its tags come in the query.

@@ -19,8 +19,7 @@ fn gets_to_the_end(client: TestClient, path: Str, meanwhile: fn()) -> Bool {
 
   received = write_bytes_until("download", "", 5s, _ => false).body
   scenarios.close("download")
-  expect received.starts_with("HTTP/1.1 200")
-  received.ends_with(long_content())
+  received.starts_with("HTTP/1.1 200") and received.ends_with(long_content())
 }
 
 test "the buyer's download is cut off when the file turns confidential" with scenarios {

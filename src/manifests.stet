@@ -6,7 +6,7 @@ import server/http { Created, Reply, Request, Response }
 import server/verbs { Verbs }
 import ./access { Admin, Buyer, Party }
 import ./division
-import ./documents
+import ./downloads
 import ./handover
 import ./paging { Page, Wanted }
 import ./state { database, Manifest, Offer, Receipt, State }
@@ -90,8 +90,13 @@ fn show(_: Party, request: Request, number: Int) -> ManifestView {
 }
 
 fn download(_: Party, edit out: http.Stream, request: Request, number: Int, id: FileId) {
-  file = database.read(request, state => handover.file_to_deliver(state, number, id))
-  documents.send_content(request, file, edit out)
+  downloads.send(
+    request,
+    edit out,
+    id,
+    state => handover.file_to_deliver(state, number, id),
+    (state, tags) => state.sale is some(sale) and not sale.keeps_secret(tags),
+  )
 }
 
 // `sha256` is what the buyer computed from the bytes that it has stored.
