@@ -1,7 +1,8 @@
 // Downloads that overlap with a change to their file.
+import tasks
 import server/scenarios { TestClient, wait, write_bytes_until }
 import ./samples { tagged }
-import ./scene { retag_as, sell_hikari, set_up, upload_as, with_server }
+import ./scene { named, retag_as, sell_hikari, set_up, signed_in, upload_as, with_server }
 import ./tags { Tags }
 
 // More than a connection can hold unread.
@@ -57,5 +58,18 @@ test "after any retagging, just those who may have the file finish their downloa
 
       expect finishes == allowed.contains(client.name)
     }
+  })
+}
+
+test "a download that races with new content gets one version or the other" with scenarios {
+  with_server(() => {
+    admin = signed_in("admin")
+    expect admin.post("/companies", named("hikari")).status() == 201
+    path = "/files/{upload_as(admin, "owners=hikari", "draft")}/content"
+    replies = simulate(only: [], () => tasks.map_index(2, i => {
+      if i == 0 { admin.get(path) } else { admin.put("{path}?version=1", "final", :text) }
+    }))
+
+    expect replies[0].body is "draft" | "final"
   })
 }
