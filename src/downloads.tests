@@ -2,7 +2,9 @@
 import tasks
 import server/scenarios { TestClient, wait, write_bytes_until }
 import ./samples { tagged }
-import ./scene { named, retag_as, sell_hikari, set_up, signed_in, upload_as, with_server }
+import ./scene {
+  enroll, named, receipts_for, retag_as, sell_hikari, set_up, signed_in, upload_as, with_server,
+}
 import ./tags { Tags }
 
 // More than a connection can hold unread.
@@ -71,5 +73,44 @@ test "a download that races with new content gets one version or the other" with
     }))
 
     expect replies[0].body is "draft" | "final"
+  })
+}
+
+test "a download that races with a change is answered as it would be before or after"
+    with scenarios {
+  set_time_limit(5m)
+  change = each("content", "tags", "removal")
+  with_server(() => {
+    admin = signed_in("admin")
+    for company in ["hikari", "sakura"] {
+      expect admin.post("/companies", named(company)).status() == 201
+    }
+
+    id = upload_as(admin, "owners=hikari", "draft")
+    expect admin.put("/sale", `{"company":"hikari","deals":[]}`).status() == 200
+    expect admin.post("/manifests", "").status() == 201
+    expect enroll(admin, "buyer", "buyer").status() == 201
+    buyer = signed_in("buyer")
+    expect buyer.post("/manifests/1/receipts", receipts_for([(id, "draft")])).status() == 200
+
+    secret = `{"version":1,"name":"b","tags":{"owners":["sakura"],"deals":[],"requires":[],"confidential":true}}`
+    readers = [(admin, "/files/{id}/content"), (buyer, "/manifests/1/files/{id}")]
+    before = readers.map(((client, path)) => client.get(path).body)
+    (during, changed) = simulate(
+      only: [],
+      () => tasks.all(
+        () => tasks.map(readers, ((client, path)) => client.get(path).body),
+        () => match change {
+          "content" => admin.put("/files/{id}/content?version=1", "final", :text)
+          "tags" => admin.put("/files/{id}", secret)
+          else => admin.post("/removals", "")
+        },
+      ),
+    )
+
+    expect changed.status() == 200
+    for at, (client, path) in readers {
+      expect during[at] == before[at] or during[at] == client.get(path).body
+    }
   })
 }
