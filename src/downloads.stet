@@ -1,4 +1,4 @@
-// Sends a file's content, which may take long enough for its tags to change.
+// Sends a file's content, while others may be changing the file.
 import error
 import server/attachments
 import server/http { Request }
@@ -13,22 +13,26 @@ pub fn send(
   pick: pure fn(State) -> Document fails error.Error,
   may_have: pure fn(State, Tags) -> Bool,
 ) {
-  file = database.read(request, state => pick(state))
-  out.abort_unless(
-    1s,
-    () => is_allowed(database.state(), id, may_have),
-    stream => {
-      folder = database.upload_folder()
-      attachments.send(
-        request,
-        folder,
-        file.content,
-        "application/octet-stream",
-        file.name,
-        edit stream,
-      )
-    },
-  )
+  loop {
+    file = database.read(request, state => pick(state))
+    out.abort_unless(
+      1s,
+      () => is_allowed(database.state(), id, may_have),
+      stream => send_content(request, file, edit stream),
+    ) catch failure {
+      // An edit or a removal frees the old bytes, which may not have been opened yet.
+      is_stale = database.state().files.read(id, latest => latest.version) != file.version
+      if is_stale and out.status() == 0 { continue }
+      fail failure
+    }
+
+    return
+  }
+}
+
+fn send_content(request: Request, file: Document, edit out: http.Stream) {
+  folder = database.upload_folder()
+  attachments.send(request, folder, file.content, "application/octet-stream", file.name, edit out)
 }
 
 // A removal makes nothing secret, so it lets a download finish.
