@@ -38,3 +38,11 @@ test "staff register deals but not companies, and the buyer sees neither" with s
     expect cast.sakura.get("/companies").int_at("items.size") == 2
   })
 }
+
+test "a deal isn't registered again with its voicing mark typed apart" with scenarios {
+  with_server(() => {
+    admin = signed_in("admin")
+    expect admin.post("/deals", named("ガス")).status() == 201
+    expect admin.post("/deals", named("カ\u{3099}ス")).status() == 409
+  })
+}
