@@ -46,3 +46,26 @@ test "a deal isn't registered again with its voicing mark typed apart" with scen
     expect admin.post("/deals", named("カ\u{3099}ス")).status() == 409
   })
 }
+
+// Each row has spellings of one name, which differ in width, case, marks or what can't be seen.
+const spellings: List<List<Text>> = [
+  ["ガス", "カ\u{3099}ス", "ｶﾞｽ"],
+  ["カス", "ｶｽ"],
+  ["がす"],
+  ["lng 2", "LNG 2", "ＬＮＧ\u{3000}２", "lng\u{a0}2", "lng 2\u{200b}", "\u{feff}lng 2"],
+  ["lng 3"],
+  ["葛城", "葛\u{e0100}城"],
+]
+
+test "whichever spelling comes first, a register takes each name once" with scenarios {
+  first = each(0..6)
+  with_server(() => {
+    admin = signed_in("admin")
+    for register in ["/companies", "/deals"] {
+      for row in spellings {
+        expect admin.post(register, named(row[first % row.size])).status() == 201
+        for name in row { expect admin.post(register, named(name)).status() == 409 }
+      }
+    }
+  })
+}
