@@ -7,7 +7,7 @@ import server/verbs { Verbs }
 import ./access { Admin, Insider }
 import ./paging { Page, Wanted }
 import ./state { database, Register, State }
-import ./tags { Name }
+import ./tags { Name, spelling_key }
 
 pub fn add_routes(edit router: http.Router<Text>) {
   router.write("POST /companies", add_company)
@@ -35,7 +35,10 @@ fn add_deal(insider: Insider, request: Request, new: Named) -> Response {
 }
 
 fn add(edit names: Register, new: Named, now: Moment) -> Response {
-  if names.has(new.name) { fail error.conflict("That name is taken.", code: "taken") }
+  if names.count_by(it => it.spelling, spelling_key(new.name)) > 0 {
+    fail error.conflict("That name, or another spelling of it, is taken.", code: "taken")
+  }
+
   names.insert(new.name, now)
   Created(new).respond()
 }

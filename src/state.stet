@@ -6,7 +6,7 @@ import server/store
 import ./access { Role }
 import ./bundles
 import ./classes { Class, Sale }
-import ./tags { FileId, FileName, Name, Tags }
+import ./tags { FileId, FileName, Name, Tags, spelling_key }
 
 // The latest version of a file. `changed_by` is an account's id.
 pub data Document {
@@ -59,7 +59,14 @@ pub const max_files = 100_000
 const max_attachments = 500_000
 
 // Names, with the time that each was registered.
-pub type Register = store.Table<Name, Moment>
+pub type Register = store.Table<Name, Moment, store.InMemory, NameIndexes>
+
+pub data NameIndexes { spelling: store.Index<Text> }
+
+pub NameIndexes is store.Indexes<Name, Moment> {
+  // This isn't a unique key, since an older store may have two spellings of a name.
+  fn add_keys(edit self, name: Name, _registered_at: Moment) { @spelling.add(spelling_key(name)) }
+}
 
 pub type State {
   pub companies: Register = store.Table(max_rows: 10_000),

@@ -16,6 +16,13 @@ pub type Attachments = List<FileId> where it.size <= 100, "must list at most 100
 // No field has a default, so a request that forgets one can't quietly loosen it.
 pub data Tags is Json { owners: Owners, deals: Deals, requires: Attachments, confidential: Bool }
 
+// Names have the same key if they differ only in width, case, how a mark was typed, or characters
+// that can't be seen.
+pub fn spelling_key(name: Str) -> Text {
+  visible = unicode.split_where(name, char => unicode.is_default_ignorable(char)).join("")
+  unicode.name_key(unicode.nfkc(visible))
+}
+
 fn is_label(text: Str, max_chars: Int) -> Bool {
   1 <= text.char_count() <= max_chars
     and unicode.trim(text) == text
