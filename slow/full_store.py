@@ -3,8 +3,8 @@
 
 Usage: slow/full_store.py PROGRAM [FILES [LINKS]]
 
-Every file has the longest name and the most deals, and they all form one cycle of attachments,
-which has to be removed in a single change.
+Every file has the most owners and deals, and every name is as long as it can be, in characters of
+four bytes. The files form one cycle of attachments, which has to be removed in a single change.
 """
 import hashlib, http.client, json, os, random, socket, subprocess, sys, tempfile, threading, time
 from concurrent.futures import ThreadPoolExecutor
@@ -44,13 +44,13 @@ def hand_over():
     admin = log_in("admin")
     call(admin, "POST", "/people", {"name": "buyer", "password": "a long password", "role": "buyer"})
     buyer = log_in("buyer")
-    company, deals = "光" * 100, [f"{n:04}" + "鉄" * 96 for n in range(1_000)]
+    company, deals = "𠮷" * 100, [chr(0x20000 + n) * 100 for n in range(1_000)]
     call(admin, "POST", "/companies", {"name": company})
     for deal in deals:
         call(admin, "POST", "/deals", {"name": deal})
 
     def upload(requires, content=b"text", expect=(201,)):
-        query = {"name": "書" * 255, "owners": company, "deals": random.sample(deals, 20),
+        query = {"name": "𠮷" * 255, "owners": [company] * 20, "deals": random.sample(deals, 20),
                  "requires": requires, "confidential": "false"}
         return call(admin, "POST", "/files?" + urlencode(query, True), content, expect)
 
@@ -77,6 +77,11 @@ def hand_over():
     if link_count == 500_000:
         tags["requires"] *= link_count - links + 2
         call(admin, "PUT", f"/files/{ids[0]}", {"version": 2, "name": "first", "tags": tags}, (409,), "PUT /files/:id")
+
+    # Classifying takes the most memory when each file has ties to both sides.
+    call(admin, "POST", "/companies", {"name": "other"})
+    call(admin, "PUT", "/sale", {"company": "other", "deals": deals[::2]})
+    assert sum(call(admin, "GET", "/sale")["files"].values()) == file_count
 
     call(admin, "PUT", "/sale", {"company": company, "deals": deals})
     assert call(admin, "GET", "/sale")["files"]["moving"] == file_count
