@@ -4,7 +4,7 @@ import graph
 import server/http
 import ./bundles
 import ./classes { Holding, Reason, Sale, is_in, is_sent }
-import ./state { Document, State }
+import ./state { Document, State, max_files }
 import ./tags { Attachments, FileId }
 
 pub fn current_sale(state: State) -> Sale {
@@ -122,5 +122,6 @@ pub fn stored(state: State, id: FileId) -> Document {
   state.files.get(id) else panic("the id was taken from this state")
 }
 
-// For the routes that may classify every file in the store.
-pub const whole_store = http.Options { cpu: 60s, memory: 2 << 30 }
+// For the routes that may classify every file in the store. The largest tags take about 22 KB a
+// file.
+pub const whole_store = http.Options { cpu: 60s, memory: max_files * 60_000 }

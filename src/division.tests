@@ -1,6 +1,5 @@
 import tasks
 import ./samples { Sample, new_document, sample_files, state_with, tagged }
-import ./state { max_files }
 import ./tags { Name }
 
 test "a file has the same reason alone as in the whole store" (

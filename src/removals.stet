@@ -17,7 +17,9 @@ pub fn add_routes(edit router: http.Router<Text>) {
   router.read("GET /removals", list_done)
   router.with(division.whole_store, group => {
     group.read("GET /removals/pending", list_pending)
-    group.write("POST /removals", remove_ready)
+
+    // A cycle can't be split, and the largest takes nearly all of the usual 30 s.
+    group.with(http.Options { time_limit: 5m }, slow => slow.write("POST /removals", remove_ready))
   })
 }
 
