@@ -67,7 +67,7 @@ pub fn current_offer(state: State, id: FileId, class: Class) -> Int? {
   if is_latest and offer.class == class { number } else { none }
 }
 
-fn offer_of(file: Document, class: Class) -> Offer {
+pub fn offer_of(file: Document, class: Class) -> Offer {
   Offer {
     name: file.name,
     version: file.version,

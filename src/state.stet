@@ -48,6 +48,15 @@ pub data Offer is Json {
   confidential: Bool,
 }
 
+fn Offer.describes(self, file: Document) -> Bool {
+  @name == file.name
+    and @version == file.version
+    and @size == file.content.blob.size
+    and @sha256 == file.content.sha256
+    and @requires == file.tags.requires
+    and @confidential == file.tags.confidential
+}
+
 // The buyer's word that it has the file that one entry offers.
 pub data Receipt is Json { confirmed_by: Text, confirmed_at: Moment }
 
@@ -124,7 +133,7 @@ pub State is saved_state.Stored {
       sale,
       manifests,
       entries,
-      offered_in: _,
+      offered_in,
       receipts,
       removals,
       owed_with,
@@ -265,6 +274,31 @@ pub State is saved_state.Stored {
       )
     kept_records_stay = tx.keeps_rule("the handover's records never change", records_stay)
     proved require kept_records_stay
+
+    // Receipts count through `offered_in`, so this is what makes a withdrawal cancel one.
+    latest_entry_stands = entries.all_changes(before.entries, ((number, id), _, new_entry) => {
+      if new_entry is some(:offered(_)) {
+        offered_in.get(id) == number
+      } else {
+        not offered_in.has(id)
+      }
+    })
+      and offered_in.all_changes(before.offered_in, (id, _, new_number) => match new_number {
+        some(number) => not before.manifests.has(number)
+        none => not files.has(id) or entries.get((manifests.size(), id)) is some(:withdrawn)
+      })
+
+    kept_latest_entry_stands =
+      tx.keeps_rule("only a file's latest entry stands", latest_entry_stands)
+    proved require kept_latest_entry_stands
+
+    offers_are_true = entries.all_changes(before.entries, ((_, id), _, new_entry) => {
+      some(:offered(offer)) = new_entry else return true
+      files.get(id) is some(file) and offer.describes(file)
+    })
+
+    kept_offers_are_true = tx.keeps_rule("an offer describes its file", offers_are_true)
+    proved require kept_offers_are_true
 
     // These look at the whole store, which is too slow to do at each change, so they're only
     // proved.

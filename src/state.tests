@@ -40,6 +40,19 @@ fn drop(edit state: State, id: FileId) {
   state.files.remove(id)
 }
 
+fn withdraw(edit state: State, id: FileId) {
+  state.manifests.insert(2, state.manifests.get(1) else panic("it was issued"))
+  state.entries.insert((2, id), :withdrawn)
+  state.offered_in.remove(id)
+}
+
+fn offer(edit state: State, id: FileId, distort: fn(edit Offer)) {
+  var offered = handover.offer_of(division.stored(state, id), :shared)
+  distort(edit offered)
+  state.entries.insert((2, id), :offered(offered))
+  state.offered_in.put(id, 2)
+}
+
 fn revise(edit state: State, id: FileId, tags: Tags) {
   expect state.files.update(id, file => file = Document { ..file, tags, version: file.version + 1 })
 }
@@ -83,8 +96,8 @@ test "a removed document's attachments stay with the buyer" {
 
   confirmed.owed_with.insert("unconfirmed", "cover")
   expect refusal(:admin, confirmed, state => drop(edit state, "cover")) == ""
-  expect refusal(:admin, confirmed, state => state.entries.insert((2, "own"), :withdrawn)) == ""
-  expect refusal(:admin, confirmed, state => state.entries.insert((2, "unconfirmed"), :withdrawn))
+  expect refusal(:admin, confirmed, state => withdraw(edit state, "own")) == ""
+  expect refusal(:admin, confirmed, state => withdraw(edit state, "unconfirmed"))
     .contains("isn't withdrawn")
   expect refusal(:admin, confirmed, state => state.owed_with.remove("unconfirmed"))
     .contains("isn't withdrawn")
@@ -113,9 +126,33 @@ test "an edit makes a version, and is by an owner" {
 }
 
 test "a remaining company's confidential file can't be offered" {
-  offer = midway().entries.get((1, "own")) else panic("it was offered")
-  expect is_allowed(:admin, state => state.entries.insert((2, "own"), offer))
-  expect breaks("confidential", :admin, state => state.entries.insert((2, "secret"), offer))
+  expect is_allowed(:admin, state => offer(edit state, "own", _ => {}))
+  expect breaks("confidential", :admin, state => offer(edit state, "secret", _ => {}))
+}
+
+test "an offer says what the file is" {
+  expect breaks("describes", :admin, state => offer(edit state, "cover", it => match each(0..6) {
+    0 => it.name = "other.txt"
+    1 => it.version += 1
+    2 => it.size += 1
+    3 => it.sha256 = "other"
+    4 => it.requires = []
+    else => it.confidential = true
+  }))
+}
+
+test "an entry replaces the file's earlier ones" {
+  expect breaks("latest entry", :admin, state => state.offered_in.remove("own"))
+  expect breaks("latest entry", :admin, state => state.entries.insert((2, "own"), :withdrawn))
+  expect breaks("latest entry", :admin, state => {
+    offer(edit state, "own", _ => {})
+    state.offered_in.put("own", 1)
+  })
+
+  var withdrawn = midway()
+  withdraw(edit withdrawn, "own")
+  expect refusal(:admin, withdrawn, state => state.offered_in.put("own", 1))
+    .contains("latest entry")
 }
 
 test "only the buyer gives a receipt" {

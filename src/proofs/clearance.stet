@@ -52,6 +52,8 @@ spec fn may_remove(state: State, batch: [FileId]) -> Bool {
 spec fn keeps_records(before: State, after: State) -> Bool {
   every id: FileId {
     (before.removals.row(id) is none or identical(after.removals.row(id), before.removals.row(id)))
+      and (after.offered_in.row(id) == before.offered_in.row(id)
+        or after.offered_in.row(id) is none and after.files.row(id) is none)
       and if before.owed_with.row(id) is not none {
         after.owed_with.row(id) is not none or after.files.row(id) is none
       }
