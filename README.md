@@ -109,6 +109,7 @@ depth. The proofs take the library's word for how rows are stored, and don't cov
   the store requires it. So no stored file ever lacks an attachment.
 - No manifest offers a file that, when it's issued, is a secret or requires one.
 - An offer has the file's true name, version, size, hash, attachments and confidentiality.
+- Only the buyer gives a receipt, and only for an offer.
 - Only a file's latest entry stands, so a receipt stops counting once the file is withdrawn.
 - Manifests, receipts and records of removal never change.
 - Every edit makes a new version, and staff edit only files that their company owns.
@@ -131,6 +132,7 @@ only tested, below.
 caller, and send nothing else, is tested.
 - The buyer's download is the version that the manifest offers, and at that moment neither is nor
   requires a secret. Asking for a file that the manifest doesn't offer doesn't show whether it exists.
+- A confirmation is accepted if, and only if, it has the offer's hash, and adds no other receipt.
 - Staff can read every file but another company's confidential ones. If they ask to read or edit one
   of those, they're refused exactly as if it didn't exist, and it's never an item in their list of files.
 - A reason that's shown to staff names only a file that they may read, or one in the classified
@@ -138,13 +140,12 @@ caller, and send nothing else, is tested.
 - Staff can't take another company off a file's owners, or change a joint file's confidentiality.
 
 **Only checked on every change,** which is refused if it breaks the rule:
-- Only the buyer gives a receipt, and only for an offer.
 - The first manifest fixes the departing company, and there are at most 500,000 attachments.
 
 **Only tested:**
 - That manifests are complete, that files which are ready do get removed, and so that a handover can
   always be finished, in generated histories.
-- That a receipt needs the right hash, and that a list leaves out nothing that the caller may see.
+- That a list leaves out nothing that the caller may see.
 - The wording of each explanation, what a pending file is said to wait for, and that a file has the
   same reason by itself as in the list of all.
 - That whole replies, with their counts and cursors, tell other staff and the buyer nothing of a

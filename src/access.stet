@@ -46,8 +46,8 @@ pub Party is verbs.Caller<Text> {
 }
 
 // For a change whose proof rests on the role, since a proof can't see who the route admits.
-pub fn check_admin(tx: Tx) {
-  if tx.role != Role.admin.rank { fail error.forbidden() }
+pub fn check_role(tx: Tx, role: Role) {
+  if tx.role != role.rank or tx.user_id == "" { fail error.forbidden() }
 }
 
 // An insider, as the rules about files see them.

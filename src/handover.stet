@@ -106,6 +106,14 @@ pub fn file_to_deliver(state: State, number: Int, id: FileId) -> Document {
 // Records that the buyer has the bytes that a manifest offers. The file may have changed since, and
 // the receipt is then true but lets nothing be removed.
 pub fn confirm(edit state: State, tx: Tx, number: Int, id: FileId, sha256: Str) {
+  claim succeeds
+    == (state.entries.row((number, id)) is some(:offered(offered))
+      and offered.sha256.equals_no_case_ascii(sha256))
+  claim every key: (Int, FileId) {
+    (state.receipts.row(key) is not none)
+      == ((old state).receipts.row(key) is not none or succeeds and key == (number, id))
+  }
+
   offer = offer_in(state, number, id)
     else fail error.conflict("This manifest doesn't offer that file.", code: "not_offered")
   if not offer.sha256.equals_no_case_ascii(sha256) {

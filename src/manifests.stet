@@ -106,6 +106,7 @@ data Confirmation is Json { files: ReceivedFiles }
 
 fn confirm(buyer: Buyer, request: Request, number: Int, confirmation: Confirmation) -> Response {
   database.write(request, buyer.caller, (state, tx) => {
+    access.check_role(tx, :buyer)
     manifest = error.found(state.manifests.get(number))
     for at, file in confirmation.files {
       handover.confirm(edit state, tx, number, file.id, file.sha256) catch e {

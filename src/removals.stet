@@ -36,7 +36,7 @@ fn list_pending(_: Admin, request: Request, wanted: Wanted) -> Page<Pending> {
 
 fn remove_ready(admin: Admin, request: Request) -> Response {
   database.write(request, admin, (state, tx) => {
-    access.check_admin(tx)
+    access.check_role(tx, :admin)
     http.json_of(200, clearance.remove_ready(edit state, tx, batch_size))
   })
 }

@@ -199,7 +199,9 @@ pub State is saved_state.Stored {
       tx.role == Role.buyer.rank and tx.user_id != "" and entries.get(key) is some(:offered(_))
     })
 
-    tx.guard_rule("only the buyer gives a receipt, and only for an offer", buyer_confirms)
+    kept_buyer_confirms =
+      tx.keeps_rule("only the buyer gives a receipt, and only for an offer", buyer_confirms)
+    proved require kept_buyer_confirms
 
     removed_with_receipt = files.all_changes(
       before.files,
