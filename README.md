@@ -112,7 +112,8 @@ depth. The proofs take the library's word for how rows are stored, and don't cov
 - Only the buyer gives a receipt, and only for an offer.
 - Only a file's latest entry stands, so a receipt stops counting once the file is withdrawn.
 - Manifests, receipts and records of removal never change.
-- Every edit makes a new version, and staff edit only files that their company owns.
+- Every edit makes a new version, and staff upload and edit only files that their company owns. They
+  can't change a joint file's owners or confidentiality.
 
 These are checked at run time too, though there only a removed file's direct attachments are looked
 at, and none of an offered file's. A server that refused everything would keep them all, so see what's
@@ -137,7 +138,6 @@ caller, and send nothing else, is tested.
   of those, they're refused exactly as if it didn't exist, and it's never an item in their list of files.
 - A reason that's shown to staff names only a file that they may read, or one in the classified
   file's own `requires`. Its explanation is made from that reason alone.
-- Staff can't take another company off a file's owners, or change a joint file's confidentiality.
 
 **Only checked on every change,** which is refused if it breaks the rule:
 - The first manifest fixes the departing company, and there are at most 500,000 attachments.

@@ -87,6 +87,7 @@ pub fn Worker.file_to_read(self, state: State, id: FileId) -> Document {
     if self is :staff_of(company) and result.tags.confidential { result.tags.owners.has(company) }
   }
 
+  claim if succeeds { identical(state.files.row(id), some(result)) }
   claim succeeds == (state.files.row(id) is some(saved) and not @is_barred_from(saved.tags))
 
   file = error.found(state.files.get(id))

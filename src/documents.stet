@@ -120,6 +120,7 @@ fn upload(insider: Insider, edit out: http.Stream, request: Request, new: NewFil
     },
     (state, tx, content) => {
       // The library has just run the closure above again, but a proof doesn't know that.
+      access.writer(state, tx).check_owner(tags)
       check_tags(state, tags)
       id = tx.new_id()
       file = Document {

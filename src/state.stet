@@ -112,6 +112,12 @@ fn State.has_receipt_for(self, id: FileId, file: Document) -> Bool {
     and offer.sha256 == file.content.sha256
 }
 
+fn have_same_terms(a: Tags, b: Tags) -> Bool {
+  a.confidential == b.confidential
+    and a.owners.all(owner => b.owners.has(owner))
+    and b.owners.all(owner => a.owners.has(owner))
+}
+
 pub State is saved_state.Stored {
   keeps_members = true
   keeps_files = true
@@ -301,6 +307,22 @@ pub State is saved_state.Stored {
 
     kept_offers_are_true = tx.keeps_rule("an offer describes its file", offers_are_true)
     proved require kept_offers_are_true
+
+    owners_keep_their_say = tx.role == Role.admin.rank
+      or files.all_changes(before.files, (_, old_file, new_file) => {
+        company = before.employers.get(tx.user_id) else return false
+        later = new_file else return false
+        earlier = old_file else later
+        later.tags.owners.has(company)
+          and (earlier.tags.owners.all(owner => owner == company)
+            or have_same_terms(earlier.tags, later.tags))
+      })
+
+    kept_owners_keep_their_say = tx.keeps_rule(
+      "staff keep their company as an owner, and a joint file's terms as they are",
+      owners_keep_their_say,
+    )
+    proved require kept_owners_keep_their_say
 
     // These look at the whole store, which is too slow to do at each change, so they're only
     // proved.

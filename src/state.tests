@@ -3,7 +3,7 @@
 import ./clearance
 import ./division
 import ./handover
-import ./samples { state_with, tagged }
+import ./samples { new_document, state_with, tagged }
 
 fn tx_of(role: Role) -> Tx { saved_state.fake_tx(role.name, Moment.epoch(), role.rank) }
 
@@ -115,7 +115,7 @@ test "what the group has a claim on, or needs, stays" {
 }
 
 test "an edit makes a version, and is by an owner" {
-  expect is_allowed(:staff, state => revise(edit state, "joint", tagged(["sakura"])))
+  expect is_allowed(:staff, state => revise(edit state, "joint", tagged(["sakura", "hikari"])))
   expect breaks("own company", :staff, state => revise(edit state, "own", tagged(["sakura"])))
   expect breaks("own company", :buyer, state => revise(edit state, "own", tagged(["hikari"])))
   expect breaks(
@@ -123,6 +123,19 @@ test "an edit makes a version, and is by an owner" {
     :admin,
     state => _ = state.files.update("own", file => file.name = "b"),
   )
+}
+
+test "staff can't give a file away, or change a joint file's terms" {
+  tags = each(
+    tagged(["sakura"]),
+    tagged(["hikari"]),
+    tagged(["hikari", "sakura", "fuji"]),
+    tagged(["hikari", "sakura"], confidential: true),
+  )
+  expect breaks("as an owner", :staff, state => revise(edit state, "joint", tags))
+  expect breaks("as an owner", :staff, state => {
+    state.files.insert("new", new_document("new", tagged(["hikari"])))
+  })
 }
 
 test "a remaining company's confidential file can't be offered" {
