@@ -108,6 +108,8 @@ depth. The proofs take the library's word for how rows are stored, and don't cov
 - A file isn't removed if it has a remaining owner or a deal that stays, or if a file that's left in
   the store requires it. So no stored file ever lacks an attachment.
 - No manifest offers a file that, when it's issued, is a secret or requires one.
+- A manifest offers only departing files and what they require. A file becomes departing for a removed
+  document's sake only if that document required it.
 - An offer has the file's true name, version, size, hash, attachments and confidentiality.
 - Only the buyer gives a receipt, and only for an offer.
 - Only a file's latest entry stands, so a receipt stops counting once the file is withdrawn.

@@ -11,7 +11,7 @@ pub spec fn needs(files: Files, document: FileId, part: FileId) -> Bool {
   any depth: Int { needs_within(files, document, part, depth) }
 }
 
-spec fn needs_within(files: Files, document: FileId, part: FileId, depth: Int) -> Bool {
+pub spec fn needs_within(files: Files, document: FileId, part: FileId, depth: Int) -> Bool {
   files.row(document) is some(file)
     and (document == part
       or depth > 0
@@ -30,6 +30,24 @@ pub spec fn needs_no_secret(files: Files, sale: Sale?, document: FileId) -> Bool
     if needs(files, document, part) and files.row(part) is some(file) {
       not classes.is_groups_secret(file.tags, terms)
     }
+  }
+}
+
+// Whether the file is departing, or a departing file requires it.
+pub spec fn goes_with_sale(
+  files: Files,
+  sale: Sale?,
+  owed_with: store.Table<FileId, FileId>,
+  id: FileId,
+) -> Bool {
+  opaque
+
+  sale is some(terms) and any user: FileId {
+    files.row(user) is some(file)
+      and (file.tags.owners.has(terms.company)
+        or (any deal in file.tags.deals { terms.deals.has(deal) })
+        or owed_with.row(user) is not none)
+      and needs(files, user, id)
   }
 }
 

@@ -133,7 +133,7 @@ pub fn Sale.keeps_secret(self, tags: Tags) -> Bool {
 }
 
 // The terms of the claims below. They read the tags for themselves, and share nothing with `Ties`.
-spec fn departs(file: Holding, sale: Sale) -> Bool {
+pub spec fn departs(file: Holding, sale: Sale) -> Bool {
   file.tags.owners.has(sale.company)
     or (any deal in file.tags.deals { sale.deals.has(deal) })
     or file.owed_with is not none
@@ -161,11 +161,11 @@ spec fn attaches(files: Map<FileId, Holding>, document: FileId, attachment: File
 }
 
 // Whether `part` is the document itself, or a file that it requires at any depth.
-spec fn needs(files: Map<FileId, Holding>, document: FileId, part: FileId) -> Bool {
+pub spec fn needs(files: Map<FileId, Holding>, document: FileId, part: FileId) -> Bool {
   any depth: Int { needs_within(files, document, part, depth) }
 }
 
-spec fn needs_within(
+pub spec fn needs_within(
   files: Map<FileId, Holding>,
   document: FileId,
   part: FileId,

@@ -9,7 +9,7 @@ import ./classes { Class, Reason, is_in, is_sent }
 import ./division
 import ./handover
 import ./links { Links, Trails }
-import ./state { Removal, State, removes_whole_bundles }
+import ./state { Removal, State, owes_only_bundles, removes_whole_bundles }
 import ./tags { FileId }
 
 // How far a moving file has come. Only its latest version counts.
@@ -98,6 +98,7 @@ pub fn remove_ready(edit state: State, tx: Tx, limit: Int) -> Cleared {
     is_safe_removal(old state, state) and removes_whole_bundles(old state, state)
   }
 
+  claim if succeeds { owes_only_bundles(old state, state) }
   claim keeps_records(old state, state)
 
   survey = Survey(state)
@@ -139,7 +140,18 @@ fn Survey.parts_of(self, batch: [FileId], state: State) -> Trails {
     }
   }
 
+  claim every id, trail in result {
+    batch.has(trail.start)
+      and (state.files.row(id) is none or bundles.needs(state.files, trail.start, id))
+  }
+
   parts = links.follow(batch, @requires)
+  prove every id, trail in parts {
+    if state.files.row(id) is not none { bundles.needs(state.files, trail.start, id) }
+  } by {
+    start_needs(state, @requires, parts, id, trail, id, 0)
+  }
+
   proof parts_are_complete(self, state, parts)
   prove every id in batch {
     every part: FileId {
@@ -181,6 +193,10 @@ fn remove_all(edit state: State, tx: Tx, batch: [FileId]) {
     }
   }
 
+  claim every id: FileId {
+    state.owed_with.row(id) is none or (old state).owed_with.row(id) is not none
+  }
+
   for id in batch {
     manifest = state.offered_in.get(id) else panic("a file that's ready has been offered")
     state.removals.insert(id, Removal { manifest, removed_by: tx.user_id, removed_at: tx.now })
@@ -199,6 +215,12 @@ fn record_owed(edit state: State, parts: Trails) {
 
   claim every id, _ in parts {
     state.files.row(id) is none or state.owed_with.row(id) is not none
+  }
+
+  claim every id: FileId {
+    if (old state).owed_with.row(id) is none and state.owed_with.row(id) is some(document) {
+      state.files.row(id) is not none and parts.get(id)?.start == document
+    }
   }
 
   for id, trail in parts {

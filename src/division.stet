@@ -1,4 +1,6 @@
 // Classifies the stored files. Classes are never saved, so they can't go out of date.
+part proofs/division
+
 import error
 import graph
 import server/http
@@ -14,6 +16,7 @@ pub fn current_sale(state: State) -> Sale {
 // In the order of the files' ids.
 pub fn all_reasons(state: State) -> Map<FileId, Reason> {
   claim if succeeds { sends_no_secret(state, result) and divides(state, result) }
+  claim if succeeds { sends_only_with_cause(state, result) }
 
   var files = Map<FileId, Holding>()
   for row in state.files.all() {
@@ -50,13 +53,23 @@ fn holdings(state: State, ids: Set<FileId>) -> Map<FileId, Holding> {
 
 spec fn has_stored_tags(files: Map<FileId, Holding>, state: State) -> Bool {
   every id, file in files {
-    state.files.row(id) is some(saved) and identical(saved.tags, file.tags)
+    state.files.row(id) is some(saved)
+      and identical(saved.tags, file.tags)
+      and file.owed_with == state.owed_with.row(id)
   }
 }
 
 spec fn sends_no_secret(state: State, reasons: Map<FileId, Reason>) -> Bool {
   every id, reason in reasons {
     if reason.class().goes_to_buyer { bundles.needs_no_secret(state.files, state.sale, id) }
+  }
+}
+
+spec fn sends_only_with_cause(state: State, reasons: Map<FileId, Reason>) -> Bool {
+  every id, reason in reasons {
+    if reason.class().goes_to_buyer {
+      bundles.goes_with_sale(state.files, state.sale, state.owed_with, id)
+    }
   }
 }
 
@@ -86,12 +99,24 @@ fn classify_stored(state: State, files: Map<FileId, Holding>) -> Map<FileId, Rea
     }
   }
 
-  claim if succeeds { sends_no_secret(state, result) }
+  claim if succeeds {
+    sends_no_secret(state, result) and sends_only_with_cause(state, result)
+  }
+
   claim if succeeds and (every id: FileId { state.files.row(id) is none or files.has(id) }) {
     divides(state, result)
   }
 
-  reasons = classes.classify(files, current_sale(state))
+  sale = current_sale(state)
+  reasons = classes.classify(files, sale)
+  prove every id, reason in reasons {
+    if reason.class().goes_to_buyer {
+      bundles.goes_with_sale(state.files, state.sale, state.owed_with, id)
+    }
+  } by {
+    cause_is_stored(state, files, sale, id)
+  }
+
   prove every id, reason in reasons {
     if reason.class().goes_to_buyer { bundles.needs_no_secret(state.files, state.sale, id) }
   } by {

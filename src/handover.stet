@@ -37,6 +37,7 @@ fn due_entries(state: State) -> List<(FileId, Class)> {
     every (id, class) in result {
       if class.goes_to_buyer {
         bundles.needs_no_secret(state.files, state.sale, id)
+          and bundles.goes_with_sale(state.files, state.sale, state.owed_with, id)
       } else {
         state.owed_with.row(id) is none
       }

@@ -327,17 +327,19 @@ pub State is saved_state.Stored {
     // These look at the whole store, which is too slow to do at each change, so they're only
     // proved.
     if not tx.skips_proof {
-      proved require offers_need_no_secret(before, after)
+      proved require offers_only_what_may_go(before, after)
       proved require if before.has_every_attachment() { after.has_every_attachment() }
       proved require removes_whole_bundles(before, after)
+      proved require owes_only_bundles(before, after)
     }
   }
 }
 
-spec fn offers_need_no_secret(before: State, after: State) -> Bool {
+spec fn offers_only_what_may_go(before: State, after: State) -> Bool {
   every key: (Int, FileId) {
     if before.entries.row(key) is none and after.entries.row(key) is some(:offered(_)) {
       bundles.needs_no_secret(after.files, after.sale, key.1)
+        and bundles.goes_with_sale(after.files, after.sale, after.owed_with, key.1)
     }
   }
 }
@@ -348,6 +350,15 @@ pub spec fn removes_whole_bundles(before: State, after: State) -> Bool {
     if after.files.row(id) is none and bundles.needs(before.files, id, part) {
       before.is_confirmed(part)
         and (after.files.row(part) is none or after.owed_with.row(part) is not none)
+    }
+  }
+}
+
+// A file that's owed counts as departing, so owing too much would give the group's files away.
+pub spec fn owes_only_bundles(before: State, after: State) -> Bool {
+  every id: FileId {
+    if before.owed_with.row(id) is none and after.owed_with.row(id) is some(document) {
+      after.files.row(document) is none and bundles.needs(before.files, document, id)
     }
   }
 }

@@ -1,0 +1,42 @@
+// Turns the classifier's chains of attachments into chains of stored files.
+part of division
+
+proof fn chain_is_stored(
+  state: State,
+  files: Map<FileId, Holding>,
+  document: FileId,
+  part: FileId,
+  depth: Int,
+) {
+  require has_stored_tags(files, state) and files.has(part)
+  require classes.needs_within(files, document, part, depth)
+  claim bundles.needs_within(state.files, document, part, depth)
+  decreases depth
+
+  if document != part and files.get(document) is some(file) {
+    prove every next in file.tags.requires {
+      if classes.needs_within(files, next, part, depth - 1) {
+        bundles.needs_within(state.files, next, part, depth - 1)
+      }
+    } by {
+      chain_is_stored(state, files, next, part, depth - 1)
+    }
+  }
+}
+
+proof fn cause_is_stored(state: State, files: Map<FileId, Holding>, sale: Sale, id: FileId) {
+  require has_stored_tags(files, state) and files.has(id) and identical(state.sale, some(sale))
+  require any user, file in files {
+    classes.departs(file, sale) and classes.needs(files, user, id)
+  }
+
+  claim bundles.goes_with_sale(state.files, state.sale, state.owed_with, id)
+
+  prove every user: FileId, depth: Int {
+    if classes.needs_within(files, user, id, depth) {
+      bundles.needs_within(state.files, user, id, depth)
+    }
+  } by {
+    chain_is_stored(state, files, user, id, depth)
+  }
+}
