@@ -135,6 +135,8 @@ only tested, below.
 caller, and send nothing else, is tested.
 - The buyer's download is the version that the manifest offers, and at that moment neither is nor
   requires a secret. Asking for a file that the manifest doesn't offer doesn't show whether it exists.
+- Once a manifest says that there's no more, nothing that is or requires a secret is left on offer,
+  unless a removed document required it.
 - A confirmation is accepted if, and only if, it has the offer's hash, and adds no other receipt.
 - Staff can read every file but another company's confidential ones. If they ask to read or edit one
   of those, they're refused exactly as if it didn't exist, and it's never an item in their list of files.

@@ -9,6 +9,10 @@ import ./tags { FileId }
 
 // Issues a manifest of at most `limit` entries, and returns its number.
 pub fn issue_manifest(edit state: State, tx: Tx, limit: Int) -> Int {
+  claim if succeeds and state.manifests.row(result)?.has_more == false {
+    every id: FileId { not must_withdraw(state, id) }
+  }
+
   due = due_entries(state)
   if due.is_empty() {
     fail error.conflict("Nothing has changed since the last manifest.", code: "nothing_new")
@@ -17,7 +21,13 @@ pub fn issue_manifest(edit state: State, tx: Tx, limit: Int) -> Int {
   number = state.manifests.size() + 1
   manifest = Manifest { issued_by: tx.user_id, issued_at: tx.now, has_more: due.size > limit }
   state.manifests.insert(number, manifest)
-  for (id, class) in due.first_items(limit) {
+  for at, (id, class) in due.first_items(limit) {
+    invariant every held: FileId {
+      if must_withdraw(state, held) {
+        any later in at..due.size { due[later].0 == held }
+      }
+    }
+
     if class.goes_to_buyer {
       state.entries.insert((number, id), :offered(offer_of(division.stored(state, id), class)))
       state.offered_in.put(id, number)
@@ -30,6 +40,14 @@ pub fn issue_manifest(edit state: State, tx: Tx, limit: Int) -> Int {
   number
 }
 
+// Whether a file that is or requires a secret is on offer, though no removed document required it.
+spec fn must_withdraw(state: State, id: FileId) -> Bool {
+  state.files.row(id) is not none
+    and state.offered_in.row(id) is not none
+    and state.owed_with.row(id) is none
+    and not bundles.needs_no_secret(state.files, state.sale, id)
+}
+
 // The files that the manifests so far are wrong or silent about. Withdrawals come first. A removed
 // document can't be taken back, so what it required is never withdrawn.
 fn due_entries(state: State) -> List<(FileId, Class)> {
@@ -40,6 +58,14 @@ fn due_entries(state: State) -> List<(FileId, Class)> {
           and bundles.goes_with_sale(state.files, state.sale, state.owed_with, id)
       } else {
         state.owed_with.row(id) is none
+      }
+    }
+  }
+
+  claim if succeeds {
+    every id: FileId {
+      if must_withdraw(state, id) {
+        any (listed, _) in result { listed == id }
       }
     }
   }
