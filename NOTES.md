@@ -5,7 +5,12 @@
 - **What if an attachment turns confidential after its document has been removed?** The document can't
   be taken back, so the buyer keeps the copy of the attachment that it has. The attachment is disputed
   and can't be downloaded any more, but no manifest withdraws it, even if the buyer has fetched a later
-  version since the removal. A file that only such a later version requires can still be withdrawn.
+  version since the removal. Its 409 points to a later manifest, though none will mention it. A file
+  that only such a later version requires can still be withdrawn. The alternative is a new kind of
+  entry, which withdraws just the later versions.
+- **When does the buyer stop getting a remaining company's attachment?** Never. Once its document has
+  been removed, each later version is offered, with whatever that newly requires, unless its owner makes
+  it confidential. The alternative is to stop at the version that left with the document.
 - **What if a file's owners and its deals point different ways?** It's shared. A remaining company's
   file in a departing deal is copied to the buyer, and a departing company's file in a deal that
   stays is kept. Only a file that the group has no claim on moves.
@@ -17,18 +22,25 @@
   owner lifts the confidentiality or a redacted copy is attached instead.
 - **Are earlier versions kept?** No. New content replaces the old, and only the latest is handed over.
 - **What does a receipt show?** That one of the buyer's people sent the hash that the manifest lists.
-  The server can't tell whether they stored the file. An administrator can't give a receipt, but does
+  They can copy it from there with no download, and the only copy can then be removed. The alternative
+  is to ask for a second hash, which isn't listed. An administrator can't give a receipt, but does
   create the buyer's accounts, and so is trusted not to use one.
+- **Is the buyer trusted to apply each manifest once, in order?** Yes. An old withdrawal stays in its
+  manifest after the file has been offered again and removed, so replaying it would delete the last copy.
+- **Are staff trusted not to fill the store?** Yes. One person can use up everyone's files, attachments or
+  deals, and nobody can delete a file or a deal. The alternative is a quota for each company, or deletion.
+- **Has any store removed documents under the first version?** We assume not. That one didn't wait for
+  attachments, and recorded only the direct ones as owed, so a deeper one can still be withdrawn there.
 - **Can there be a second sale?** No. One store carries out one sale.
 
 ## Rules that must always hold
 
 1. Every file is in exactly one class, with a reason that's true.
 2. The buyer never gets a confidential file that a remaining company owns, and a departing document
-   that requires one is held as disputed.
+   that requires one is held as disputed. Manifests offer only departing files and what they require.
 3. A document goes to the buyer with everything that it requires. It isn't removed until the buyer has
    confirmed the latest version of all of that, and none of that is withdrawn afterward.
-4. Nothing is removed until the buyer has confirmed its latest version.
+4. Nothing is removed until the buyer has confirmed its latest version, since any withdrawal.
 5. Nothing is removed that the group has a claim on, or that a document still in the store needs.
 6. A manifest, a receipt or a record of removal never changes, and only the buyer gives a receipt.
 7. Staff can't change another company's file, or read its confidential ones. No reply tells them

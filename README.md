@@ -83,6 +83,9 @@ or class, and `withdrawn` ones, which the buyer should delete. Manifests and rem
 files at a time, so repeat either while its reply says `has_more`. What a removed document required is
 never withdrawn.
 
+The buyer has to apply each manifest once, in order, since a later one may undo a withdrawal. It should
+save files under their ids, because a name needn't be unique, and may have `/` or `..` in it.
+
 A pending file's `progress` is `awaiting_manifest`, `awaiting_receipt`, `{awaiting_attachment: id}`,
 `{needed_by: id}` or `ready`.
 
@@ -93,9 +96,13 @@ A list is `{items, next}`, and takes `?limit=` (up to 1,000) and `?from=NEXT`. A
 
 The store holds 100,000 files of up to 1 GiB, with 500,000 required attachments in all. A file has up
 to 20 owners, 20 deals and 100 attachments, and a sale has up to 1,000 deals. With that many files,
-each with the longest name and deals, the server took 2 GiB of memory, and a manifest took 2 s, while
-other writes waited. Removing all 100,000 as one cycle took 12 s. `slow/full_store.py tmp/main`
-measures that.
+each with the largest name and tags, the server took 4.5 GiB of memory, so give it 8. A manifest took 3
+to 5 s, while other writes waited, and removing all 100,000 as one cycle took 26 s.
+`slow/full_store.py tmp/main` measures that, in about 20 minutes.
+
+Each of the buyer's downloads classifies the files that require that one, and all that those require.
+If that's the whole store, it takes 0.4 s with short tags and 4 s or more with the largest, so a store
+that's one long chain of attachments takes many hours to download.
 
 ## What's proved and what's tested
 
@@ -117,9 +124,9 @@ depth. The proofs take the library's word for how rows are stored, and don't cov
 - Every edit makes a new version, and staff upload and edit only files that their company owns. They
   can't change a joint file's owners or confidentiality.
 
-These are checked at run time too, though there only a removed file's direct attachments are looked
-at, and none of an offered file's. A server that refused everything would keep them all, so see what's
-only tested, below.
+These are checked at run time too, apart from why a file is offered. There, only a removed file's direct
+attachments are looked at, and none of an offered file's. A server that refused everything would keep
+them all, so see what's only tested, below.
 
 **Proved of the classifier,** for any files and any sale:
 - Every file gets exactly one class, and a true reason: the owner, deal or file that it names is what
@@ -131,9 +138,9 @@ only tested, below.
 - A file goes to the buyer only if it's departing, or a departing file that goes requires it. It's
   shared only if the group has a claim on it, or such a file or a disputed one requires it.
 
-**Proved of the functions that choose what a reply holds.** That the routes call these, for the right
+**Proved of the functions behind the routes.** That the routes call these, for the right
 caller, and send nothing else, is tested.
-- The buyer's download is the version that the manifest offers, and at that moment neither is nor
+- The buyer's download is the version that the manifest offers, and as it begins neither is nor
   requires a secret. Asking for a file that the manifest doesn't offer doesn't show whether it exists.
 - Once a manifest says that there's no more, nothing that is or requires a secret is left on offer,
   unless a removed document required it.
@@ -147,12 +154,15 @@ caller, and send nothing else, is tested.
 - The first manifest fixes the departing company, and there are at most 500,000 attachments.
 
 **Only tested:**
-- That manifests are complete, that files which are ready do get removed, and so that a handover can
-  always be finished, in generated histories.
+- That manifests list every other change, with the right class, that files which are ready do get removed,
+  and so that a handover can always be finished, in generated histories.
 - That a list leaves out nothing that the caller may see.
+- That a download is cut off when its file turns confidential, and that a name is registered in only one
+  spelling.
 - The wording of each explanation, what a pending file is said to wait for, and that a file has the
   same reason by itself as in the list of all.
 - That whole replies, with their counts and cursors, tell other staff and the buyer nothing of a
   secret. Scenes are played with it and without it, and every route is compared, apart from an upload
   that requires it. NOTES.md lists what they're meant to learn. Timing isn't compared.
-- The roles, and what happens in races, crashes, power failures and on a full disk.
+- The other roles, that an account keeps its company, and what happens in races, crashes, power
+  failures and on a full disk.
