@@ -146,3 +146,40 @@ test "a file that's uploaded after the first removal is handed over too" with sc
     expect cast.remove_ready() == 1 and cast.sakura.get("/files/{form}").status() == 200
   })
 }
+
+test "the buyer sees an offer's hash only once it has sent it in a receipt" with scenarios {
+  with_server(() => {
+    cast = set_up()
+    terms = upload_as(cast.hikari, "owners=hikari", "Terms")
+    memo = upload_as(cast.hikari, "owners=hikari", "Memo")
+    terms_hash = `"ede5489964834a514b61c7a4a8370be2452dd4a7d807180f14991ccc11ad2430"`
+    sell_hikari(cast.admin)
+    expect hashes_in(cast.next_manifest()) == ["null", "null"]
+    expect hashes_in(cast.admin.get("/manifests/1"))
+      == [terms_hash, json.quote(codec.hex(sha256.sha256("Memo")))]
+
+    half_right = receipts_for([(terms, "Terms"), (memo, "a guess")])
+    refusal = cast.buyer.post("/manifests/1/receipts", half_right)
+    expect refusal.status() == 409 and refusal.text_at("error") == "wrong_hash"
+    expect hashes_in(cast.buyer.get("/manifests/1")) == ["null", "null"]
+
+    received = receipts_for([(terms, "Terms")])
+    expect cast.buyer.post("/manifests/1/receipts", received).status() == 200
+    expect hashes_in(cast.buyer.get("/manifests/1")) == [terms_hash, "null"]
+
+    // A new entry hides the hash again, though the same one confirms it.
+    renamed = json.object().put("version", 1).put("name", "final").put("tags", tagged(["hikari"]))
+    expect cast.hikari.put("/files/{terms}", renamed.finish()).status() == 200
+    second = cast.next_manifest()
+    expect second.int_at("files.0.version") == 2 and hashes_in(second) == ["null"]
+    expect hashes_in(cast.buyer.get("/manifests/1")) == [terms_hash, "null"]
+    expect cast.buyer.post("/manifests/2/receipts", received).status() == 200
+    expect cast.remove_ready() == 1
+    expect [terms, memo].map(id => cast.hikari.get("/files/{id}").status()) == [404, 200]
+  })
+}
+
+// Each offer's hash, as JSON.
+fn hashes_in(manifest: scenarios.Reply) -> List<Text> {
+  List.filled_by(manifest.int_at("files.size"), at => manifest.json_at("files.{at}.sha256"))
+}
