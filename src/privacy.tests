@@ -1,8 +1,10 @@
-// Plays each scene with a secret and without it, and compares all that an outsider is sent.
-import server/scenarios { anonymous }
+// Looks at all that an outsider is sent. Most of these play a scene with a secret and without it.
+import codec
+import sha256
+import server/scenarios { Reply, anonymous }
 import server/two_worlds
 import ./samples { tagged }
-import ./scene { receipts_for, retag_as, sell_hikari, set_up, upload_as, with_server }
+import ./scene { Cast, receipts_for, retag_as, sell_hikari, set_up, upload_as, with_server }
 
 const secret_upload = "/files?name=plan.txt&owners=sakura&confidential=true"
 
@@ -80,5 +82,89 @@ test "a dispute tells nobody else what the confidential attachment holds" with s
     // The refusal of an outdated edit names the current version.
     _ = cast.hikari.put("/files/{prices}/content?version=2", "mine", :text)
     expect cast.next_manifest().int_at("withdrawn.size") == 2
+  })
+}
+
+type Step = upload | rewrite(u8) | retag(u8, Bool) | issue | confirm(u8) | remove
+type Steps = List<Step> where it.size <= 10
+
+// Every version that has been stored, as a file's id and its bytes, and the bytes whose hashes the
+// buyer has sent.
+type Contents { versions: List<(Text, Text)> = [], sent: Set<Text> = Set() }
+
+fn Contents.chosen(self, choice: u8) -> (Text, Text) { @versions[Int(choice) % @versions.size] }
+
+fn Contents.play(edit self, cast: Cast, step: Step) {
+  fresh = "content {@versions.size}"
+  match step {
+    :upload => @versions.push((upload_as(cast.hikari, "owners=hikari", fresh), fresh))
+    :rewrite(choice) => {
+      (id, _) = @chosen(choice)
+      file = cast.admin.get("/files/{id}")
+      if file.status() == 404 { return }
+      path = "/files/{id}/content?version={file.int_at("version")}"
+      expect cast.admin.put(path, fresh, :text).status() == 200
+      @versions.push((id, fresh))
+    }
+    :retag(choice, confidential) => {
+      (id, _) = @chosen(choice)
+      if cast.admin.get("/files/{id}").status() == 404 { return }
+      expect retag_as(cast.admin, id, tagged(["sakura"], ["lng"], [], confidential)).status() == 200
+    }
+    :issue => _ = cast.admin.post("/manifests", "")
+    :confirm(choice) => {
+      version = @chosen(choice)
+      @sent.add(version.1)
+      for number in manifest_numbers(cast) {
+        _ = cast.buyer.post("/manifests/{number}/receipts", receipts_for([version]))
+      }
+    }
+    :remove => _ = cast.remove_ready()
+  }
+}
+
+fn manifest_numbers(cast: Cast) -> List<Text> {
+  List.filled_by(cast.admin.get("/manifests").int_at("items.size"), at => "{at + 1}")
+}
+
+// What the buyer gets from every route that reads, and from a wrong guess at the file's hash.
+fn buyers_replies(cast: Cast, number: Str, id: Str) -> List<Reply> {
+  var replies: List<Reply> = [
+    cast.buyer.post("/manifests/{number}/receipts", receipts_for([(id, "a guess")])),
+  ]
+  for (method, pattern) in scenarios.served_routes() {
+    if method != "GET" { continue }
+    path = pattern.replace(":number", number).replace(":id", id)
+    replies.push(cast.buyer.get(path))
+    if replies.last()?.contains("etag") == true {
+      replies.push(cast.buyer.with_header("if-none-match", "*").get(path))
+      replies.push(cast.buyer.with_header("if-match", `"a guess"`).get(path))
+    }
+  }
+
+  replies
+}
+
+test "no body or header tells the buyer a hash that it hasn't sent" (steps: Steps) with scenarios {
+  set_time_limit(5m)
+  with_server(() => {
+    cast = set_up()
+    sell_hikari(cast.admin)
+    var contents = Contents {}
+    opening: List<Step> = [:upload, :upload, :issue]
+    for step in opening + steps { contents.play(cast, step) }
+
+    unsent = contents.versions
+      .filter(((_, content)) => not contents.sent.has(content))
+      .map(((_, content)) => sha256.sha256(content))
+    for number in manifest_numbers(cast) {
+      for id in Set.of(contents.versions.map(version => version.0)) {
+        for reply in buyers_replies(cast, number, id) {
+          for hash in unsent {
+            expect not reply.contains(codec.hex(hash)) and not reply.contains(codec.base64(hash))
+          }
+        }
+      }
+    }
   })
 }
