@@ -21,10 +21,6 @@
 - **Who settles a dispute?** Nobody can overrule one. It ends when the tags change, as when the
   owner lifts the confidentiality or a redacted copy is attached instead.
 - **Are earlier versions kept?** No. New content replaces the old, and only the latest is handed over.
-- **What does a receipt show?** That one of the buyer's people sent the hash that the manifest lists.
-  They can copy it from there with no download, and the only copy can then be removed. The alternative
-  is to ask for a second hash, which isn't listed. An administrator can't give a receipt, but does
-  create the buyer's accounts, and so is trusted not to use one.
 - **Is the buyer trusted to apply each manifest once, in order?** Yes. An old withdrawal stays in its
   manifest after the file has been offered again and removed, so replaying it would delete the last copy.
 - **Are staff trusted not to fill the store?** Yes. One person can use up everyone's files, attachments or
@@ -45,6 +41,7 @@
 6. A manifest, a receipt or a record of removal never changes, and only the buyer gives a receipt.
 7. Staff can't change another company's file, or read its confidential ones. No reply tells them
    such a file's id, unless a file that they may read requires it.
+8. The buyer is never told a hash that it hasn't itself sent in a receipt.
 
 ## Other rules
 
@@ -69,10 +66,12 @@
 - A disputed file counts as remaining, so its attachments aren't removed, and none is sent for its sake.
 - All that a document required when it was removed, at any depth, counts as departing from then on, so
   the buyer is offered its later versions.
-- A file that's edited or held after its manifest can't be downloaded from that one (409). Its name
-  and hash stay in the manifest, even if it has become confidential.
+- A file that's edited or held after its manifest can't be downloaded from that one (409). Its entry
+  stays in the manifest, even if it has become confidential.
 - A download that has begun is cut off within about a second if the file becomes confidential to its
   reader. Any other edit, a hold or a removal lets it finish.
+- An administrator can't give a receipt, but sees every hash and creates the buyer's accounts, and so is
+  trusted not to use one.
 - A receipt for an outdated entry is recorded, but lets nothing be removed. So a file that was
   withdrawn, or that went from shared to moving, has to be confirmed again.
 - A manifest with nothing new in it is refused (409). When one can't hold everything, withdrawals go

@@ -83,6 +83,9 @@ or class, and `withdrawn` ones, which the buyer should delete. Manifests and rem
 files at a time, so repeat either while its reply says `has_more`. What a removed document required is
 never withdrawn.
 
+The buyer sees `sha256: null` in an offer until that entry has a receipt, so it has to work the hash out
+from the bytes. An administrator always sees it.
+
 The buyer has to apply each manifest once, in order, since a later one may undo a withdrawal. It should
 save files under their ids, because a name needn't be unique, and may have `/` or `..` in it.
 
@@ -144,6 +147,7 @@ caller, and send nothing else, is tested.
   requires a secret. Asking for a file that the manifest doesn't offer doesn't show whether it exists.
 - Once a manifest says that there's no more, nothing that is or requires a secret is left on offer,
   unless a removed document required it.
+- A manifest shows an offer's hash if, and only if, that entry has a receipt or an administrator is reading.
 - A confirmation is accepted if, and only if, it has the offer's hash, and adds no other receipt.
 - Staff can read every file but another company's confidential ones. If they ask to read or edit one
   of those, they're refused exactly as if it didn't exist, and it's never an item in their list of files.
@@ -156,6 +160,7 @@ caller, and send nothing else, is tested.
 **Only tested:**
 - That manifests list every other change, with the right class, that files which are ready do get removed,
   and so that a handover can always be finished, in generated histories.
+- That no other reply, header or error tells the buyer a hash that it hasn't sent.
 - That a list leaves out nothing that the caller may see.
 - That a download is cut off when its file turns confidential, and that a name is registered in only one
   spelling.

@@ -5,7 +5,7 @@ import server/http
 import server/saved_state { Tx }
 import server/verbs
 import ./classes { Reason }
-import ./state { Document, State }
+import ./state { Document, Receipt, State }
 import ./tags { FileId, Name, Tags }
 
 // The rank is the role's number in server/members, so it's saved with each account.
@@ -35,15 +35,18 @@ pub Buyer is verbs.Caller<Text> {
 }
 
 // Someone who may read the handover's records: the buyer, or an administrator.
-pub check Party {}
+pub check Party { pub readonly is_admin: Bool }
 
 pub Party is verbs.Caller<Text> {
   checks = ["not_staff"]
   fn admit(take by: http.SignedIn<Text>, _given: (), edit _tx: verbs.NoDatabase) -> Party {
     if by.role == Role.staff.rank { fail error.forbidden() }
-    Party {}
+    Party { is_admin: by.role == Role.admin.rank }
   }
 }
+
+// A receipt shows that the buyer has the bytes only if it had no other way to learn their hash.
+pub fn Party.may_see_hash(self, receipt: Receipt?) -> Bool { @is_admin or receipt is not none }
 
 // For a change whose proof rests on the role, since a proof can't see who the route admits.
 pub fn check_role(tx: Tx, role: Role) {

@@ -1,10 +1,10 @@
 // The routes that issue manifests, and by which the buyer takes delivery.
 import error
-import format
 import json { Json }
 import server/http { Created, Reply, Request, Response }
 import server/verbs { Verbs }
 import ./access { Admin, Buyer, Party }
+import ./classes { Class }
 import ./division
 import ./downloads
 import ./handover
@@ -61,7 +61,23 @@ fn list(_: Party, request: Request, wanted: Wanted) -> Page<Summary> {
   })
 }
 
-data OfferView is Json { id: FileId, offer: format.Flat<Offer>, receipt: Receipt? }
+data OfferView is Json {
+  id: FileId,
+  name: Text,
+  version: Int,
+  class: Class,
+  size: Int,
+  sha256: Text??,  // A hidden hash is `some(none)`, which is written as null.
+  requires: List<FileId>,
+  confidential: Bool,
+  receipt: Receipt?,
+}
+
+fn offer_view(party: Party, id: FileId, offer: Offer, receipt: Receipt?) -> OfferView {
+  Offer { name, version, class, size, sha256, requires, confidential } = offer
+  shown: Text? = if party.may_see_hash(receipt) { sha256 } else { none }
+  OfferView { id, name, version, class, size, sha256: some(shown), requires, confidential, receipt }
+}
 
 data ManifestView is Json {
   number: Int,
@@ -71,22 +87,34 @@ data ManifestView is Json {
   withdrawn: List<FileId> = [],
 }
 
-fn show(_: Party, request: Request, number: Int) -> ManifestView {
-  database.read(request, state => {
-    manifest = error.found(state.manifests.get(number))
-    var view = ManifestView { number, issued_at: manifest.issued_at, has_more: manifest.has_more }
-    for ((_, id), entry) in state.entries.all().under(number).to_list() {
-      match entry {
-        :offered(offer) => {
-          receipt = state.receipts.get((number, id))
-          view.files.push(OfferView { id, offer: format.Flat { value: offer }, receipt })
-        }
-        :withdrawn => view.withdrawn.push(id)
+fn show(party: Party, request: Request, number: Int) -> ManifestView {
+  database.read(request, state => view_for(party, state, number))
+}
+
+fn view_for(party: Party, state: State, number: Int) -> ManifestView {
+  claim if succeeds {
+    every file in result.files {
+      if party.is_admin or state.receipts.row((number, file.id)) is not none {
+        state.entries.row((number, file.id)) is some(:offered(offered))
+          and file.sha256 is some(some(hash))
+          and hash == offered.sha256
+      } else {
+        file.sha256 is some(none)
       }
     }
+  }
 
-    view
-  })
+  manifest = error.found(state.manifests.get(number))
+  var view = ManifestView { number, issued_at: manifest.issued_at, has_more: manifest.has_more }
+  for ((_, id), entry) in state.entries.all().under(number).to_list() {
+    match entry {
+      :offered(offer) =>
+        view.files.push(offer_view(party, id, offer, state.receipts.get((number, id))))
+      :withdrawn => view.withdrawn.push(id)
+    }
+  }
+
+  view
 }
 
 fn download(_: Party, edit out: http.Stream, request: Request, number: Int, id: FileId) {

@@ -19,11 +19,13 @@ test "a manifest offers the moving and shared files, and says nothing of the res
     expect manifest.text_at("files.0.id") == form and manifest.text_at("files.0.class") == "shared"
     expect manifest.text_at("files.1.id") == contract
       and manifest.text_at("files.1.class") == "moving"
-    expect manifest.text_at("files.1.sha256") == codec.hex(sha256.sha256("terms"))
     expect manifest.int_at("files.1.size") == 5 and manifest.text_at("files.1.requires.0") == form
     expect not [secret, held, "sakura", "steel"].any(text => manifest.contains(text))
 
-    expect cast.admin.get("/manifests/1").body == manifest.body
+    cast.take_delivery(manifest)
+    confirmed = cast.buyer.get("/manifests/1")
+    expect confirmed.text_at("files.1.sha256") == codec.hex(sha256.sha256("terms"))
+    expect cast.admin.get("/manifests/1").body == confirmed.body
     expect cast.buyer.get("/manifests").int_at("items.0.entries") == 2
     expect cast.buyer.get("/manifests/2").status() == 404
     for client in [cast.buyer, cast.hikari] { expect client.post("/manifests", "").status() == 403 }

@@ -36,9 +36,9 @@ pub data Manifest { issued_by: Text, issued_at: Moment, has_more: Bool }
 
 pub type Entry = offered(Offer) | withdrawn
 
-// All that the buyer is told of a file. It leaves out owners, deals and reasons, which are about
-// the group's own business.
-pub data Offer is Json {
+// What a manifest says of a file. It leaves out owners, deals and reasons, which are about the
+// group's own business. It isn't Json, so that no route can send it whole, with its hash.
+pub data Offer {
   name: FileName,
   version: Int,
   class: Class,
