@@ -6,8 +6,12 @@ import server/scenarios { Reply, TestClient, anonymous, as_user }
 import ./main
 import ./tags { Tags }
 
-pub fn with_server(scene: fn()) {
-  scenarios.run(main.main, settings: ["ADMIN_NAME=admin", "ADMIN_PASSWORD=admin password"], scene)
+pub fn with_server(scene: fn()) { with_server_on([], scene) }
+
+// The disk starts with these files.
+pub fn with_server_on(files: [(Str, [u8])], scene: fn()) {
+  settings = ["ADMIN_NAME=admin", "ADMIN_PASSWORD=admin password"]
+  scenarios.run(main.main, settings: settings, files: files, scene)
 }
 
 pub fn signed_in(name: Str) -> TestClient {

@@ -1,0 +1,126 @@
+// What becomes of a file once the document that required it has been removed.
+import json
+import server/scenarios { Reply, kill, start }
+import ./samples { tagged }
+import ./scene { Cast, receipts_for, retag_as, sell_hikari, set_up, upload_as, with_server }
+
+// A file's class and its kept version.
+fn standing(cast: Cast, id: Str) -> Text {
+  verdict = cast.sakura.get("/files/{id}/classification")
+  "{verdict.text_at("class")} {verdict.json_at("kept_version")}"
+}
+
+fn refusal(reply: Reply) -> Text { "{reply.status()} {reply.text_at("error")}" }
+
+fn offered(manifest: Reply) -> List<(Text, Int)> {
+  List.filled_by(manifest.int_at("files.size"), at => {
+    (manifest.text_at("files.{at}.id"), manifest.int_at("files.{at}.version"))
+  })
+}
+
+fn reverts_only(manifest: Reply, id: Str, version: Int) -> Bool {
+  reversion = json.object().put("id", id).put("version", version).finish()
+  manifest.json_at("reverted") == "[{reversion}]"
+}
+
+// Hands over and removes a contract of Hikari's that requires a new annex, and returns the annex.
+fn annex_of_removed_contract(cast: Cast, tags: Str) -> Text {
+  annex = upload_as(cast.sakura, tags, "prices")
+  _ = upload_as(cast.hikari, "owners=hikari&requires={annex}")
+  sell_hikari(cast.admin)
+  cast.take_delivery(cast.next_manifest())
+  expect cast.sakura.get("/files/{annex}/classification").text_at("class") == "shared"
+  expect cast.remove_ready() == 1
+  annex
+}
+
+test "an annex's later versions go only for a stored document, and can be taken back"
+    with scenarios {
+  with_server(() => {
+    cast = set_up()
+    prices = annex_of_removed_contract(cast, "owners=sakura")
+    expect cast.admin.get("/classification").text_at("items.0.reason") == "only_remaining"
+    expect standing(cast, prices) == "staying 1"
+    expect refusal(cast.buyer.get("/manifests/1/files/{prices}")) == "410 handed_over"
+
+    expect cast.sakura.put("/files/{prices}/content?version=1", "new prices", :text).status() == 200
+    customers = upload_as(cast.sakura, "owners=sakura", "customers")
+    open = tagged(["sakura"], requires: [customers])
+    secret = tagged(["sakura"], requires: [customers], confidential: true)
+    expect retag_as(cast.sakura, prices, open).status() == 200
+    expect standing(cast, prices) == "staying 1" and standing(cast, customers) == "staying null"
+    expect refusal(cast.admin.post("/manifests", "")) == "409 nothing_new"
+
+    renewal = upload_as(cast.hikari, "owners=hikari&requires={prices}")
+    second = cast.next_manifest()
+    expect offered(second) == [(prices, 3), (customers, 1), (renewal, 1)]
+    expect second.json_at("reverted") == "[]"
+    cast.take_delivery(second)
+    expect standing(cast, prices) == "shared 1" and standing(cast, customers) == "shared null"
+
+    expect retag_as(cast.sakura, prices, secret).status() == 200
+    expect cast.admin.post("/manifests", "").int_at("entries") == 3
+    third = cast.buyer.get("/manifests/3")
+    expect third.json_at("withdrawn") == json.encode([customers, renewal])
+    expect reverts_only(third, prices, 1)
+    expect refusal(cast.buyer.get("/manifests/2/files/{prices}")) == "409 superseded"
+    expect cast.buyer.get("/manifests/3/files/{prices}").status() == 404
+    expect refusal(cast.admin.post("/manifests", "")) == "409 nothing_new"
+
+    expect retag_as(cast.sakura, prices, open).status() == 200
+    expect offered(cast.next_manifest()) == [(prices, 5), (customers, 1), (renewal, 1)]
+    copies: List<(Text, Text)> = [
+      (renewal, "text"),
+      (customers, "customers"),
+      (prices, "new prices"),
+    ]
+    for file in copies {
+      expect cast.remove_ready() == 0
+      expect cast.buyer.post("/manifests/4/receipts", receipts_for([file])).status() == 200
+    }
+
+    expect cast.remove_ready() == 1
+    kill()
+    start([])
+    expect retag_as(cast.sakura, prices, secret).status() == 200
+    expect retag_as(cast.sakura, customers, tagged(["sakura"], confidential: true)).status() == 200
+    expect standing(cast, prices) == "staying 5" and standing(cast, customers) == "staying 1"
+    expect refusal(cast.admin.post("/manifests", "")) == "409 nothing_new"
+  })
+}
+
+test "an annex in a departing deal is offered until the deal leaves the sale" with scenarios {
+  with_server(() => {
+    cast = set_up()
+    prices = annex_of_removed_contract(cast, "owners=sakura&deals=lng")
+    expect standing(cast, prices) == "shared 1"
+    expect cast.buyer.get("/manifests/1/files/{prices}").body == "prices"
+
+    expect cast.sakura.put("/files/{prices}/content?version=1", "new prices", :text).status() == 200
+    expect offered(cast.next_manifest()) == [(prices, 2)]
+    expect cast.admin.put("/sale", `{"company":"hikari","deals":[]}`).status() == 200
+    expect cast.admin.post("/manifests", "").int_at("entries") == 1
+    expect reverts_only(cast.buyer.get("/manifests/3"), prices, 1)
+  })
+}
+
+test "a version that was reverted has to be confirmed again" with scenarios {
+  with_server(() => {
+    cast = set_up()
+    prices = annex_of_removed_contract(cast, "owners=sakura")
+    expect cast.sakura.put("/files/{prices}/content?version=1", "new prices", :text).status() == 200
+    renewal = upload_as(cast.hikari, "owners=hikari&requires={prices}")
+    cast.take_delivery(cast.next_manifest())
+    expect retag_as(cast.hikari, renewal, tagged(["hikari"])).status() == 200
+    expect reverts_only(cast.next_manifest(), prices, 1)
+
+    expect retag_as(cast.hikari, renewal, tagged(["hikari"], requires: [prices])).status() == 200
+    again = cast.next_manifest()
+    expect offered(again) == [(prices, 2), (renewal, 3)]
+    expect cast.buyer.post("/manifests/4/receipts", receipts_for([(renewal, "text")])).status()
+      == 200
+    expect cast.remove_ready() == 0
+    cast.take_delivery(again)
+    expect cast.remove_ready() == 1 and standing(cast, prices) == "staying 2"
+  })
+}

@@ -1,0 +1,2 @@
+
+501166444 10589 23 2 5239

@@ -1,0 +1,35 @@
+import json
+import server/scenarios { kill, start }
+import ./scene { enroll, receipts_for, signed_in, with_server_on }
+
+// The data folder of a build that recorded no kept versions (saved/0002). Hikari's contract
+// required Sakura's prices, and was removed after manifest 1. Manifest 2 offers version 2 of the
+// prices, which the buyer hasn't confirmed.
+const older_store = embed "older_store/"
+
+test "an older store keeps the version that the buyer had confirmed, and reverts the rest"
+    with scenarios {
+  paths = older_store.map(file => "data/{file.0}")
+  files = List.filled_by(paths.size, at => (paths[at][..], older_store[at].1[..]))
+  with_server_on(files, () => {
+    admin = signed_in("admin")
+    expect enroll(admin, "buyer", "buyer").status() == 201
+    buyer = signed_in("buyer")
+    verdicts = admin.get("/classification")
+    expect verdicts.text_at("items.0.class") == "staying"
+    expect verdicts.int_at("items.0.kept_version") == 1
+
+    // A receipt that comes after the upgrade keeps nothing.
+    prices = verdicts.text_at("items.0.id")
+    expect buyer.post("/manifests/2/receipts", receipts_for([(prices, "new prices")])).status()
+      == 200
+    kill()
+    start([])
+
+    expect admin.post("/manifests", "").int_at("entries") == 1
+    reversion = json.object().put("id", prices).put("version", 1).finish()
+    expect buyer.get("/manifests/3").json_at("reverted") == "[{reversion}]"
+    expect buyer.get("/manifests/1/files/{prices}").text_at("error") == "handed_over"
+    expect admin.get("/files/{prices}/content").body == "new prices"
+  })
+}
