@@ -1,5 +1,5 @@
-// Plays generated handovers against a buyer who keeps what it downloads and deletes what's
-// withdrawn, and looks for the harm that must never happen.
+// Plays generated handovers against a buyer who keeps what it downloads and deletes what it's told
+// to, and looks for the harm that must never happen.
 import error
 import server/attachments
 import server/saved_state { Tx }
@@ -23,12 +23,39 @@ type Step =
   | fetch_all
   | remove
 
-// `delivered` has the hash of each of the buyer's copies, and `removed` has the bundle that each
-// removed document left with.
+// A file's id and one of its versions.
+type Version = (FileId, Int)
+
 type World {
   state: State,
-  delivered: Map<FileId, Text> = Map(),
-  removed: Map<FileId, List<FileId>> = Map(),
+  // What the buyer has been offered, and hasn't been told to delete.
+  offered: Set<Version> = Set(),
+  // The hash of each of the buyer's copies.
+  delivered: Map<Version, Text> = Map(),
+  // The removed documents, and all that they required as they left.
+  handed_over: Set<Version> = Set(),
+}
+
+fn latest_of(versions: [Version], id: FileId) -> Int? {
+  versions.filter(version => version.0 == id).map(version => version.1).max()
+}
+
+fn World.kept_version(self, id: FileId) -> Int? { latest_of(@handed_over.keys(), id) }
+
+fn World.has_copy(self, id: FileId, file: Document) -> Bool {
+  @delivered.get((id, file.version)) == file.content.sha256
+}
+
+// Whether a version that the buyer can't keep for good has been offered, and not taken back.
+fn World.has_later_offer(self, id: FileId) -> Bool {
+  kept = @kept_version(id) else 0
+  @offered.any(version => version.0 == id and version.1 > kept)
+}
+
+fn World.delete_after(edit self, id: FileId, last_kept: Int) {
+  expect @has_later_offer(id) and not is_wanted(@state, id)
+  @offered.retain(version => version.0 != id or version.1 <= last_kept)
+  @delivered.retain((version, _) => version.0 != id or version.1 <= last_kept)
 }
 
 // Makes a change that has to pass the store's rules.
@@ -42,7 +69,7 @@ fn World.change(edit self, role: Role, make_edit: fn(edit State, Tx) fails error
 }
 
 fn World.upload(edit self, sample: Sample) {
-  id = "{@state.files.size() + @removed.size}"
+  id = "{@state.files.size() + @state.removals.size()}"
   file = new_document(id, sample_tags(sample, @state.files.all().keys()))
   @change(:admin, (state, _) => state.files.insert(id, file))
 }
@@ -64,15 +91,28 @@ fn World.issue(edit self) -> Bool {
     :admin,
     (state, tx) => _ = handover.issue_manifest(edit state, tx, 3),
   ) catch error.Error { status: 409, .. } {
+    @expect_nothing_to_take_back()
     return false
   }
 
-  for ((_, id), entry) in @state.entries.all().under(@state.manifests.size()).to_list() {
-    if entry is :withdrawn { _ = @delivered.swap_remove(id) }
+  number = @state.manifests.size()
+  for ((_, id), entry) in @state.entries.all().under(number).to_list() {
+    match entry {
+      :offered(offer) => {
+        expect is_wanted(@state, id)
+        @offered.add((id, offer.version))
+      }
+      :withdrawn => @delete_after(id, 0)
+    }
   }
 
-  for _, bundle in @removed { expect bundle.all(part => @delivered.has(part)) }
+  expect @handed_over.all(version => @delivered.has(version))
+  if @state.manifests.get(number)?.has_more == false { @expect_nothing_to_take_back() }
   true
+}
+
+fn World.expect_nothing_to_take_back(self) {
+  for id in @state.files.all().keys() { expect is_wanted(@state, id) or not @has_later_offer(id) }
 }
 
 fn World.fetch(edit self, number: Int, id: FileId) {
@@ -83,8 +123,8 @@ fn World.fetch(edit self, number: Int, id: FileId) {
     return
   }
 
-  expect not needs_secret(@state, id)
-  @delivered[id] = file.content.sha256
+  expect is_wanted(@state, id) and not needs_secret(@state, id)
+  @delivered[(id, file.version)] = file.content.sha256
   @change(:buyer, (state, tx) => handover.confirm(edit state, tx, number, id, file.content.sha256))
 }
 
@@ -110,6 +150,16 @@ fn needs_secret(state: State, id: FileId) -> Bool {
     .any(tags => tags.confidential and tags.owners.any(owner => owner != "hikari"))
 }
 
+// Whether a stored file that departs, and isn't held, is this one or requires it.
+fn is_wanted(state: State, id: FileId) -> Bool {
+  sale = state.sale else panic("every world has a sale")
+  state.files.all().to_list().any(((user, file)) => {
+    (file.tags.owners.has(sale.company) or file.tags.deals.any(deal => sale.deals.has(deal)))
+      and bundle_of(state, user).has(id)
+      and not needs_secret(state, user)
+  })
+}
+
 // Returns false if nothing was removed.
 fn World.remove(edit self) -> Bool {
   before = copy @state
@@ -121,9 +171,10 @@ fn World.remove(edit self) -> Bool {
     }
 
     expect file.tags.owners.all(owner => owner == "hikari")
-    @removed[id] = bundle_of(before, id)
-    for part in @removed[id] {
-      expect @delivered.get(part) == division.stored(before, part).content.sha256
+    for part in bundle_of(before, id) {
+      attachment = division.stored(before, part)
+      expect @has_copy(part, attachment)
+      @handed_over.add((part, attachment.version))
     }
   }
 
@@ -160,10 +211,12 @@ fn play_to_the_end(files: Map<FileId, Tags>, steps: [Step]) {
     file = division.stored(world.state, id)
     expect reason.class() is not :moving
     if reason.class() is :shared {
-      expect world.delivered.get(id) == file.content.sha256
-      expect file.tags.requires.all(required => world.delivered.has(required))
+      expect world.has_copy(id, file)
+      expect file.tags.requires.all(
+        part => world.has_copy(part, division.stored(world.state, part))
+      )
     } else {
-      expect world.delivered.has(id) == world.removed.any((_, bundle) => bundle.has(id))
+      expect latest_of(world.delivered.keys(), id) == world.kept_version(id)
     }
   }
 }
@@ -176,7 +229,9 @@ test "no history loses or leaks a file, and every handover can be finished" (
 }
 
 // A drawn history seldom removes a document whose attachments stay, so these start from there.
-test "whatever follows a removal, the buyer keeps what the document required" (steps: List<Step>) {
+test "whatever follows a removal, the buyer keeps just what the document left with" (
+  steps: List<Step>,
+) {
   chain = Map.of_pairs<FileId, Tags>([
     ("0", tagged(["hikari"], requires: ["1"])),
     ("1", tagged(["sakura"], requires: ["2"])),
@@ -184,5 +239,18 @@ test "whatever follows a removal, the buyer keeps what the document required" (s
   ])
 
   opening: List<Step> = [:issue, :fetch_all, :remove]
-  play_to_the_end(chain, opening + steps)
+  renewal = Sample {
+    owners: :only_hikari,
+    deals: :no_deal,
+    requires: (0, none),
+    confidential: false,
+  }
+
+  sequels: List<List<Step>> = [
+    [],
+    [:rewrite(0), :upload(renewal), :issue, :fetch_all],
+    [:rewrite(1), :upload(renewal), :issue, :fetch_all, :remove],
+  ]
+
+  for sequel in sequels { play_to_the_end(chain, opening + sequel + steps) }
 }
