@@ -33,20 +33,15 @@ pub spec fn needs_no_secret(files: Files, sale: Sale?, document: FileId) -> Bool
   }
 }
 
-// Whether the file is departing, or a departing file requires it.
-pub spec fn goes_with_sale(
-  files: Files,
-  sale: Sale?,
-  owed_with: store.Table<FileId, FileId>,
-  id: FileId,
-) -> Bool {
+// Whether a stored file that's departing, and isn't held, is this one or requires it.
+pub spec fn goes_with_sale(files: Files, sale: Sale?, id: FileId) -> Bool {
   opaque
 
   sale is some(terms) and any user: FileId {
     files.row(user) is some(file)
       and (file.tags.owners.has(terms.company)
-        or (any deal in file.tags.deals { terms.deals.has(deal) })
-        or owed_with.row(user) is not none)
+        or any deal in file.tags.deals { terms.deals.has(deal) })
+      and needs_no_secret(files, sale, user)
       and needs(files, user, id)
   }
 }

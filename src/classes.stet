@@ -8,10 +8,6 @@ import ./tags { FileId, Name, Tags }
 // The company that leaves the group, and the deals that go with it.
 pub data Sale { company: Name, deals: Set<Name> }
 
-// A file to classify. `owed_with` is a document that requires it, and that has already been handed
-// over and removed. The buyer still needs that document's attachments.
-pub data Holding { tags: Tags, owed_with: FileId? = none }
-
 pub table Class | goes_to_buyer: Bool {
   moving        | true
   staying       | false
@@ -84,40 +80,32 @@ data Ties {
   departing_deal: Name?,
   staying_deal: Name?,
   is_confidential: Bool,
-  owed_with: FileId?,
 }
 
-spec fn Ties.describes(self, file: Holding, sale: Sale) -> Bool {
+spec fn Ties.describes(self, file: Tags, sale: Sale) -> Bool {
   @is_departing() == departs(file, sale)
-    and @is_claimed_by_group() == is_groups_own(file.tags, sale)
-    and @is_group_secret() == is_groups_secret(file.tags, sale)
+    and @is_claimed_by_group() == is_groups_own(file, sale)
+    and @is_group_secret() == is_groups_secret(file, sale)
     and (@has_departing_owner or @remaining_owner is not none)
-    and @has_departing_owner == file.tags.owners.has(sale.company)
-    and @owed_with == file.owed_with
-    and (if @remaining_owner is some(owner) {
-      file.tags.owners.has(owner) and owner != sale.company
-    })
-    and (if @departing_deal is some(deal) { file.tags.deals.has(deal) and sale.deals.has(deal) })
-    and (if @staying_deal is some(deal) { file.tags.deals.has(deal) and not sale.deals.has(deal) })
+    and @has_departing_owner == file.owners.has(sale.company)
+    and (if @remaining_owner is some(owner) { file.owners.has(owner) and owner != sale.company })
+    and (if @departing_deal is some(deal) { file.deals.has(deal) and sale.deals.has(deal) })
+    and (if @staying_deal is some(deal) { file.deals.has(deal) and not sale.deals.has(deal) })
 }
 
-fn Sale.ties(self, file: Holding) -> Ties {
-  claim result.describes(file, self)
+fn Sale.ties(self, tags: Tags) -> Ties {
+  claim result.describes(tags, self)
 
-  tags = file.tags
   Ties {
     has_departing_owner: tags.owners.has(@company),
     remaining_owner: tags.owners.first_where(owner => owner != @company),
     departing_deal: tags.deals.first_where(deal => @deals.has(deal)),
     staying_deal: tags.deals.first_where(deal => not @deals.has(deal)),
     is_confidential: tags.confidential,
-    owed_with: file.owed_with,
   }
 }
 
-fn Ties.is_departing(self) -> Bool {
-  @has_departing_owner or @departing_deal is not none or @owed_with is not none
-}
+fn Ties.is_departing(self) -> Bool { @has_departing_owner or @departing_deal is not none }
 
 fn Ties.is_claimed_by_group(self) -> Bool {
   @remaining_owner is not none or @staying_deal is not none
@@ -129,14 +117,12 @@ fn Ties.is_group_secret(self) -> Bool { @is_confidential and @remaining_owner is
 pub fn Sale.keeps_secret(self, tags: Tags) -> Bool {
   claim result == is_groups_secret(tags, self)
 
-  @ties(Holding { tags }).is_group_secret()
+  @ties(tags).is_group_secret()
 }
 
 // The terms of the claims below. They read the tags for themselves, and share nothing with `Ties`.
-pub spec fn departs(file: Holding, sale: Sale) -> Bool {
-  file.tags.owners.has(sale.company)
-    or (any deal in file.tags.deals { sale.deals.has(deal) })
-    or file.owed_with is not none
+pub spec fn departs(tags: Tags, sale: Sale) -> Bool {
+  tags.owners.has(sale.company) or any deal in tags.deals { sale.deals.has(deal) }
 }
 
 pub spec fn is_groups_own(tags: Tags, sale: Sale) -> Bool {
@@ -156,17 +142,17 @@ pub spec fn is_in(class: Class, reasons: Map<FileId, Reason>, id: FileId) -> Boo
   reasons.get(id) is some(reason) and reason.class() == class
 }
 
-spec fn attaches(files: Map<FileId, Holding>, document: FileId, attachment: FileId) -> Bool {
-  files.get(document) is some(file) and file.tags.requires.has(attachment)
+spec fn attaches(files: Map<FileId, Tags>, document: FileId, attachment: FileId) -> Bool {
+  files.get(document) is some(file) and file.requires.has(attachment)
 }
 
 // Whether `part` is the document itself, or a file that it requires at any depth.
-pub spec fn needs(files: Map<FileId, Holding>, document: FileId, part: FileId) -> Bool {
+pub spec fn needs(files: Map<FileId, Tags>, document: FileId, part: FileId) -> Bool {
   any depth: Int { needs_within(files, document, part, depth) }
 }
 
 pub spec fn needs_within(
-  files: Map<FileId, Holding>,
+  files: Map<FileId, Tags>,
   document: FileId,
   part: FileId,
   depth: Int,
@@ -174,7 +160,7 @@ pub spec fn needs_within(
   document == part
     or depth > 0
       and files.get(document) is some(file)
-      and any next in file.tags.requires { needs_within(files, next, part, depth - 1) }
+      and any next in file.requires { needs_within(files, next, part, depth - 1) }
 }
 
 // What each reason's explanation says. That nothing on the other side needs a moving or a staying
@@ -182,54 +168,54 @@ pub spec fn needs_within(
 spec fn Reason.is_true_of(
   self,
   id: FileId,
-  files: Map<FileId, Holding>,
+  files: Map<FileId, Tags>,
   sale: Sale,
   reasons: Map<FileId, Reason>,
 ) -> Bool {
   opaque
 
-  file = files.get(id) else return false
-  tags = file.tags
+  tags = files.get(id) else return false
   is_owned = tags.owners.has(sale.company)
   match self {
     :only_departing => is_owned and not is_groups_own(tags, sale)
-    :only_remaining => not departs(file, sale)
+    :only_remaining => not departs(tags, sale)
     :jointly_owned(owner) => is_owned and tags.owners.has(owner) and owner != sale.company
     :in_departing_deal(deal) => not is_owned and tags.deals.has(deal) and sale.deals.has(deal)
     :in_staying_deal(deal) => is_owned and tags.deals.has(deal) and not sale.deals.has(deal)
     :needed_by_departing(named) => not is_owned
       and named is some(user)
-      and (file.owed_with == user
-        or user != id and attaches(files, user, id) and is_sent(reasons, user))
+      and user != id
+      and attaches(files, user, id)
+      and is_sent(reasons, user)
     :needed_by_remaining(named) => is_owned
       and named is some(user)
       and user != id
       and attaches(files, user, id)
       and not is_in(:moving, reasons, user)
     :confidential_to(owner) =>
-      departs(file, sale) and tags.confidential and tags.owners.has(owner) and owner != sale.company
-    :requires_confidential(named) => departs(file, sale)
+      departs(tags, sale) and tags.confidential and tags.owners.has(owner) and owner != sale.company
+    :requires_confidential(named) => departs(tags, sale)
       and named is some(secret)
       and secret != id
       and needs(files, id, secret)
       and files.get(secret) is some(part)
-      and is_groups_secret(part.tags, sale)
+      and is_groups_secret(part, sale)
   }
 }
 
 // Gives each file its reason. `files` has to include everything that they require.
-pub fn classify(files: Map<FileId, Holding>, sale: Sale) -> Map<FileId, Reason> {
+pub fn classify(files: Map<FileId, Tags>, sale: Sale) -> Map<FileId, Reason> {
   claim every id: FileId { result.has(id) == files.has(id) }
   claim every id, reason in result { reason.is_true_of(id, files, sale, result) }
 
   // The buyer gets no secret, and gets all that its files require, so none of those leads to a
   // secret at any depth. A departing file that doesn't go to the buyer is disputed.
   claim every id, file in files {
-    if is_groups_secret(file.tags, sale) { not is_sent(result, id) }
+    if is_groups_secret(file, sale) { not is_sent(result, id) }
   }
 
   claim every id, file in files {
-    every required in file.tags.requires {
+    every required in file.requires {
       if is_sent(result, id) and files.has(required) { is_sent(result, required) }
     }
   }
@@ -240,11 +226,11 @@ pub fn classify(files: Map<FileId, Holding>, sale: Sale) -> Map<FileId, Reason> 
 
   // The group loses nothing that it has a claim on, or that a file which doesn't move requires.
   claim every id, file in files {
-    if is_groups_own(file.tags, sale) { not is_in(:moving, result, id) }
+    if is_groups_own(file, sale) { not is_in(:moving, result, id) }
   }
 
   claim every id, file in files {
-    every required in file.tags.requires {
+    every required in file.requires {
       if is_in(:moving, result, required) { is_in(:moving, result, id) }
     }
   }
@@ -262,8 +248,7 @@ pub fn classify(files: Map<FileId, Holding>, sale: Sale) -> Map<FileId, Reason> 
   claim every id, _ in files {
     if is_in(:shared, result, id) {
       any user, file in files {
-        (is_groups_own(file.tags, sale) or is_in(:disputed, result, user))
-          and needs(files, user, id)
+        (is_groups_own(file, sale) or is_in(:disputed, result, user)) and needs(files, user, id)
       }
     }
   }
@@ -299,7 +284,7 @@ pub fn classify(files: Map<FileId, Holding>, sale: Sale) -> Map<FileId, Reason> 
 
   prove every id, trail in kept {
     files.get(trail.start) is some(file)
-      and (is_groups_own(file.tags, sale) or is_in(:disputed, reasons, trail.start))
+      and (is_groups_own(file, sale) or is_in(:disputed, reasons, trail.start))
       and needs(files, trail.start, id)
   }
 
@@ -307,7 +292,7 @@ pub fn classify(files: Map<FileId, Holding>, sale: Sale) -> Map<FileId, Reason> 
   reasons
 }
 
-fn read_tags(files: Map<FileId, Holding>, sale: Sale) -> (Map<FileId, Ties>, Links) {
+fn read_tags(files: Map<FileId, Tags>, sale: Sale) -> (Map<FileId, Ties>, Links) {
   claim every id, _ in result.0 { files.has(id) }
   claim every id, file in files { result.0.get(id) is some(own) and own.describes(file, sale) }
   claim lists_attachments(result.1, files)
@@ -319,11 +304,11 @@ fn read_tags(files: Map<FileId, Holding>, sale: Sale) -> (Map<FileId, Ties>, Lin
       _rest.has(known)
         or ties.get(known) is some(own)
           and own.describes(held, sale)
-          and requires.get(known) == held.tags.requires
+          and requires.get(known) == held.requires
     }
 
     ties[id] = sale.ties(file)
-    requires[id] = file.tags.requires
+    requires[id] = file.requires
   }
 
   (ties, requires)
@@ -432,7 +417,7 @@ fn reason_for(own: Ties, secret: FileId?, sent_with: FileId?, kept_with: FileId?
   remaining_id = kept_with else return :only_departing
   if not own.has_departing_owner {
     if own.departing_deal is some(deal) { return :in_departing_deal(deal) }
-    return :needed_by_departing(own.owed_with else departing_id)
+    return :needed_by_departing(departing_id)
   }
 
   if own.remaining_owner is some(owner) { return :jointly_owned(owner) }

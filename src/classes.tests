@@ -1,8 +1,8 @@
 import ./samples { Company, Deal, Sample, hikari_sale, sale_of, sample_files, tagged }
 
 fn reasons_of(files: [Tags]) -> List<Reason> {
-  var by_id = Map<FileId, Holding>()
-  for at, tags in files { by_id["{at}"] = Holding { tags } }
+  var by_id = Map<FileId, Tags>()
+  for at, tags in files { by_id["{at}"] = tags }
   classify(by_id, hikari_sale()).values()
 }
 
@@ -100,7 +100,7 @@ test "an explanation doesn't call the departing company's disputed document rema
 }
 
 // A slow model, from the words of SPEC.md and NOTES.md.
-data Model { files: Map<FileId, Tags>, owed: Set<FileId>, sale: Sale }
+data Model { files: Map<FileId, Tags>, sale: Sale }
 
 // The file itself, and all that it requires at any depth.
 fn Model.bundle(self, id: FileId) -> List<FileId> {
@@ -124,9 +124,7 @@ fn Model.remaining_owners(self, id: FileId) -> List<Name> {
 }
 
 fn Model.departs(self, id: FileId) -> Bool {
-  @files[id].owners.has(@sale.company)
-    or @files[id].deals.any(deal => @sale.deals.has(deal))
-    or @owed.has(id)
+  @files[id].owners.has(@sale.company) or @files[id].deals.any(deal => @sale.deals.has(deal))
 }
 
 fn Model.remains(self, id: FileId) -> Bool {
@@ -161,7 +159,6 @@ fn Model.bears_out(self, id: FileId, reason: Reason) -> Bool {
     :in_departing_deal(deal) => @sale.deals.has(deal) and tags.deals.has(deal) and not is_owned
     :in_staying_deal(deal) =>
       not @sale.deals.has(deal) and tags.deals.has(deal) and @remaining_owners(id).is_empty()
-    :needed_by_departing(some(other)) if other == "removed" => not is_owned and @owed.has(id)
     :needed_by_departing(some(other)) => not is_owned
       and other != id
       and @files[other].requires.has(id)
@@ -175,24 +172,9 @@ fn Model.bears_out(self, id: FileId, reason: Reason) -> Bool {
   }
 }
 
-fn expect_models_answers(samples: [Sample], owed: [u8], sale: Sale) {
-  model = Model {
-    files: sample_files(samples.first_items(12)),
-    owed: Set.of(owed.first_items(2).map(n => "{n % 12}")),
-    sale,
-  }
-
-  files = Map.of(model.files.keys(), id => {
-    (
-      id,
-      Holding {
-        tags: model.files[id],
-        owed_with: if model.owed.has(id) { "removed" } else { none },
-      },
-    )
-  })
-
-  reasons = classify(files, sale)
+fn expect_models_answers(samples: [Sample], sale: Sale) {
+  model = Model { files: sample_files(samples.first_items(12)), sale }
+  reasons = classify(model.files, sale)
   expect reasons.keys() == model.files.keys()
   for id, reason in reasons {
     expect reason.class() == model.class(id)
@@ -202,11 +184,8 @@ fn expect_models_answers(samples: [Sample], owed: [u8], sale: Sale) {
 
 test "every file has the model's class, and a true reason" (
   samples: List<Sample>,
-  owed: List<u8>,
   company: Company,
   deals: List<Deal>,
 ) {
-  for sale in [hikari_sale(), sale_of(company, deals)] {
-    expect_models_answers(samples, owed, sale)
-  }
+  for sale in [hikari_sale(), sale_of(company, deals)] { expect_models_answers(samples, sale) }
 }

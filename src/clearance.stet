@@ -9,7 +9,7 @@ import ./classes { Class, Reason, is_in, is_sent }
 import ./division
 import ./handover
 import ./links { Links, Trails }
-import ./state { Removal, State, owes_only_bundles, removes_whole_bundles }
+import ./state { Removal, State, keeps_only_bundles, removes_whole_bundles }
 import ./tags { FileId }
 
 // How far a moving file has come. Only its latest version counts.
@@ -98,7 +98,7 @@ pub fn remove_ready(edit state: State, tx: Tx, limit: Int) -> Cleared {
     is_safe_removal(old state, state) and removes_whole_bundles(old state, state)
   }
 
-  claim if succeeds { owes_only_bundles(old state, state) }
+  claim if succeeds { keeps_only_bundles(old state, state) }
   claim keeps_records(old state, state)
 
   survey = Survey(state)
@@ -106,7 +106,7 @@ pub fn remove_ready(edit state: State, tx: Tx, limit: Int) -> Cleared {
   batch = survey.with_users(next_batch(ready, survey.requires, limit), state)
   parts = survey.parts_of(batch, state)
   remove_all(edit state, tx, batch)
-  record_owed(edit state, parts)
+  keep_versions(edit state, parts)
   Cleared { removed: batch.size, has_more: batch.size < ready.size }
 }
 
@@ -194,38 +194,33 @@ fn remove_all(edit state: State, tx: Tx, batch: [FileId]) {
   }
 
   claim every id: FileId {
-    state.owed_with.row(id) is none or (old state).owed_with.row(id) is not none
+    state.kept_versions.row(id)
+      == if batch.has(id) { none } else { (old state).kept_versions.row(id) }
   }
 
   for id in batch {
     manifest = state.offered_in.get(id) else panic("a file that's ready has been offered")
     state.removals.insert(id, Removal { manifest, removed_by: tx.user_id, removed_at: tx.now })
     state.offered_in.remove(id)
-    state.owed_with.remove(id)
+    state.kept_versions.remove(id)
     state.files.remove(id)
   }
 }
 
 // `parts` has all that the removed documents required, at any depth, so that retagging one of them
 // can't take another back from the buyer.
-fn record_owed(edit state: State, parts: Trails) {
+fn keep_versions(edit state: State, parts: Trails) {
   claim every id: FileId {
-    (old state).owed_with.row(id) is none or state.owed_with.row(id) is not none
-  }
-
-  claim every id, _ in parts {
-    state.files.row(id) is none or state.owed_with.row(id) is not none
-  }
-
-  claim every id: FileId {
-    if (old state).owed_with.row(id) is none and state.owed_with.row(id) is some(document) {
-      state.files.row(id) is not none and parts.get(id)?.start == document
+    if parts.has(id) and state.files.row(id) is some(file) {
+      state.kept_versions.row(id) == file.version
+    } else {
+      state.kept_versions.row(id) == (old state).kept_versions.row(id)
     }
   }
 
-  for id, trail in parts {
-    if state.files.has(id) and not state.owed_with.has(id) {
-      state.owed_with.insert(id, trail.start)
+  for id, _ in parts {
+    if state.files.read(id, file => file.version) is some(version) {
+      state.kept_versions.put(id, version)
     }
   }
 }

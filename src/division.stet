@@ -5,9 +5,9 @@ import error
 import graph
 import server/http
 import ./bundles
-import ./classes { Holding, Reason, Sale, is_in, is_sent }
+import ./classes { Reason, Sale, is_in, is_sent }
 import ./state { Document, State, max_files }
-import ./tags { Attachments, FileId }
+import ./tags { Attachments, FileId, Tags }
 
 pub fn current_sale(state: State) -> Sale {
   state.sale else fail error.conflict("No departing company has been named.", code: "no_sale")
@@ -18,13 +18,13 @@ pub fn all_reasons(state: State) -> Map<FileId, Reason> {
   claim if succeeds { sends_no_secret(state, result) and divides(state, result) }
   claim if succeeds { sends_only_with_cause(state, result) }
 
-  var files = Map<FileId, Holding>()
+  var files = Map<FileId, Tags>()
   for row in state.files.all() {
     invariant every id: FileId {
       state.files.row(id) is none or files.has(id) or _rest.rows_left().has(id)
     }
 
-    files[row.key()] = holding(state, row.key(), row.value())
+    files[row.key()] = row.value().tags
   }
 
   classify_stored(state, files)
@@ -39,23 +39,21 @@ pub fn reason_of(state: State, id: FileId) -> Reason {
 
   users = graph.reachable([id], file => files_requiring(state, file))
   nearby = graph.reachable(users.keys(), file => files_required(state, file))
-  classify_stored(state, holdings(state, nearby))[id]
+  classify_stored(state, tags_of(state, nearby))[id]
 }
 
-fn holdings(state: State, ids: Set<FileId>) -> Map<FileId, Holding> {
+fn tags_of(state: State, ids: Set<FileId>) -> Map<FileId, Tags> {
   claim every id: FileId { result.has(id) == ids.has(id) }
   claim has_stored_tags(result, state)
 
-  var files = Map<FileId, Holding>()
-  for id in ids.keys().sorted() { files[id] = holding(state, id, stored(state, id)) }
+  var files = Map<FileId, Tags>()
+  for id in ids.keys().sorted() { files[id] = stored(state, id).tags }
   files
 }
 
-spec fn has_stored_tags(files: Map<FileId, Holding>, state: State) -> Bool {
-  every id, file in files {
-    state.files.row(id) is some(saved)
-      and identical(saved.tags, file.tags)
-      and file.owed_with == state.owed_with.row(id)
+spec fn has_stored_tags(files: Map<FileId, Tags>, state: State) -> Bool {
+  every id, tags in files {
+    state.files.row(id) is some(saved) and identical(saved.tags, tags)
   }
 }
 
@@ -67,9 +65,7 @@ spec fn sends_no_secret(state: State, reasons: Map<FileId, Reason>) -> Bool {
 
 spec fn sends_only_with_cause(state: State, reasons: Map<FileId, Reason>) -> Bool {
   every id, reason in reasons {
-    if reason.class().goes_to_buyer {
-      bundles.goes_with_sale(state.files, state.sale, state.owed_with, id)
-    }
+    if reason.class().goes_to_buyer { bundles.goes_with_sale(state.files, state.sale, id) }
   }
 }
 
@@ -91,12 +87,10 @@ pub spec fn divides(state: State, reasons: Map<FileId, Reason>) -> Bool {
     }
 }
 
-fn classify_stored(state: State, files: Map<FileId, Holding>) -> Map<FileId, Reason> {
+fn classify_stored(state: State, files: Map<FileId, Tags>) -> Map<FileId, Reason> {
   proved require has_stored_tags(files, state)
   proved require every _, file in files {
-    every required in file.tags.requires {
-      state.files.row(required) is none or files.has(required)
-    }
+    every required in file.requires { state.files.row(required) is none or files.has(required) }
   }
 
   claim if succeeds {
@@ -110,9 +104,7 @@ fn classify_stored(state: State, files: Map<FileId, Holding>) -> Map<FileId, Rea
   sale = current_sale(state)
   reasons = classes.classify(files, sale)
   prove every id, reason in reasons {
-    if reason.class().goes_to_buyer {
-      bundles.goes_with_sale(state.files, state.sale, state.owed_with, id)
-    }
+    if reason.class().goes_to_buyer { bundles.goes_with_sale(state.files, state.sale, id) }
   } by {
     cause_is_stored(state, files, sale, id)
   }
@@ -124,10 +116,6 @@ fn classify_stored(state: State, files: Map<FileId, Holding>) -> Map<FileId, Rea
   }
 
   reasons
-}
-
-fn holding(state: State, id: FileId, file: Document) -> Holding {
-  Holding { tags: file.tags, owed_with: state.owed_with.get(id) }
 }
 
 fn files_requiring(state: State, id: FileId) -> List<FileId> {

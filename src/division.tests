@@ -2,12 +2,8 @@ import tasks
 import ./samples { Sample, new_document, sample_files, state_with, tagged }
 import ./tags { Name }
 
-test "a file has the same reason alone as in the whole store" (
-  samples: List<Sample>,
-  owed: List<u8>,
-) {
-  var state = state_with(sample_files(samples.first_items(20)))
-  for n in owed.first_items(2) { state.owed_with.put("{n % 20}", "removed") }
+test "a file has the same reason alone as in the whole store" (samples: List<Sample>) {
+  state = state_with(sample_files(samples.first_items(20)))
   for id, reason in all_reasons(state) { expect reason_of(state, id) == reason }
 }
 

@@ -44,7 +44,7 @@ pub fn issue_manifest(edit state: State, tx: Tx, limit: Int) -> Int {
 spec fn must_withdraw(state: State, id: FileId) -> Bool {
   state.files.row(id) is not none
     and state.offered_in.row(id) is not none
-    and state.owed_with.row(id) is none
+    and state.kept_versions.row(id) is none
     and not bundles.needs_no_secret(state.files, state.sale, id)
 }
 
@@ -55,9 +55,9 @@ fn due_entries(state: State) -> List<(FileId, Class)> {
     every (id, class) in result {
       if class.goes_to_buyer {
         bundles.needs_no_secret(state.files, state.sale, id)
-          and bundles.goes_with_sale(state.files, state.sale, state.owed_with, id)
+          and bundles.goes_with_sale(state.files, state.sale, id)
       } else {
-        state.owed_with.row(id) is none
+        state.kept_versions.row(id) is none
       }
     }
   }
@@ -75,7 +75,7 @@ fn due_entries(state: State) -> List<(FileId, Class)> {
     class = reason.class()
     if class.goes_to_buyer {
       if current_offer(state, id, class) is none { offers.push((id, class)) }
-    } else if state.offered_in.has(id) and not state.owed_with.has(id) {
+    } else if state.offered_in.has(id) and not state.kept_versions.has(id) {
       withdrawals.push((id, class))
     }
   }
@@ -124,6 +124,10 @@ pub fn file_to_deliver(state: State, number: Int, id: FileId) -> Document {
     else fail error.new(410, "That file has been handed over and removed.", code: "removed")
   is_latest = state.offered_in.get(id) == number and file.version == offer.version
   if not (is_latest and division.reason_of(state, id).class().goes_to_buyer) {
+    if state.kept_versions.get(id) == offer.version {
+      fail error.new(410, "That version has been handed over for good.", code: "handed_over")
+    }
+
     fail error.conflict("This entry is out of date. See a later manifest.", code: "superseded")
   }
 

@@ -116,16 +116,19 @@ fn World.expect_nothing_to_take_back(self) {
 }
 
 fn World.fetch(edit self, number: Int, id: FileId) {
-  file = handover.file_to_deliver(@state, number, id) catch error.Error {
-    status: 404 | 409 | 410,
-    ..,
-  } {
+  file = handover.file_to_deliver(@state, number, id) catch refusal {
+    expect refusal.status == @refusal_status(number, id)
     return
   }
 
   expect is_wanted(@state, id) and not needs_secret(@state, id)
   @delivered[(id, file.version)] = file.content.sha256
   @change(:buyer, (state, tx) => handover.confirm(edit state, tx, number, id, file.content.sha256))
+}
+
+fn World.refusal_status(self, number: Int, id: FileId) -> Int {
+  some(:offered(offer)) = @state.entries.get((number, id)) else return 404
+  if not @state.files.has(id) or @kept_version(id) == offer.version { 410 } else { 409 }
 }
 
 fn World.fetch_all(edit self) {
@@ -178,6 +181,7 @@ fn World.remove(edit self) -> Bool {
     }
   }
 
+  for id in @state.files.all().keys() { expect @state.kept_versions.get(id) == @kept_version(id) }
   @state.files.size() < before.files.size()
 }
 

@@ -45,10 +45,26 @@ fn show_sale(_: Admin, request: Request) -> SaleView {
   })
 }
 
-data Verdict is Json { id: FileId, name: Text, class: Class, reason: Reason, explanation: Text }
+data Verdict {
+  id: FileId,
+  name: Text,
+  class: Class,
+  reason: Reason,
+  explanation: Text,
+  kept_version: Int?,
+}
 
-fn verdict_of(id: FileId, name: Str, reason: Reason) -> Verdict {
-  Verdict { id, name, class: reason.class(), reason, explanation: reason.explanation() }
+Verdict is Json { writes_null = true }
+
+fn verdict_of(state: State, id: FileId, name: Str, reason: Reason) -> Verdict {
+  Verdict {
+    id,
+    name,
+    class: reason.class(),
+    reason,
+    explanation: reason.explanation(),
+    kept_version: state.kept_versions.get(id),
+  }
 }
 
 data Filter is http.Query { class: Class?, from: Text = "", limit: PageSize = 100 }
@@ -58,7 +74,7 @@ fn list_classes(_: Admin, request: Request, filter: Filter) -> Page<Verdict> {
     reasons = division.all_reasons(state)
     paging.page_of(state.files.all().page(filter.from, filter.limit, (id, file) => {
       if filter.class is some(class) and reasons[id].class() != class { return none }
-      some(verdict_of(id, file.name, reasons[id]))
+      some(verdict_of(state, id, file.name, reasons[id]))
     }))
   })
 }
@@ -79,5 +95,10 @@ fn verdict_for(reader: Worker, state: State, id: FileId) -> Verdict {
   }
 
   file = reader.file_to_read(state, id)
-  verdict_of(id, file.name, reader.reason_to_read(state, file.tags, division.reason_of(state, id)))
+  verdict_of(
+    state,
+    id,
+    file.name,
+    reader.reason_to_read(state, file.tags, division.reason_of(state, id)),
+  )
 }

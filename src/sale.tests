@@ -75,12 +75,13 @@ test "a reason doesn't name a secret behind an attachment, or a removed file, to
     form = upload_as(cast.sakura, "owners=sakura")
     _ = upload_as(cast.hikari, "owners=hikari&confidential=true&requires={form}")
     sell_hikari(cast.admin)
+    expect cast.sakura.get("/files/{form}/classification").json_at("reason")
+      == `{"needed_by_departing":null}`
     cast.take_delivery(cast.next_manifest())
     expect cast.remove_ready() == 1
 
     expect cast.hikari.get("/files/{held}/classification").json_at("reason")
       == `{"requires_confidential":null}`
-    expect cast.sakura.get("/files/{form}/classification").json_at("reason")
-      == `{"needed_by_departing":null}`
+    expect cast.sakura.get("/files/{form}/classification").text_at("reason") == "only_remaining"
   })
 }

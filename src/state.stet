@@ -95,7 +95,10 @@ pub type State {
   // Under the keys of their entries.
   pub receipts: store.Table<(Int, FileId), Receipt> = store.Table(),
   pub removals: store.Table<FileId, Removal> = store.Table(),
-  // For each file that a removed document required at any depth, one such document.
+  // For each file that a removed document required at any depth, the latest version that left with
+  // one. The buyer keeps that for good.
+  pub kept_versions: store.Table<FileId, Int> = store.Table(),
+  // What an older store has in place of `kept_versions`: for each such file, one such document.
   pub owed_with: store.Table<FileId, FileId> = store.Table(),
 }
 
@@ -142,7 +145,8 @@ pub State is saved_state.Stored {
       offered_in,
       receipts,
       removals,
-      owed_with,
+      kept_versions,
+      owed_with: _,
     } = after
 
     names_stay = companies.all_old_rows(before.companies, _ => false)
@@ -248,7 +252,8 @@ pub State is saved_state.Stored {
       before.files,
       (_, old_file, new_file) => match (old_file, new_file) {
         (some(file), none) => file.tags.requires.all(id => match files.get(id) {
-          some(attachment) => before.has_receipt_for(id, attachment) and owed_with.has(id)
+          some(attachment) =>
+            before.has_receipt_for(id, attachment) and kept_versions.get(id) == attachment.version
           none => true
         })
         else => true
@@ -260,17 +265,26 @@ pub State is saved_state.Stored {
     )
     proved require kept_attachments_confirmed
 
-    buyer_keeps_attachments = owed_with.all_changes(
-      before.owed_with,
-      (id, _, _) => owed_with.has(id) or not files.has(id),
+    buyer_keeps_attachments = kept_versions.all_changes(
+      before.kept_versions,
+      (id, _, _) => kept_versions.has(id) or not files.has(id),
     )
       and entries.all_changes(before.entries, ((_, id), _, new_entry) => {
-        new_entry is not some(:withdrawn) or not owed_with.has(id)
+        new_entry is not some(:withdrawn) or not kept_versions.has(id)
       })
 
     kept_buyer_keeps_attachments =
       tx.keeps_rule("what a removed document required isn't withdrawn", buyer_keeps_attachments)
     proved require kept_buyer_keeps_attachments
+
+    none_falls = kept_versions.all_changes(
+      before.kept_versions,
+      (_, old_version, new_version) => match (old_version, new_version) {
+        (some(earlier), some(later)) => later >= earlier
+        else => true
+      },
+    )
+    tx.guard_rule("a kept version never falls", none_falls)
 
     records_stay = manifests.all_old_rows(before.manifests, _ => false)
       and receipts.all_old_rows(before.receipts, _ => false)
@@ -330,7 +344,7 @@ pub State is saved_state.Stored {
       proved require offers_only_what_may_go(before, after)
       proved require if before.has_every_attachment() { after.has_every_attachment() }
       proved require removes_whole_bundles(before, after)
-      proved require owes_only_bundles(before, after)
+      proved require keeps_only_bundles(before, after)
     }
   }
 }
@@ -339,7 +353,7 @@ spec fn offers_only_what_may_go(before: State, after: State) -> Bool {
   every key: (Int, FileId) {
     if before.entries.row(key) is none and after.entries.row(key) is some(:offered(_)) {
       bundles.needs_no_secret(after.files, after.sale, key.1)
-        and bundles.goes_with_sale(after.files, after.sale, after.owed_with, key.1)
+        and bundles.goes_with_sale(after.files, after.sale, key.1)
     }
   }
 }
@@ -348,19 +362,25 @@ spec fn offers_only_what_may_go(before: State, after: State) -> Bool {
 pub spec fn removes_whole_bundles(before: State, after: State) -> Bool {
   every id: FileId, part: FileId {
     if after.files.row(id) is none and bundles.needs(before.files, id, part) {
-      before.is_confirmed(part)
-        and (after.files.row(part) is none or after.owed_with.row(part) is not none)
+      before.is_confirmed(part) and after.keeps_latest(part)
     }
   }
 }
 
-// A file that's owed counts as departing, so owing too much would give the group's files away.
-pub spec fn owes_only_bundles(before: State, after: State) -> Bool {
+// A kept version can't be taken back, so keeping too much would give the group's files away.
+pub spec fn keeps_only_bundles(before: State, after: State) -> Bool {
   every id: FileId {
-    if before.owed_with.row(id) is none and after.owed_with.row(id) is some(document) {
-      after.files.row(document) is none and bundles.needs(before.files, document, id)
+    if after.kept_versions.row(id) is some(version) and before.kept_versions.row(id) != version {
+      before.files.row(id)?.version == version and any document: FileId {
+        after.files.row(document) is none and bundles.needs(before.files, document, id)
+      }
     }
   }
+}
+
+// Whether the buyer keeps the version that the store has, if it has one.
+pub spec fn State.keeps_latest(self, id: FileId) -> Bool {
+  if @files.row(id) is some(file) { @kept_versions.row(id) == file.version }
 }
 
 pub spec fn State.is_confirmed(self, id: FileId) -> Bool {

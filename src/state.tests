@@ -94,13 +94,15 @@ test "a removed document's attachments stay with the buyer" {
   expect refusal(:admin, confirmed, state => drop(edit state, "cover"))
     .contains("has its attachments")
 
-  confirmed.owed_with.insert("unconfirmed", "cover")
+  confirmed.kept_versions.insert("unconfirmed", 1)
   expect refusal(:admin, confirmed, state => drop(edit state, "cover")) == ""
   expect refusal(:admin, confirmed, state => withdraw(edit state, "own")) == ""
   expect refusal(:admin, confirmed, state => withdraw(edit state, "unconfirmed"))
     .contains("isn't withdrawn")
-  expect refusal(:admin, confirmed, state => state.owed_with.remove("unconfirmed"))
+  expect refusal(:admin, confirmed, state => state.kept_versions.remove("unconfirmed"))
     .contains("isn't withdrawn")
+  expect refusal(:admin, confirmed, state => state.kept_versions.put("unconfirmed", 0))
+    .contains("never falls")
 }
 
 test "what the group has a claim on, or needs, stays" {

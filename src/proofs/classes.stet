@@ -1,13 +1,13 @@
 // Turns the trails that the classifier followed into chains of attachments.
 part of classes
 
-spec fn lists_attachments(requires: Links, files: Map<FileId, Holding>) -> Bool {
+spec fn lists_attachments(requires: Links, files: Map<FileId, Tags>) -> Bool {
   (every id, _ in requires { files.has(id) })
-    and every id, file in files { requires.get(id) == file.tags.requires }
+    and every id, file in files { requires.get(id) == file.requires }
 }
 
 proof fn needs_its_start(
-  files: Map<FileId, Holding>,
+  files: Map<FileId, Tags>,
   requires: Links,
   trails: Trails,
   id: FileId,
@@ -25,7 +25,7 @@ proof fn needs_its_start(
 
 // The start of a file's trail needs whatever that file does.
 proof fn start_needs(
-  files: Map<FileId, Holding>,
+  files: Map<FileId, Tags>,
   requires: Links,
   trails: Trails,
   id: FileId,
@@ -45,7 +45,7 @@ proof fn start_needs(
 
 // A reason is true if the facts that it was chosen from are.
 proof fn reasons_are_true(
-  files: Map<FileId, Holding>,
+  files: Map<FileId, Tags>,
   sale: Sale,
   ties: Map<FileId, Ties>,
   blocked: Trails,
@@ -73,7 +73,7 @@ proof fn reasons_are_true(
   require every id, trail in blocked {
     needs(files, id, trail.start)
       and files.get(trail.start) is some(file)
-      and is_groups_secret(file.tags, sale)
+      and is_groups_secret(file, sale)
   }
 
   require every id, trail in sent {
@@ -108,9 +108,7 @@ spec fn Reason.follows_from(
     :jointly_owned(owner) => own.has_departing_owner and own.remaining_owner == owner
     :in_departing_deal(deal) => not own.has_departing_owner and own.departing_deal == deal
     :in_staying_deal(deal) => own.has_departing_owner and own.staying_deal == deal
-    :needed_by_departing(user) => not own.has_departing_owner
-      and user is not none
-      and user == if own.is_departing() { own.owed_with } else { sent_with }
+    :needed_by_departing(user) => not own.is_departing() and user is not none and user == sent_with
     :needed_by_remaining(user) => own.has_departing_owner
       and not is_held
       and not own.is_claimed_by_group()

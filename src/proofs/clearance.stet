@@ -54,8 +54,8 @@ spec fn keeps_records(before: State, after: State) -> Bool {
     (before.removals.row(id) is none or identical(after.removals.row(id), before.removals.row(id)))
       and (after.offered_in.row(id) == before.offered_in.row(id)
         or after.offered_in.row(id) is none and after.files.row(id) is none)
-      and if before.owed_with.row(id) is not none {
-        after.owed_with.row(id) is not none or after.files.row(id) is none
+      and if before.kept_versions.row(id) is not none {
+        after.kept_versions.row(id) is not none or after.files.row(id) is none
       }
   }
 }
@@ -69,8 +69,7 @@ spec fn is_safe_removal(before: State, after: State) -> Bool {
         and before.sale is some(sale)
         and not classes.is_groups_own(file.tags, sale)
         and every part in file.tags.requires {
-          after.files.row(part) is none
-            or before.is_confirmed(part) and after.owed_with.row(part) is not none
+          after.files.row(part) is none or before.is_confirmed(part) and after.keeps_latest(part)
         }
       (some(file), some(kept)) => identical(file, kept) and every part in file.tags.requires {
         before.files.row(part) is none or after.files.row(part) is not none

@@ -3,7 +3,7 @@ part of division
 
 proof fn chain_is_stored(
   state: State,
-  files: Map<FileId, Holding>,
+  files: Map<FileId, Tags>,
   document: FileId,
   part: FileId,
   depth: Int,
@@ -14,7 +14,7 @@ proof fn chain_is_stored(
   decreases depth
 
   if document != part and files.get(document) is some(file) {
-    prove every next in file.tags.requires {
+    prove every next in file.requires {
       if classes.needs_within(files, next, part, depth - 1) {
         bundles.needs_within(state.files, next, part, depth - 1)
       }
@@ -24,13 +24,13 @@ proof fn chain_is_stored(
   }
 }
 
-proof fn cause_is_stored(state: State, files: Map<FileId, Holding>, sale: Sale, id: FileId) {
+proof fn cause_is_stored(state: State, files: Map<FileId, Tags>, sale: Sale, id: FileId) {
   require has_stored_tags(files, state) and files.has(id) and identical(state.sale, some(sale))
   require any user, file in files {
     classes.departs(file, sale) and classes.needs(files, user, id)
   }
 
-  claim bundles.goes_with_sale(state.files, state.sale, state.owed_with, id)
+  claim bundles.goes_with_sale(state.files, state.sale, id)
 
   prove every user: FileId, depth: Int {
     if classes.needs_within(files, user, id, depth) {
