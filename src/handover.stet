@@ -10,7 +10,7 @@ import ./tags { FileId }
 // Issues a manifest of at most `limit` entries, and returns its number.
 pub fn issue_manifest(edit state: State, tx: Tx, limit: Int) -> Int {
   claim if succeeds and state.manifests.row(result)?.has_more == false {
-    every id: FileId { not must_withdraw(state, id) }
+    every id: FileId { not must_take_back(state, id) }
   }
 
   due = due_entries(state)
@@ -23,7 +23,7 @@ pub fn issue_manifest(edit state: State, tx: Tx, limit: Int) -> Int {
   state.manifests.insert(number, manifest)
   for at, (id, class) in due.first_items(limit) {
     invariant every held: FileId {
-      if must_withdraw(state, held) {
+      if must_take_back(state, held) {
         any later in at..due.size { due[later].0 == held }
       }
     }
@@ -32,7 +32,7 @@ pub fn issue_manifest(edit state: State, tx: Tx, limit: Int) -> Int {
       state.entries.insert((number, id), :offered(offer_of(division.stored(state, id), class)))
       state.offered_in.put(id, number)
     } else {
-      state.entries.insert((number, id), :withdrawn)
+      state.entries.insert((number, id), entry_to_take_back(state, id))
       state.offered_in.remove(id)
     }
   }
@@ -40,47 +40,57 @@ pub fn issue_manifest(edit state: State, tx: Tx, limit: Int) -> Int {
   number
 }
 
-// Whether a file that is or requires a secret is on offer, though no removed document required it.
-spec fn must_withdraw(state: State, id: FileId) -> Bool {
-  state.files.row(id) is not none
-    and state.offered_in.row(id) is not none
-    and state.kept_versions.row(id) is none
-    and not bundles.needs_no_secret(state.files, state.sale, id)
+fn entry_to_take_back(state: State, id: FileId) -> Entry {
+  if state.kept_versions.get(id) is some(version) { :reverted(version) } else { :withdrawn }
 }
 
-// The files that the manifests so far are wrong or silent about. Withdrawals come first. A removed
-// document can't be taken back, so what it required is never withdrawn.
+// Whether a staying or disputed file is on offer, at a version that the buyer can't keep.
+spec fn must_take_back(state: State, id: FileId) -> Bool {
+  state.files.row(id) is not none
+    and not bundles.goes_with_sale(state.files, state.sale, id)
+    and state.offered_in.row(id) is some(number)
+    and if state.kept_versions.row(id) is some(kept) {
+      state.entries.row((number, id)) is some(:offered(offer)) and offer.version > kept
+    }
+}
+
+// The files that the manifests so far are wrong or silent about. Those to take back come first.
 fn due_entries(state: State) -> List<(FileId, Class)> {
   claim if succeeds {
     every (id, class) in result {
       if class.goes_to_buyer {
         bundles.needs_no_secret(state.files, state.sale, id)
           and bundles.goes_with_sale(state.files, state.sale, id)
-      } else {
-        state.kept_versions.row(id) is none
       }
     }
   }
 
   claim if succeeds {
     every id: FileId {
-      if must_withdraw(state, id) {
+      if must_take_back(state, id) {
         any (listed, _) in result { listed == id }
       }
     }
   }
 
-  var withdrawals = List<(FileId, Class)>(), offers = List<(FileId, Class)>()
+  var taken_back = List<(FileId, Class)>(), offers = List<(FileId, Class)>()
   for id, reason in division.all_reasons(state) {
     class = reason.class()
     if class.goes_to_buyer {
       if current_offer(state, id, class) is none { offers.push((id, class)) }
-    } else if state.offered_in.has(id) and not state.kept_versions.has(id) {
-      withdrawals.push((id, class))
+    } else if has_unkept_offer(state, id) {
+      taken_back.push((id, class))
     }
   }
 
-  withdrawals + offers
+  taken_back + offers
+}
+
+// Whether the file is on offer, at a version after any that the buyer keeps.
+fn has_unkept_offer(state: State, id: FileId) -> Bool {
+  number = state.offered_in.get(id) else return false
+  kept = state.kept_versions.get(id) else return true
+  offer_in(state, number, id) is some(offer) and offer.version > kept
 }
 
 // Returns the number of the manifest that offers a file, if it has the latest version and class.

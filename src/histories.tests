@@ -103,6 +103,10 @@ fn World.issue(edit self) -> Bool {
         @offered.add((id, offer.version))
       }
       :withdrawn => @delete_after(id, 0)
+      :reverted(version) => {
+        expect @kept_version(id) == version
+        @delete_after(id, version)
+      }
     }
   }
 

@@ -79,12 +79,15 @@ fn offer_view(party: Party, id: FileId, offer: Offer, receipt: Receipt?) -> Offe
   OfferView { id, name, version, class, size, sha256: some(shown), requires, confidential, receipt }
 }
 
+data Reversion is Json { id: FileId, version: Int }
+
 data ManifestView is Json {
   number: Int,
   issued_at: Moment,
   has_more: Bool,
   files: List<OfferView> = [],
   withdrawn: List<FileId> = [],
+  reverted: List<Reversion> = [],
 }
 
 fn show(party: Party, request: Request, number: Int) -> ManifestView {
@@ -111,6 +114,7 @@ fn view_for(party: Party, state: State, number: Int) -> ManifestView {
       :offered(offer) =>
         view.files.push(offer_view(party, id, offer, state.receipts.get((number, id))))
       :withdrawn => view.withdrawn.push(id)
+      :reverted(version) => view.reverted.push(Reversion { id, version })
     }
   }
 

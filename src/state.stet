@@ -34,7 +34,9 @@ pub FileIndexes is store.Indexes<FileId, Document> {
 // there were too many changes for one.
 pub data Manifest { issued_by: Text, issued_at: Moment, has_more: Bool }
 
-pub type Entry = offered(Offer) | withdrawn
+// The buyer is to delete every version of a withdrawn file, and those after a reverted one's kept
+// version.
+pub type Entry = offered(Offer) | withdrawn | reverted(kept_version: Int)
 
 // What a manifest says of a file. It leaves out owners, deals and reasons, which are about the
 // group's own business. It isn't Json, so that no route can send it whole, with its hash.
@@ -269,12 +271,14 @@ pub State is saved_state.Stored {
       before.kept_versions,
       (id, _, _) => kept_versions.has(id) or not files.has(id),
     )
-      and entries.all_changes(before.entries, ((_, id), _, new_entry) => {
-        new_entry is not some(:withdrawn) or not kept_versions.has(id)
+      and entries.all_changes(before.entries, ((_, id), _, new_entry) => match new_entry {
+        some(:withdrawn) => not kept_versions.has(id)
+        some(:reverted(version)) => kept_versions.get(id) == version
+        some(:offered(_)) | none => true
       })
 
     kept_buyer_keeps_attachments =
-      tx.keeps_rule("what a removed document required isn't withdrawn", buyer_keeps_attachments)
+      tx.keeps_rule("what a removed document left with isn't taken back", buyer_keeps_attachments)
     proved require kept_buyer_keeps_attachments
 
     none_falls = kept_versions.all_changes(
@@ -297,7 +301,8 @@ pub State is saved_state.Stored {
     kept_records_stay = tx.keeps_rule("the handover's records never change", records_stay)
     proved require kept_records_stay
 
-    // Receipts count through `offered_in`, so this is what makes a withdrawal cancel one.
+    // Receipts count through `offered_in`, so this is what makes a withdrawal or a reversion cancel
+    // one.
     latest_entry_stands = entries.all_changes(before.entries, ((number, id), _, new_entry) => {
       if new_entry is some(:offered(_)) {
         offered_in.get(id) == number
@@ -307,7 +312,8 @@ pub State is saved_state.Stored {
     })
       and offered_in.all_changes(before.offered_in, (id, _, new_number) => match new_number {
         some(number) => not before.manifests.has(number)
-        none => not files.has(id) or entries.get((manifests.size(), id)) is some(:withdrawn)
+        none => not files.has(id)
+          or entries.get((manifests.size(), id)) is some(:withdrawn | :reverted(_))
       })
 
     kept_latest_entry_stands =

@@ -40,9 +40,9 @@ fn drop(edit state: State, id: FileId) {
   state.files.remove(id)
 }
 
-fn withdraw(edit state: State, id: FileId) {
+fn withdraw(edit state: State, id: FileId, entry: Entry = :withdrawn) {
   state.manifests.insert(2, state.manifests.get(1) else panic("it was issued"))
-  state.entries.insert((2, id), :withdrawn)
+  state.entries.insert((2, id), entry)
   state.offered_in.remove(id)
 }
 
@@ -98,11 +98,23 @@ test "a removed document's attachments stay with the buyer" {
   expect refusal(:admin, confirmed, state => drop(edit state, "cover")) == ""
   expect refusal(:admin, confirmed, state => withdraw(edit state, "own")) == ""
   expect refusal(:admin, confirmed, state => withdraw(edit state, "unconfirmed"))
-    .contains("isn't withdrawn")
+    .contains("isn't taken back")
   expect refusal(:admin, confirmed, state => state.kept_versions.remove("unconfirmed"))
-    .contains("isn't withdrawn")
+    .contains("isn't taken back")
   expect refusal(:admin, confirmed, state => state.kept_versions.put("unconfirmed", 0))
     .contains("never falls")
+}
+
+test "a reversion is to the kept version, and ends the offer" {
+  expect breaks("isn't taken back", :admin, state => withdraw(edit state, "own", :reverted(1)))
+
+  var kept = midway()
+  kept.kept_versions.insert("own", 2)
+  expect refusal(:admin, kept, state => withdraw(edit state, "own", :reverted(2))) == ""
+  expect refusal(:admin, kept, state => withdraw(edit state, "own", :reverted(each(1, 3))))
+    .contains("isn't taken back")
+  expect refusal(:admin, kept, state => state.entries.insert((2, "own"), :reverted(2)))
+    .contains("latest entry")
 }
 
 test "what the group has a claim on, or needs, stays" {
