@@ -19,6 +19,7 @@ import ./register
 import ./removals
 import ./sale
 import ./state { database, max_files }
+import ./upgrade
 
 // These are for each person who uploads. One may fill the store and still replace its files.
 const quotas = attachments.Options {
@@ -54,6 +55,7 @@ fn main() {
   // Check the settings first, since opening the data may upgrade it, and that can't be undone.
   http_config.validate(host)
   with saved_state.Store = database.open(saved_state.Options { files: quotas }) {
+    upgrade.run()
     members.add_admin_from_env("ADMIN_NAME", "ADMIN_PASSWORD", database, role: Role.admin.rank)
     cores.each(config.core_count(port), _ => {
       http.serve(

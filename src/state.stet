@@ -101,6 +101,7 @@ pub type State {
   // one. The buyer keeps that for good.
   pub kept_versions: store.Table<FileId, Int> = store.Table(),
   // What an older store has in place of `kept_versions`: for each such file, one such document.
+  // src/upgrade.stet empties it.
   pub owed_with: store.Table<FileId, FileId> = store.Table(),
 }
 
@@ -377,10 +378,21 @@ pub spec fn removes_whole_bundles(before: State, after: State) -> Bool {
 pub spec fn keeps_only_bundles(before: State, after: State) -> Bool {
   every id: FileId {
     if after.kept_versions.row(id) is some(version) and before.kept_versions.row(id) != version {
-      before.files.row(id)?.version == version and any document: FileId {
-        after.files.row(document) is none and bundles.needs(before.files, document, id)
-      }
+      before.was_owed(id, version)
+        or before.files.row(id)?.version == version and any document: FileId {
+          after.files.row(document) is none and bundles.needs(before.files, document, id)
+        }
     }
+  }
+}
+
+// Whether an older store removed a document that required the file, and has a receipt for this
+// version.
+pub spec fn State.was_owed(self, id: FileId, version: Int) -> Bool {
+  @owed_with.row(id) is not none and any number: Int {
+    @receipts.row((number, id)) is not none
+      and @entries.row((number, id)) is some(:offered(offer))
+      and offer.version == version
   }
 }
 

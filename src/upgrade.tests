@@ -1,5 +1,8 @@
 import json
+import server/saved_state
 import server/scenarios { kill, start }
+import ./division
+import ./samples { state_with, tagged }
 import ./scene { enroll, receipts_for, signed_in, with_server_on }
 
 // The data folder of a build that recorded no kept versions (saved/0002). Hikari's contract
@@ -32,4 +35,29 @@ test "an older store keeps the version that the buyer had confirmed, and reverts
     expect buyer.get("/manifests/1/files/{prices}").text_at("error") == "handed_over"
     expect admin.get("/files/{prices}/content").body == "new prices"
   })
+}
+
+test "just what a removed document required is kept, at the last version that was confirmed" (
+  later_receipts: List<Bool>,
+) {
+  ids: List<Text> = ["annex", "other"]
+  var state = state_with(Map.of(ids, id => (id, tagged(["sakura"], ["lng"]))))
+  state.owed_with.insert("annex", "contract")
+  tx = saved_state.fake_tx("ann", Moment.epoch())
+  var last_confirmed = 0
+
+  // Manifest N offers version N.
+  for is_confirmed in [true] + later_receipts {
+    number = handover.issue_manifest(edit state, tx, 2)
+    if is_confirmed { last_confirmed = number }
+    for id in ids {
+      hash = division.stored(state, id).content.sha256
+      if is_confirmed { handover.confirm(edit state, tx, number, id, hash) }
+      expect state.files.update(id, file => file.version += 1)
+    }
+  }
+
+  keep_last_confirmed(edit state)
+  expect state.kept_versions.all().to_list() == [("annex", last_confirmed)]
+  expect state.owed_with.size() == 0
 }
