@@ -104,15 +104,15 @@ fn classify_stored(state: State, files: Map<FileId, Tags>) -> Map<FileId, Reason
   sale = current_sale(state)
   reasons = classes.classify(files, sale)
   prove every id, reason in reasons {
-    if reason.class().goes_to_buyer { bundles.goes_with_sale(state.files, state.sale, id) }
-  } by {
-    cause_is_stored(state, files, sale, id)
-  }
-
-  prove every id, reason in reasons {
     if reason.class().goes_to_buyer { bundles.needs_no_secret(state.files, state.sale, id) }
   } by {
     bundles.parts_inherit(state.files, id, part => is_sent(reasons, part))
+  }
+
+  prove every id, reason in reasons {
+    if reason.class().goes_to_buyer { bundles.goes_with_sale(state.files, state.sale, id) }
+  } by {
+    cause_is_stored(state, files, sale, id)
   }
 
   reasons
