@@ -10,8 +10,8 @@ its group, and then carries out a verified handover.
 4. The administrator removes the moving files that are confirmed, with all that they require, and that
    nothing needs.
 
-A file is *departing* if the departing company owns it or it's in a departing deal, or if a document that
-required it has been removed.
+A file is *departing* if the departing company owns it or it's in a departing deal. Only the files that
+are still in the store count toward a class.
 
 | Class | Which files | The buyer gets it | The group keeps it |
 |-|-|-|-|
@@ -26,7 +26,10 @@ required it has been removed.
     ADMIN_NAME=admin ADMIN_PASSWORD='a long password' tmp/main
 
 It listens on `HOST` and `PORT` (127.0.0.1:8080), and keeps everything in the folder `DATA` (data).
-Set `HOSTS` to the names that it's called by. In another shell, this hands over one file:
+Set `HOSTS` to the names that it's called by. Back up an older store before this build opens it, since an
+earlier build won't start on a store that has kept versions.
+
+In another shell, this hands over one file:
 
 ```sh
 as() { token=$1 path=$2; shift 2; curl -sS "127.0.0.1:8080$path" -H "Authorization: Bearer $token" "$@"; echo; }
@@ -66,9 +69,9 @@ An administrator may use the routes for staff too.
 | `GET /files`, `/files/:id`, `/files/:id/content` | staff | Lists, describes or downloads |
 | `PUT /files/:id/content?version=N` | staff | Replaces the content of version N |
 | `PUT /files/:id` | staff | Sets `{version, name, tags: {owners, deals, requires, confidential}}` |
-| `GET /files/:id/classification` | staff | Gives one file's class and reason |
+| `GET /files/:id/classification` | staff | Gives one file's class, reason and `kept_version` |
 | `PUT`, `GET /sale` | admin | Sets `{company, deals}`, or shows them with a count of each class |
-| `GET /classification?class=` | admin | Lists classes and reasons, for all files or for one class |
+| `GET /classification?class=` | admin | Lists the same, for all files or for one class |
 | `POST /manifests` | admin | Issues the next manifest |
 | `GET /manifests`, `/manifests/:number` | buyer, admin | Lists the manifests, or shows one with its receipts |
 | `GET /manifests/:number/files/:id` | buyer, admin | Downloads an offered file |
@@ -78,16 +81,26 @@ An administrator may use the routes for staff too.
 | `GET /removals` | buyer, admin | Lists what has been removed |
 | `GET /healthz` | anyone | Says whether the server is up |
 
-A manifest has only what's changed since the earlier ones: `files` that are new or have a new version
-or class, and `withdrawn` ones, which the buyer should delete. Manifests and removals go about 1,000
-files at a time, so repeat either while its reply says `has_more`. What a removed document required is
-never withdrawn.
+When a document is removed, the buyer keeps for good the version that each file it required then had. The
+latest of those is that file's *kept version*.
+
+A manifest has only what's changed since the earlier ones:
+- `files` are new, or have a new version or class.
+- `withdrawn` has the ids of files that the buyer should delete, in every version. A file with a kept
+  version is never withdrawn.
+- `reverted` has `{id, version}`, where the buyer should delete every version after that kept one.
+
+Manifests and removals go about 1,000 files at a time, so repeat either while its reply says `has_more`.
 
 The buyer sees `sha256: null` in an offer until that entry has a receipt, so it has to work the hash out
 from the bytes. An administrator always sees it.
 
 The buyer has to apply each manifest once, in order, since a later one may undo a withdrawal. It should
-save files under their ids, because a name needn't be unique, and may have `/` or `..` in it.
+save files by id and version, because it may have to go back to a kept version, which the store no longer
+has. A name needn't be unique, and may have `/` or `..` in it.
+
+An entry that's out of date can't be downloaded. It gets 410 `removed` if the file has left the store, 410
+`handed_over` if it's for the kept version, and otherwise 409 `superseded`.
 
 A pending file's `progress` is `awaiting_manifest`, `awaiting_receipt`, `{awaiting_attachment: id}`,
 `{needed_by: id}` or `ready`.
@@ -114,15 +127,16 @@ depth. The proofs take the library's word for how rows are stored, and don't cov
 
 **Proved of every change that any route can save,** in `State.rules`:
 - A file is removed only if the buyer has confirmed its latest version, and that of every file that it
-  requires. None of those that remain is withdrawn afterward.
+  requires. For each of those that remain, that becomes its kept version.
+- A version is kept in no other way, but for one that the buyer confirmed of a file that an older store had
+  marked as owed. A file with a kept version is never withdrawn, and is reverted only to that version.
 - A file isn't removed if it has a remaining owner or a deal that stays, or if a file that's left in
   the store requires it. So no stored file ever lacks an attachment.
 - No manifest offers a file that, when it's issued, is a secret or requires one.
-- A manifest offers only departing files and what they require. A file becomes departing for a removed
-  document's sake only if that document required it.
+- A manifest offers only stored files that are departing and not disputed, and what they require.
 - An offer has the file's true name, version, size, hash, attachments and confidentiality.
 - Only the buyer gives a receipt, and only for an offer.
-- Only a file's latest entry stands, so a receipt stops counting once the file is withdrawn.
+- Only a file's latest entry stands, so a receipt stops counting once the file is withdrawn or reverted.
 - Manifests, receipts and records of removal never change.
 - Every edit makes a new version, and staff upload and edit only files that their company owns. They
   can't change a joint file's owners or confidentiality.
@@ -145,8 +159,8 @@ them all, so see what's only tested, below.
 caller, and send nothing else, is tested.
 - The buyer's download is the version that the manifest offers, and as it begins neither is nor
   requires a secret. Asking for a file that the manifest doesn't offer doesn't show whether it exists.
-- Once a manifest says that there's no more, nothing that is or requires a secret is left on offer,
-  unless a removed document required it.
+- Once a manifest says that there's no more, no staying or disputed file is left on offer, unless it has
+  a kept version and the offer is of no later one.
 - A manifest shows an offer's hash if, and only if, that entry has a receipt or an administrator is reading.
 - A confirmation is accepted if, and only if, it has the offer's hash, and adds no other receipt.
 - Staff can read every file but another company's confidential ones. If they ask to read or edit one
@@ -156,10 +170,15 @@ caller, and send nothing else, is tested.
 
 **Only checked on every change,** which is refused if it breaks the rule:
 - The first manifest fixes the departing company, and there are at most 500,000 attachments.
+- A kept version never falls.
 
 **Only tested:**
 - That manifests list every other change, with the right class, that files which are ready do get removed,
   and so that a handover can always be finished, in generated histories.
+- That over a whole history, a buyer who follows the manifests is left with what it should keep, and with
+  no later version of a staying or disputed file.
+- That an older store opens, and that the version that it keeps is the last one confirmed.
+- Which refusal a download gets, and that a classification shows the kept version.
 - That no other reply, header or error tells the buyer a hash that it hasn't sent.
 - That a list leaves out nothing that the caller may see.
 - That a download is cut off when its file turns confidential, and that a name is registered in only one
