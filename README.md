@@ -116,9 +116,11 @@ each with the largest name and tags, the server took 4.5 GiB of memory, so give 
 to 5 s, while other writes waited, and removing all 100,000 as one cycle took 26 s.
 `slow/full_store.py tmp/main` measures that, in about 20 minutes.
 
-Each of the buyer's downloads classifies the files that require that one, and all that those require.
-If that's the whole store, it takes 0.4 s with short tags and 4 s or more with the largest, so a store
-that's one long chain of attachments takes many hours to download.
+A departing file's download reads only that file and what it requires, at any depth. So each of 30,000 files
+took 0.15 ms, with indexes above them or without, and the top index took 50 ms. Any other download, and
+`GET /files/:id/classification`, also reads the files that require that one, and all that those require.
+If a download reads the whole store, it takes 0.4 s with short tags and 4 s or more with the largest. So a
+store that's one long chain, or a remaining company's files under one index, takes many hours to download.
 
 ## What's proved and what's tested
 
@@ -178,6 +180,7 @@ caller, and send nothing else, is tested.
 - That over a whole history, a buyer who follows the manifests is left with what it should keep, and with
   no later version of a staying or disputed file.
 - That an older store opens, and that the version that it keeps is the last one confirmed.
+- That a departing file's download does no work on the files that require it.
 - Which refusal a download gets, and that a classification shows the kept version.
 - That no other reply, header or error tells the buyer a hash that it hasn't sent.
 - That a list leaves out nothing that the caller may see.

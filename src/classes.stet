@@ -113,6 +113,9 @@ fn Ties.is_claimed_by_group(self) -> Bool {
 
 fn Ties.is_group_secret(self) -> Bool { @is_confidential and @remaining_owner is not none }
 
+// Whether these are the tags of a departing file.
+pub fn Sale.includes(self, tags: Tags) -> Bool { @ties(tags).is_departing() }
+
 // Whether these are the tags of a confidential file that a remaining company owns.
 pub fn Sale.keeps_secret(self, tags: Tags) -> Bool {
   claim result == is_groups_secret(tags, self)

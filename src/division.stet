@@ -31,15 +31,32 @@ pub fn all_reasons(state: State) -> Map<FileId, Reason> {
 }
 
 // The same as `all_reasons` gives for this file. A reason depends only on the files that require
-// this one and on all that those require, so a download needn't read the whole store.
+// this one and on all that those require, so this needn't read the whole store.
 pub fn reason_of(state: State, id: FileId) -> Reason {
   claim if succeeds and result.class().goes_to_buyer {
     bundles.needs_no_secret(state.files, state.sale, id)
   }
 
   users = graph.reachable([id], file => files_requiring(state, file))
-  nearby = graph.reachable(users.keys(), file => files_required(state, file))
-  classify_stored(state, tags_of(state, nearby))[id]
+  classify_bundles(state, users.keys())[id]
+}
+
+// Whether the file is moving or shared. The files that require a departing one only decide which of
+// the two, so they aren't read.
+pub fn goes_to_buyer(state: State, id: FileId) -> Bool {
+  claim if succeeds and result { bundles.needs_no_secret(state.files, state.sale, id) }
+
+  is_departing = state.sale is some(sale) and sale.includes(stored(state, id).tags)
+  reason = if is_departing { classify_bundles(state, [id])[id] } else { reason_of(state, id) }
+  reason.class().goes_to_buyer
+}
+
+// Classifies these files and all that they require, as if the store had no others.
+fn classify_bundles(state: State, ids: [FileId]) -> Map<FileId, Reason> {
+  claim if succeeds { sends_no_secret(state, result) }
+
+  nearby = graph.reachable(ids, file => files_required(state, file))
+  classify_stored(state, tags_of(state, nearby))
 }
 
 fn tags_of(state: State, ids: Set<FileId>) -> Map<FileId, Tags> {

@@ -133,7 +133,7 @@ pub fn file_to_deliver(state: State, number: Int, id: FileId) -> Document {
   file = state.files.get(id)
     else fail error.new(410, "That file has been handed over and removed.", code: "removed")
   is_latest = state.offered_in.get(id) == number and file.version == offer.version
-  if not (is_latest and division.reason_of(state, id).class().goes_to_buyer) {
+  if not (is_latest and division.goes_to_buyer(state, id)) {
     if state.kept_versions.get(id) == offer.version {
       fail error.new(410, "That version has been handed over for good.", code: "handed_over")
     }
