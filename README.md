@@ -143,9 +143,9 @@ depth. The proofs take the library's word for how rows are stored, and don't cov
 - Every edit makes a new version, and staff upload and edit only files that their company owns. They
   can't change a joint file's owners or confidentiality.
 
-These are checked at run time too, apart from why a file is offered. There, only a removed file's direct
-attachments are looked at, and none of an offered file's. A server that refused everything would keep
-them all, so see what's only tested, below.
+These are checked at run time too, apart from why a file is offered or a version kept. There, only a removed
+file's direct attachments are looked at, and none of an offered file's. A server that refused everything
+would keep them all, so see what's only tested, below.
 
 **Proved of the classifier,** for any files and any sale:
 - Every file gets exactly one class, and a true reason: the owner, deal or file that it names is what

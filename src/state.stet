@@ -149,7 +149,7 @@ pub State is saved_state.Stored {
       receipts,
       removals,
       kept_versions,
-      owed_with: _,
+      owed_with,
     } = after
 
     names_stay = companies.all_old_rows(before.companies, _ => false)
@@ -290,6 +290,11 @@ pub State is saved_state.Stored {
       },
     )
     tx.guard_rule("a kept version never falls", none_falls)
+
+    // An owed file may be given a kept version with no removal.
+    none_newly_owed = owed_with.all_changes(before.owed_with, (_, _, document) => document is none)
+    kept_none_newly_owed = tx.keeps_rule("only an older store has owed files", none_newly_owed)
+    proved require kept_none_newly_owed
 
     records_stay = manifests.all_old_rows(before.manifests, _ => false)
       and receipts.all_old_rows(before.receipts, _ => false)

@@ -117,6 +117,10 @@ test "a reversion is to the kept version, and ends the offer" {
     .contains("latest entry")
 }
 
+test "nothing marks a file as owed" {
+  expect breaks("older store", :admin, state => state.owed_with.insert("joint", "old"))
+}
+
 test "what the group has a claim on, or needs, stays" {
   expect breaks("claim", :admin, state => drop(edit state, "joint"))
   expect breaks("claim", :admin, state => drop(edit state, "steel"))
