@@ -20,16 +20,28 @@ None.
 8. The buyer is never told a hash that it hasn't itself sent in a receipt.
 9. Once a manifest says that there's no more, the buyer has been told to delete every offered version of
    each staying or disputed file, apart from those up to its kept version.
+10. Nothing is settled unless staff of every owner consented to those very versions of the secret and its
+    stand-in, and that consent still stands. The record of a settlement never changes.
+11. A settlement never gives the buyer a secret, or a document without all that it requires, and never
+    makes another file disputed.
+12. An administrator's list of disputes is empty exactly when no file is disputed.
 
 ## Other rules
 
 - One store carries out one sale.
 - A file whose owners and deals point different ways is shared. Only one that the group has no claim on moves.
 - A confidential file belongs to a remaining company even if the departing one owns it too. It's disputed,
-  as is a remaining company's confidential file in a departing deal.
+  as is a remaining company's confidential file in a departing deal, until it's settled.
 - "Requires" reaches through other attachments, at any depth, and cycles are allowed.
-- Nobody can overrule a dispute. It ends when the tags change, as when the owner lifts the confidentiality
-  or a redacted copy is attached instead.
+- Nobody can overrule a dispute. It ends when it's settled with every owner's consent, or when the tags
+  change, as when the owner lifts the confidentiality.
+- A consent is the company's. Any of its staff can replace it or take it back, and it outlasts a change of
+  the sale and the disabling of the account that gave it. Taking back a consent that isn't there gets 204.
+- A consent or a settlement has to have `stand_in`, even if it's null. One that leaves it out gets 400.
+- Giving consent before there's a sale gets `no_sale` after the 403 and 404, and before `not_secret`.
+- A stand-in may be any company's open file, and its owners aren't asked, as with any attachment.
+- A settlement can't be undone. The versions that it makes are `changed_by` the administrator.
+- `needed_by` tells a secret's owners how many files require it, even ones that they can't read.
 - The store has only a file's latest content, so it can't send a kept version again once that's replaced.
 - Companies have no quotas. One person can use up everyone's files, attachments or deals.
 - A company or a deal has to be registered before it's used. Tags and the sale have to spell it
@@ -60,8 +72,8 @@ None.
   `handed_over` for its kept version). Its entry stays in the manifest, even if it has become confidential.
 - A download that has begun is cut off within about a second if the file becomes confidential to its
   reader. Any other edit, a hold or a removal lets it finish.
-- An administrator can't give a receipt, but sees every hash and creates the buyer's accounts, and so is
-  trusted not to use one.
+- An administrator can't give a receipt or a consent, but sees every hash and creates everyone's accounts,
+  and so is trusted not to use one.
 - A receipt for an outdated entry is recorded, but lets nothing be removed. So a file that was
   withdrawn or reverted, or that went from shared to moving, has to be confirmed again.
 - A manifest with nothing new in it is refused (409). When one can't hold everything, withdrawals and
