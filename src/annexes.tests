@@ -2,15 +2,15 @@
 import json
 import server/scenarios { Reply, kill, start }
 import ./samples { tagged }
-import ./scene { Cast, receipts_for, retag_as, sell_hikari, set_up, upload_as, with_server }
+import ./scene {
+  Cast, receipts_for, refusal, retag_as, sell_hikari, set_up, upload_as, with_server,
+}
 
 // A file's class and its kept version.
 fn standing(cast: Cast, id: Str) -> Text {
   verdict = cast.sakura.get("/files/{id}/classification")
   "{verdict.text_at("class")} {verdict.json_at("kept_version")}"
 }
-
-fn refusal(reply: Reply) -> Text { "{reply.status()} {reply.text_at("error")}" }
 
 fn offered(manifest: Reply) -> List<(Text, Int)> {
   List.filled_by(manifest.int_at("files.size"), at => {

@@ -135,7 +135,7 @@ fn classify_stored(state: State, files: Map<FileId, Tags>) -> Map<FileId, Reason
   reasons
 }
 
-fn files_requiring(state: State, id: FileId) -> List<FileId> {
+pub fn files_requiring(state: State, id: FileId) -> List<FileId> {
   state.files.all_with_key(it => it.required, id).keys()
 }
 

@@ -12,6 +12,7 @@ import server/members
 import server/saved_state
 import ./access { Role }
 import ./accounts
+import ./disputes
 import ./documents
 import ./manifests
 import ./privacy
@@ -32,6 +33,7 @@ fn add_routes(edit router: http.Router<Text>) {
   register.add_routes(edit router)
   documents.add_routes(edit router)
   sale.add_routes(edit router)
+  disputes.add_routes(edit router)
   manifests.add_routes(edit router)
   removals.add_routes(edit router)
   router.health("/healthz", () => true)

@@ -158,7 +158,7 @@ fn set_up_customer(name: Str) -> Customer {
   Customer {
     people: [admin, staff, buyer],
     refused: [
-      (staff, "/* except /files/* /deals /companies /login /logout /password /healthz"),
+      (staff, "/* except /files/* /disputes /deals /companies /login /logout /password /healthz"),
       (staff, "POST /companies"),
       (buyer, "/* except /manifests/* /removals /login /logout /password /healthz"),
       (buyer, "POST /removals"),

@@ -47,6 +47,15 @@ pub fn set_up() -> Cast {
   }
 }
 
+// Registers a second company that remains, and returns one of its staff.
+pub fn add_fuji(admin: TestClient) -> TestClient {
+  expect admin.post("/companies", named("fuji")).status() == 201
+  expect enroll(admin, "fuji", "staff", "fuji").status() == 201
+  signed_in("fuji")
+}
+
+pub fn refusal(reply: Reply) -> Text { "{reply.status()} {reply.text_at("error")}" }
+
 // Uploads a file that isn't confidential unless `tags` says so, and returns its id.
 pub fn upload_as(client: TestClient, tags: Str, content: Str = "text") -> Text {
   rest = if tags.contains("confidential=") { "" } else { "&confidential=false" }

@@ -1,0 +1,102 @@
+// Finds the secrets that hold files back, and lists them.
+import json { Json }
+import server/http { Request }
+import server/verbs { Verbs }
+import ./access { Insider, Worker }
+import ./division
+import ./links { Links }
+import ./paging { Page }
+import ./state { database, State }
+import ./tags { FileId, Name }
+
+pub fn add_routes(edit router: http.Router<Text>) {
+  router.with(division.whole_store, group => group.read("GET /disputes", list))
+}
+
+// Returns each secret that's in dispute, with the wanted files that directly require it, by id.
+pub fn find(state: State) -> Map<FileId, List<FileId>> {
+  Outline { secrets, departing, requires } = Outline(state)
+  reached = links.follow(departing, requires)
+  var found = Map<FileId, List<FileId>>()
+  for id in secrets {
+    if reached.has(id) {
+      users = division.files_requiring(state, id)
+      found[id] = users.filter(user => reached.has(user) and not secrets.has(user))
+    }
+  }
+
+  found
+}
+
+// `requires` leaves out the secrets' attachments, so that a search stops at a secret.
+data Outline { secrets: Set<FileId>, departing: List<FileId>, requires: Links }
+
+fn Outline.new(state: State) -> Outline {
+  sale = division.current_sale(state)
+  var secrets = Set<FileId>(), departing = List<FileId>(), requires = Links()
+  for row in state.files.all() {
+    (id, tags) = (row.key(), row.value().tags)
+    if sale.includes(tags) { departing.push(id) }
+    if sale.keeps_secret(tags) { secrets.add(id) } else { requires[id] = tags.requires }
+  }
+
+  Outline { secrets, departing, requires }
+}
+
+// A dispute's place in the list. A cursor is a place and not a position, so that settling the
+// disputes on one page skips none on the next.
+data Place { needed_by: Size, id: FileId }
+
+fn Place.precedes(self, other: Place) -> Bool {
+  @needed_by > other.needed_by or @needed_by == other.needed_by and @id < other.id
+}
+
+fn Place.cursor(self) -> Text { "{@needed_by}.{@id}" }
+
+fn parse_cursor(cursor: Str) -> Place? {
+  (count, id) = cursor.cut('.')
+  Place { needed_by: try Size.of(try count.to_int()), id: try id }
+}
+
+data DisputeView is Json {
+  id: FileId,
+  name: Text,
+  version: Int,
+  owners: List<Name>,
+  needed_by: Int,
+}
+
+fn view_of(state: State, place: Place) -> DisputeView {
+  file = division.stored(state, place.id)
+  DisputeView {
+    id: place.id,
+    name: file.name,
+    version: file.version,
+    owners: file.tags.owners,
+    needed_by: place.needed_by,
+  }
+}
+
+fn list(insider: Insider, request: Request, query: paging.Wanted) -> Page<DisputeView> {
+  database.read(request, state => page_for(access.reader(state, insider), state, query))
+}
+
+fn page_for(reader: Worker, state: State, query: paging.Wanted) -> Page<DisputeView> {
+  // As in the store's own lists, text that isn't a cursor gets the first page.
+  places = places_after(parse_cursor(query.from), reader, state)
+  items = places.first_items(query.limit).map(place => view_of(state, place))
+  next: Text? = if places.size > query.limit { places[query.limit - 1].cursor() } else { none }
+  Page { items, next }
+}
+
+fn places_after(last: Place?, reader: Worker, state: State) -> List<Place> {
+  var places = List<Place>()
+  for id, users in find(state) {
+    place = Place { needed_by: users.size, id }
+    if last is some(earlier) and not earlier.precedes(place) { continue }
+    if state.files.read(id, file => reader.may_read(file.tags)) == true { places.push(place) }
+  }
+
+  places.sort_with((a, b) => a.precedes(b))
+  places
+}
