@@ -23,6 +23,17 @@ pub type Admin = http.Staff<Text>
 // Someone who works for the group: one of its staff, or an administrator.
 pub type Insider = verbs.HasRole<Text, 1>
 
+// One of a company's staff. Not even an administrator may consent for them.
+pub check Employee { pub readonly caller: http.SignedIn<Text> }
+
+pub Employee is verbs.Caller<Text> {
+  checks = ["not_buyer", "not_admin"]
+  fn admit(take by: http.SignedIn<Text>, _given: (), edit _tx: verbs.NoDatabase) -> Employee {
+    if by.role != Role.staff.rank { fail error.forbidden() }
+    Employee { caller: by }
+  }
+}
+
 // One of the buyer's people. Not even an administrator may act for them.
 pub check Buyer { pub readonly caller: http.SignedIn<Text> }
 
@@ -62,6 +73,12 @@ pub fn reader(state: State, insider: Insider) -> Worker {
 
 // Who a change is made for.
 pub fn writer(state: State, tx: Tx) -> Worker { worker(state, tx.user_id, tx.role) }
+
+// The company that a change speaks for.
+pub fn employer(state: State, tx: Tx) -> Name {
+  check_role(tx, :staff)
+  state.employers.get(tx.user_id) else panic("staff are added with their company")
+}
 
 fn worker(state: State, id: Str, rank: Int) -> Worker {
   if rank == Role.admin.rank { return :admin }

@@ -3,6 +3,7 @@ import json { Json }
 import server/http { Request }
 import server/verbs { Verbs }
 import ./access { Insider, Worker }
+import ./consents { ConsentView }
 import ./division
 import ./links { Links }
 import ./paging { Page }
@@ -64,6 +65,7 @@ data DisputeView is Json {
   version: Int,
   owners: List<Name>,
   needed_by: Int,
+  consents: List<ConsentView>,
 }
 
 fn view_of(state: State, place: Place) -> DisputeView {
@@ -74,6 +76,7 @@ fn view_of(state: State, place: Place) -> DisputeView {
     version: file.version,
     owners: file.tags.owners,
     needed_by: place.needed_by,
+    consents: consents.views_of(state, place.id, file.tags),
   }
 }
 

@@ -24,7 +24,8 @@ test "the most needed dispute comes first, and staff see only their company's" w
     all = cast.admin.get("/disputes")
     expect listed(all) == [(policy, 2), (margins, 0)]
     expect all.json_at("items.0").replace(policy, "ID")
-      == `{"id":"ID","name":"doc.txt","version":1,"owners":["sakura"],"needed_by":2}`
+      == `{"id":"ID","name":"doc.txt","version":1,"owners":["sakura"],"needed_by":2,"consents":[]}`
+    expect all.json_at("items.1.consents") == "[]"
 
     first = cast.admin.get("/disputes?limit=1")
     second = cast.admin.get("/disputes?limit=1&from={first.text_at("next")}")

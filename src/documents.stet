@@ -189,11 +189,14 @@ fn retag(insider: Insider, request: Request, id: FileId, wanted: Retagging) -> R
 
 fn file_at_version(state: State, tx: Tx, id: FileId, version: Int) -> Document {
   file = access.writer(state, tx).file_to_edit(state, id)
+  check_version(file, version)
+  file
+}
+
+pub fn check_version(file: Document, version: Int) {
   if file.version != version {
     fail error.conflict("The file is at version {file.version}.", code: "wrong_version")
   }
-
-  file
 }
 
 fn save_next_version(edit state: State, tx: Tx, id: FileId, edited: Document) -> Response {

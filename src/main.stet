@@ -12,6 +12,7 @@ import server/members
 import server/saved_state
 import ./access { Role }
 import ./accounts
+import ./consents
 import ./disputes
 import ./documents
 import ./manifests
@@ -34,6 +35,7 @@ fn add_routes(edit router: http.Router<Text>) {
   documents.add_routes(edit router)
   sale.add_routes(edit router)
   disputes.add_routes(edit router)
+  consents.add_routes(edit router)
   manifests.add_routes(edit router)
   removals.add_routes(edit router)
   router.health("/healthz", () => true)

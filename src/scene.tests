@@ -4,6 +4,7 @@ import json
 import sha256
 import server/scenarios { Reply, TestClient, anonymous, as_user }
 import ./main
+import ./state { FileVersion }
 import ./tags { Tags }
 
 pub fn with_server(scene: fn()) { with_server_on([], scene) }
@@ -104,3 +105,10 @@ pub fn Cast.take_delivery(self, manifest: Reply) {
 
 // Returns how many files were removed.
 pub fn Cast.remove_ready(self) -> Int { @admin.post("/removals", "").int_at("removed") }
+
+pub fn at_version(id: Str, version: Int = 1) -> FileVersion { FileVersion { id, version } }
+
+pub fn consent_as(client: TestClient, secret: FileVersion, stand_in: FileVersion?) -> Reply {
+  body = "\{\"version\":{secret.version},\"stand_in\":{json.encode(stand_in)}}"
+  client.put("/files/{secret.id}/consent", body)
+}

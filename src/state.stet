@@ -65,6 +65,11 @@ pub data Receipt is Json { confirmed_by: Text, confirmed_at: Moment }
 // What's left of a removed file. `manifest` has the entry that the buyer confirmed.
 pub data Removal { manifest: Int, removed_by: Text, removed_at: Moment }
 
+pub data FileVersion is Json { id: FileId, version: Int }
+
+// A company's word that one version of its secret may be settled, with this stand-in or with none.
+pub data Consent { version: Int, stand_in: FileVersion?, given_by: Text, given_at: Moment }
+
 // These bound the time that it takes to classify the whole store.
 pub const max_files = 100_000
 const max_attachments = 500_000
@@ -103,6 +108,8 @@ pub type State {
   // What an older store has in place of `kept_versions`: for each such file, one such document.
   // src/upgrade.stet empties it.
   pub owed_with: store.Table<FileId, FileId> = store.Table(),
+  // By the secret and the company. This has lapsed ones too, so read it with `consents.standing`.
+  pub consents: store.Table<(FileId, Name), Consent> = store.Table(),
 }
 
 pub State is store.Tables
@@ -150,6 +157,7 @@ pub State is saved_state.Stored {
       removals,
       kept_versions,
       owed_with,
+      consents,
     } = after
 
     names_stay = companies.all_old_rows(before.companies, _ => false)
@@ -349,6 +357,15 @@ pub State is saved_state.Stored {
       owners_keep_their_say,
     )
     proved require kept_owners_keep_their_say
+
+    staff_consent = consents.all_changes(before.consents, ((_, company), _, new_consent) => {
+      if new_consent is some(consent) and consent.given_by != tx.user_id { return false }
+      tx.role == Role.staff.rank and before.employers.get(tx.user_id) == company
+    })
+
+    kept_staff_consent =
+      tx.keeps_rule("only a company's staff give its consent, or take it back", staff_consent)
+    proved require kept_staff_consent
 
     // These look at the whole store, which is too slow to do at each change, so they're only
     // proved.

@@ -208,3 +208,30 @@ test "the store has at most 500,000 attachments" {
   expect is_allowed(:admin, state => state.attachment_count = 500_000)
   expect breaks("too many", :admin, state => state.attachment_count = 500_001)
 }
+
+fn consent_by(given_by: Str, stand_in: FileVersion? = none) -> Consent {
+  Consent { version: 1, stand_in, given_by, given_at: Moment.epoch() }
+}
+
+test "only a company's staff give its consent or take it back, in their own name" {
+  expect is_allowed(:staff, state => state.consents.put(("secret", "sakura"), consent_by("staff")))
+
+  forgeries: List<(Role, Name, Text)> = [
+    (:admin, "sakura", "admin"),
+    (:buyer, "sakura", "buyer"),
+    (:staff, "hikari", "staff"),
+    (:staff, "sakura", "a colleague"),
+  ]
+  for (role, company, giver) in forgeries {
+    expect breaks(
+      "its consent",
+      role,
+      state => state.consents.put(("secret", company), consent_by(giver)),
+    )
+  }
+
+  var given = midway()
+  given.consents.put(("secret", "hikari"), consent_by("aiko"))
+  expect refusal(each(:admin, :staff), given, state => state.consents.remove(("secret", "hikari")))
+    .contains("its consent")
+}
