@@ -125,7 +125,7 @@ pub fn Worker.reason_to_read(self, state: State, tags: Tags, reason: Reason) -> 
     :needed_by_remaining(id) => :needed_by_remaining(@id_to_read(state, tags, id))
     :requires_confidential(id) => :requires_confidential(@id_to_read(state, tags, id))
     :only_departing | :only_remaining | :jointly_owned(_) | :confidential_to(_) => reason
-    :in_departing_deal(_) | :in_staying_deal(_) => reason
+    :in_departing_deal(_) | :in_staying_deal(_) | :withheld => reason
   }
 }
 

@@ -22,6 +22,7 @@ pub Class is Json
 pub type Reason =
   | only_departing
   | only_remaining
+  | withheld
   | jointly_owned(Name)
   | in_departing_deal(Name)
   | in_staying_deal(Name)
@@ -35,7 +36,7 @@ pub Reason is Json
 pub fn Reason.class(self) -> Class {
   match self {
     :only_departing => :moving
-    :only_remaining => :staying
+    :only_remaining | :withheld => :staying
     :jointly_owned(_) | :in_departing_deal(_) | :in_staying_deal(_) => :shared
     :needed_by_departing(_) | :needed_by_remaining(_) => :shared
     :confidential_to(_) | :requires_confidential(_) => :disputed
@@ -47,6 +48,7 @@ pub fn Reason.explanation(self) -> Text {
     :only_departing => "Only the departing company owns it, and nothing that remains needs it."
     :only_remaining =>
       "Only remaining companies own it, and nothing that goes to the buyer needs it."
+    :withheld => "It would depart, but it's confidential, and was withheld by a settlement."
     :jointly_owned(company) => "The departing company owns it with {company}, which remains."
     :in_departing_deal(deal) =>
       "A remaining company owns it, but it's in the departing deal {deal}."
@@ -67,7 +69,7 @@ pub spec fn Reason.named_file(self) -> FileId? {
   match self {
     :needed_by_departing(id) | :needed_by_remaining(id) | :requires_confidential(id) => id
     :only_departing | :only_remaining | :jointly_owned(_) | :confidential_to(_) => none
-    :in_departing_deal(_) | :in_staying_deal(_) => none
+    :in_departing_deal(_) | :in_staying_deal(_) | :withheld => none
   }
 }
 
@@ -80,10 +82,12 @@ data Ties {
   departing_deal: Name?,
   staying_deal: Name?,
   is_confidential: Bool,
+  is_settled: Bool,
 }
 
-spec fn Ties.describes(self, file: Tags, sale: Sale) -> Bool {
-  @is_departing() == departs(file, sale)
+spec fn Ties.describes(self, file: Tags, sale: Sale, is_settled: Bool) -> Bool {
+  @is_in_sale() == is_in_sale(file, sale)
+    and @is_settled == is_settled
     and @is_claimed_by_group() == is_groups_own(file, sale)
     and @is_group_secret() == is_groups_secret(file, sale)
     and (@has_departing_owner or @remaining_owner is not none)
@@ -93,8 +97,8 @@ spec fn Ties.describes(self, file: Tags, sale: Sale) -> Bool {
     and (if @staying_deal is some(deal) { file.deals.has(deal) and not sale.deals.has(deal) })
 }
 
-fn Sale.ties(self, tags: Tags) -> Ties {
-  claim result.describes(tags, self)
+fn Sale.ties(self, tags: Tags, is_settled: Bool = false) -> Ties {
+  claim result.describes(tags, self, is_settled)
 
   Ties {
     has_departing_owner: tags.owners.has(@company),
@@ -102,10 +106,15 @@ fn Sale.ties(self, tags: Tags) -> Ties {
     departing_deal: tags.deals.first_where(deal => @deals.has(deal)),
     staying_deal: tags.deals.first_where(deal => not @deals.has(deal)),
     is_confidential: tags.confidential,
+    is_settled,
   }
 }
 
-fn Ties.is_departing(self) -> Bool { @has_departing_owner or @departing_deal is not none }
+fn Ties.is_in_sale(self) -> Bool { @has_departing_owner or @departing_deal is not none }
+
+fn Ties.is_withheld(self) -> Bool { @is_in_sale() and @is_settled and @is_group_secret() }
+
+fn Ties.is_departing(self) -> Bool { @is_in_sale() and not @is_withheld() }
 
 fn Ties.is_claimed_by_group(self) -> Bool {
   @remaining_owner is not none or @staying_deal is not none
@@ -113,8 +122,15 @@ fn Ties.is_claimed_by_group(self) -> Bool {
 
 fn Ties.is_group_secret(self) -> Bool { @is_confidential and @remaining_owner is not none }
 
-// Whether these are the tags of a departing file.
-pub fn Sale.includes(self, tags: Tags) -> Bool { @ties(tags).is_departing() }
+// Whether these are the tags of a departing file, or of a withheld one.
+pub fn Sale.includes(self, tags: Tags) -> Bool { @ties(tags).is_in_sale() }
+
+// Whether a file is departing.
+pub fn Sale.takes(self, tags: Tags, is_settled: Bool) -> Bool {
+  claim result == departs(tags, self, is_settled)
+
+  @ties(tags, is_settled).is_departing()
+}
 
 // Whether these are the tags of a confidential file that a remaining company owns.
 pub fn Sale.keeps_secret(self, tags: Tags) -> Bool {
@@ -124,7 +140,11 @@ pub fn Sale.keeps_secret(self, tags: Tags) -> Bool {
 }
 
 // The terms of the claims below. They read the tags for themselves, and share nothing with `Ties`.
-pub spec fn departs(tags: Tags, sale: Sale) -> Bool {
+pub spec fn departs(tags: Tags, sale: Sale, is_settled: Bool) -> Bool {
+  is_in_sale(tags, sale) and not (is_settled and is_groups_secret(tags, sale))
+}
+
+pub spec fn is_in_sale(tags: Tags, sale: Sale) -> Bool {
   tags.owners.has(sale.company) or any deal in tags.deals { sale.deals.has(deal) }
 }
 
@@ -173,6 +193,7 @@ spec fn Reason.is_true_of(
   id: FileId,
   files: Map<FileId, Tags>,
   sale: Sale,
+  settled: Set<FileId>,
   reasons: Map<FileId, Reason>,
 ) -> Bool {
   opaque
@@ -181,7 +202,8 @@ spec fn Reason.is_true_of(
   is_owned = tags.owners.has(sale.company)
   match self {
     :only_departing => is_owned and not is_groups_own(tags, sale)
-    :only_remaining => not departs(tags, sale)
+    :only_remaining => not is_in_sale(tags, sale)
+    :withheld => is_in_sale(tags, sale) and is_groups_secret(tags, sale) and settled.has(id)
     :jointly_owned(owner) => is_owned and tags.owners.has(owner) and owner != sale.company
     :in_departing_deal(deal) => not is_owned and tags.deals.has(deal) and sale.deals.has(deal)
     :in_staying_deal(deal) => is_owned and tags.deals.has(deal) and not sale.deals.has(deal)
@@ -195,9 +217,11 @@ spec fn Reason.is_true_of(
       and user != id
       and attaches(files, user, id)
       and not is_in(:moving, reasons, user)
-    :confidential_to(owner) =>
-      departs(tags, sale) and tags.confidential and tags.owners.has(owner) and owner != sale.company
-    :requires_confidential(named) => departs(tags, sale)
+    :confidential_to(owner) => departs(tags, sale, settled.has(id))
+      and tags.confidential
+      and tags.owners.has(owner)
+      and owner != sale.company
+    :requires_confidential(named) => departs(tags, sale, settled.has(id))
       and named is some(secret)
       and secret != id
       and needs(files, id, secret)
@@ -207,9 +231,9 @@ spec fn Reason.is_true_of(
 }
 
 // Gives each file its reason. `files` has to include everything that they require.
-pub fn classify(files: Map<FileId, Tags>, sale: Sale) -> Map<FileId, Reason> {
+pub fn classify(files: Map<FileId, Tags>, sale: Sale, settled: Set<FileId>) -> Map<FileId, Reason> {
   claim every id: FileId { result.has(id) == files.has(id) }
-  claim every id, reason in result { reason.is_true_of(id, files, sale, result) }
+  claim every id, reason in result { reason.is_true_of(id, files, sale, settled, result) }
 
   // The buyer gets no secret, and gets all that its files require, so none of those leads to a
   // secret at any depth. A departing file that doesn't go to the buyer is disputed.
@@ -224,7 +248,7 @@ pub fn classify(files: Map<FileId, Tags>, sale: Sale) -> Map<FileId, Reason> {
   }
 
   claim every id, file in files {
-    if departs(file, sale) { is_sent(result, id) or is_in(:disputed, result, id) }
+    if departs(file, sale, settled.has(id)) { is_sent(result, id) or is_in(:disputed, result, id) }
   }
 
   // The group loses nothing that it has a claim on, or that a file which doesn't move requires.
@@ -243,7 +267,7 @@ pub fn classify(files: Map<FileId, Tags>, sale: Sale) -> Map<FileId, Reason> {
   claim every id, _ in files {
     if is_sent(result, id) {
       any user, file in files {
-        departs(file, sale) and is_sent(result, user) and needs(files, user, id)
+        departs(file, sale, settled.has(user)) and is_sent(result, user) and needs(files, user, id)
       }
     }
   }
@@ -256,7 +280,7 @@ pub fn classify(files: Map<FileId, Tags>, sale: Sale) -> Map<FileId, Reason> {
     }
   }
 
-  (ties, requires) = read_tags(files, sale)
+  (ties, requires) = read_tags(files, sale, settled)
   blocked = blocked_files(ties, requires)
   sent = sent_files(ties, requires, blocked)
   kept = kept_files(ties, requires, blocked)
@@ -280,7 +304,7 @@ pub fn classify(files: Map<FileId, Tags>, sale: Sale) -> Map<FileId, Reason> {
 
   prove every id, trail in sent {
     files.get(trail.start) is some(file)
-      and departs(file, sale)
+      and departs(file, sale, settled.has(trail.start))
       and is_sent(reasons, trail.start)
       and needs(files, trail.start, id)
   }
@@ -291,13 +315,20 @@ pub fn classify(files: Map<FileId, Tags>, sale: Sale) -> Map<FileId, Reason> {
       and needs(files, trail.start, id)
   }
 
-  proof reasons_are_true(files, sale, ties, blocked, sent, kept, reasons)
+  proof reasons_are_true(files, sale, settled, ties, blocked, sent, kept, reasons)
   reasons
 }
 
-fn read_tags(files: Map<FileId, Tags>, sale: Sale) -> (Map<FileId, Ties>, Links) {
+fn read_tags(
+  files: Map<FileId, Tags>,
+  sale: Sale,
+  settled: Set<FileId>,
+) -> (Map<FileId, Ties>, Links) {
   claim every id, _ in result.0 { files.has(id) }
-  claim every id, file in files { result.0.get(id) is some(own) and own.describes(file, sale) }
+  claim every id, file in files {
+    result.0.get(id) is some(own) and own.describes(file, sale, settled.has(id))
+  }
+
   claim lists_attachments(result.1, files)
 
   var ties = Map<FileId, Ties>(), requires = Links()
@@ -306,11 +337,11 @@ fn read_tags(files: Map<FileId, Tags>, sale: Sale) -> (Map<FileId, Ties>, Links)
     invariant every known, held in files {
       _rest.has(known)
         or ties.get(known) is some(own)
-          and own.describes(held, sale)
+          and own.describes(held, sale, settled.has(known))
           and requires.get(known) == held.requires
     }
 
-    ties[id] = sale.ties(file)
+    ties[id] = sale.ties(file, settled.has(id))
     requires[id] = file.requires
   }
 
@@ -416,7 +447,7 @@ fn reason_for(own: Ties, secret: FileId?, sent_with: FileId?, kept_with: FileId?
     return :requires_confidential(secret_id)
   }
 
-  departing_id = sent_with else return :only_remaining
+  departing_id = sent_with else return if own.is_withheld() { :withheld } else { :only_remaining }
   remaining_id = kept_with else return :only_departing
   if not own.has_departing_owner {
     if own.departing_deal is some(deal) { return :in_departing_deal(deal) }

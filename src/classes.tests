@@ -1,9 +1,9 @@
-import ./samples { Company, Deal, Sample, hikari_sale, sale_of, sample_files, tagged }
+import ./samples { Company, Deal, Sample, hikari_sale, sale_of, sample_files, sample_ids, tagged }
 
-fn reasons_of(files: [Tags]) -> List<Reason> {
+fn reasons_of(files: [Tags], settled: List<FileId> = []) -> List<Reason> {
   var by_id = Map<FileId, Tags>()
   for at, tags in files { by_id["{at}"] = tags }
-  classify(by_id, hikari_sale()).values()
+  classify(by_id, hikari_sale(), Set.of(settled)).values()
 }
 
 expect reasons_of([]) == []
@@ -53,6 +53,30 @@ test "documents that require each other move together" {
     == [:only_departing, :only_departing]
 }
 
+test "a settled file is withheld only while it's a secret that would depart" {
+  cases: List<(Tags, Reason)> = [
+    (tagged(["sakura"], ["lng"], confidential: true), :withheld),
+    (tagged(["hikari", "sakura"], confidential: true), :withheld),
+    (tagged(["sakura"], confidential: true), :only_remaining),
+    (tagged(["sakura"], ["lng"]), :in_departing_deal("lng")),
+    (tagged(["hikari"], confidential: true), :only_departing),
+  ]
+  for (tags, reason) in cases { expect reasons_of([tags], ["0"]) == [reason] }
+}
+
+test "a withheld file still holds a document that requires it, and keeps its own attachments" {
+  files = [
+    tagged(["hikari"], requires: ["1"]),
+    tagged(["sakura"], ["lng"], ["2"], confidential: true),
+    tagged(["hikari"]),
+  ]
+  expect reasons_of(files, ["1"])
+    == [:requires_confidential("1"), :withheld, :needed_by_remaining("1")]
+}
+
+expect Reason.withheld.explanation()
+  == "It would depart, but it's confidential, and was withheld by a settlement."
+
 fn explanations_of(files: [Tags]) -> List<Text> {
   reasons_of(files).map(reason => reason.explanation())
 }
@@ -100,7 +124,7 @@ test "an explanation doesn't call the departing company's disputed document rema
 }
 
 // A slow model, from the words of SPEC.md and NOTES.md.
-data Model { files: Map<FileId, Tags>, sale: Sale }
+data Model { files: Map<FileId, Tags>, sale: Sale, settled: Set<FileId> }
 
 // The file itself, and all that it requires at any depth.
 fn Model.bundle(self, id: FileId) -> List<FileId> {
@@ -124,6 +148,10 @@ fn Model.remaining_owners(self, id: FileId) -> List<Name> {
 }
 
 fn Model.departs(self, id: FileId) -> Bool {
+  if @settled.has(id) and @is_secret(id) { false } else { @departs_by_tags(id) }
+}
+
+fn Model.departs_by_tags(self, id: FileId) -> Bool {
   @files[id].owners.has(@sale.company) or @files[id].deals.any(deal => @sale.deals.has(deal))
 }
 
@@ -154,7 +182,8 @@ fn Model.bears_out(self, id: FileId, reason: Reason) -> Bool {
     :only_departing =>
       is_owned and not @remains(id) and @users(id).all(user => @class(user) is :moving)
     :only_remaining =>
-      not @departs(id) and @users(id).all(user => @class(user) is :staying | :disputed)
+      not @departs_by_tags(id) and @users(id).all(user => @class(user) is :staying | :disputed)
+    :withheld => @departs_by_tags(id) and not @departs(id)
     :jointly_owned(owner) => is_owned and @remaining_owners(id).has(owner)
     :in_departing_deal(deal) => @sale.deals.has(deal) and tags.deals.has(deal) and not is_owned
     :in_staying_deal(deal) =>
@@ -172,9 +201,10 @@ fn Model.bears_out(self, id: FileId, reason: Reason) -> Bool {
   }
 }
 
-fn expect_models_answers(samples: [Sample], sale: Sale) {
-  model = Model { files: sample_files(samples.first_items(12)), sale }
-  reasons = classify(model.files, sale)
+fn expect_models_answers(samples: [Sample], sale: Sale, settled: [u8]) {
+  files = sample_files(samples.first_items(12))
+  model = Model { files, sale, settled: sample_ids(files, settled) }
+  reasons = classify(files, sale, model.settled)
   expect reasons.keys() == model.files.keys()
   for id, reason in reasons {
     expect reason.class() == model.class(id)
@@ -186,6 +216,10 @@ test "every file has the model's class, and a true reason" (
   samples: List<Sample>,
   company: Company,
   deals: List<Deal>,
+  settled: List<u8>,
 ) {
-  for sale in [hikari_sale(), sale_of(company, deals)] { expect_models_answers(samples, sale) }
+  for sale in [hikari_sale(), sale_of(company, deals)] {
+    expect_models_answers(samples, sale, [])
+    expect_models_answers(samples, sale, settled)
+  }
 }

@@ -37,7 +37,7 @@ fn Outline.new(state: State) -> Outline {
   var secrets = Set<FileId>(), departing = List<FileId>(), requires = Links()
   for row in state.files.all() {
     (id, tags) = (row.key(), row.value().tags)
-    if sale.includes(tags) { departing.push(id) }
+    if sale.takes(tags, state.settled_in.has(id)) { departing.push(id) }
     if sale.keeps_secret(tags) { secrets.add(id) } else { requires[id] = tags.requires }
   }
 

@@ -1,5 +1,5 @@
 import server/scenarios { Reply }
-import ./samples { Sample, hikari_sale, sample_files, state_with }
+import ./samples { Sample, hikari_sale, sample_files, sample_ids, state_with }
 import ./scene { add_fuji, refusal, sell_hikari, set_up, upload_as, with_server }
 
 fn listed(page: Reply) -> List<(Text, Int)> {
@@ -49,6 +49,7 @@ fn model_disputes(state: State) -> List<(FileId, Int)> {
   secrets =
     ids.filter(id => files[id].confidential and files[id].owners.any(name => name != sale.company))
   departing = ids.filter(id => {
+    if secrets.has(id) and state.settled_in.has(id) { return false }
     files[id].owners.has(sale.company) or files[id].deals.any(deal => sale.deals.has(deal))
   })
 
@@ -77,9 +78,10 @@ fn all_pages(reader: Worker, state: State) -> List<(FileId, Int)> {
 
 test "the pages have the model's disputes, and are empty just when no file is disputed" (
   samples: List<Sample>,
+  settled: List<u8>,
 ) {
   files = sample_files(samples.first_items(12))
-  state = state_with(files)
+  state = state_with(files, sample_ids(files, settled))
   expected = model_disputes(state)
   expect all_pages(:admin, state) == expected
   expect all_pages(:staff_of("fuji"), state)

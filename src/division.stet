@@ -119,7 +119,7 @@ fn classify_stored(state: State, files: Map<FileId, Tags>) -> Map<FileId, Reason
   }
 
   sale = current_sale(state)
-  reasons = classes.classify(files, sale)
+  reasons = classes.classify(files, sale, settled_among(state, files))
   prove every id, reason in reasons {
     if reason.class().goes_to_buyer { bundles.needs_no_secret(state.files, state.sale, id) }
   } by {
@@ -133,6 +133,15 @@ fn classify_stored(state: State, files: Map<FileId, Tags>) -> Map<FileId, Reason
   }
 
   reasons
+}
+
+fn settled_among(state: State, files: Map<FileId, Tags>) -> Set<FileId> {
+  var settled = Set<FileId>()
+  for id, _ in files {
+    if state.settled_in.has(id) { settled.add(id) }
+  }
+
+  settled
 }
 
 pub fn files_requiring(state: State, id: FileId) -> List<FileId> {

@@ -1,9 +1,13 @@
 import tasks
-import ./samples { Sample, new_document, sample_files, state_with, tagged }
+import ./samples { Sample, new_document, sample_files, sample_ids, state_with, tagged }
 import ./tags { Name }
 
-test "a file has the same reason alone as in the whole store" (samples: List<Sample>) {
-  state = state_with(sample_files(samples.first_items(20)))
+test "a file has the same reason alone as in the whole store" (
+  samples: List<Sample>,
+  settled: List<u8>,
+) {
+  files = sample_files(samples.first_items(20))
+  state = state_with(files, sample_ids(files, settled))
   for id, reason in all_reasons(state) { expect reason_of(state, id) == reason }
 }
 

@@ -77,8 +77,15 @@ pub fn new_document(id: FileId, tags: Tags) -> Document {
   }
 }
 
-pub fn state_with(files: Map<FileId, Tags>) -> State {
+// Picks the files that have been settled.
+pub fn sample_ids(files: Map<FileId, Tags>, choices: [u8]) -> Set<FileId> {
+  ids = files.keys()
+  Set.of(choices.filter_map(choice => ids.get(Int(choice) % max(ids.size, 1))))
+}
+
+pub fn state_with(files: Map<FileId, Tags>, settled: Set<FileId> = Set()) -> State {
   var state = State { sale: hikari_sale() }
   for id, tags in files { state.files.insert(id, new_document(id, tags)) }
+  for id in settled { state.settled_in.insert(id, 1) }
   state
 }

@@ -110,6 +110,8 @@ pub type State {
   pub owed_with: store.Table<FileId, FileId> = store.Table(),
   // By the secret and the company. This has lapsed ones too, so read it with `consents.standing`.
   pub consents: store.Table<(FileId, Name), Consent> = store.Table(),
+  // For each file that has ever been settled, the number of its latest settlement.
+  pub settled_in: store.Table<FileId, Int> = store.Table(),
 }
 
 pub State is store.Tables
@@ -158,6 +160,7 @@ pub State is saved_state.Stored {
       kept_versions,
       owed_with,
       consents,
+      settled_in: _,
     } = after
 
     names_stay = companies.all_old_rows(before.companies, _ => false)

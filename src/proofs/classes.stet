@@ -47,6 +47,7 @@ proof fn start_needs(
 proof fn reasons_are_true(
   files: Map<FileId, Tags>,
   sale: Sale,
+  settled: Set<FileId>,
   ties: Map<FileId, Ties>,
   blocked: Trails,
   sent: Trails,
@@ -65,7 +66,7 @@ proof fn reasons_are_true(
 
   require every id, own in ties {
     files.get(id) is some(file)
-      and own.describes(file, sale)
+      and own.describes(file, sale, settled.has(id))
       and (not own.is_departing() or sent.has(id) or blocked.has(id))
       and (not own.is_claimed_by_group() or kept.has(id))
   }
@@ -91,7 +92,7 @@ proof fn reasons_are_true(
         and not is_in(:moving, reasons, trail.previous)
   }
 
-  claim every id, reason in reasons { reason.is_true_of(id, files, sale, reasons) }
+  claim every id, reason in reasons { reason.is_true_of(id, files, sale, settled, reasons) }
 }
 
 spec fn Reason.follows_from(
@@ -104,7 +105,8 @@ spec fn Reason.follows_from(
   is_held = own.is_departing() and secret is not none
   match self {
     :only_departing => kept_with is none
-    :only_remaining => not is_held and sent_with is none
+    :only_remaining => not is_held and not own.is_withheld() and sent_with is none
+    :withheld => own.is_withheld()
     :jointly_owned(owner) => own.has_departing_owner and own.remaining_owner == owner
     :in_departing_deal(deal) => not own.has_departing_owner and own.departing_deal == deal
     :in_staying_deal(deal) => own.has_departing_owner and own.staying_deal == deal

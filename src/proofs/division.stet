@@ -27,7 +27,7 @@ proof fn chain_is_stored(
 proof fn cause_is_stored(state: State, files: Map<FileId, Tags>, sale: Sale, id: FileId) {
   require has_stored_tags(files, state) and files.has(id) and identical(state.sale, some(sale))
   require any user, file in files {
-    classes.departs(file, sale)
+    classes.is_in_sale(file, sale)
       and bundles.needs_no_secret(state.files, state.sale, user)
       and classes.needs(files, user, id)
   }
