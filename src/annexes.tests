@@ -3,19 +3,13 @@ import json
 import server/scenarios { Reply, kill, start }
 import ./samples { tagged }
 import ./scene {
-  Cast, receipts_for, refusal, retag_as, sell_hikari, set_up, upload_as, with_server,
+  Cast, offered, receipts_for, refusal, retag_as, sell_hikari, set_up, upload_as, with_server,
 }
 
 // A file's class and its kept version.
 fn standing(cast: Cast, id: Str) -> Text {
   verdict = cast.sakura.get("/files/{id}/classification")
   "{verdict.text_at("class")} {verdict.json_at("kept_version")}"
-}
-
-fn offered(manifest: Reply) -> List<(Text, Int)> {
-  List.filled_by(manifest.int_at("files.size"), at => {
-    (manifest.text_at("files.{at}.id"), manifest.int_at("files.{at}.version"))
-  })
 }
 
 fn reverts_only(manifest: Reply, id: Str, version: Int) -> Bool {

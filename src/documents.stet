@@ -200,15 +200,13 @@ pub fn check_version(file: Document, version: Int) {
 }
 
 fn save_next_version(edit state: State, tx: Tx, id: FileId, edited: Document) -> Response {
-  file = Document {
-    ..edited,
-    version: edited.version + 1,
-    changed_by: tx.user_id,
-    changed_at: tx.now,
-  }
-
+  file = next_version(edited, tx)
   state.files.put(id, file)
   http.json_of(200, view_of(id, file))
+}
+
+pub fn next_version(take file: Document, tx: Tx) -> Document {
+  Document { ..file, version: file.version + 1, changed_by: tx.user_id, changed_at: tx.now }
 }
 
 fn check_tags(state: State, tags: Tags) {

@@ -20,6 +20,7 @@ import ./privacy
 import ./register
 import ./removals
 import ./sale
+import ./settlements
 import ./state { database, max_files }
 import ./upgrade
 
@@ -36,6 +37,7 @@ fn add_routes(edit router: http.Router<Text>) {
   sale.add_routes(edit router)
   disputes.add_routes(edit router)
   consents.add_routes(edit router)
+  settlements.add_routes(edit router)
   manifests.add_routes(edit router)
   removals.add_routes(edit router)
   router.health("/healthz", () => true)

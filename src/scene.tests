@@ -83,6 +83,12 @@ pub fn Cast.next_manifest(self) -> Reply {
   @buyer.get("/manifests/{@admin.post("/manifests", "").int_at("number")}")
 }
 
+pub fn offered(manifest: Reply) -> List<(Text, Int)> {
+  List.filled_by(manifest.int_at("files.size"), at => {
+    (manifest.text_at("files.{at}.id"), manifest.int_at("files.{at}.version"))
+  })
+}
+
 // The body of a confirmation, for pairs of a file's id and its bytes.
 pub fn receipts_for(files: [(Text, Text)]) -> Text {
   items = files.map(((id, content)) => {
@@ -111,4 +117,9 @@ pub fn at_version(id: Str, version: Int = 1) -> FileVersion { FileVersion { id, 
 pub fn consent_as(client: TestClient, secret: FileVersion, stand_in: FileVersion?) -> Reply {
   body = "\{\"version\":{secret.version},\"stand_in\":{json.encode(stand_in)}}"
   client.put("/files/{secret.id}/consent", body)
+}
+
+pub fn settle_as(client: TestClient, secret: FileVersion, stand_in: FileVersion?) -> Reply {
+  body = "\{\"secret\":{json.encode(secret)},\"stand_in\":{json.encode(stand_in)}}"
+  client.post("/settlements", body)
 }

@@ -70,6 +70,19 @@ pub data FileVersion is Json { id: FileId, version: Int }
 // A company's word that one version of its secret may be settled, with this stand-in or with none.
 pub data Consent { version: Int, stand_in: FileVersion?, given_by: Text, given_at: Moment }
 
+// Who gave a consent that a settlement rested on.
+pub data Signature is Json { company: Name, given_by: Text, given_at: Moment }
+
+// `files` are the versions that it made.
+pub data Settlement {
+  secret: FileVersion,
+  stand_in: FileVersion?,
+  consents: List<Signature>,
+  settled_by: Text,
+  settled_at: Moment,
+  files: List<FileVersion>,
+}
+
 // These bound the time that it takes to classify the whole store.
 pub const max_files = 100_000
 const max_attachments = 500_000
@@ -110,6 +123,8 @@ pub type State {
   pub owed_with: store.Table<FileId, FileId> = store.Table(),
   // By the secret and the company. This has lapsed ones too, so read it with `consents.standing`.
   pub consents: store.Table<(FileId, Name), Consent> = store.Table(),
+  // By number, from 1.
+  pub settlements: store.Table<Int, Settlement> = store.Table(),
   // For each file that has ever been settled, the number of its latest settlement.
   pub settled_in: store.Table<FileId, Int> = store.Table(),
 }
@@ -125,6 +140,17 @@ fn State.has_receipt_for(self, id: FileId, file: Document) -> Bool {
     and @entries.get((number, id)) is some(:offered(offer))
     and offer.version == file.version
     and offer.sha256 == file.content.sha256
+}
+
+// Whether every owner consents to these very versions, and they're still the latest.
+fn State.has_consent_for(self, secret: FileVersion, stand_in: FileVersion?) -> Bool {
+  file = @files.get(secret.id) else return false
+  if stand_in is some(named) and @files.get(named.id)?.version != named.version { return false }
+  file.version == secret.version and file.tags.owners.all(owner => {
+    @consents.get((secret.id, owner)) is some(consent)
+      and consent.version == secret.version
+      and consent.stand_in == stand_in
+  })
 }
 
 fn have_same_terms(a: Tags, b: Tags) -> Bool {
@@ -160,7 +186,8 @@ pub State is saved_state.Stored {
       kept_versions,
       owed_with,
       consents,
-      settled_in: _,
+      settlements,
+      settled_in,
     } = after
 
     names_stay = companies.all_old_rows(before.companies, _ => false)
@@ -310,6 +337,7 @@ pub State is saved_state.Stored {
     records_stay = manifests.all_old_rows(before.manifests, _ => false)
       and receipts.all_old_rows(before.receipts, _ => false)
       and removals.all_old_rows(before.removals, _ => false)
+      and settlements.all_old_rows(before.settlements, _ => false)
       and entries.all_old_rows(before.entries, _ => false)
       and entries.all_changes(
         before.entries,
@@ -369,6 +397,23 @@ pub State is saved_state.Stored {
     kept_staff_consent =
       tx.keeps_rule("only a company's staff give its consent, or take it back", staff_consent)
     proved require kept_staff_consent
+
+    owners_agree = settlements.all_changes(before.settlements, (_, _, new_settlement) => {
+      settlement = new_settlement else return true
+      before.has_consent_for(settlement.secret, settlement.stand_in)
+    })
+
+    kept_owners_agree =
+      tx.keeps_rule("a settlement has every owner's standing consent", owners_agree)
+    proved require kept_owners_agree
+
+    settled_on_record = settled_in.all_changes(before.settled_in, (id, _, new_number) => {
+      new_number is some(number) and settlements.read(number, it => it.secret.id) == id
+    })
+
+    kept_settled_on_record =
+      tx.keeps_rule("a file is settled only with a record, and for good", settled_on_record)
+    proved require kept_settled_on_record
 
     // These look at the whole store, which is too slow to do at each change, so they're only
     // proved.

@@ -235,3 +235,52 @@ test "only a company's staff give its consent or take it back, in their own name
   expect refusal(each(:admin, :staff), given, state => state.consents.remove(("secret", "hikari")))
     .contains("its consent")
 }
+
+fn version_of(id: FileId, version: Int) -> FileVersion { FileVersion { id, version } }
+
+// Both owners of "secret" have consented to it, with "own" as its stand-in.
+fn agreed() -> State {
+  var state = midway()
+  for company in ["hikari", "sakura"] {
+    state.consents.put(("secret", company), consent_by("staff", version_of("own", 1)))
+  }
+
+  state
+}
+
+fn record_settlement(edit state: State) {
+  state.settlements.insert(1, Settlement {
+    secret: version_of("secret", 1),
+    stand_in: version_of("own", 1),
+    consents: [],
+    settled_by: "admin",
+    settled_at: Moment.epoch(),
+    files: [],
+  })
+
+  state.settled_in.insert("secret", 1)
+}
+
+test "a settlement needs every owner's consent to the latest versions" {
+  var before = agreed()
+  expect refusal(:admin, before, state => record_settlement(edit state)) == ""
+
+  match each(0..5) {
+    0 => before.consents.remove(("secret", "hikari"))
+    1 => before.consents.put(("secret", "hikari"), consent_by("staff"))
+    2 => expect before.consents.update(("secret", "hikari"), consent => consent.version = 0)
+    3 => expect before.files.update("secret", file => file.version += 1)
+    else => expect before.files.update("own", file => file.version += 1)
+  }
+
+  expect refusal(:admin, before, state => record_settlement(edit state)).contains("every owner")
+}
+
+test "a file is settled only with a record, and neither is undone" {
+  var settled = agreed()
+  record_settlement(edit settled)
+  expect refusal(:admin, settled, state => state.settled_in.put("joint", each(1, 2)))
+    .contains("a record")
+  expect refusal(:admin, settled, state => state.settled_in.remove("secret")).contains("for good")
+  expect refusal(:admin, settled, state => state.settlements.remove(1)).contains("never change")
+}

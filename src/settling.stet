@@ -1,0 +1,90 @@
+// Settling a dispute, as a change to the State.
+import error
+import server/saved_state { Tx }
+import ./consents
+import ./disputes
+import ./division
+import ./documents
+import ./state { Document, FileVersion, Settlement, Signature, State }
+import ./tags { FileId }
+
+// Returns the settlement's number.
+pub fn settle(edit state: State, tx: Tx, secret: FileVersion, stand_in: FileVersion?) -> Int {
+  found = disputes.find(state)
+  users = found.get(secret.id)
+    else fail error.conflict("That file isn't a secret that's in dispute.", code: "no_dispute")
+  signatures = signatures_for(state, secret, stand_in)
+    else fail error.conflict("Not every owner consents to exactly that.", code: "not_agreed")
+
+  var files = List<FileVersion>()
+  if stand_in is some(named) {
+    // Its consents would have lapsed if it had changed, but a proof doesn't know that.
+    consents.check_stand_in(state, named)
+    files = attach_stand_in(edit state, tx, users, secret.id, named.id)
+  } else if not users.is_empty() {
+    fail error.conflict("Files that the buyer needs require it.", code: "stand_in_needed")
+  }
+
+  number = state.settlements.size() + 1
+  state.settlements.insert(number, Settlement {
+    secret,
+    stand_in,
+    consents: signatures,
+    settled_by: tx.user_id,
+    settled_at: tx.now,
+    files,
+  })
+
+  state.settled_in.put(secret.id, number)
+  number
+}
+
+// Returns none unless every owner has a standing consent to exactly this.
+fn signatures_for(state: State, secret: FileVersion, stand_in: FileVersion?) -> List<Signature>? {
+  var signatures = List<Signature>()
+  for company in consents.companies_to_ask(division.stored(state, secret.id).tags) {
+    consent = try consents.standing(state, secret.id, company)
+    if consent.version != secret.version or consent.stand_in != stand_in { return none }
+    signatures.push(Signature { company, given_by: consent.given_by, given_at: consent.given_at })
+  }
+
+  signatures
+}
+
+// Returns the versions that it makes.
+fn attach_stand_in(
+  edit state: State,
+  tx: Tx,
+  users: [FileId],
+  secret: FileId,
+  stand_in: FileId,
+) -> List<FileVersion> {
+  var versions = List<FileVersion>()
+  for id in users {
+    var file = documents.next_version(division.stored(state, id), tx)
+    file.tags.requires = substituted(file.tags.requires, secret, stand_in)
+    versions.push(FileVersion { id, version: file.version })
+    state.files.put(id, file)
+  }
+
+  versions
+}
+
+// Puts the stand-in in the secret's place, and keeps only its first mention.
+fn substituted(requires: [FileId], secret: FileId, stand_in: FileId) -> List<FileId> {
+  var attachments = List<FileId>()
+  for id in requires {
+    if id == secret or id == stand_in {
+      attachments.push_unique(stand_in)
+    } else {
+      attachments.push(id)
+    }
+  }
+
+  attachments
+}
+
+expect substituted(["a", "secret", "b"], "secret", "copy") == ["a", "copy", "b"]
+expect substituted(["secret", "a", "copy"], "secret", "copy") == ["copy", "a"]
+expect substituted(["copy", "a", "secret"], "secret", "copy") == ["copy", "a"]
+expect substituted(["a", "secret", "a", "secret"], "secret", "copy") == ["a", "copy", "a"]
