@@ -6,38 +6,15 @@ Usage: slow/full_store.py PROGRAM [FILES [LINKS]]
 Every file has the most owners and deals, and every name is as long as it can be, in characters of
 four bytes. The files form one cycle of attachments, which has to be removed in a single change.
 """
-import hashlib, http.client, json, os, random, socket, subprocess, sys, tempfile, threading, time
+import hashlib, random, sys
 from concurrent.futures import ThreadPoolExecutor
 from urllib.parse import urlencode
+
+from built_server import Server, call, log_in
 
 program = sys.argv[1]
 file_count = int(sys.argv[2]) if len(sys.argv) > 2 else 100_000
 link_count = int(sys.argv[3]) if len(sys.argv) > 3 else 500_000
-with socket.socket() as probe:
-    probe.bind(("127.0.0.1", 0))
-    port = probe.getsockname()[1]
-
-connections, slowest = threading.local(), {}
-
-
-def call(token, method, path, body=None, expect=(200, 201), label=None):
-    if not hasattr(connections, "open") or time.time() - connections.used > 20:
-        connections.open = http.client.HTTPConnection("127.0.0.1", port, timeout=120)
-    headers = {"authorization": f"Bearer {token}"} if token else {}
-    if isinstance(body, dict):
-        body, headers["content-type"] = json.dumps(body), "application/json"
-    began = time.time()
-    connections.open.request(method, path, body, headers)
-    response = connections.open.getresponse()
-    reply, connections.used = response.read(), time.time()
-    label = label or f"{method} {path.split('?')[0]}"
-    slowest[label] = max(slowest.get(label, 0), time.time() - began)
-    assert response.status in expect, (label, response.status, reply[:200])
-    return json.loads(reply) if "json" in response.getheader("content-type", "") else reply
-
-
-def log_in(name):
-    return call(None, "POST", "/login", {"name": name, "password": "a long password"})["token"]
 
 
 def hand_over():
@@ -103,14 +80,5 @@ def hand_over():
     assert call(admin, "GET", "/files")["items"] == []
 
 
-with tempfile.TemporaryDirectory() as folder:
-    settings = {"PORT": str(port), "DATA": folder, "ADMIN_NAME": "admin", "ADMIN_PASSWORD": "a long password"}
-    server = subprocess.Popen([program], env={**os.environ, **settings}, stdout=subprocess.PIPE)
-    try:
-        server.stdout.readline()
-        hand_over()
-    finally:
-        for label, seconds in slowest.items():
-            print(f"{seconds:7.3f} s  {label}")
-        server.kill()
-        print(f"peak memory: {os.wait4(server.pid, 0)[2].ru_maxrss // 1024} MiB")
+with Server(program):
+    hand_over()

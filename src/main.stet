@@ -30,6 +30,9 @@ const quotas = attachments.Options {
   max_files_per_owner: 2 * max_files,
 }
 
+// A settlement is one change, and may rewrite every file. The store's own limits bound its size.
+const store_options = saved_state.Options { files: quotas, max_change_bytes: system.no_limit }
+
 fn add_routes(edit router: http.Router<Text>) {
   accounts.add_routes(edit router)
   register.add_routes(edit router)
@@ -60,7 +63,7 @@ fn main() {
 
   // Check the settings first, since opening the data may upgrade it, and that can't be undone.
   http_config.validate(host)
-  with saved_state.Store = database.open(saved_state.Options { files: quotas }) {
+  with saved_state.Store = database.open(store_options) {
     upgrade.run()
     members.add_admin_from_env("ADMIN_NAME", "ADMIN_PASSWORD", database, role: Role.admin.rank)
     cores.each(config.core_count(port), _ => {

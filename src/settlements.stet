@@ -13,7 +13,10 @@ import ./state { database, FileVersion, Settlement, Signature, State }
 pub fn add_routes(edit router: http.Router<Text>) {
   router.read("GET /settlements", list)
   router.read("GET /settlements/:number", show)
-  router.with(division.whole_store, group => group.write("POST /settlements", settle))
+  router.with(division.whole_store, group => {
+    // A settlement can't be split, and the largest takes most of the usual 30 s.
+    group.with(http.Options { time_limit: 5m }, slow => slow.write("POST /settlements", settle))
+  })
 }
 
 data SettlementView is Json {
