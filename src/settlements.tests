@@ -1,9 +1,10 @@
 import json
-import server/scenarios { kill, start }
+import tasks
+import server/scenarios { TestClient, kill, power_loss, start }
 import ./samples { tagged }
 import ./scene {
-  Cast, add_fuji, at_version, consent_as, offered, refusal, retag_as, sell_hikari, set_up,
-  settle_as, upload_as, with_server,
+  Cast, add_fuji, at_version, consent_as, enroll, named, signed_in, offered, refusal, retag_as,
+  sell_hikari, set_up, settle_as, upload_as, with_server,
 }
 
 // A file's class and its version.
@@ -149,5 +150,139 @@ test "only an administrator settles or reads the records, and their list has no 
     expect record.json_at("secret") == json.encode(margins)
     expect cast.admin.get("/settlements").json_at("items.0")
       == record.body.replace(`,"files":[]`, "")
+  })
+}
+
+test "a secret that only another secret requires isn't in dispute" with scenarios {
+  with_server(() => {
+    cast = set_up()
+    fuji = add_fuji(cast.admin)
+    sell_hikari(cast.admin)
+    formula = at_version(upload_as(fuji, "owners=fuji&confidential=true"))
+    report =
+      at_version(upload_as(cast.sakura, "owners=sakura&confidential=true&requires={formula.id}"))
+    bid = upload_as(cast.hikari, "owners=hikari&requires={report.id}")
+    listed = cast.admin.get("/disputes")
+    expect listed.int_at("items.size") == 1 and listed.text_at("items.0.id") == report.id
+    expect consent_as(fuji, formula, none).status() == 200
+    expect refusal(settle_as(cast.admin, formula, none)) == "409 no_dispute"
+
+    extract = at_version(upload_as(cast.sakura, "owners=sakura"))
+    expect consent_as(cast.sakura, report, extract).status() == 200
+    expect settle_as(cast.admin, report, extract).status() == 201
+    expect cast.admin.get("/disputes").json_at("items") == "[]"
+    expect requires_of(cast, report.id) == [formula.id]
+    expect [bid, report.id, formula.id].map(id => standing(cast, id))
+      == ["moving 2", "staying 1", "staying 1"]
+  })
+}
+
+test "a settlement is an ordinary edit to manifests, receipts and kept versions" with scenarios {
+  with_server(() => {
+    cast = set_up()
+    sell_hikari(cast.admin)
+    prices = upload_as(cast.sakura, "owners=sakura&deals=lng")
+    _ = upload_as(cast.hikari, "owners=hikari&requires={prices}")
+    cast.take_delivery(cast.next_manifest())
+    expect cast.remove_ready() == 1
+    expect cast.sakura.put("/files/{prices}/content?version=1", "new prices", :text).status() == 200
+    renewal = upload_as(cast.hikari, "owners=hikari&requires={prices}")
+    cast.take_delivery(cast.next_manifest())
+
+    secret = tagged(["sakura"], ["lng"], confidential: true)
+    expect retag_as(cast.sakura, prices, secret).status() == 200
+    bands = at_version(upload_as(cast.sakura, "owners=sakura"))
+    expect consent_as(cast.sakura, at_version(prices, 3), bands).status() == 200
+    expect settle_as(cast.admin, at_version(prices, 3), bands).status() == 201
+    expect cast.remove_ready() == 0
+    for id in [prices, renewal] {
+      expect refusal(cast.buyer.get("/manifests/2/files/{id}")) == "409 superseded"
+    }
+
+    third = cast.next_manifest()
+    expect third.json_at("reverted") == json.encode([at_version(prices)])
+    expect offered(third) == [(renewal, 2), (bands.id, 1)]
+    cast.take_delivery(third)
+    expect cast.remove_ready() == 1 and cast.admin.get("/files/{renewal}").status() == 404
+    for id in [prices, bands.id] {
+      expect cast.admin.get("/files/{id}/classification").int_at("kept_version") == 1
+    }
+  })
+}
+
+// A dispute that's ready to be settled. Its set-up is short, so that a simulation can try more.
+data Agreed { admin: TestClient, sakura: TestClient, policy: Text, redacted: Text, contract: Text }
+
+fn Agreed.new() -> Agreed {
+  admin = signed_in("admin")
+  for company in ["hikari", "sakura"] {
+    expect admin.post("/companies", named(company)).status() == 201
+  }
+
+  expect enroll(admin, "sakura", "staff", "sakura").status() == 201
+  expect admin.put("/sale", `{"company":"hikari","deals":[]}`).status() == 200
+  sakura = signed_in("sakura")
+  policy = upload_as(sakura, "owners=sakura&confidential=true")
+  redacted = upload_as(sakura, "owners=sakura")
+  contract = upload_as(admin, "owners=hikari&requires={policy}")
+  expect consent_as(sakura, at_version(policy), at_version(redacted)).status() == 200
+  Agreed { admin, sakura, policy, redacted, contract }
+}
+
+fn Agreed.settle(self) -> scenarios.Reply {
+  settle_as(@admin, at_version(@policy), at_version(@redacted))
+}
+
+// How many settlements there have been, and the contract's version.
+fn Agreed.outcome(self) -> (Int, Int) {
+  (
+    @admin.get("/settlements").int_at("items.size"),
+    @admin.get("/files/{@contract}").int_at("version"),
+  )
+}
+
+test "of two settlements and an edit at once, just one changes the document" with scenarios {
+  set_time_limit(5m)
+  with_server(() => {
+    agreed = Agreed()
+    detached = `{"version":1,"name":"b","tags":{"owners":["hikari"],"deals":[],"requires":[],"confidential":false}}`
+    replies = simulate(only: [], () => tasks.map_index(3, i => {
+      if i == 0 { agreed.admin.put("/files/{agreed.contract}", detached) } else { agreed.settle() }
+    }))
+
+    expect replies.map(reply => reply.status()) is [200, 409, 409]
+      | [409, 201, 409]
+      | [409, 409, 201]
+    expect agreed.outcome() == (if replies[0].status() == 200 { 0 } else { 1 }, 2)
+  })
+}
+
+test "a settlement that races with a change of mind is made whole, or refused" with scenarios {
+  set_time_limit(5m)
+  with_server(() => {
+    agreed = Agreed()
+    replies = simulate(only: [], () => tasks.map_index(2, i => {
+      if i == 0 { agreed.settle() } else { agreed.sakura.delete("/files/{agreed.policy}/consent") }
+    }))
+
+    expect replies[1].status() == 204
+    expect (replies[0].status(), agreed.outcome()) is (201, (1, 2)) | (409, (0, 1))
+  })
+}
+
+test "whatever fails, a settlement is saved with its edits or not at all" with scenarios {
+  set_time_limit(5m)
+  with_server(() => {
+    agreed = Agreed()
+    first = simulate(() => agreed.settle())
+    if agreed.outcome() != (1, 2) {
+      expect first.end is not :status(201) and agreed.outcome() == (0, 1)
+      expect agreed.settle().status() == 201
+    }
+
+    expect agreed.admin.post("/deals", named("tin")).status() == 201
+    power_loss()
+    start([])
+    expect agreed.outcome() == (1, 2)
   })
 }
