@@ -5,13 +5,16 @@ import server/attachments
 import server/saved_state { Tx }
 import ./access { Role }
 import ./clearance
+import ./consents
+import ./disputes
 import ./division
 import ./handover
 import ./samples {
-  Deal, Sample, new_document, sale_of, sample_files, sample_tags, state_with, tagged,
+  Company, Deal, Sample, new_document, sale_of, sample_files, sample_tags, state_with, tagged,
 }
-import ./state { Document, State }
-import ./tags { FileId, Tags }
+import ./settling
+import ./state { Document, FileVersion, State }
+import ./tags { FileId, Name, Tags }
 
 type Step =
   | upload(Sample)
@@ -22,9 +25,14 @@ type Step =
   | fetch(u8)
   | fetch_all
   | remove
+  | consent(secret: u8, stand_in: u8?, refuser: Company?)
+  | take_back(u8)
+  | settle(u8)
 
 // A file's id and one of its versions.
 type Version = (FileId, Int)
+
+data Proposal { secret: FileVersion, stand_in: FileVersion? }
 
 type World {
   state: State,
@@ -34,6 +42,9 @@ type World {
   delivered: Map<Version, Text> = Map(),
   // The removed documents, and all that they required as they left.
   handed_over: Set<Version> = Set(),
+  // All that owners have been asked to consent to, and the consents that still stand.
+  proposals: List<Proposal> = [],
+  standing: Map<(FileId, Name), Proposal> = Map(),
 }
 
 fn latest_of(versions: [Version], id: FileId) -> Int? {
@@ -65,7 +76,17 @@ fn World.change(edit self, role: Role, make_edit: fn(edit State, Tx) fails error
   make_edit(edit after, tx)
   saved_state.run_rules(before, after, edit tx)
   expect tx.broken_rule is none
+  @standing.retain((_, proposal) => {
+    ids = [some(proposal.secret), proposal.stand_in].filter_map(named => named?.id)
+    ids.all(id => after.files.get(id) == before.files.get(id))
+  })
+
   @state = after
+}
+
+fn World.change_for(edit self, company: Name, make_edit: fn(edit State, Tx) fails error.Error) {
+  @state.employers.put("staff", company)
+  @change(:staff, make_edit)
 }
 
 fn World.upload(edit self, sample: Sample) {
@@ -152,9 +173,11 @@ fn bundle_of(state: State, id: FileId) -> List<FileId> {
 }
 
 fn needs_secret(state: State, id: FileId) -> Bool {
-  bundle_of(state, id)
-    .map(part => division.stored(state, part).tags)
-    .any(tags => tags.confidential and tags.owners.any(owner => owner != "hikari"))
+  bundle_of(state, id).any(part => is_secret(division.stored(state, part).tags))
+}
+
+fn is_secret(tags: Tags) -> Bool {
+  tags.confidential and tags.owners.any(owner => owner != "hikari")
 }
 
 // Whether a stored file that departs, and isn't held, is this one or requires it.
@@ -189,6 +212,78 @@ fn World.remove(edit self) -> Bool {
   @state.files.size() < before.files.size()
 }
 
+fn chosen<T: Copy + Owned>(items: [T], choice: u8) -> T? {
+  items.get(Int(choice) % max(items.size, 1))
+}
+
+fn World.latest_where(self, test: fn(Tags) -> Bool) -> List<FileVersion> {
+  files = @state.files.all().to_list().filter(((_, file)) => test(file.tags))
+  files.map(((id, file)) => FileVersion { id, version: file.version })
+}
+
+// Every owner but the refuser consents.
+fn World.propose(edit self, proposal: Proposal, refuser: Company?) {
+  @proposals.push(proposal)
+  for owner in division.stored(@state, proposal.secret.id).tags.owners {
+    if refuser is some(company) and company.name == owner { continue }
+    @change_for(
+      owner,
+      (state, tx) => _ = consents.give(edit state, tx, proposal.secret, proposal.stand_in),
+    )
+    @standing[(proposal.secret.id, owner)] = proposal
+  }
+}
+
+fn disputed_files(state: State) -> List<FileId> {
+  reasons = division.all_reasons(state)
+  reasons.keys().filter(id => reasons[id].class() is :disputed)
+}
+
+// Returns false if it was refused.
+fn World.settle(edit self, proposal: Proposal) -> Bool {
+  Proposal { secret, stand_in } = proposal
+  before = copy @state
+  is_allowed = disputes.find(before).get(secret.id) is some(users)
+    and (users.is_empty() or stand_in is not none)
+    and division.stored(before, secret.id).tags.owners
+      .all(owner => @standing.get((secret.id, owner)) == proposal)
+  @change(
+    :admin,
+    (state, tx) => _ = settling.settle(edit state, tx, secret, stand_in),
+  ) catch error.Error { status: 409, .. } {
+    expect not is_allowed
+    return false
+  }
+
+  expect is_allowed and not disputes.find(@state).has(secret.id)
+  expect Set.of(disputed_files(before)).has_all(Set.of(disputed_files(@state)))
+  true
+}
+
+fn World.settle_all(edit self) {
+  @upload(Sample {
+    owners: :listed(:sakura, none, none),
+    deals: :no_deal,
+    requires: (none, none),
+    confidential: false,
+  })
+
+  stand_in = @latest_where(may_stand_in)[0]
+  for id in disputes.find(@state).keys() {
+    proposal = Proposal {
+      secret: FileVersion { id, version: division.stored(@state, id).version },
+      stand_in,
+    }
+
+    @propose(proposal, none)
+    expect @settle(proposal)
+  }
+
+  expect disputed_files(@state) == []
+}
+
+fn may_stand_in(tags: Tags) -> Bool { not tags.confidential and tags.requires.is_empty() }
+
 fn World.play(edit self, step: Step) {
   match step {
     :upload(sample) => @upload(sample)
@@ -204,13 +299,34 @@ fn World.play(edit self, step: Step) {
     }
     :fetch_all => @fetch_all()
     :remove => _ = @remove()
+    :consent(secret_choice, stand_in_choice, refuser) => {
+      secret = chosen(@latest_where(is_secret), secret_choice) else return
+      stand_in = if stand_in_choice is some(choice) {
+        chosen(@latest_where(may_stand_in), choice)
+      } else {
+        none
+      }
+
+      @propose(Proposal { secret, stand_in }, refuser)
+    }
+    :take_back(choice) => {
+      (id, company) = chosen(@standing.keys(), choice) else return
+      @change_for(company, (state, tx) => consents.take_back(edit state, tx, id))
+      _ = @standing.swap_remove((id, company))
+    }
+    :settle(choice) => _ = @settle(chosen(@proposals, choice) else return)
   }
 }
 
 fn play_to_the_end(files: Map<FileId, Tags>, steps: [Step]) {
   var world = World { state: state_with(files) }
   for step in steps { world.play(step) }
+  finish(edit world)
+  world.settle_all()
+  finish(edit world)
+}
 
+fn finish(edit world: World) {
   while world.issue() {}
   world.fetch_all()
   while world.remove() {}
@@ -233,6 +349,7 @@ test "no history loses or leaks a file, and every handover can be finished" (
   samples: List<Sample>,
   steps: List<Step>,
 ) {
+  set_time_limit(5m)
   play_to_the_end(sample_files(samples.first_items(6)), steps)
 }
 
@@ -240,6 +357,7 @@ test "no history loses or leaks a file, and every handover can be finished" (
 test "whatever follows a removal, the buyer keeps just what the document left with" (
   steps: List<Step>,
 ) {
+  set_time_limit(5m)
   chain = Map.of_pairs<FileId, Tags>([
     ("0", tagged(["hikari"], requires: ["1"])),
     ("1", tagged(["sakura"], requires: ["2"])),
@@ -261,4 +379,21 @@ test "whatever follows a removal, the buyer keeps just what the document left wi
   ]
 
   for sequel in sequels { play_to_the_end(chain, opening + sequel + steps) }
+}
+
+// Nor does one often reach a settlement, so these start with consents to a joint secret.
+test "whatever follows a consent, it settles its dispute just if it still stands" (
+  steps: List<Step>,
+  refuser: Company?,
+) {
+  set_time_limit(5m)
+  files = Map.of_pairs<FileId, Tags>([
+    ("0", tagged(["hikari"], requires: ["1"])),
+    ("1", tagged(["hikari", "sakura"], confidential: true)),
+    ("2", tagged(["hikari"])),
+  ])
+
+  opening: List<Step> = [:consent(0, 0, refuser)]
+  ending: List<Step> = [:settle(0)]
+  play_to_the_end(files, opening + steps + ending)
 }
