@@ -5,7 +5,8 @@ import server/request_search
 import server/scenarios { Reply, TestClient, power_loss, start }
 import ./samples { tagged }
 import ./scene {
-  enroll, named, receipts_for, retag_as, sell_hikari, set_up, signed_in, upload_as, with_server,
+  at_version, consent_as, settle_as, enroll, named, receipts_for, retag_as, sell_hikari, set_up,
+  signed_in, upload_as, with_server,
 }
 
 test "an edit or a new dependent that races with a removal is never lost" with scenarios {
@@ -155,6 +156,10 @@ fn set_up_customer(name: Str) -> Customer {
   expect buyer.post("{manifest}/receipts", received).status() == 200
   expect admin.post("/removals", "").int_at("removed") == 1
 
+  margins = at_version(upload_as(staff, "owners={name}&deals=lng&confidential=true"))
+  expect consent_as(staff, margins, at_version(annexes[0])).status() == 200
+  expect settle_as(admin, margins, at_version(annexes[0])).status() == 201
+
   Customer {
     people: [admin, staff, buyer],
     refused: [
@@ -163,6 +168,7 @@ fn set_up_customer(name: Str) -> Customer {
       (buyer, "/* except /manifests/* /removals /login /logout /password /healthz"),
       (buyer, "POST /removals"),
       (admin, "POST /manifests/:number/receipts"),
+      (admin, "/files/:id/consent"),
     ],
   }
 }

@@ -4,7 +4,9 @@ import sha256
 import server/scenarios { Reply, anonymous }
 import server/two_worlds
 import ./samples { tagged }
-import ./scene { Cast, receipts_for, retag_as, sell_hikari, set_up, upload_as, with_server }
+import ./scene {
+  Cast, at_version, consent_as, receipts_for, retag_as, sell_hikari, set_up, upload_as, with_server,
+}
 
 const secret_upload = "/files?name=plan.txt&owners=sakura&confidential=true"
 
@@ -29,6 +31,7 @@ test "nobody outside Sakura can tell that it has a confidential file" with scena
       sell_hikari(cast.admin)
       cast.take_delivery(cast.next_manifest())
       expect cast.remove_ready() == 1
+      _ = consent_as(cast.hikari, at_version(secret), none)
       _ = cast.hikari.put("/files/{secret}/content?version=1", "mine", :text)
       _ = cast.buyer.post("/manifests/1/receipts", receipts_for([(secret, "plan")]))
       _ = upload_as(cast.hikari, "owners=hikari")
@@ -61,6 +64,7 @@ test "staff can't tell which confidential file requires theirs" with scenarios {
     )
 
     expect outsider.get("/files/{annex}/classification").text_at("class") == "shared"
+    _ = consent_as(outsider, at_version(secrets[0]), none)
   })
 }
 
@@ -81,8 +85,40 @@ test "a dispute tells nobody else what the confidential attachment holds" with s
 
     // The refusal of an outdated edit names the current version.
     _ = cast.hikari.put("/files/{prices}/content?version=2", "mine", :text)
+    for client in [cast.hikari, cast.buyer] { _ = consent_as(client, at_version(prices, 2), none) }
     expect cast.next_manifest().int_at("withdrawn.size") == 2
   })
+}
+
+test "the owner of some disputes learns nothing of another company's" with scenarios {
+  set_time_limit(5m)
+  two_worlds.run(
+    with_server,
+    worlds => {
+      cast = set_up()
+      sell_hikari(cast.admin)
+      ventures = List.filled_by(
+        2,
+        _ => upload_as(cast.hikari, "owners=hikari&owners=sakura&confidential=true"),
+      )
+      secret = worlds
+        .secretly(
+          owner: cast.sakura,
+          outsiders: [cast.hikari, cast.buyer],
+          () => cast.sakura.post("{secret_upload}&deals=lng", "plan", :text),
+        )
+        .text_at("id")
+
+      for version in [1, 2] {
+        for client in [cast.hikari, cast.buyer] {
+          _ = consent_as(client, at_version(ventures[0]), at_version(secret, version))
+        }
+      }
+
+      worlds.also_get(["/disputes?limit=1", "/disputes?limit=2"])
+    },
+    except: ["POST /files"],
+  )
 }
 
 type Step = upload | rewrite(u8) | retag(u8, Bool) | issue | confirm(u8) | remove
