@@ -230,10 +230,27 @@ spec fn Reason.is_true_of(
   }
 }
 
+pub spec fn disputes_only_with_cause(
+  files: Map<FileId, Tags>,
+  sale: Sale,
+  settled: Set<FileId>,
+  reasons: Map<FileId, Reason>,
+) -> Bool {
+  opaque
+
+  every id, file in files {
+    if is_in(:disputed, reasons, id) {
+      departs(file, sale, settled.has(id))
+        and any secret, part in files { is_groups_secret(part, sale) and needs(files, id, secret) }
+    }
+  }
+}
+
 // Gives each file its reason. `files` has to include everything that they require.
 pub fn classify(files: Map<FileId, Tags>, sale: Sale, settled: Set<FileId>) -> Map<FileId, Reason> {
   claim every id: FileId { result.has(id) == files.has(id) }
   claim every id, reason in result { reason.is_true_of(id, files, sale, settled, result) }
+  claim disputes_only_with_cause(files, sale, settled, result)
 
   // The buyer gets no secret, and gets all that its files require, so none of those leads to a
   // secret at any depth. A departing file that doesn't go to the buyer is disputed.

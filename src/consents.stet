@@ -85,7 +85,11 @@ fn is_latest(state: State, named: FileVersion) -> Bool {
 }
 
 // Each of the owners once, by name.
-pub fn companies_to_ask(tags: Tags) -> List<Name> { Set.of(tags.owners).keys().sorted() }
+pub fn companies_to_ask(tags: Tags) -> List<Name> {
+  claim every owner in tags.owners { result.has(owner) }
+
+  Set.of(tags.owners).keys().sorted()
+}
 
 pub fn views_of(state: State, id: FileId, tags: Tags) -> List<ConsentView> {
   companies_to_ask(tags).filter_map(company => {

@@ -1,11 +1,14 @@
 // Finds the secrets that hold files back, and lists them.
+part proofs/disputes
+
 import json { Json }
 import server/http { Request }
 import server/verbs { Verbs }
 import ./access { Insider, Worker }
+import ./bundles
 import ./consents { ConsentView }
-import ./division
-import ./links { Links }
+import ./division { attaches, is_departing, is_held, is_secret }
+import ./links { Links, Trail, Trails }
 import ./paging { Page }
 import ./state { database, State }
 import ./tags { FileId, Name }
@@ -16,13 +19,27 @@ pub fn add_routes(edit router: http.Router<Text>) {
 
 // Returns each secret that's in dispute, with the wanted files that directly require it, by id.
 pub fn find(state: State) -> Map<FileId, List<FileId>> {
-  Outline { secrets, departing, requires } = Outline(state)
-  reached = links.follow(departing, requires)
+  claim if succeeds {
+    every id: FileId { result.has(id) == is_dispute(state, id) }
+  }
+
+  claim if succeeds {
+    every id, users in result { lists_users(users, state, id) }
+  }
+
+  claim if succeeds {
+    result.is_empty() == every id: FileId { not is_held(state, id) }
+  }
+
+  outline = Outline(state)
+  reached = links.follow(outline.departing, outline.requires)
+  proof search_is_exact(state, outline, reached)
+  proof secrets_match_holds(state, outline, reached)
   var found = Map<FileId, List<FileId>>()
-  for id in secrets {
+  for id in outline.secrets {
     if reached.has(id) {
       users = division.files_requiring(state, id)
-      found[id] = users.filter(user => reached.has(user) and not secrets.has(user))
+      found[id] = users.filter(user => reached.has(user) and not outline.secrets.has(user))
     }
   }
 
@@ -33,9 +50,25 @@ pub fn find(state: State) -> Map<FileId, List<FileId>> {
 data Outline { secrets: Set<FileId>, departing: List<FileId>, requires: Links }
 
 fn Outline.new(state: State) -> Outline {
+  claim if succeeds { result.describes(state) }
+
   sale = division.current_sale(state)
   var secrets = Set<FileId>(), departing = List<FileId>(), requires = Links()
   for row in state.files.all() {
+    invariant every id: FileId {
+      if state.files.row(id) is some(file) and not _rest.rows_left().has(id) {
+        secrets.has(id) == is_secret(state, id)
+          and departing.has(id) == is_departing(state, id)
+          and if is_secret(state, id) {
+            not requires.has(id)
+          } else {
+            requires.get(id) == file.tags.requires
+          }
+      } else {
+        not secrets.has(id) and not departing.has(id) and not requires.has(id)
+      }
+    }
+
     (id, tags) = (row.key(), row.value().tags)
     if sale.takes(tags, state.settled_in.has(id)) { departing.push(id) }
     if sale.keeps_secret(tags) { secrets.add(id) } else { requires[id] = tags.requires }
@@ -85,6 +118,14 @@ fn list(insider: Insider, request: Request, query: paging.Wanted) -> Page<Disput
 }
 
 fn page_for(reader: Worker, state: State, query: paging.Wanted) -> Page<DisputeView> {
+  claim if succeeds {
+    every item in result.items { is_listed(reader, state, item.id) }
+  }
+
+  claim if succeeds and reader is :admin and query.from == "" {
+    result.items.is_empty() == every id: FileId { not is_held(state, id) }
+  }
+
   // As in the store's own lists, text that isn't a cursor gets the first page.
   places = places_after(parse_cursor(query.from), reader, state)
   items = places.first_items(query.limit).map(place => view_of(state, place))
@@ -93,6 +134,18 @@ fn page_for(reader: Worker, state: State, query: paging.Wanted) -> Page<DisputeV
 }
 
 fn places_after(last: Place?, reader: Worker, state: State) -> List<Place> {
+  claim if succeeds {
+    every place in result { is_listed(reader, state, place.id) }
+  }
+
+  claim if succeeds and last is none {
+    every id: FileId {
+      if is_listed(reader, state, id) {
+        any place in result { place.id == id }
+      }
+    }
+  }
+
   var places = List<Place>()
   for id, users in find(state) {
     place = Place { needed_by: users.size, id }

@@ -17,6 +17,7 @@ pub fn current_sale(state: State) -> Sale {
 pub fn all_reasons(state: State) -> Map<FileId, Reason> {
   claim if succeeds { sends_no_secret(state, result) and divides(state, result) }
   claim if succeeds { sends_only_with_cause(state, result) }
+  claim if succeeds { disputes_just_the_held(state, result) }
 
   var files = Map<FileId, Tags>()
   for row in state.files.all() {
@@ -66,6 +67,35 @@ fn tags_of(state: State, ids: Set<FileId>) -> Map<FileId, Tags> {
   var files = Map<FileId, Tags>()
   for id in ids.keys().sorted() { files[id] = stored(state, id).tags }
   files
+}
+
+pub spec fn is_secret(state: State, id: FileId) -> Bool {
+  state.sale is some(sale)
+    and state.files.row(id) is some(file)
+    and classes.is_groups_secret(file.tags, sale)
+}
+
+pub spec fn is_departing(state: State, id: FileId) -> Bool {
+  state.sale is some(sale)
+    and state.files.row(id) is some(file)
+    and classes.departs(file.tags, sale, state.settled_in.row(id) is not none)
+}
+
+pub spec fn attaches(state: State, user: FileId, id: FileId) -> Bool {
+  state.files.row(user) is some(file) and file.tags.requires.has(id)
+}
+
+// Whether the file ought to be disputed.
+pub spec fn is_held(state: State, id: FileId) -> Bool {
+  is_departing(state, id) and any part: FileId {
+    is_secret(state, part) and bundles.needs(state.files, id, part)
+  }
+}
+
+spec fn disputes_just_the_held(state: State, reasons: Map<FileId, Reason>) -> Bool {
+  opaque
+
+  every id, _ in reasons { is_in(:disputed, reasons, id) == is_held(state, id) }
 }
 
 spec fn has_stored_tags(files: Map<FileId, Tags>, state: State) -> Bool {
@@ -118,8 +148,11 @@ fn classify_stored(state: State, files: Map<FileId, Tags>) -> Map<FileId, Reason
     divides(state, result)
   }
 
+  claim if succeeds { disputes_just_the_held(state, result) }
+
   sale = current_sale(state)
-  reasons = classes.classify(files, sale, settled_among(state, files))
+  settled = settled_among(state, files)
+  reasons = classes.classify(files, sale, settled)
   prove every id, reason in reasons {
     if reason.class().goes_to_buyer { bundles.needs_no_secret(state.files, state.sale, id) }
   } by {
@@ -132,10 +165,13 @@ fn classify_stored(state: State, files: Map<FileId, Tags>) -> Map<FileId, Reason
     cause_is_stored(state, files, sale, id)
   }
 
+  proof holds_are_stored(state, files, sale, settled, reasons)
   reasons
 }
 
 fn settled_among(state: State, files: Map<FileId, Tags>) -> Set<FileId> {
+  claim every id, _ in files { result.has(id) == (state.settled_in.row(id) is not none) }
+
   var settled = Set<FileId>()
   for id, _ in files {
     if state.settled_in.has(id) { settled.add(id) }
@@ -145,7 +181,16 @@ fn settled_among(state: State, files: Map<FileId, Tags>) -> Set<FileId> {
 }
 
 pub fn files_requiring(state: State, id: FileId) -> List<FileId> {
+  claim every user: FileId { result.has(user) == attaches(state, user, id) }
+  claim is_ascending(result)
+
   state.files.all_with_key(it => it.required, id).keys()
+}
+
+pub spec fn is_ascending(ids: [FileId]) -> Bool {
+  every later in 0..ids.size {
+    every earlier in 0..later { ids[earlier] < ids[later] }
+  }
 }
 
 // Unlike `requires_of`, this can't panic, as the proof about a search needs.

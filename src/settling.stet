@@ -1,15 +1,43 @@
 // Settling a dispute, as a change to the State.
+part proofs/settling
+
 import error
 import server/saved_state { Tx }
+import ./bundles
 import ./consents
 import ./disputes
-import ./division
+import ./division { attaches, is_departing, is_held, is_secret }
 import ./documents
 import ./state { Document, FileVersion, Settlement, Signature, State }
 import ./tags { FileId }
 
 // Returns the settlement's number.
 pub fn settle(edit state: State, tx: Tx, secret: FileVersion, stand_in: FileVersion?) -> Int {
+  claim if succeeds { disputes.is_dispute(old state, secret.id) }
+  claim if succeeds {
+    every id: FileId {
+      if disputes.is_needed_by(old state, secret.id, id) {
+        stand_in is some(named)
+          and (old state).files.row(id) is some(earlier)
+          and state.files.row(id) is some(later)
+          and is_redacted(earlier, later, secret.id, named.id)
+      } else {
+        identical(state.files.row(id), (old state).files.row(id))
+      }
+    }
+  }
+
+  // Every secret is still one, and no other file is disputed.
+  claim if succeeds {
+    every id: FileId { is_secret(state, id) == is_secret(old state, id) }
+  }
+
+  claim if succeeds {
+    every id: FileId {
+      if is_held(state, id) { is_held(old state, id) }
+    }
+  }
+
   found = disputes.find(state)
   users = found.get(secret.id)
     else fail error.conflict("That file isn't a secret that's in dispute.", code: "no_dispute")
@@ -36,11 +64,14 @@ pub fn settle(edit state: State, tx: Tx, secret: FileVersion, stand_in: FileVers
   })
 
   state.settled_in.put(secret.id, number)
+  proof holds_nothing_new(old state, state)
   number
 }
 
 // Returns none unless every owner has a standing consent to exactly this.
 fn signatures_for(state: State, secret: FileVersion, stand_in: FileVersion?) -> List<Signature>? {
+  claim if result is not none { state.has_consent_for(secret, stand_in) }
+
   var signatures = List<Signature>()
   for company in consents.companies_to_ask(division.stored(state, secret.id).tags) {
     consent = try consents.standing(state, secret.id, company)
@@ -59,6 +90,17 @@ fn attach_stand_in(
   secret: FileId,
   stand_in: FileId,
 ) -> List<FileVersion> {
+  proved require division.is_ascending(users)
+  claim every id: FileId {
+    if users.has(id) {
+      (old state).files.row(id) is some(earlier)
+        and state.files.row(id) is some(later)
+        and is_redacted(earlier, later, secret, stand_in)
+    } else {
+      identical(state.files.row(id), (old state).files.row(id))
+    }
+  }
+
   var versions = List<FileVersion>()
   for id in users {
     var file = documents.next_version(division.stored(state, id), tx)
@@ -72,6 +114,8 @@ fn attach_stand_in(
 
 // Puts the stand-in in the secret's place, and keeps only its first mention.
 fn substituted(requires: [FileId], secret: FileId, stand_in: FileId) -> List<FileId> {
+  claim is_substitution(requires, result, secret, stand_in)
+
   var attachments = List<FileId>()
   for id in requires {
     if id == secret or id == stand_in {

@@ -143,7 +143,7 @@ fn State.has_receipt_for(self, id: FileId, file: Document) -> Bool {
 }
 
 // Whether every owner consents to these very versions, and they're still the latest.
-fn State.has_consent_for(self, secret: FileVersion, stand_in: FileVersion?) -> Bool {
+pub fn State.has_consent_for(self, secret: FileVersion, stand_in: FileVersion?) -> Bool {
   file = @files.get(secret.id) else return false
   if stand_in is some(named) and @files.get(named.id)?.version != named.version { return false }
   file.version == secret.version and file.tags.owners.all(owner => {

@@ -69,6 +69,7 @@ proof fn reasons_are_true(
       and own.describes(file, sale, settled.has(id))
       and (not own.is_departing() or sent.has(id) or blocked.has(id))
       and (not own.is_claimed_by_group() or kept.has(id))
+      and not (own.is_withheld() and sent.has(id))
   }
 
   require every id, trail in blocked {

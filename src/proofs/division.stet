@@ -42,3 +42,32 @@ proof fn cause_is_stored(state: State, files: Map<FileId, Tags>, sale: Sale, id:
     chain_is_stored(state, files, user, id, depth)
   }
 }
+
+proof fn holds_are_stored(
+  state: State,
+  files: Map<FileId, Tags>,
+  sale: Sale,
+  settled: Set<FileId>,
+  reasons: Map<FileId, Reason>,
+) {
+  require has_stored_tags(files, state) and identical(state.sale, some(sale))
+  require every id, _ in files { settled.has(id) == (state.settled_in.row(id) is not none) }
+  require every id: FileId { reasons.has(id) == files.has(id) }
+  require sends_no_secret(state, reasons)
+    and classes.disputes_only_with_cause(files, sale, settled, reasons)
+  require every id, file in files {
+    if classes.departs(file, sale, settled.has(id)) {
+      is_sent(reasons, id) or is_in(:disputed, reasons, id)
+    }
+  }
+
+  claim disputes_just_the_held(state, reasons)
+
+  prove every id: FileId, secret: FileId, depth: Int {
+    if files.has(secret) and classes.needs_within(files, id, secret, depth) {
+      bundles.needs_within(state.files, id, secret, depth)
+    }
+  } by {
+    chain_is_stored(state, files, id, secret, depth)
+  }
+}
