@@ -2,8 +2,9 @@
 // that it's proved.
 import error
 import ./access { Worker }
+import ./consents
 import ./handover
-import ./state { Document, State }
+import ./state { Document, FileVersion, State }
 import ./tags { FileId, Name }
 
 type Outcome = picked(Document) | refused(error.Error)
@@ -33,6 +34,26 @@ pub fn hidden_file_looks_missing(
 
 fn staff_outcomes(state: State, staff: Worker, id: FileId) -> (Outcome, Outcome) {
   (outcome(() => staff.file_to_read(state, id)), outcome(() => staff.file_to_edit(state, id)))
+}
+
+// Nor does naming a confidential file as a stand-in show that it exists.
+pub fn confidential_stand_in_looks_missing(
+  edit state: State,
+  stand_in: FileVersion,
+) -> ProofOnly<Bool> fails nothing {
+  claim result
+
+  if state.files.get(stand_in.id)?.tags.confidential != true { return proof_only(true) }
+
+  before = stand_in_refusal(state, stand_in)
+  state.files.remove(stand_in.id)
+  after = stand_in_refusal(state, stand_in)
+  proof_only(identical(before, after))
+}
+
+fn stand_in_refusal(state: State, stand_in: FileVersion) -> error.Error? {
+  consents.check_stand_in(state, stand_in) catch refusal { return refusal }
+  none
 }
 
 // Asking for a file that the manifest doesn't offer doesn't tell the buyer whether it exists.

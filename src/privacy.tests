@@ -109,9 +109,10 @@ test "the owner of some disputes learns nothing of another company's" with scena
         )
         .text_at("id")
 
-      for version in [1, 2] {
-        for client in [cast.hikari, cast.buyer] {
-          _ = consent_as(client, at_version(ventures[0]), at_version(secret, version))
+      for client in [cast.hikari, cast.buyer] {
+        for named in [at_version(secret, 1), at_version(secret, 2)] {
+          _ = consent_as(client, named, none)
+          _ = consent_as(client, at_version(ventures[0]), named)
         }
       }
 

@@ -14,6 +14,13 @@ import ./tags { FileId }
 // Returns the settlement's number.
 pub fn settle(edit state: State, tx: Tx, secret: FileVersion, stand_in: FileVersion?) -> Int {
   claim if succeeds { disputes.is_dispute(old state, secret.id) }
+  claim if succeeds { (old state).has_consent_for(secret, stand_in) }
+  claim if succeeds {
+    state.settlements.row(result) is some(record)
+      and record.secret == secret
+      and record.stand_in == stand_in
+  }
+
   claim if succeeds {
     every id: FileId {
       if disputes.is_needed_by(old state, secret.id, id) {
