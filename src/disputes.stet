@@ -37,13 +37,21 @@ pub fn find(state: State) -> Map<FileId, List<FileId>> {
   proof secrets_match_holds(state, outline, reached)
   var found = Map<FileId, List<FileId>>()
   for id in outline.secrets {
-    if reached.has(id) {
-      users = division.files_requiring(state, id)
-      found[id] = users.filter(user => reached.has(user) and not outline.secrets.has(user))
-    }
+    if reached.has(id) { found[id] = wanted_users(state, id, outline, reached) }
   }
 
   found
+}
+
+fn wanted_users(state: State, id: FileId, outline: Outline, reached: Trails) -> List<FileId> {
+  claim division.is_ascending(result)
+  claim every user: FileId {
+    result.has(user)
+      == (attaches(state, user, id) and reached.has(user) and not outline.secrets.has(user))
+  }
+
+  users = division.files_requiring(state, id)
+  users.filter(user => reached.has(user) and not outline.secrets.has(user))
 }
 
 // `requires` leaves out the secrets' attachments, so that a search stops at a secret.
@@ -146,8 +154,15 @@ fn places_after(last: Place?, reader: Worker, state: State) -> List<Place> {
     }
   }
 
+  found = find(state)
   var places = List<Place>()
-  for id, users in find(state) {
+  for id, users in found {
+    invariant every known: FileId {
+      if last is none and is_listed(reader, state, known) and not _rest.has(known) {
+        any listed in places { listed.id == known }
+      }
+    }
+
     place = Place { needed_by: users.size, id }
     if last is some(earlier) and not earlier.precedes(place) { continue }
     if state.files.read(id, file => reader.may_read(file.tags)) == true { places.push(place) }

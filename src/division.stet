@@ -162,6 +162,7 @@ fn classify_stored(state: State, files: Map<FileId, Tags>) -> Map<FileId, Reason
   prove every id, reason in reasons {
     if reason.class().goes_to_buyer { bundles.goes_with_sale(state.files, state.sale, id) }
   } by {
+    // The classifier names a departing file above this one, by a chain that the store has too.
     cause_is_stored(state, files, sale, id)
   }
 

@@ -34,7 +34,7 @@ pub fn settle(edit state: State, tx: Tx, secret: FileVersion, stand_in: FileVers
     }
   }
 
-  // Every secret is still one, and no other file is disputed.
+  // Every secret is still one, and no file has become disputed.
   claim if succeeds {
     every id: FileId { is_secret(state, id) == is_secret(old state, id) }
   }

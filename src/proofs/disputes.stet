@@ -101,7 +101,6 @@ proof fn wanted_is_reached(
       if attaches(state, user, id) and is_wanted_within(state, user, depth - 1) { reached.has(id) }
     } by {
       wanted_is_reached(state, outline, reached, user, depth - 1)
-      prove links.leads(outline.requires, user, id)
     }
   }
 }
@@ -120,12 +119,6 @@ proof fn secrets_match_holds(state: State, outline: Outline, reached: Trails) {
   }
 
   if every id, _ in reached { not is_secret(state, id) } {
-    prove every user: FileId, id: FileId {
-      if reached.has(user) and attaches(state, user, id) {
-        links.leads(outline.requires, user, id) and reached.has(id)
-      }
-    }
-
     prove every id: FileId {
       if is_departing(state, id) { not is_held(state, id) }
     } by {

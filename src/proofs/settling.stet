@@ -65,7 +65,6 @@ proof fn chain_is_old(before: State, after: State, id: FileId, secret: FileId, d
         bundles.needs_within(before.files, id, secret, depth)
       }
     } by {
-      prove attaches(after, id, next) and attaches(before, id, next)
       chain_is_old(before, after, next, secret, depth - 1)
     }
   }
