@@ -4,18 +4,20 @@ An HTTP file store that works out which documents move, stay or are copied when 
 its group, and then carries out a verified handover.
 
 1. Staff upload files, tagged with owners, deals and required attachments.
-2. An administrator names the departing company and its deals, and every file gets a class.
+2. An administrator names the departing company and its deals, and every file gets a class. Disputes
+   are settled with their owners' consent.
 3. The administrator issues manifests as work goes on. The buyer downloads the files, and confirms
    each by its SHA-256.
 4. The administrator removes the moving files that are confirmed, with all that they require, and that
    nothing needs.
 
-A file is *departing* if the departing company owns it or it's in a departing deal. Only the files that
+A *secret* is a confidential file that a remaining company owns. A file is *departing* if the departing
+company owns it or it's in a departing deal, unless it's a secret that has been settled. Only the files that
 are still in the store count toward a class.
 
 | Class | Which files | The buyer gets it | The group keeps it |
 |-|-|-|-|
-| `disputed` | Departing, but it is or requires a confidential file that a remaining company owns | no | yes |
+| `disputed` | Departing, but it is or requires a secret | no | yes |
 | `shared` | The buyer needs it, but it also has a remaining owner or a deal that stays, or a file that remains requires it | yes | yes |
 | `moving` | Any other departing file | yes | no |
 | `staying` | All the rest | no | yes |
@@ -27,7 +29,7 @@ are still in the store count toward a class.
 
 It listens on `HOST` and `PORT` (127.0.0.1:8080), and keeps everything in the folder `DATA` (data).
 Set `HOSTS` to the names that it's called by. Back up an older store before this build opens it, since an
-earlier build won't start on a store that has kept versions.
+earlier build won't start on a store that has kept versions, consents or settlements.
 
 In another shell, this hands over one file:
 
@@ -55,9 +57,27 @@ as $buyer /manifests/1/receipts --json "{\"files\":[{\"id\":\"$id\",\"sha256\":\
 as $admin /removals -X POST
 ```
 
+Going on from there, this settles a dispute. Hikari's contract requires Sakura's confidential policy, so
+Sakura consents to a redacted copy in its place:
+
+```sh
+as $admin /companies --json '{"name":"sakura"}'
+as $admin /people --json '{"name":"sora","password":"a long password","role":"staff","company":"sakura"}'
+sakura=$(log_in sora)
+policy=$(as $sakura '/files?name=policy.txt&owners=sakura&confidential=true' --data-binary 'Policy' | field id)
+contract=$(as $staff "/files?name=contract.txt&owners=hikari&confidential=false&requires=$policy" --data-binary 'Contract' | field id)
+as $admin /disputes
+
+redacted=$(as $sakura '/files?name=redacted.txt&owners=sakura&confidential=false' --data-binary 'P...' | field id)
+stand_in="{\"id\":\"$redacted\",\"version\":1}"
+as $sakura /files/$policy/consent -X PUT --json "{\"version\":1,\"stand_in\":$stand_in}"
+as $admin /settlements --json "{\"secret\":{\"id\":\"$policy\",\"version\":1},\"stand_in\":$stand_in}"
+as $staff /files/$contract/classification
+```
+
 ## Routes
 
-An administrator may use the routes for staff too.
+An administrator may use the routes for staff too, apart from those for consent.
 
 | Route | Who | What it does |
 |-|-|-|
@@ -72,6 +92,10 @@ An administrator may use the routes for staff too.
 | `GET /files/:id/classification` | staff | Gives one file's class, reason and `kept_version` |
 | `PUT`, `GET /sale` | admin | Sets `{company, deals}`, or shows them with a count of each class |
 | `GET /classification?class=` | admin | Lists the same, for all files or for one class |
+| `GET /disputes` | staff | Lists `{id, name, version, owners, needed_by, consents}`. Staff see their own company's |
+| `PUT`, `DELETE /files/:id/consent` | staff only | Gives the company's consent to `{version, stand_in}`, in place of any earlier one, or takes it back |
+| `POST /settlements` | admin | Settles `{secret: {id, version}, stand_in}` |
+| `GET /settlements`, `/settlements/:number` | admin | Lists the records without `files`, or shows one |
 | `POST /manifests` | admin | Issues the next manifest |
 | `GET /manifests`, `/manifests/:number` | buyer, admin | Lists the manifests, or shows one with its receipts |
 | `GET /manifests/:number/files/:id` | buyer, admin | Downloads an offered file |
@@ -108,6 +132,27 @@ A pending file's `progress` is `awaiting_manifest`, `awaiting_receipt`, `{awaiti
 A list is `{items, next}`, and takes `?limit=` (up to 1,000) and `?from=NEXT`. An error is
 `{error, message}`. Send an `idempotency-key` header to make a write safe to retry.
 
+## Settling disputes
+
+A file is *wanted* if it isn't a secret, and is departing or directly required by a wanted file. A *dispute*
+is a secret that's departing, or that a wanted file directly requires. `needed_by` counts those wanted files,
+and the highest count is listed first, with ties by id.
+
+A `stand_in` is the `{id, version}` of an open file that requires nothing, or null for none. A consent lapses
+once either file is edited or removed, and outlasts a settlement. After the 403 or 404 that an edit would get,
+it may be refused with 409 `no_sale`, 409 `not_secret`, 400 `bad_stand_in` or 409 `wrong_version`, in that order.
+
+A settlement gets 409 `no_sale` or `no_dispute`, then `not_agreed` unless every owner has a standing consent
+to exactly that, and then `stand_in_needed` for null where `needed_by` isn't 0. Otherwise, in one change:
+- Each wanted file that directly requires the secret gets a new version, with the stand-in in its place. If
+  that lists the stand-in twice, only the first stays.
+- From then on, the file isn't departing whenever it's a secret. Where its tags would have made it so, it's
+  staying, with the reason `withheld`. A departing document that requires it later is held, until it's settled again.
+- It's recorded as `{number, secret, stand_in, consents, settled_by, settled_at, files}`. `consents` has
+  each `{company, given_by, given_at}`, and `files` has each new `{id, version}`.
+
+A very large settlement's reply isn't kept for its `idempotency-key`, so a retry gets 409 `already_done`.
+
 ## Limits
 
 The store holds 100,000 files of up to 1 GiB, with 500,000 required attachments in all. A file has up
@@ -115,6 +160,10 @@ to 20 owners, 20 deals and 100 attachments, and a sale has up to 1,000 deals. Wi
 each with the largest name and tags, the server took 4.5 GiB of memory, so give it 8. A manifest took 3
 to 5 s, while other writes waited, and removing all 100,000 as one cycle took 26 s.
 `slow/full_store.py tmp/main` measures that, in about 20 minutes.
+
+In such a store a page of disputes took 1 s, against 3 s for `GET /sale`, and a consent took 1 ms. One
+settlement of 99,998 files took 22 s, while other writes waited, and needs 16 GiB. With 8 or 12, that request
+ran out of memory. `slow/full_settlement.py tmp/main` measures it, in about 10 minutes.
 
 A departing file's download reads only that file and what it requires, at any depth. So each of 30,000 files
 took 0.15 ms, with indexes above them or without, and the top index took 50 ms. Any other download, and
@@ -124,8 +173,8 @@ store that's one long chain, or a remaining company's files under one index, tak
 
 ## What's proved and what's tested
 
-Here a *secret* is a confidential file that a remaining company owns, and *requires* means at any
-depth. The proofs take the library's word for how rows are stored, and don't cover a call that panics.
+Here *requires* means at any depth, unless it says *directly*. The proofs take the library's word for how
+rows are stored, and don't cover a call that panics.
 
 **Proved of every change that any route can save,** in `State.rules`:
 - A file is removed only if the buyer has confirmed its latest version, and that of every file that it
@@ -139,7 +188,10 @@ depth. The proofs take the library's word for how rows are stored, and don't cov
 - An offer has the file's true name, version, size, hash, attachments and confidentiality.
 - Only the buyer gives a receipt, and only for an offer.
 - Only a file's latest entry stands, so a receipt stops counting once the file is withdrawn or reverted.
-- Manifests, receipts and records of removal never change.
+- Manifests, receipts, and records of removal or settlement never change.
+- Only a company's staff give its consent or take it back, and a consent names who gave it.
+- A file is settled only with a record, and stays settled. Every owner had a consent to the record's very
+  versions of the secret and its stand-in, and those were still the latest.
 - Every edit makes a new version, and staff upload and edit only files that their company owns. They
   can't change a joint file's owners or confidentiality.
 
@@ -147,7 +199,7 @@ These are checked at run time too, apart from why a file is offered or a version
 file's direct attachments are looked at, and none of an offered file's. A server that refused everything
 would keep them all, so see what's only tested, below.
 
-**Proved of the classifier,** for any files and any sale:
+**Proved of the classifier,** for any files, any sale and any set of settled files:
 - Every file gets exactly one class, and a true reason: the owner, deal or file that it names is what
   the reason says it is.
 - A secret is never moving or shared, and all that a moving or shared file requires is moving or
@@ -163,6 +215,12 @@ caller, and send nothing else, is tested.
   requires a secret. Asking for a file that the manifest doesn't offer doesn't show whether it exists.
 - Once a manifest says that there's no more, no staying or disputed file is left on offer, unless it has
   a kept version and the offer is of no later one.
+- An administrator's first page of disputes is empty if, and only if, no file is disputed. Every item on any
+  page is a dispute, and staff get only their own company's.
+- Only a dispute is settled. Each wanted file that directly requires it goes to its next version, with the
+  same name, content and other tags, and the same attachments but for the stand-in in place of the secret.
+  No other file changes, every secret is still one, and no file becomes disputed.
+- A confidential file is refused as a stand-in exactly as if it didn't exist.
 - A manifest shows an offer's hash if, and only if, that entry has a receipt or an administrator is reading.
 - A confirmation is accepted if, and only if, it has the offer's hash, and adds no other receipt.
 - Staff can read every file but another company's confidential ones. If they ask to read or edit one
@@ -179,6 +237,11 @@ caller, and send nothing else, is tested.
   and so that a handover can always be finished, in generated histories.
 - That over a whole history, a buyer who follows the manifests is left with what it should keep, and with
   no later version of a staying or disputed file.
+- That a settlement which every owner agrees to goes through and ends its dispute, and so that every dispute
+  can be settled, in generated histories.
+- The order, counts and consents in the list of disputes, which refusal a consent or a settlement gets, the
+  order and repeats of a rewritten file's attachments, and a record's other fields.
+- That a settlement of 30,000 files is saved whole or not at all, if the server is killed.
 - That an older store opens, and that the version that it keeps is the last one confirmed.
 - That a departing file's download does no work on the files that require it.
 - Which refusal a download gets, and that a classification shows the kept version.
