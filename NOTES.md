@@ -2,7 +2,9 @@
 
 ## Open questions about the spec
 
-None.
+- What should a removal by deal do with a ready file of those deals that a file outside them requires? Taking
+  it alone would break rule 5, and taking both would break rule 13. So it stays, and `has_more` doesn't count
+  it, though `GET /removals/pending` still calls it `ready`. Nothing tells the administrator that it was left.
 
 ## Rules that must always hold
 
@@ -25,6 +27,8 @@ None.
 11. A settlement never gives the buyer a secret, or a document without all that it requires, and never
     makes another file disputed.
 12. An administrator's list of disputes is empty exactly when no file is disputed.
+13. A removal by deal never takes a file that's in no deal, or in a deal that wasn't named.
+14. Repeating a removal while it says `has_more` always comes to an end.
 
 ## Other rules
 
@@ -79,6 +83,10 @@ None.
 - A manifest with nothing new in it is refused (409). When one can't hold everything, withdrawals and
   reversions go first, and an attachment may come in a later one than its document.
 - A moving file isn't removed before the moving files that require it, and a cycle is removed whole.
+- A document that's removed by deal leaves behind its moving attachments that aren't in those deals. They
+  get kept versions, and are still moving.
+- Repeats count toward the 1,000 names of a removal by deal, as they do toward a sale's. A text that couldn't
+  be a name, such as an empty one, gets 400 and not `not_in_sale`.
 - The buyer isn't told a file's owners, deals or reason, and staff can't read manifests.
 - Disabling an account is for good. An administrator can disable any account but their own.
 - The store's limits on files and attachments count those that the uploader can't read.
