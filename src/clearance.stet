@@ -10,7 +10,7 @@ import ./division
 import ./handover
 import ./links { Links, Trails }
 import ./state { Removal, State, keeps_only_bundles, removes_whole_bundles }
-import ./tags { FileId }
+import ./tags { FileId, Name }
 
 // How far a moving file has come. Only its latest version counts.
 pub type Progress =
@@ -22,6 +22,16 @@ pub type Progress =
 
 pub Progress is Json
 
+// The files that a removal is asked to take.
+pub type Scope = all_files | deals(Set<Name>)
+
+fn Scope.includes(self, state: State, id: FileId) -> Bool {
+  :deals(named) = self else return true
+  state.files.read(id, file => {
+    not file.tags.deals.is_empty() and file.tags.deals.all(deal => named.has(deal))
+  }) else panic("the id was taken from this state")
+}
+
 // What holds the moving files back.
 pub type Survey {
   reasons: Map<FileId, Reason>,
@@ -30,12 +40,12 @@ pub type Survey {
   required_by: Links,
   // The files that the buyer has yet to confirm, and all that require one of them.
   incomplete: Trails,
-  // The incomplete files, and all that they require. Only moving files require a moving one, so no
-  // others can hold one back.
+  // The files that are incomplete or outside the scope, and all that they require. Only moving
+  // files require a moving one, so no others can hold one back.
   needed: Trails,
 }
 
-pub fn Survey.new(state: State) -> Survey {
+pub fn Survey.new(state: State, scope: Scope = :all_files) -> Survey {
   claim if succeeds { result.describes(state) }
 
   reasons = division.all_reasons(state)
@@ -43,7 +53,8 @@ pub fn Survey.new(state: State) -> Survey {
   requires = attachments_of(state, sent)
   required_by = links.reversed(requires)
   incomplete = links.follow(unconfirmed_files(state, reasons), required_by)
-  needed = links.follow(incomplete.keys(), requires)
+  outside = sent.filter(id => not scope.includes(state, id))
+  needed = links.follow(incomplete.keys() + outside, requires)
   Survey { reasons, requires, required_by, incomplete, needed }
 }
 
@@ -92,8 +103,8 @@ pub fn Survey.progress(self, state: State, id: FileId) -> Progress? {
 
 pub data Cleared is Json { removed: Int, has_more: Bool }
 
-// Removes about `limit` of the files that are ready.
-pub fn remove_ready(edit state: State, tx: Tx, limit: Int) -> Cleared {
+// Removes about `limit` of the scope's files that are ready, and that no file outside it requires.
+pub fn remove_ready(edit state: State, tx: Tx, limit: Int, scope: Scope = :all_files) -> Cleared {
   claim if succeeds {
     is_safe_removal(old state, state) and removes_whole_bundles(old state, state)
   }
@@ -101,7 +112,7 @@ pub fn remove_ready(edit state: State, tx: Tx, limit: Int) -> Cleared {
   claim if succeeds { keeps_only_bundles(old state, state) }
   claim keeps_records(old state, state)
 
-  survey = Survey(state)
+  survey = Survey(state, scope)
   ready = survey.reasons.keys().filter(id => survey.is_ready(id))
   batch = survey.with_users(next_batch(ready, survey.requires, limit), state)
   parts = survey.parts_of(batch, state)
