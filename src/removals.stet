@@ -1,4 +1,5 @@
 // The routes that remove the files that the buyer has taken over.
+import error
 import json { Json }
 import server/http { Request, Response }
 import server/verbs { Verbs }
@@ -8,7 +9,7 @@ import ./division
 import ./handover
 import ./paging { Page, Wanted }
 import ./state { database, Removal }
-import ./tags { FileId }
+import ./tags { FileId, Name }
 
 // Other writers wait for a removal, so a large one takes several requests.
 const batch_size = 1_000
@@ -19,7 +20,12 @@ pub fn add_routes(edit router: http.Router<Text>) {
     group.read("GET /removals/pending", list_pending)
 
     // A cycle can't be split, and the largest takes nearly all of the usual 30 s.
-    group.with(http.Options { time_limit: 5m }, slow => slow.write("POST /removals", remove_ready))
+    group.with(http.Options { time_limit: 5m }, slow => {
+      slow.write("POST /removals", remove_ready)
+      slow.with(http.Options { max_body: 2 << 20 }, large => {
+        large.write("POST /removals/by-deal", remove_by_deal)
+      })
+    })
   })
 }
 
@@ -38,6 +44,21 @@ fn remove_ready(admin: Admin, request: Request) -> Response {
   database.write(request, admin, (state, tx) => {
     access.check_role(tx, :admin)
     http.json_of(200, clearance.remove_ready(edit state, tx, batch_size))
+  })
+}
+
+type DealNames = List<Name> where 1 <= it.size <= 1_000, "must list 1 to 1,000 deals"
+data ClosedDeals is Json { deals: DealNames }
+
+fn remove_by_deal(admin: Admin, request: Request, closed: ClosedDeals) -> Response {
+  database.write(request, admin, (state, tx) => {
+    access.check_role(tx, :admin)
+    deals = Set.of(closed.deals)
+    if not division.current_sale(state).deals.has_all(deals) {
+      fail error.conflict("The sale doesn't list one of those deals.", code: "not_in_sale")
+    }
+
+    http.json_of(200, clearance.remove_ready(edit state, tx, batch_size, :deals(deals)))
   })
 }
 

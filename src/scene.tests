@@ -112,6 +112,10 @@ pub fn Cast.take_delivery(self, manifest: Reply) {
 // Returns how many files were removed.
 pub fn Cast.remove_ready(self) -> Int { @admin.post("/removals", "").int_at("removed") }
 
+pub fn remove_deals_as(client: TestClient, deals: List<Text>) -> Reply {
+  client.post("/removals/by-deal", json.object().put("deals", deals).finish())
+}
+
 pub fn at_version(id: Str, version: Int = 1) -> FileVersion { FileVersion { id, version } }
 
 pub fn consent_as(client: TestClient, secret: FileVersion, stand_in: FileVersion?) -> Reply {
