@@ -4,13 +4,14 @@ import error
 import server/attachments
 import server/saved_state { Tx }
 import ./access { Role }
-import ./clearance
+import ./clearance { Cleared, Scope }
 import ./consents
 import ./disputes
 import ./division
 import ./handover
 import ./samples {
-  Company, Deal, Sample, new_document, sale_of, sample_files, sample_tags, state_with, tagged,
+  Company, Deal, Sample, SampleDeals, new_document, sale_of, sample_files, sample_tags, state_with,
+  tagged,
 }
 import ./settling
 import ./state { Document, FileVersion, State }
@@ -25,6 +26,7 @@ type Step =
   | fetch(u8)
   | fetch_all
   | remove
+  | remove_deals(Deal, Deal?)
   | consent(secret: u8, stand_in: u8?, refuser: Company?)
   | take_back(u8)
   | settle(u8)
@@ -190,10 +192,10 @@ fn is_wanted(state: State, id: FileId) -> Bool {
   })
 }
 
-// Returns false if nothing was removed.
-fn World.remove(edit self) -> Bool {
+fn World.remove(edit self, scope: Scope = :all_files) -> Cleared {
   before = copy @state
-  @change(:admin, (state, tx) => _ = clearance.remove_ready(edit state, tx, 2))
+  var cleared = Cleared { removed: 0, has_more: false }
+  @change(:admin, (state, tx) => cleared = clearance.remove_ready(edit state, tx, 2, scope))
   for (id, file) in before.files.all().to_list() {
     if @state.files.has(id) {
       expect file.tags.requires.all(required => @state.files.has(required))
@@ -209,7 +211,37 @@ fn World.remove(edit self) -> Bool {
   }
 
   for id in @state.files.all().keys() { expect @state.kept_versions.get(id) == @kept_version(id) }
-  @state.files.size() < before.files.size()
+  expect cleared.removed == before.files.size() - @state.files.size()
+  cleared
+}
+
+// The files of these deals that are ready, and that no other file requires. It's worked out from
+// the pending list, by dropping files until none of the rest is required from outside.
+fn removable_by(state: State, deals: [Name]) -> List<FileId> {
+  survey = clearance.Survey(state)
+  var ids = state.files.all().keys().filter(id => {
+    own = division.stored(state, id).tags.deals
+    survey.progress(state, id) == :ready and own.size > 0 and own.all(deal => deals.has(deal))
+  })
+
+  for _ in 0..state.files.size() {
+    ids = ids.filter(id => division.files_requiring(state, id).all(user => ids.has(user)))
+  }
+
+  ids
+}
+
+// Returns whether there's more.
+fn World.remove_deals(edit self, deals: [Name]) -> Bool {
+  (stored, removable) = (@state.files.all().keys(), removable_by(@state, deals))
+  cleared = @remove(:deals(Set.of(deals)))
+  expect stored.all(id => @state.files.has(id) or removable.has(id))
+  expect cleared.removed >= min(removable.size, 2)
+
+  left = removable_by(@state, deals)
+  expect left == removable.filter(id => @state.files.has(id))
+  expect cleared.has_more == (left.size > 0)
+  cleared.has_more
 }
 
 fn chosen<T: Copy + Owned>(items: [T], choice: u8) -> T? {
@@ -299,6 +331,8 @@ fn World.play(edit self, step: Step) {
     }
     :fetch_all => @fetch_all()
     :remove => _ = @remove()
+    :remove_deals(first, second) =>
+      _ = @remove_deals(sale_of(:hikari, [first, second else first]).deals.keys())
     :consent(secret_choice, stand_in_choice, refuser) => {
       secret = chosen(@latest_where(is_secret), secret_choice) else return
       stand_in = if stand_in_choice is some(choice) {
@@ -329,7 +363,7 @@ fn play_to_the_end(files: Map<FileId, Tags>, steps: [Step]) {
 fn finish(edit world: World) {
   while world.issue() {}
   world.fetch_all()
-  while world.remove() {}
+  while world.remove().removed > 0 {}
   expect not world.issue()
   for id, reason in division.all_reasons(world.state) {
     file = division.stored(world.state, id)
@@ -396,4 +430,36 @@ test "whatever follows a consent, it settles its dispute just if it still stands
   opening: List<Step> = [:consent(0, 0, refuser)]
   ending: List<Step> = [:settle(0)]
   play_to_the_end(files, opening + steps + ending)
+}
+
+// Nor has one many ready files in deals, so these start with up to eight, which require each other.
+test "a closed deal loses just the files that can go without any other's" (
+  samples: List<(u8, u8?, u8?)>,
+  steps: List<Step>,
+) {
+  set_time_limit(5m)
+  deals: List<SampleDeals> = [
+    :listed(:lng, none, none),
+    :listed(:solar, none, none),
+    :listed(:lng, :solar, none),
+    :listed(:lng, :lng, none),
+    :no_deal,
+  ]
+
+  files = sample_files(samples.first_items(8).map(((choice, first, second)) => Sample {
+    owners: :only_hikari,
+    deals: deals[Int(choice) % deals.size],
+    requires: (first, second),
+    confidential: false,
+  }))
+
+  closings: List<List<Name>> = [["lng"], ["solar"], ["lng", "solar"]]
+  for closed in closings {
+    var world = World { state: state_with(files) }
+    while world.issue() {}
+    world.fetch_all()
+    while world.remove_deals(closed) {}
+    for step in steps { world.play(step) }
+    finish(edit world)
+  }
 }
