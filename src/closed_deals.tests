@@ -1,6 +1,8 @@
 // Tests of POST /removals/by-deal.
 import json
-import server/scenarios { kill, start }
+import tasks
+import server/scenarios { kill, power_loss, start }
+import ./samples { tagged }
 import ./scene { Cast, named, offered, refusal, remove_deals_as, set_up, upload_as, with_server }
 
 const removed_none = `{"removed":0,"has_more":false}`
@@ -144,5 +146,60 @@ test "a removal can name 1,000 deals of the greatest length, even with escapes" 
     body =
       json.object().put("deals", List.filled(1_000, deal)).finish().replace("𠮷", `\ud842\udfb7`)
     expect cast.admin.post("/removals/by-deal", body).body == removed_none
+  })
+}
+
+test "removals by deal that race with each other and with staff take nothing that's in use"
+    with scenarios {
+  with_server(() => {
+    cast = set_up()
+    charter = upload_as(cast.hikari, "owners=hikari&deals=lng")
+    moved = upload_as(cast.hikari, "owners=hikari&deals=lng")
+    needed = upload_as(cast.hikari, "owners=hikari&deals=lng")
+    order = upload_as(cast.hikari, "owners=hikari&deals=steel")
+    sell_and_deliver(cast)
+    moving = json.object()
+      .put("version", 1)
+      .put("name", "a")
+      .put("tags", tagged(["hikari"], ["steel"]))
+      .finish()
+    replies = simulate(only: [], () => tasks.map_index(4, i => match i {
+      0 => cast.hikari.put("/files/{moved}", moving)
+      1 => cast.hikari.post(
+        "/files?name=a&owners=hikari&deals=steel&confidential=false&requires={needed}",
+        "",
+        :text,
+      )
+      else => remove_deals_as(cast.admin, ["lng"])
+    }))
+
+    removed = removed_ids(cast)
+    expect removed.has(charter) and not removed.has(order)
+    expect (replies[0].status(), removed.has(moved)) is (200, false) | (404, true)
+    expect (replies[1].status(), removed.has(needed)) is (201, false) | (400, true)
+    expect replies[2..].map(reply => reply.int_at("removed")).sorted() == [0, removed.size]
+  })
+}
+
+test "whatever fails, a removal by deal is saved whole or not at all" with scenarios {
+  set_time_limit(5m)
+  with_server(() => {
+    cast = set_up()
+    rates = upload_as(cast.hikari, "owners=hikari&deals=steel")
+    charter = upload_as(cast.hikari, "owners=hikari&deals=lng&requires={rates}")
+    sell_and_deliver(cast)
+    first = simulate(() => remove_deals_as(cast.admin, ["lng"]))
+
+    is_saved = removed_ids(cast) == [charter]
+    expect is_saved or first.end is not :status(200)
+    expect cast.admin.get("/files/{rates}/classification").json_at("kept_version")
+      == if is_saved { "1" } else { "null" }
+    expect remove_deals_as(cast.admin, ["lng"]).body
+      == if is_saved { removed_none } else { removed_one }
+
+    expect cast.admin.post("/deals", named("tin")).status() == 201
+    power_loss()
+    start([])
+    expect removed_ids(cast) == [charter] and ready_ids(cast) == [rates]
   })
 }

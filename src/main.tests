@@ -5,8 +5,8 @@ import server/request_search
 import server/scenarios { Reply, TestClient, power_loss, start }
 import ./samples { tagged }
 import ./scene {
-  at_version, consent_as, settle_as, enroll, named, receipts_for, retag_as, sell_hikari, set_up,
-  signed_in, upload_as, with_server,
+  at_version, consent_as, settle_as, enroll, named, receipts_for, remove_deals_as, retag_as,
+  sell_hikari, set_up, signed_in, upload_as, with_server,
 }
 
 test "an edit or a new dependent that races with a removal is never lost" with scenarios {
@@ -146,14 +146,17 @@ fn set_up_customer(name: Str) -> Customer {
   annexes = List.filled_by(2, _ => upload_as(staff, "owners={name}"))
   expect retag_as(staff, form, tagged([name], ["lng"], annexes)).status() == 200
   contract = upload_as(admin, "owners=hikari&requires={form}", "terms")
+  charter = upload_as(admin, "owners=hikari&deals=lng")
 
-  // The test may have uploaded files of its own by now, so this confirms just the contract and
-  // what it requires.
+  // The test may have uploaded files of its own by now, so this confirms just the charter, the
+  // contract and what that requires.
   manifest = "/manifests/{admin.post("/manifests", "").int_at("number")}"
   expect buyer.get("{manifest}/files/{form}").body == "form"
   received =
     receipts_for([(contract, "terms"), (form, "form"), (annexes[0], "text"), (annexes[1], "text")])
   expect buyer.post("{manifest}/receipts", received).status() == 200
+  expect buyer.post("{manifest}/receipts", receipts_for([(charter, "text")])).status() == 200
+  expect remove_deals_as(admin, ["lng"]).int_at("removed") == 1
   expect admin.post("/removals", "").int_at("removed") == 1
 
   margins = at_version(upload_as(staff, "owners={name}&deals=lng&confidential=true"))
