@@ -1,10 +1,11 @@
 #!/usr/bin/env python3
 """Hands over a store that's at its limits, and prints how long each route takes.
 
-Usage: slow/full_store.py PROGRAM [FILES [LINKS]]
+Usage: slow/full_store.py PROGRAM [FILES [LINKS]] [--by-deal]
 
 Every file has the most owners and deals, and every name is as long as it can be, in characters of
 four bytes. The files form one cycle of attachments, which has to be removed in a single change.
+That's done by POST /removals, or with --by-deal by naming all 1,000 deals.
 """
 import hashlib, random, sys
 from concurrent.futures import ThreadPoolExecutor
@@ -12,6 +13,9 @@ from urllib.parse import urlencode
 
 from built_server import Server, call, log_in
 
+by_deal = sys.argv[-1] == "--by-deal"
+if by_deal:
+    sys.argv.pop()
 program = sys.argv[1]
 file_count = int(sys.argv[2]) if len(sys.argv) > 2 else 100_000
 link_count = int(sys.argv[3]) if len(sys.argv) > 3 else 500_000
@@ -76,7 +80,13 @@ def hand_over():
         receipts = {"files": [{"id": file["id"], "sha256": file["sha256"]} for file in files]}
         call(buyer, "POST", path + "/receipts", receipts, label="receipts")
 
-    assert call(admin, "POST", "/removals") == {"removed": file_count, "has_more": False}
+    # One file outside the named deals holds back the whole cycle.
+    others = {"deals": [deal for deal in deals if deal != tags["deals"][0]]}
+    held = call(admin, "POST", "/removals/by-deal", others, label="a removal by deal that takes nothing")
+    assert held == {"removed": 0, "has_more": False}
+
+    removal = ("/removals/by-deal", {"deals": deals}) if by_deal else ("/removals",)
+    assert call(admin, "POST", *removal) == {"removed": file_count, "has_more": False}
     assert call(admin, "GET", "/files")["items"] == []
 
 

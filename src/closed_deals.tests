@@ -1,4 +1,4 @@
-// Tests of POST /removals/by-deal.
+// Tests of POST /removals/by-deal. test/closed_deal.stet has one that takes several batches.
 import json
 import tasks
 import server/scenarios { kill, power_loss, start }
