@@ -10,7 +10,7 @@ import ./division
 import ./handover
 import ./links { Links, Trails }
 import ./state { Removal, State, keeps_only_bundles, removes_whole_bundles }
-import ./tags { FileId, Name }
+import ./tags { FileId, Name, Tags }
 
 // How far a moving file has come. Only its latest version counts.
 pub type Progress =
@@ -47,6 +47,13 @@ pub type Survey {
 
 pub fn Survey.new(state: State, scope: Scope = :all_files) -> Survey {
   claim if succeeds { result.describes(state) }
+  claim if succeeds {
+    every id: FileId {
+      if result.is_ready(id) {
+        state.files.row(id) is some(file) and scope.may_take(file.tags)
+      }
+    }
+  }
 
   reasons = division.all_reasons(state)
   sent = reasons.keys().filter(id => reasons[id].class().goes_to_buyer)
@@ -110,7 +117,12 @@ pub fn remove_ready(edit state: State, tx: Tx, limit: Int, scope: Scope = :all_f
   }
 
   claim if succeeds { keeps_only_bundles(old state, state) }
+  claim if succeeds { takes_nothing_required(old state, state) }
   claim keeps_records(old state, state)
+  claim keeps_to(scope, old state, state)
+
+  // A safe removal adds no file, so repeating this comes to an end.
+  claim if succeeds and result.has_more { loses_a_file(old state, state) }
 
   survey = Survey(state, scope)
   ready = survey.reasons.keys().filter(id => survey.is_ready(id))
@@ -118,6 +130,13 @@ pub fn remove_ready(edit state: State, tx: Tx, limit: Int, scope: Scope = :all_f
   parts = survey.parts_of(batch, state)
   remove_all(edit state, tx, batch)
   keep_versions(edit state, parts)
+  prove if ready.size > 0 {
+    batch.size > 0
+      and state.files.row(batch[0]) is none
+      and (old state).files.row(batch[0]) is not none
+  }
+
+  proof nothing_requires_the_removed(old state, state)
   Cleared { removed: batch.size, has_more: batch.size < ready.size }
 }
 
@@ -126,6 +145,7 @@ pub fn remove_ready(edit state: State, tx: Tx, limit: Int, scope: Scope = :all_f
 fn Survey.with_users(self, batch: [FileId], state: State) -> List<FileId> {
   proved require @describes(state) and every id in batch { @is_ready(id) }
   claim may_remove(state, result) and every id in result { @is_ready(id) }
+  claim if batch.size > 0 { result.has(batch[0]) }
 
   users = links.follow(batch, @required_by)
   proof users_are_ready(self, state)
@@ -179,6 +199,7 @@ fn Survey.parts_of(self, batch: [FileId], state: State) -> Trails {
 // that takes the batch over `limit`.
 fn next_batch(ready: [FileId], requires: Links, limit: Int) -> List<FileId> {
   claim every id in result { ready.has(id) }
+  claim result.is_empty() == ready.is_empty()
 
   positions = Map.of_pairs(List.filled_by(ready.size, at => (ready[at], at)))
   needs = graph.Graph.of(ready, (edges, id) => {
@@ -191,6 +212,8 @@ fn next_batch(ready: [FileId], requires: Links, limit: Int) -> List<FileId> {
     for at in cycle { batch.push(ready[at]) }
   }
 
+  // A caller who was told that there's more would otherwise repeat the request for ever.
+  if batch.is_empty() and not ready.is_empty() { panic("the ordering has every file") }
   batch
 }
 

@@ -7,6 +7,13 @@ spec fn are_stored(requires: Links, state: State) -> Bool {
   }
 }
 
+// This doesn't call `includes`, or a slip there would change the claims too.
+spec fn Scope.may_take(self, tags: Tags) -> Bool {
+  if self is :deals(named) {
+    tags.deals.size > 0 and every deal in tags.deals { named.has(deal) }
+  }
+}
+
 // The buyer has confirmed this file, and all that it requires.
 spec fn Survey.is_complete(self, id: FileId) -> Bool {
   is_sent(@reasons, id) and not @incomplete.has(id)
@@ -60,6 +67,32 @@ spec fn keeps_records(before: State, after: State) -> Bool {
   }
 }
 
+spec fn keeps_to(scope: Scope, before: State, after: State) -> Bool {
+  opaque
+
+  every id: FileId {
+    if before.files.row(id) is some(file) and after.files.row(id) is none {
+      scope.may_take(file.tags)
+    }
+  }
+}
+
+spec fn loses_a_file(before: State, after: State) -> Bool {
+  opaque
+
+  any id: FileId {
+    before.files.row(id) is not none and after.files.row(id) is none
+  }
+}
+
+spec fn takes_nothing_required(before: State, after: State) -> Bool {
+  every id: FileId {
+    if before.files.row(id) is not none and after.files.row(id) is none {
+      after.files.count_by(it => it.required, id) == 0
+    }
+  }
+}
+
 // What the proofs of State.rules need to know of each file.
 spec fn is_safe_removal(before: State, after: State) -> Bool {
   every id: FileId {
@@ -77,6 +110,11 @@ spec fn is_safe_removal(before: State, after: State) -> Bool {
       (none, added) => added is none
     }
   }
+}
+
+proof fn nothing_requires_the_removed(before: State, after: State) {
+  require is_safe_removal(before, after)
+  claim takes_nothing_required(before, after)
 }
 
 proof fn users_are_ready(survey: Survey, state: State) {
