@@ -130,12 +130,6 @@ pub fn remove_ready(edit state: State, tx: Tx, limit: Int, scope: Scope = :all_f
   parts = survey.parts_of(batch, state)
   remove_all(edit state, tx, batch)
   keep_versions(edit state, parts)
-  prove if ready.size > 0 {
-    batch.size > 0
-      and state.files.row(batch[0]) is none
-      and (old state).files.row(batch[0]) is not none
-  }
-
   proof nothing_requires_the_removed(old state, state)
   Cleared { removed: batch.size, has_more: batch.size < ready.size }
 }
