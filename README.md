@@ -9,7 +9,7 @@ its group, and then carries out a verified handover.
 3. The administrator issues manifests as work goes on. The buyer downloads the files, and confirms
    each by its SHA-256.
 4. The administrator removes the moving files that are confirmed, with all that they require, and that
-   nothing needs.
+   nothing needs, either all at once or deal by deal.
 
 A *secret* is a confidential file that a remaining company owns. A file is *departing* if the departing
 company owns it or it's in a departing deal, unless it's a secret that has been settled. Only the files that
@@ -102,6 +102,7 @@ An administrator may use the routes for staff too, apart from those for consent.
 | `POST /manifests/:number/receipts` | buyer | Confirms `{files: [{id, sha256}]}`, all or none |
 | `GET /removals/pending` | admin | Says what each moving file is waiting for |
 | `POST /removals` | admin | Removes the files that are ready |
+| `POST /removals/by-deal` | admin | Removes the ready files that belong to `{deals}` |
 | `GET /removals` | buyer, admin | Lists what has been removed |
 | `GET /healthz` | anyone | Says whether the server is up |
 
@@ -132,6 +133,23 @@ A pending file's `progress` is `awaiting_manifest`, `awaiting_receipt`, `{awaiti
 A list is `{items, next}`, and takes `?limit=` (up to 1,000) and `?from=NEXT`. An error is
 `{error, message}`. Send an `idempotency-key` header to make a write safe to retry.
 
+## Removing the files of closed deals
+
+```sh
+as $admin /removals/by-deal --json '{"deals":["lng"]}'
+```
+
+This removes the ready files that belong to the named deals, and replies with `{removed, has_more}`. A file
+*belongs* to them if it's in at least one deal, and every deal that it's in is named. Nothing is remembered
+between requests, so a file in two deals goes when both are named at once. One in no deal waits for
+`POST /removals`.
+
+A file stays while one that doesn't belong requires it, at any depth, even though it's listed as `ready`.
+`has_more` doesn't count it, so name its deal again once that other file has gone, or name the deals of both.
+
+`deals` has 1 to 1,000 names, or the request gets 400. It's then refused with 409 `no_sale`, or with 409
+`not_in_sale` if the sale doesn't list one of them. Give each repeat a new `idempotency-key`, or none.
+
 ## Settling disputes
 
 A file is *wanted* if it isn't a secret, and is departing or directly required by a wanted file. A *dispute*
@@ -159,7 +177,8 @@ The store holds 100,000 files of up to 1 GiB, with 500,000 required attachments 
 to 20 owners, 20 deals and 100 attachments, and a sale has up to 1,000 deals. With that many files,
 each with the largest name and tags, the server took 4.5 GiB of memory, so give it 8. A manifest took 3
 to 5 s, while other writes waited, and removing all 100,000 as one cycle took 26 s.
-`slow/full_store.py tmp/main` measures that, in about 20 minutes.
+`slow/full_store.py tmp/main` measures that, in about 20 minutes. With `--by-deal` it removes them by naming
+1,000 deals, which took 15 s on a machine where `POST /removals` took 18.
 
 In such a store a page of disputes took 1 s, against 3 s for `GET /sale`, and a consent took 1 ms. One
 settlement of 99,998 files took 22 s, while other writes waited, and needs 16 GiB. With 8 or 12, that request
@@ -217,6 +236,7 @@ caller, and send nothing else, is tested.
   a kept version and the offer is of no later one.
 - An administrator's first page of disputes is empty if, and only if, no file is disputed. Every item on any
   page is a dispute, and staff get only their own company's.
+- A removal by deal takes no file that's in no deal, or in a deal that wasn't named.
 - Only a dispute is settled. Each wanted file that directly requires it goes to its next version, with the
   same name, content and other tags, and the same attachments but for the stand-in in place of the secret.
   No other file changes, every secret is still one, and no file becomes disputed.
@@ -231,10 +251,15 @@ caller, and send nothing else, is tested.
 **Only checked on every change,** which is refused if it breaks the rule:
 - The first manifest fixes the departing company, and there are at most 500,000 attachments.
 - A kept version never falls.
+- A removal's batch isn't empty while there are files that it may take. Given that, it's proved that a removal
+  which says `has_more` has taken a file and added none, so repeating it comes to an end.
 
 **Only tested:**
 - That manifests list every other change, with the right class, that files which are ready do get removed,
   and so that a handover can always be finished, in generated histories.
+- That a removal by deal goes on to take every file that it may, that `has_more` says exactly whether any is
+  left, and which refusal it gets. With 5,000 files, it takes at most three times as long to survey the store as
+  `POST /removals` does.
 - That over a whole history, a buyer who follows the manifests is left with what it should keep, and with
   no later version of a staying or disputed file.
 - That a settlement which every owner agrees to goes through and ends its dispute, and so that every dispute
