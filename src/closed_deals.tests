@@ -1,7 +1,7 @@
 // Tests of POST /removals/by-deal. test/closed_deal.stet has one that takes several batches.
 import json
 import tasks
-import server/scenarios { kill, power_loss, start }
+import server/scenarios { kill, power_loss, start, wait }
 import ./samples { tagged }
 import ./scene { Cast, named, offered, refusal, remove_deals_as, set_up, upload_as, with_server }
 
@@ -189,6 +189,7 @@ test "whatever fails, a removal by deal is saved whole or not at all" with scena
     charter = upload_as(cast.hikari, "owners=hikari&deals=lng&requires={rates}")
     sell_and_deliver(cast)
     first = simulate(() => remove_deals_as(cast.admin, ["lng"]))
+    wait(1m)  // A removal whose connection was cut may still be on its way to a slow disk.
 
     is_saved = removed_ids(cast) == [charter]
     expect is_saved or first.end is not :status(200)
