@@ -193,13 +193,17 @@ store that's one long chain, or a remaining company's files under one index, tak
 ## What's proved and what's tested
 
 Here *requires* means at any depth, unless it says *directly*. The proofs take the library's word for how
-rows are stored, and don't cover a call that panics.
+rows and content are stored, and don't cover a call that panics.
+
+*Confirmed* means that the buyer sent the file's hash. That doesn't show that it still has the file: if it
+deletes a withdrawn one that's later offered again, it can copy the hash from the earlier manifest.
 
 **Proved of every change that any route can save,** in `State.rules`:
 - A file is removed only if the buyer has confirmed its latest version, and that of every file that it
   requires. For each of those that remain, that becomes its kept version.
-- A version is kept in no other way, but for one that the buyer confirmed of a file that an older store had
-  marked as owed. A file with a kept version is never withdrawn, and is reverted only to that version.
+- A version becomes kept in no other way, except that an older store's removed documents leave the buyer a
+  version of their attachments that it had confirmed.
+- A file with a kept version is never withdrawn, and is reverted only to that version.
 - A file isn't removed if it has a remaining owner or a deal that stays, or if a file that's left in
   the store requires it. So no stored file ever lacks an attachment.
 - No manifest offers a file that, when it's issued, is a secret or requires one.
@@ -214,9 +218,8 @@ rows are stored, and don't cover a call that panics.
 - Every edit makes a new version, and staff upload and edit only files that their company owns. They
   can't change a joint file's owners or confidentiality.
 
-These are checked at run time too, apart from why a file is offered or a version kept. There, only a removed
-file's direct attachments are looked at, and none of an offered file's. A server that refused everything
-would keep them all, so see what's only tested, below.
+Most of these are also checked as each change is saved. A server that refused everything would keep them
+all, so see what's only tested, below.
 
 **Proved of the classifier,** for any files, any sale and any set of settled files:
 - Every file gets exactly one class, and a true reason: the owner, deal or file that it names is what
@@ -226,14 +229,14 @@ would keep them all, so see what's only tested, below.
 - A file never moves if it has a remaining owner or a deal that stays, or if a file that doesn't move
   requires it.
 - A file goes to the buyer only if it's departing, or a departing file that goes requires it. It's
-  shared only if the group has a claim on it, or such a file or a disputed one requires it.
+  shared only if it has a remaining owner or a deal that stays, or such a file or a disputed one requires it.
 
-**Proved of the functions behind the routes.** That the routes call these, for the right
-caller, and send nothing else, is tested.
+**Proved of the functions behind the routes.** It's only tested that the routes call these with the right
+caller and input, and send nothing else.
 - The buyer's download is the version that the manifest offers, and as it begins neither is nor
   requires a secret. Asking for a file that the manifest doesn't offer doesn't show whether it exists.
-- Once a manifest says that there's no more, no staying or disputed file is left on offer, unless it has
-  a kept version and the offer is of no later one.
+- Once a manifest says that there's no more, no staying or disputed file is left on offer, except at its
+  kept version or an earlier one.
 - An administrator's first page of disputes is empty if, and only if, no file is disputed. Every item on any
   page is a dispute, and staff get only their own company's.
 - A removal by deal takes no file that's in no deal, or in a deal that wasn't named.
@@ -251,15 +254,17 @@ caller, and send nothing else, is tested.
 **Only checked on every change,** which is refused if it breaks the rule:
 - The first manifest fixes the departing company, and there are at most 500,000 attachments.
 - A kept version never falls.
-- A removal's batch isn't empty while there are files that it may take. Given that, it's proved that a removal
-  which says `has_more` has taken a file and added none, so repeating it comes to an end.
+- A removal that says `has_more` has taken at least one file. It's proved to add none, so repeating it comes
+  to an end.
 
 **Only tested:**
-- That manifests list every other change, with the right class, that files which are ready do get removed,
-  and so that a handover can always be finished, in generated histories.
+- That the buyer is shown a manifest as it was saved, with every offer, withdrawal and reversion. The proofs
+  above are about the saved entries, apart from the one on hashes.
+- That manifests offer every moving or shared file, with the right class, that files which are ready do get
+  removed, and so that a handover can always be finished, in generated histories.
 - That a removal by deal goes on to take every file that it may, that `has_more` says exactly whether any is
-  left, and which refusal it gets. With 5,000 files, it takes at most three times as long to survey the store as
-  `POST /removals` does.
+  left, and which refusal it gets. With 5,000 files, it takes at most three times as long as `POST /removals`
+  to work out which are ready.
 - That over a whole history, a buyer who follows the manifests is left with what it should keep, and with
   no later version of a staying or disputed file.
 - That a settlement which every owner agrees to goes through and ends its dispute, and so that every dispute
@@ -269,7 +274,8 @@ caller, and send nothing else, is tested.
 - That a settlement of 30,000 files is saved whole or not at all, if the server is killed.
 - That an older store opens, and that the version that it keeps is the last one confirmed.
 - That a departing file's download does no work on the files that require it.
-- Which refusal a download gets, and that a classification shows the kept version.
+- That the buyer can't download an open file that has been withdrawn or is now staying, which refusal a
+  download gets, and that a classification shows the kept version.
 - That no other reply, header or error tells the buyer a hash that it hasn't sent.
 - That a list leaves out nothing that the caller may see.
 - That a download is cut off when its file turns confidential, and that a name is registered in only one
