@@ -204,3 +204,22 @@ test "whatever fails, a removal by deal is saved whole or not at all" with scena
     expect removed_ids(cast) == [charter] and ready_ids(cast) == [rates]
   })
 }
+
+test "leaving /by-deal off the path removes nothing" with scenarios {
+  with_server(() => {
+    cast = set_up()
+    charter = upload_as(cast.hikari, "owners=hikari&deals=lng")
+    order = upload_as(cast.hikari, "owners=hikari&deals=steel")
+    lng = `{"deals":["lng"]}`
+    sell_and_deliver(cast)
+    for body in [lng, `{"deal":"lng"}`, `["lng"]`] {
+      expect cast.admin.post("/removals", body).status() == 400
+    }
+
+    expect cast.admin.post("/removals?deals=lng", "").status() == 400
+    expect cast.buyer.post("/removals", lng).status() == 403
+    expect cast.admin.post("/removals", lng, :form).status() == 400
+    expect ready_ids(cast) == [charter, order]
+    expect cast.admin.post("/removals", "\{}").body == `{"removed":2,"has_more":false}`
+  })
+}
