@@ -1,4 +1,5 @@
-import server/scenarios
+import json
+import server/scenarios { BodyType }
 import ./samples { tagged }
 import ./scene { receipts_for, retag_as, sell_hikari, set_up, upload_as, with_server }
 
@@ -155,5 +156,53 @@ test "the buyer keeps the attachments of a document that has been removed" with 
 
     // The confidential version isn't offered, and the one that the buyer has isn't withdrawn.
     expect cast.admin.post("/manifests", "").text_at("error") == "nothing_new"
+  })
+}
+
+// What a request says, and where.
+type Remark = in_json(json.Sample) | as_member(json.Sample) | in_text(Text) | in_query(Text, Text?)
+
+// Returns a target and a body for POST /removals.
+fn Remark.request(self) -> (Text, Text) {
+  match self {
+    :in_json(value) => ("/removals", json.encode_deep(value.tree()))
+    :as_member(value) => ("/removals", "\{\"deals\":{json.encode_deep(value.tree())}}")
+    :in_text(text) => ("/removals", text)
+    :in_query(name, none) => ("/removals?{name.percent_encode()}", "")
+    :in_query(name, some(value)) =>
+      ("/removals?{name.percent_encode()}={value.percent_encode()}", "\{}")
+  }
+}
+
+// Whatever it says may have been meant to narrow the removal, which can't be undone.
+test "only a request that says nothing removes every file" (
+  remarks: List<(Remark, BodyType)>,
+  has_sale: Bool,
+  last_type: BodyType,
+) with scenarios {
+  set_time_limit(5m)
+  with_server(() => {
+    cast = set_up()
+    _ = upload_as(cast.hikari, "owners=hikari")
+    if has_sale {
+      sell_hikari(cast.admin)
+      cast.take_delivery(cast.next_manifest())
+    }
+
+    for (remark, body_type) in remarks {
+      (target, body) = remark.request()
+      is_silent = body.is_empty() or body.words().list().join("") == "\{}"
+      if target == "/removals" and is_silent { continue }
+      expect cast.buyer.post(target, body, body_type).status() == 403
+      expect cast.admin.post(target, body, body_type).status() == 400
+    }
+
+    expect cast.admin.get("/files").int_at("items.size") == 1
+    for body in ["", "\{}", " \{ }\n"] {
+      expect cast.admin.post("/removals", body, last_type).status()
+        == if has_sale { 200 } else { 409 }
+    }
+
+    expect cast.admin.get("/files").int_at("items.size") == if has_sale { 0 } else { 1 }
   })
 }
