@@ -29,6 +29,7 @@
 12. An administrator's list of disputes is empty exactly when no file is disputed.
 13. A removal by deal never takes a file that's in no deal, or in a deal that wasn't named.
 14. Repeating a removal while it says `has_more` always comes to an end.
+15. `POST /removals` removes nothing if it has a query, or any body but `{}`.
 
 ## Other rules
 

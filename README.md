@@ -101,7 +101,7 @@ An administrator may use the routes for staff too, apart from those for consent.
 | `GET /manifests/:number/files/:id` | buyer, admin | Downloads an offered file |
 | `POST /manifests/:number/receipts` | buyer | Confirms `{files: [{id, sha256}]}`, all or none |
 | `GET /removals/pending` | admin | Says what each moving file is waiting for |
-| `POST /removals` | admin | Removes the files that are ready |
+| `POST /removals` | admin | Removes all the files that are ready. A query, or any body but `{}`, gets 400 `unexpected_input` |
 | `POST /removals/by-deal` | admin | Removes the ready files that belong to `{deals}` |
 | `GET /removals` | buyer, admin | Lists what has been removed |
 | `GET /healthz` | anyone | Says whether the server is up |
@@ -265,6 +265,7 @@ caller and input, and send nothing else.
 - That a removal by deal goes on to take every file that it may, that `has_more` says exactly whether any is
   left, and which refusal it gets. With 5,000 files, it takes at most three times as long as `POST /removals`
   to work out which are ready.
+- That `POST /removals` refuses a query, or any body but `{}`.
 - That over a whole history, a buyer who follows the manifests is left with what it should keep, and with
   no later version of a staying or disputed file.
 - That a settlement which every owner agrees to goes through and ends its dispute, and so that every dispute

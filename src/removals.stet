@@ -40,7 +40,15 @@ fn list_pending(_: Admin, request: Request, wanted: Wanted) -> Page<Pending> {
   })
 }
 
-fn remove_ready(admin: Admin, request: Request) -> Response {
+fn remove_ready(admin: Admin, request: Request, body: http.Body) -> Response {
+  // Whatever else a request says may be meant to narrow it, and a removal can't be undone.
+  is_blank = body.bytes.is_empty() or json.parse_object(body.bytes)?.json() == "\{}"
+  error.check(
+    is_blank and not request.target().has('?'),
+    "This removes every ready file, so it takes no query or fields. See /removals/by-deal.",
+    code: "unexpected_input",
+  )
+
   database.write(request, admin, (state, tx) => {
     access.check_role(tx, :admin)
     http.json_of(200, clearance.remove_ready(edit state, tx, batch_size))

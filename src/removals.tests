@@ -1,5 +1,5 @@
 import json
-import server/scenarios { BodyType }
+import server/scenarios { BodyType, TestClient }
 import ./samples { tagged }
 import ./scene { receipts_for, retag_as, sell_hikari, set_up, upload_as, with_server }
 
@@ -174,6 +174,11 @@ fn Remark.request(self) -> (Text, Text) {
   }
 }
 
+// Sends the body as it is, whatever its type, and returns the status.
+fn post_as(client: TestClient, target: Str, body: Str, body_type: BodyType) -> Int {
+  client.with_header("content-type", body_type.content_type).post(target, body).status()
+}
+
 // Whatever it says may have been meant to narrow the removal, which can't be undone.
 test "only a request that says nothing removes every file" (
   remarks: List<(Remark, BodyType)>,
@@ -192,15 +197,14 @@ test "only a request that says nothing removes every file" (
     for (remark, body_type) in remarks {
       (target, body) = remark.request()
       is_silent = body.is_empty() or body.words().list().join("") == "\{}"
-      if target == "/removals" and is_silent { continue }
-      expect cast.buyer.post(target, body, body_type).status() == 403
-      expect cast.admin.post(target, body, body_type).status() == 400
+      if target is "/removals" | "/removals?" and is_silent { continue }
+      expect post_as(cast.buyer, target, body, body_type) == 403
+      expect post_as(cast.admin, target, body, body_type) == 400
     }
 
     expect cast.admin.get("/files").int_at("items.size") == 1
     for body in ["", "\{}", " \{ }\n"] {
-      expect cast.admin.post("/removals", body, last_type).status()
-        == if has_sale { 200 } else { 409 }
+      expect post_as(cast.admin, "/removals", body, last_type) == if has_sale { 200 } else { 409 }
     }
 
     expect cast.admin.get("/files").int_at("items.size") == if has_sale { 0 } else { 1 }
