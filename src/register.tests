@@ -69,3 +69,28 @@ test "whichever spelling comes first, a register takes each name once" with scen
     }
   })
 }
+
+test "a name isn't registered again with its mark as a character of its own" with scenarios {
+  attempts: List<(Text, Int)> = [
+    ("ｶﾞｽ", 201),
+    ("カ\u{309b}ス", 409),
+    ("カス", 201),
+    ("ハ\u{309c}ン", 201),
+    ("ﾊﾟﾝ", 409),
+    ("パン", 409),
+    ("バン", 201),
+    ("がす", 201),
+    ("か\u{309b}す", 409),
+  ]
+
+  with_server(() => {
+    admin = signed_in("admin")
+    for register in ["/deals", "/companies"] {
+      for (name, status) in attempts {
+        reply = admin.post(register, named(name))
+        expect reply.status() == status
+        expect status == 201 or reply.text_at("error") == "taken"
+      }
+    }
+  })
+}
