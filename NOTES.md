@@ -53,7 +53,8 @@
   exactly. Names have at most 100 characters, and can't be changed or deleted. A file's name has at most
   255, and needn't be unique.
 - A name isn't registered (409) if it differs from another only in width, case, how a mark was typed, or
-  characters that can't be seen. Any such pairs that a store already has stay separate names.
+  characters that can't be seen. A voicing mark (゛ or ゜) that's typed as a character of its own, in either
+  width, belongs to the letter before it. Any such pairs that a store already has stay separate names.
 - Staff may read any file that isn't confidential. Another company's confidential file gets 404, but
   they may require it if they know its id, which tells them that it exists.
 - A reason that's shown to staff has null for the id of a file that they can't read, unless it's

@@ -94,3 +94,16 @@ test "a name isn't registered again with its mark as a character of its own" wit
     }
   })
 }
+
+test "two spellings that a store already has stay separate, and a third is refused" {
+  var state = State {}
+  pair: List<Name> = ["ｶﾞｽ", "カ\u{309b}ス"]
+  for name in pair { state.deals.insert(name, Moment.epoch()) }
+  for name in pair { check_deal(state, name) }
+  expect add(edit state.deals, Named { name: "ガス" }, Moment.epoch()) fails error.Error {
+    status: 409,
+    ..,
+  }
+
+  expect state.deals.size() == 2
+}

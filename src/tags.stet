@@ -20,7 +20,10 @@ pub data Tags is Json { owners: Owners, deals: Deals, requires: Attachments, con
 // that can't be seen.
 pub fn spelling_key(name: Str) -> Text {
   visible = unicode.split_where(name, char => unicode.is_default_ignorable(char)).join("")
-  unicode.name_key(unicode.nfkc(visible))
+
+  // NFKC would put a space before a full-width voicing mark, and so keep it from its letter.
+  combining = visible.replace("\u{309b}", "\u{3099}").replace("\u{309c}", "\u{309a}")
+  unicode.name_key(unicode.nfkc(combining))
 }
 
 fn is_label(text: Str, max_chars: Int) -> Bool {
