@@ -185,3 +185,25 @@ test "the buyer sees an offer's hash only once it has sent it in a receipt" with
 fn hashes_in(manifest: scenarios.Reply) -> List<Text> {
   List.filled_by(manifest.int_at("files.size"), at => manifest.json_at("files.{at}.sha256"))
 }
+
+test "an empty manifest says that there's no more, if the rest has stopped being due"
+    with scenarios {
+  set_time_limit(5m)
+  with_server(() => {
+    cast = set_up()
+    ids = List.filled_by(1_001, _ => upload_as(cast.hikari, "owners=hikari"))
+    sell_hikari(cast.admin)
+    first = cast.admin.post("/manifests", "")
+    expect first.int_at("entries") == 1_000 and first.json_at("has_more") == "true"
+
+    expect retag_as(cast.admin, ids[1_000], tagged(["sakura"])).status() == 200
+    second = cast.admin.post("/manifests", "")
+    expect second.status() == 201 and second.int_at("number") == 2
+    expect second.int_at("entries") == 0 and second.json_at("has_more") == "false"
+
+    shown = cast.buyer.get("/manifests/2")
+    for list in ["files", "withdrawn", "reverted"] { expect shown.json_at(list) == "[]" }
+    expect shown.json_at("has_more") == "false"
+    expect scene.refusal(cast.admin.post("/manifests", "")) == "409 nothing_new"
+  })
+}
