@@ -13,6 +13,11 @@ pub fn issue_manifest(edit state: State, tx: Tx, limit: Int) -> Int {
     every id: FileId { not must_take_back(state, id) }
   }
 
+  // A buyer who was told that there's more isn't left waiting.
+  claim if fails and state.sale is not none {
+    state.manifests.row(state.manifests.size())?.has_more != true
+  }
+
   due = due_entries(state)
   if due.is_empty() {
     fail error.conflict("Nothing has changed since the last manifest.", code: "nothing_new")

@@ -114,6 +114,7 @@ fn World.issue(edit self) -> Bool {
     :admin,
     (state, tx) => _ = handover.issue_manifest(edit state, tx, 3),
   ) catch error.Error { status: 409, .. } {
+    expect @state.manifests.all().values().last()?.has_more != true
     @expect_nothing_to_take_back()
     return false
   }
