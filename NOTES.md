@@ -30,6 +30,7 @@
 13. A removal by deal never takes a file that's in no deal, or in a deal that wasn't named.
 14. Repeating a removal while it says `has_more` always comes to an end.
 15. `POST /removals` removes nothing if it has a query, or any body but `{}`.
+16. While the latest manifest says `has_more`, another can be issued, even if it's empty.
 
 ## Other rules
 
@@ -82,8 +83,8 @@
   and so is trusted not to use one.
 - A receipt for an outdated entry is recorded, but lets nothing be removed. So a file that was
   withdrawn or reverted, or that went from shared to moving, has to be confirmed again.
-- A manifest with nothing new in it is refused (409). When one can't hold everything, withdrawals and
-  reversions go first, and an attachment may come in a later one than its document.
+- A manifest with nothing new in it is refused (409), unless the latest says `has_more`. When one can't hold
+  everything, withdrawals and reversions go first, and an attachment may come in a later one than its document.
 - A moving file isn't removed before the moving files that require it, and a cycle is removed whole.
 - A document that's removed by deal leaves behind its moving attachments that aren't in those deals. They
   get kept versions, and are still moving.

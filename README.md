@@ -116,6 +116,7 @@ A manifest has only what's changed since the earlier ones:
 - `reverted` has `{id, version}`, where the buyer should delete every version after that kept one.
 
 Manifests and removals go about 1,000 files at a time, so repeat either while its reply says `has_more`.
+If what was left has stopped being due, the next manifest is empty, and says that there's no more.
 
 The buyer sees `sha256: null` in an offer until that entry has a receipt, so it has to work the hash out
 from the bytes. An administrator always sees it.
@@ -237,6 +238,7 @@ caller and input, and send nothing else.
   requires a secret. Asking for a file that the manifest doesn't offer doesn't show whether it exists.
 - Once a manifest says that there's no more, no staying or disputed file is left on offer, except at its
   kept version or an earlier one.
+- While the latest manifest says `has_more`, the next one isn't refused as having nothing new.
 - An administrator's first page of disputes is empty if, and only if, no file is disputed. Every item on any
   page is a dispute, and staff get only their own company's.
 - A removal by deal takes no file that's in no deal, or in a deal that wasn't named.

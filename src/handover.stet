@@ -19,11 +19,12 @@ pub fn issue_manifest(edit state: State, tx: Tx, limit: Int) -> Int {
   }
 
   due = due_entries(state)
-  if due.is_empty() {
+  latest = state.manifests.size()
+  if due.is_empty() and state.manifests.get(latest)?.has_more != true {
     fail error.conflict("Nothing has changed since the last manifest.", code: "nothing_new")
   }
 
-  number = state.manifests.size() + 1
+  number = latest + 1
   manifest = Manifest { issued_by: tx.user_id, issued_at: tx.now, has_more: due.size > limit }
   state.manifests.insert(number, manifest)
   for at, (id, class) in due.first_items(limit) {
