@@ -40,6 +40,8 @@ type World {
   state: State,
   // What the buyer has been offered, and hasn't been told to delete.
   offered: Set<Version> = Set(),
+  // The manifest with each entry that the buyer has yet to try, or has been told to try again.
+  to_fetch: Map<FileId, Int> = Map(),
   // The hash of each of the buyer's copies.
   delivered: Map<Version, Text> = Map(),
   // The removed documents, and all that they required as they left.
@@ -121,10 +123,12 @@ fn World.issue(edit self) -> Bool {
 
   number = @state.manifests.size()
   for ((_, id), entry) in @state.entries.all().under(number).to_list() {
+    _ = @to_fetch.swap_remove(id)
     match entry {
       :offered(offer) => {
         expect is_wanted(@state, id)
         @offered.add((id, offer.version))
+        @to_fetch[id] = number
       }
       :withdrawn => @delete_after(id, 0)
       :reverted(version) => {
@@ -146,12 +150,18 @@ fn World.expect_nothing_to_take_back(self) {
 fn World.fetch(edit self, number: Int, id: FileId) {
   file = handover.file_to_deliver(@state, number, id) catch refusal {
     expect refusal.status == @refusal_status(number, id)
+    if refusal.code != "held" { @stop_trying(number, id) }
     return
   }
 
+  @stop_trying(number, id)
   expect is_wanted(@state, id) and not needs_secret(@state, id)
   @delivered[(id, file.version)] = file.content.sha256
   @change(:buyer, (state, tx) => handover.confirm(edit state, tx, number, id, file.content.sha256))
+}
+
+fn World.stop_trying(edit self, number: Int, id: FileId) {
+  if @to_fetch.get(id) == number { _ = @to_fetch.swap_remove(id) }
 }
 
 fn World.refusal_status(self, number: Int, id: FileId) -> Int {
@@ -293,14 +303,17 @@ fn World.settle(edit self, proposal: Proposal) -> Bool {
   true
 }
 
-fn World.settle_all(edit self) {
-  @upload(Sample {
+fn sakuras_file(confidential: Bool) -> Sample {
+  Sample {
     owners: :listed(:sakura, none, none),
     deals: :no_deal,
     requires: (none, none),
-    confidential: false,
-  })
+    confidential,
+  }
+}
 
+fn World.settle_all(edit self) {
+  @upload(sakuras_file(confidential: false))
   stand_in = @latest_where(may_stand_in)[0]
   for id in disputes.find(@state).keys() {
     proposal = Proposal {
@@ -363,6 +376,12 @@ fn play_to_the_end(files: Map<FileId, Tags>, steps: [Step]) {
 
 fn finish(edit world: World) {
   while world.issue() {}
+  for id, number in copy world.to_fetch { world.fetch(number, id) }
+  expect world.to_fetch.is_empty()
+  for (id, file) in world.state.files.all().to_list() {
+    expect world.has_copy(id, file) or not is_wanted(world.state, id)
+  }
+
   world.fetch_all()
   while world.remove().removed > 0 {}
   expect not world.issue()
@@ -462,5 +481,24 @@ test "a closed deal loses just the files that can go without any other's" (
     while world.remove_deals(closed) {}
     for step in steps { world.play(step) }
     finish(edit world)
+  }
+}
+
+// Nor does a hold often end with its file unchanged, so these start with offers that get held.
+test "whatever follows a hold, a buyer who does as it's told gets every file" (steps: List<Step>) {
+  set_time_limit(5m)
+  files = Map.of_pairs<FileId, Tags>([
+    ("0", tagged(["sakura"])),
+    ("1", tagged(["hikari"], requires: ["0"])),
+    ("2", tagged(["hikari", "sakura"], requires: ["1"])),
+    ("3", tagged(["sakura"], ["lng"])),
+  ])
+
+  offers: List<Step> = [:issue, :issue]
+  holds: List<Step> = [:retag(0, sakuras_file(confidential: true)), :set_deals([])]
+  endings: List<Step> = [:retag(0, sakuras_file(confidential: false)), :set_deals([:lng])]
+  for at, hold in holds {
+    opening: List<Step> = [hold, :fetch_all]
+    play_to_the_end(files, offers + opening + steps + endings[at..=at])
   }
 }
