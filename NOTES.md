@@ -31,6 +31,8 @@
 14. Repeating a removal while it says `has_more` always comes to an end.
 15. `POST /removals` removes nothing if it has a query, or any body but `{}`.
 16. While the latest manifest says `has_more`, another can be issued, even if it's empty.
+17. A buyer who applies each manifest once, and retries only `held` downloads, ends with the latest version
+    of every moving or shared file.
 
 ## Other rules
 
@@ -75,8 +77,7 @@
 - An older store gets its kept versions when this program first opens it: for each file that a removed
   document required, the highest version with a receipt by then. No store removed documents under the
   first version, which recorded only direct attachments.
-- A file that's edited or held after its manifest can't be downloaded from that one (409, or 410
-  `handed_over` for its kept version). Its entry stays in the manifest, even if it has become confidential.
+- An entry that can't be downloaded stays in its manifest, even if the file has become confidential.
 - A download that has begun is cut off within about a second if the file becomes confidential to its
   reader. Any other edit, a hold or a removal lets it finish.
 - An administrator can't give a receipt or a consent, but sees every hash and creates everyone's accounts,

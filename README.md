@@ -125,8 +125,14 @@ The buyer has to apply each manifest once, in order, since a later one may undo 
 save files by id and version, because it may have to go back to a kept version, which the store no longer
 has. A name needn't be unique, and may have `/` or `..` in it.
 
-An entry that's out of date can't be downloaded. It gets 410 `removed` if the file has left the store, 410
-`handed_over` if it's for the kept version, and otherwise 409 `superseded`.
+If an offer can't be downloaded, it gets the first of these that fits:
+
+| Refusal | When | What the buyer should do |
+|-|-|-|
+| 410 `removed` | The file has left the store | Keep the copy that it confirmed |
+| 410 `handed_over` | The entry is for the kept version | Keep the copy that it confirmed |
+| 409 `superseded` | The file has been edited, or has a later entry | Give up on this entry. A later manifest offers the file if the buyer needs it |
+| 409 `held` | The file is disputed or staying for now | Try this entry again, until it works or a later manifest mentions the file |
 
 A pending file's `progress` is `awaiting_manifest`, `awaiting_receipt`, `{awaiting_attachment: id}`,
 `{needed_by: id}` or `ready`.
@@ -268,8 +274,8 @@ caller and input, and send nothing else.
   left, and which refusal it gets. With 5,000 files, it takes at most three times as long as `POST /removals`
   to work out which are ready.
 - That `POST /removals` refuses a query, or any body but `{}`.
-- That over a whole history, a buyer who follows the manifests is left with what it should keep, and with
-  no later version of a staying or disputed file.
+- That over a whole history, a buyer who follows the manifests and retries only `held` downloads is left with
+  what it should keep, and with no later version of a staying or disputed file.
 - That a settlement which every owner agrees to goes through and ends its dispute, and so that every dispute
   can be settled, in generated histories.
 - The order, counts and consents in the list of disputes, which refusal a consent or a settlement gets, the

@@ -144,6 +144,14 @@ pub fn file_to_deliver(state: State, number: Int, id: FileId) -> Document {
       fail error.new(410, "That version has been handed over for good.", code: "handed_over")
     }
 
+    // The hold may end with no new entry. Its reason is the group's own business.
+    if is_latest {
+      fail error.conflict(
+        "Try this entry again until it works, or until a later manifest mentions the file.",
+        code: "held",
+      )
+    }
+
     fail error.conflict("This entry is out of date. See a later manifest.", code: "superseded")
   }
 

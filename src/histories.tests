@@ -149,7 +149,7 @@ fn World.expect_nothing_to_take_back(self) {
 
 fn World.fetch(edit self, number: Int, id: FileId) {
   file = handover.file_to_deliver(@state, number, id) catch refusal {
-    expect refusal.status == @refusal_status(number, id)
+    expect "{refusal.status} {refusal.code}" == @refusal_for(number, id)
     if refusal.code != "held" { @stop_trying(number, id) }
     return
   }
@@ -164,9 +164,12 @@ fn World.stop_trying(edit self, number: Int, id: FileId) {
   if @to_fetch.get(id) == number { _ = @to_fetch.swap_remove(id) }
 }
 
-fn World.refusal_status(self, number: Int, id: FileId) -> Int {
-  some(:offered(offer)) = @state.entries.get((number, id)) else return 404
-  if not @state.files.has(id) or @kept_version(id) == offer.version { 410 } else { 409 }
+fn World.refusal_for(self, number: Int, id: FileId) -> Text {
+  some(:offered(offer)) = @state.entries.get((number, id)) else return "404 "
+  file = @state.files.get(id) else return "410 removed"
+  if @kept_version(id) == offer.version { return "410 handed_over" }
+  has_later_entry = @state.entries.all().keys().any(key => key.0 > number and key.1 == id)
+  if has_later_entry or file.version != offer.version { "409 superseded" } else { "409 held" }
 }
 
 fn World.fetch_all(edit self) {

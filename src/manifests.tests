@@ -88,9 +88,9 @@ test "the buyer downloads just what a manifest offers, while that's still true" 
     // The contract itself isn't edited, and no manifest says so yet, but it's held at once.
     expect retag_as(cast.sakura, form, tagged(["sakura"], confidential: true)).status() == 200
     expect cast.hikari.put("/files/{memo}/content?version=1", "final", :text).status() == 200
-    for id in [form, contract, memo] {
-      expect cast.buyer.get("/manifests/1/files/{id}").text_at("error") == "superseded"
-    }
+    expect [form, contract, memo].map(
+      id => cast.buyer.get("/manifests/1/files/{id}").text_at("error")
+    ) == ["superseded", "held", "superseded"]
 
     expect cast.next_manifest().int_at("withdrawn.size") == 2
     expect cast.buyer.get("/manifests/2/files/{memo}").body == "final"
