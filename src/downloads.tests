@@ -38,6 +38,23 @@ test "the buyer's download is cut off when the file turns confidential" with sce
   })
 }
 
+test "the buyer's download is cut off even if the file is a secret only for a moment"
+    with scenarios {
+  with_server(() => {
+    cast = set_up()
+    id = upload_as(cast.sakura, "owners=sakura&deals=lng", long_content())
+    sell_hikari(cast.admin)
+    _ = cast.next_manifest()
+    expect not gets_to_the_end(cast.buyer, "/manifests/1/files/{id}", () => {
+      wait(300ms)  // to fall between two of the download's checks
+      for confidential in [true, false] {
+        expect retag_as(cast.sakura, id, tagged(["sakura"], ["lng"], [], confidential)).status()
+          == 200
+      }
+    })
+  })
+}
+
 test "after any retagging, just those who may have the file finish their downloads" with scenarios {
   cases: List<(Tags, Text)> = [
     (tagged(["sakura"], ["lng", "steel"]), "admin hikari sakura buyer"),
