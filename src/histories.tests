@@ -21,6 +21,7 @@ type Step =
   | upload(Sample)
   | rewrite(u8)
   | retag(u8, Sample)
+  | hide_briefly(u8, Company)
   | set_deals(List<Deal>)
   | issue
   | fetch(u8)
@@ -40,6 +41,8 @@ type World {
   state: State,
   // What the buyer has been offered, and hasn't been told to delete.
   offered: Set<Version> = Set(),
+  // Those of them whose file has been a secret since they were offered.
+  exposed: Set<Version> = Set(),
   // The manifest with each entry that the buyer has yet to try, or has been told to try again.
   to_fetch: Map<FileId, Int> = Map(),
   // The hash of each of the buyer's copies.
@@ -67,8 +70,15 @@ fn World.has_later_offer(self, id: FileId) -> Bool {
   @offered.any(version => version.0 == id and version.1 > kept)
 }
 
+// The same, of a version that was offered before the file was last a secret.
+fn World.is_exposed(self, id: FileId) -> Bool {
+  kept = @kept_version(id) else 0
+  @exposed.any(version => version.0 == id and version.1 > kept)
+}
+
 fn World.delete_after(edit self, id: FileId, last_kept: Int) {
-  expect @has_later_offer(id) and not is_wanted(@state, id)
+  expect @has_later_offer(id) and (@is_exposed(id) or not is_wanted(@state, id))
+  @exposed.retain(version => version.0 != id or version.1 <= last_kept)
   @offered.retain(version => version.0 != id or version.1 <= last_kept)
   @delivered.retain((version, _) => version.0 != id or version.1 <= last_kept)
 }
@@ -84,6 +94,10 @@ fn World.change(edit self, role: Role, make_edit: fn(edit State, Tx) fails error
     ids = [some(proposal.secret), proposal.stand_in].filter_map(named => named?.id)
     ids.all(id => after.files.get(id) == before.files.get(id))
   })
+
+  for version in @offered {
+    if after.files.get(version.0) is some(file) and is_secret(file.tags) { @exposed.add(version) }
+  }
 
   @state = after
 }
@@ -117,7 +131,7 @@ fn World.issue(edit self) -> Bool {
     (state, tx) => _ = handover.issue_manifest(edit state, tx, 3),
   ) catch error.Error { status: 409, .. } {
     expect @state.manifests.all().values().last()?.has_more != true
-    @expect_nothing_to_take_back()
+    @expect_nothing_due()
     return false
   }
 
@@ -126,7 +140,7 @@ fn World.issue(edit self) -> Bool {
     _ = @to_fetch.swap_remove(id)
     match entry {
       :offered(offer) => {
-        expect is_wanted(@state, id)
+        expect is_wanted(@state, id) and not @is_exposed(id)
         @offered.add((id, offer.version))
         @to_fetch[id] = number
       }
@@ -139,12 +153,19 @@ fn World.issue(edit self) -> Bool {
   }
 
   expect @handed_over.all(version => @delivered.has(version))
-  if @state.manifests.get(number)?.has_more == false { @expect_nothing_to_take_back() }
+  if @state.manifests.get(number)?.has_more == false { @expect_nothing_due() }
   true
 }
 
-fn World.expect_nothing_to_take_back(self) {
-  for id in @state.files.all().keys() { expect is_wanted(@state, id) or not @has_later_offer(id) }
+fn World.expect_nothing_due(self) {
+  for (id, file) in @state.files.all().to_list() {
+    expect not @is_exposed(id)
+    if is_wanted(@state, id) {
+      expect @offered.has((id, file.version))
+    } else {
+      expect not @has_later_offer(id)
+    }
+  }
 }
 
 fn World.fetch(edit self, number: Int, id: FileId) {
@@ -339,6 +360,11 @@ fn World.play(edit self, step: Step) {
     :rewrite(choice) =>
       @revise(choice, (file, _) => file.content = attachments.fake_file("{file.content.sha256}!"))
     :retag(choice, sample) => @revise(choice, (file, ids) => file.tags = sample_tags(sample, ids))
+    :hide_briefly(choice, owner) => {
+      tags = chosen(@state.files.all().values(), choice)?.tags else return
+      @revise(choice, (file, _) => file.tags = tagged([owner.name], confidential: true))
+      @revise(choice, (file, _) => file.tags = tags)
+    }
     :set_deals(deals) => @change(:admin, (state, _) => state.sale = sale_of(:hikari, deals))
     :issue => _ = @issue()
     :fetch(choice) => {
