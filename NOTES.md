@@ -33,6 +33,8 @@
 16. While the latest manifest says `has_more`, another can be issued, even if it's empty.
 17. A buyer who applies each manifest once, and retries only `held` downloads, ends with the latest version
     of every moving or shared file.
+18. Once a manifest says that there's no more, the buyer has been told to delete every version that was offered
+    before its file was last a secret, apart from those up to its kept version.
 
 ## Other rules
 
@@ -79,7 +81,9 @@
   first version, which recorded only direct attachments.
 - An entry that can't be downloaded stays in its manifest, even if the file has become confidential.
 - A download that has begun is cut off within about a second if the file becomes confidential to its
-  reader. Any other edit, a hold or a removal lets it finish.
+  reader. Any other edit, a hold or a removal lets it finish. The buyer's is cut off even if the file is open
+  again by then, but staff's may not be.
+- An older store makes up for no secret that was already open again when this program first opened it.
 - An administrator can't give a receipt or a consent, but sees every hash and creates everyone's accounts,
   and so is trusted not to use one.
 - A receipt for an outdated entry is recorded, but lets nothing be removed. So a file that was

@@ -29,7 +29,7 @@ are still in the store count toward a class.
 
 It listens on `HOST` and `PORT` (127.0.0.1:8080), and keeps everything in the folder `DATA` (data).
 Set `HOSTS` to the names that it's called by. Back up an older store before this build opens it, since an
-earlier build won't start on a store that has kept versions, consents or settlements.
+earlier build won't start on a store that has kept versions, consents, settlements or edited secrets.
 
 In another shell, this hands over one file:
 
@@ -114,6 +114,11 @@ A manifest has only what's changed since the earlier ones:
 - `withdrawn` has the ids of files that the buyer should delete, in every version. A file with a kept
   version is never withdrawn.
 - `reverted` has `{id, version}`, where the buyer should delete every version after that kept one.
+
+A file that has been a secret since it was offered, however briefly, is withdrawn or reverted even if it's open
+again, unless that offer is of its kept version. If the buyer still needs it, that manifest says `has_more`, and a
+later one offers the latest version. The documents that require it stay on offer, but aren't removed until that's
+confirmed.
 
 Manifests and removals go about 1,000 files at a time, so repeat either while its reply says `has_more`.
 If what was left has stopped being due, the next manifest is empty, and says that there's no more.

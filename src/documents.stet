@@ -7,6 +7,7 @@ import server/rules
 import server/saved_state { Tx }
 import server/verbs { Verbs }
 import ./access { Insider, Worker }
+import ./division
 import ./downloads
 import ./paging { Page, Wanted }
 import ./register
@@ -171,7 +172,8 @@ fn replace_content(
     },
     (state, tx, content) => {
       file = file_at_version(state, tx, id, base.version)
-      save_next_version(edit state, tx, id, Document { ..file, content })
+      saved = save_next_version(edit state, tx, id, Document { ..file, content })
+      http.json_of(200, view_of(id, saved))
     },
   )
 }
@@ -183,7 +185,8 @@ fn retag(insider: Insider, request: Request, id: FileId, wanted: Retagging) -> R
     file = file_at_version(state, tx, id, wanted.version)
     access.writer(state, tx).check_retagging(file.tags, wanted.tags)
     check_tags(state, wanted.tags)
-    save_next_version(edit state, tx, id, Document { ..file, name: wanted.name, tags: wanted.tags })
+    edited = Document { ..file, name: wanted.name, tags: wanted.tags }
+    http.json_of(200, view_of(id, save_next_version(edit state, tx, id, edited)))
   })
 }
 
@@ -199,10 +202,16 @@ pub fn check_version(file: Document, version: Int) {
   }
 }
 
-fn save_next_version(edit state: State, tx: Tx, id: FileId, edited: Document) -> Response {
+pub fn save_next_version(edit state: State, tx: Tx, id: FileId, edited: Document) -> Document {
+  // The edit may open the file, and what was offered before then still has to be taken back.
+  replaced = division.stored(state, id)
+  if state.sale is some(sale) and sale.keeps_secret(replaced.tags) {
+    state.secret_versions.put(id, replaced.version)
+  }
+
   file = next_version(edited, tx)
   state.files.put(id, file)
-  http.json_of(200, view_of(id, file))
+  file
 }
 
 pub fn next_version(take file: Document, tx: Tx) -> Document {

@@ -7,6 +7,10 @@ import ./division
 import ./state { Document, Entry, Manifest, Offer, Receipt, State }
 import ./tags { FileId }
 
+// What a manifest has to do about a file. A recall takes it back too, but the buyer still needs it.
+// A manifest has one entry for a file, so a later one offers it again.
+type Action = offer(Class) | take_back | recall
+
 // Issues a manifest of at most `limit` entries, and returns its number.
 pub fn issue_manifest(edit state: State, tx: Tx, limit: Int) -> Int {
   claim if succeeds and state.manifests.row(result)?.has_more == false {
@@ -25,16 +29,16 @@ pub fn issue_manifest(edit state: State, tx: Tx, limit: Int) -> Int {
   }
 
   number = latest + 1
-  manifest = Manifest { issued_by: tx.user_id, issued_at: tx.now, has_more: due.size > limit }
-  state.manifests.insert(number, manifest)
-  for at, (id, class) in due.first_items(limit) {
+  has_more = due.size > limit or due.any(((_, action)) => action is :recall)
+  state.manifests.insert(number, Manifest { issued_by: tx.user_id, issued_at: tx.now, has_more })
+  for at, (id, action) in due.first_items(limit) {
     invariant every held: FileId {
       if must_take_back(state, held) {
         any later in at..due.size { due[later].0 == held }
       }
     }
 
-    if class.goes_to_buyer {
+    if action is :offer(class) {
       state.entries.insert((number, id), :offered(offer_of(division.stored(state, id), class)))
       state.offered_in.put(id, number)
     } else {
@@ -61,10 +65,10 @@ spec fn must_take_back(state: State, id: FileId) -> Bool {
 }
 
 // The files that the manifests so far are wrong or silent about. Those to take back come first.
-fn due_entries(state: State) -> List<(FileId, Class)> {
+fn due_entries(state: State) -> List<(FileId, Action)> {
   claim if succeeds {
-    every (id, class) in result {
-      if class.goes_to_buyer {
+    every (id, action) in result {
+      if action is :offer(_) {
         bundles.needs_no_secret(state.files, state.sale, id)
           and bundles.goes_with_sale(state.files, state.sale, id)
       }
@@ -79,13 +83,17 @@ fn due_entries(state: State) -> List<(FileId, Class)> {
     }
   }
 
-  var taken_back = List<(FileId, Class)>(), offers = List<(FileId, Class)>()
+  var taken_back = List<(FileId, Action)>(), offers = List<(FileId, Action)>()
   for id, reason in division.all_reasons(state) {
     class = reason.class()
-    if class.goes_to_buyer {
-      if current_offer(state, id, class) is none { offers.push((id, class)) }
-    } else if has_unkept_offer(state, id) {
-      taken_back.push((id, class))
+    if not class.goes_to_buyer {
+      if has_unkept_offer(state, id) { taken_back.push((id, :take_back)) }
+    } else if current_offer(state, id, class) is none {
+      if has_exposed_offer(state, id) {
+        taken_back.push((id, :recall))
+      } else {
+        offers.push((id, :offer(class)))
+      }
     }
   }
 
@@ -97,6 +105,18 @@ fn has_unkept_offer(state: State, id: FileId) -> Bool {
   number = state.offered_in.get(id) else return false
   kept = state.kept_versions.get(id) else return true
   offer_in(state, number, id) is some(offer) and offer.version > kept
+}
+
+// Whether it's on offer at such a version, and has been a secret since.
+fn has_exposed_offer(state: State, id: FileId) -> Bool {
+  number = state.offered_in.get(id) else return false
+  predates_secret(state, number, id) and has_unkept_offer(state, id)
+}
+
+// Whether a version after the one that this manifest offers was a secret, and has been replaced.
+pub fn predates_secret(state: State, number: Int, id: FileId) -> Bool {
+  secret_version = state.secret_versions.get(id) else return false
+  offer_in(state, number, id) is some(offer) and offer.version < secret_version
 }
 
 // Returns the number of the manifest that offers a file, if it has the latest version and class.

@@ -63,3 +63,20 @@ fn is_delivered(state: State, id: FileId) -> Bool {
   _ = file_to_deliver(state, 1, id) catch error.Error { status: 409, .. } { return false }
   true
 }
+
+test "a recall goes before offers, and is followed by one only if the file is still needed" {
+  var state = state_with(Map.of(["a", "b"], id => ("{id}", tagged(["hikari"]))))
+  tx = saved_state.fake_tx("admin", Moment.epoch())
+  expect issue_manifest(edit state, tx, 2) == 1
+
+  expect state.files.update("a", file => file.version += 1)
+  expect state.files.update("b", file => file.version += 2)
+  state.secret_versions.put("b", 2)
+  expect issue_manifest(edit state, tx, 1) == 2
+  expect state.entries.all().under(2).to_list() == [((2, "b"), :withdrawn)]
+
+  expect state.files.update("b", file => file.tags = tagged(["sakura"]))
+  expect issue_manifest(edit state, tx, 1) == 3
+  expect state.entries.all().under(3).keys() == [(3, "a")]
+  expect state.manifests.get(3)?.has_more == false
+}

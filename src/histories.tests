@@ -8,6 +8,7 @@ import ./clearance { Cleared, Scope }
 import ./consents
 import ./disputes
 import ./division
+import ./documents
 import ./handover
 import ./samples {
   Company, Deal, Sample, SampleDeals, new_document, sale_of, sample_files, sample_tags, state_with,
@@ -116,12 +117,10 @@ fn World.upload(edit self, sample: Sample) {
 fn World.revise(edit self, choice: u8, make_edit: fn(edit Document, [FileId])) {
   ids = @state.files.all().keys()
   if ids.is_empty() { return }
-  @change(:admin, (state, _) => {
-    expect state.files.update(ids[Int(choice) % ids.size], file => {
-      file.version += 1
-      make_edit(edit file, ids)
-    })
-  })
+  id = ids[Int(choice) % ids.size]
+  var file = division.stored(@state, id)
+  make_edit(edit file, ids)
+  @change(:admin, (state, tx) => _ = documents.save_next_version(edit state, tx, id, file))
 }
 
 // Returns false if there was nothing new.

@@ -127,7 +127,9 @@ fn download(_: Party, edit out: http.Stream, request: Request, number: Int, id: 
     edit out,
     id,
     state => handover.file_to_deliver(state, number, id),
-    (state, tags) => state.sale is some(sale) and not sale.keeps_secret(tags),
+    (state, tags) => state.sale is some(sale)
+      and not sale.keeps_secret(tags)
+      and not handover.predates_secret(state, number, id),
   )
 }
 

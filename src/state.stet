@@ -127,6 +127,8 @@ pub type State {
   pub settlements: store.Table<Int, Settlement> = store.Table(),
   // For each file that has ever been settled, the number of its latest settlement.
   pub settled_in: store.Table<FileId, Int> = store.Table(),
+  // For each file that has been edited while it was a secret, the last version that this replaced.
+  pub secret_versions: store.Table<FileId, Int> = store.Table(),
 }
 
 pub State is store.Tables
@@ -140,6 +142,12 @@ fn State.has_receipt_for(self, id: FileId, file: Document) -> Bool {
     and @entries.get((number, id)) is some(:offered(offer))
     and offer.version == file.version
     and offer.sha256 == file.content.sha256
+}
+
+fn State.is_secret(self, file: Document) -> Bool {
+  file.tags.confidential
+    and @sale is some(terms)
+    and file.tags.owners.any(owner => owner != terms.company)
 }
 
 // Whether every owner consents to these very versions, and they're still the latest.
@@ -188,6 +196,7 @@ pub State is saved_state.Stored {
       consents,
       settlements,
       settled_in,
+      secret_versions,
     } = after
 
     names_stay = companies.all_old_rows(before.companies, _ => false)
@@ -245,6 +254,25 @@ pub State is saved_state.Stored {
     kept_no_secret_offered =
       tx.keeps_rule("no manifest offers a remaining company's confidential file", no_secret_offered)
     proved require kept_no_secret_offered
+
+    // This is how a manifest knows of a secret that has come and gone since the one before.
+    secrets_on_record = files.all_changes(
+      before.files,
+      (id, old_file, new_file) => match (old_file, new_file) {
+        (some(file), some(_)) =>
+          not before.is_secret(file) or secret_versions.get(id) == file.version
+        else => true
+      },
+    )
+      and secret_versions.all_changes(before.secret_versions, (id, _, new_version) => {
+        before.files.get(id) is some(file)
+          and before.is_secret(file)
+          and new_version == file.version
+      })
+
+    kept_secrets_on_record =
+      tx.keeps_rule("a file's last version as a secret is on record", secrets_on_record)
+    proved require kept_secrets_on_record
 
     buyer_confirms = receipts.all_changes(before.receipts, (key, _, _) => {
       tx.role == Role.buyer.rank and tx.user_id != "" and entries.get(key) is some(:offered(_))

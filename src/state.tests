@@ -161,6 +161,23 @@ test "a remaining company's confidential file can't be offered" {
   expect breaks("confidential", :admin, state => offer(edit state, "secret", _ => {}))
 }
 
+test "a secret's version goes on record when it's edited, and nothing else does" {
+  open = tagged(["hikari", "sakura"])
+  expect breaks("on record", :admin, state => revise(edit state, "secret", open))
+  expect breaks("on record", :admin, state => state.secret_versions.put("joint", 1))
+  expect breaks("on record", :admin, state => state.secret_versions.put("secret", each(0, 2)))
+  expect is_allowed(:admin, state => {
+    revise(edit state, "secret", open)
+    state.secret_versions.put("secret", 1)
+  })
+
+  var reopened = midway()
+  revise(edit reopened, "secret", open)
+  reopened.secret_versions.put("secret", 1)
+  expect refusal(:admin, reopened, state => state.secret_versions.remove("secret"))
+    .contains("on record")
+}
+
 test "an offer says what the file is" {
   expect breaks("describes", :admin, state => offer(edit state, "cover", it => match each(0..6) {
     0 => it.name = "other.txt"

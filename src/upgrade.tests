@@ -2,6 +2,7 @@ import json
 import server/saved_state
 import server/scenarios { kill, start }
 import ./division
+import ./documents
 import ./samples { state_with, tagged }
 import ./scene { enroll, receipts_for, signed_in, with_server_on }
 
@@ -60,4 +61,22 @@ test "just what a removed document required is kept, at the last version that wa
   keep_last_confirmed(edit state)
   expect state.kept_versions.all().to_list() == [("annex", last_confirmed)]
   expect state.owed_with.size() == 0
+}
+
+test "a file that an older store left as a secret is taken back, though it's opened first" {
+  var state = state_with(Map.of(["prices"], id => ("{id}", tagged(["sakura"], ["lng"]))))
+  tx = saved_state.fake_tx("ann", Moment.epoch())
+  _ = handover.issue_manifest(edit state, tx, 2)
+
+  // An older build made this edit, and so recorded nothing of it.
+  expect state.files.update("prices", file => {
+    file.version += 1
+    file.tags.confidential = true
+  })
+
+  var opened = division.stored(state, "prices")
+  opened.tags.confidential = false
+  _ = documents.save_next_version(edit state, tx, "prices", opened)
+  _ = handover.issue_manifest(edit state, tx, 2)
+  expect state.entries.get((2, "prices")) == :withdrawn
 }
