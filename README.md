@@ -219,6 +219,8 @@ deletes a withdrawn one that's later offered again, it can copy the hash from th
 - A file isn't removed if it has a remaining owner or a deal that stays, or if a file that's left in
   the store requires it. So no stored file ever lacks an attachment.
 - No manifest offers a file that, when it's issued, is a secret or requires one.
+- An edit of a secret records the version that it replaces. If the file's standing offer is from before that
+  version, and after any kept one, it isn't offered again until that's taken back.
 - A manifest offers only stored files that are departing and not disputed, and what they require.
 - An offer has the file's true name, version, size, hash, attachments and confidentiality.
 - Only the buyer gives a receipt, and only for an offer.
@@ -248,7 +250,7 @@ caller and input, and send nothing else.
 - The buyer's download is the version that the manifest offers, and as it begins neither is nor
   requires a secret. Asking for a file that the manifest doesn't offer doesn't show whether it exists.
 - Once a manifest says that there's no more, no staying or disputed file is left on offer, except at its
-  kept version or an earlier one.
+  kept version or an earlier one. The same goes for an offer from before a version that's recorded as a secret.
 - While the latest manifest says `has_more`, the next one isn't refused as having nothing new.
 - An administrator's first page of disputes is empty if, and only if, no file is disputed. Every item on any
   page is a dispute, and staff get only their own company's.
@@ -280,7 +282,9 @@ caller and input, and send nothing else.
   to work out which are ready.
 - That `POST /removals` refuses a query, or any body but `{}`.
 - That over a whole history, a buyer who follows the manifests and retries only `held` downloads is left with
-  what it should keep, and with no later version of a staying or disputed file.
+  what it should keep, and with no later version of a staying or disputed file, or one from before a secret.
+- That nothing is taken back twice or without cause, and that a manifest says `has_more` if it takes back a
+  file that the buyer still needs.
 - That a settlement which every owner agrees to goes through and ends its dispute, and so that every dispute
   can be settled, in generated histories.
 - The order, counts and consents in the list of disputes, which refusal a consent or a settlement gets, the

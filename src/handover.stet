@@ -14,7 +14,7 @@ type Action = offer(Class) | take_back | recall
 // Issues a manifest of at most `limit` entries, and returns its number.
 pub fn issue_manifest(edit state: State, tx: Tx, limit: Int) -> Int {
   claim if succeeds and state.manifests.row(result)?.has_more == false {
-    every id: FileId { not must_take_back(state, id) }
+    every id: FileId { not must_take_back(state, id) and not state.is_exposed(id) }
   }
 
   // A buyer who was told that there's more isn't left waiting.
@@ -33,7 +33,7 @@ pub fn issue_manifest(edit state: State, tx: Tx, limit: Int) -> Int {
   state.manifests.insert(number, Manifest { issued_by: tx.user_id, issued_at: tx.now, has_more })
   for at, (id, action) in due.first_items(limit) {
     invariant every held: FileId {
-      if must_take_back(state, held) {
+      if must_take_back(state, held) or state.is_exposed(held) {
         any later in at..due.size { due[later].0 == held }
       }
     }
@@ -66,18 +66,20 @@ spec fn must_take_back(state: State, id: FileId) -> Bool {
 
 // The files that the manifests so far are wrong or silent about. Those to take back come first.
 fn due_entries(state: State) -> List<(FileId, Action)> {
+  claim if fails { state.sale is none }
   claim if succeeds {
     every (id, action) in result {
       if action is :offer(_) {
         bundles.needs_no_secret(state.files, state.sale, id)
           and bundles.goes_with_sale(state.files, state.sale, id)
+          and not state.is_exposed(id)
       }
     }
   }
 
   claim if succeeds {
     every id: FileId {
-      if must_take_back(state, id) {
+      if must_take_back(state, id) or state.is_exposed(id) {
         any (listed, _) in result { listed == id }
       }
     }

@@ -447,6 +447,7 @@ pub State is saved_state.Stored {
     // proved.
     if not tx.skips_proof {
       proved require offers_only_what_may_go(before, after)
+      proved require hides_no_exposed_offer(before, after)
       proved require if before.has_every_attachment() { after.has_every_attachment() }
       proved require removes_whole_bundles(before, after)
       proved require keeps_only_bundles(before, after)
@@ -461,6 +462,26 @@ spec fn offers_only_what_may_go(before: State, after: State) -> Bool {
         and bundles.goes_with_sale(after.files, after.sale, key.1)
     }
   }
+}
+
+// Only a file's latest entry is looked at, so a new offer would leave the buyer the earlier one.
+spec fn hides_no_exposed_offer(before: State, after: State) -> Bool {
+  every key: (Int, FileId) {
+    if before.entries.row(key) is none and after.entries.row(key) is some(:offered(_)) {
+      not before.is_exposed(key.1)
+    }
+  }
+}
+
+// Whether the file is on offer at a version that the buyer can't keep, and was a secret at one
+// between that and its latest.
+pub spec fn State.is_exposed(self, id: FileId) -> Bool {
+  @files.row(id) is some(file)
+    and @secret_versions.row(id) is some(secret_version)
+    and @offered_in.row(id) is some(number)
+    and @entries.row((number, id)) is some(:offered(offer))
+    and offer.version < secret_version < file.version
+    and if @kept_versions.row(id) is some(kept) { offer.version > kept }
 }
 
 // The buyer has confirmed all that a removed document required, and will keep it.
