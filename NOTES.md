@@ -2,9 +2,7 @@
 
 ## Open questions about the spec
 
-- What should a removal by deal do with a ready file of those deals that a file outside them requires? Taking
-  it alone would break rule 5, and taking both would break rule 13. So it stays, and `has_more` doesn't count
-  it, though `GET /removals/pending` still calls it `ready`. Nothing tells the administrator that it was left.
+None.
 
 ## Rules that must always hold
 
@@ -91,6 +89,8 @@
 - A manifest with nothing new in it is refused (409), unless the latest says `has_more`. When one can't hold
   everything, withdrawals and reversions go first, and an attachment may come in a later one than its document.
 - A moving file isn't removed before the moving files that require it, and a cycle is removed whole.
+- A removal by deal leaves a ready file while one outside the named deals requires it. `has_more` doesn't count
+  it, and it's still listed as `ready`.
 - A document that's removed by deal leaves behind its moving attachments that aren't in those deals. They
   get kept versions, and are still moving.
 - Repeats count toward the 1,000 names of a removal by deal, as they do toward a sale's. A text that couldn't
