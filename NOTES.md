@@ -89,6 +89,7 @@ None.
 - A manifest with nothing new in it is refused (409), unless the latest says `has_more`. When one can't hold
   everything, withdrawals and reversions go first, and an attachment may come in a later one than its document.
 - A moving file isn't removed before the moving files that require it, and a cycle is removed whole.
+- `POST /removals` takes `{}` with any spacing and any content type, and refuses even an empty query (`?`).
 - A removal by deal leaves a ready file while one outside the named deals requires it. `has_more` doesn't count
   it, and it's still listed as `ready`.
 - A document that's removed by deal leaves behind its moving attachments that aren't in those deals. They

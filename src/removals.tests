@@ -197,6 +197,8 @@ test "only a request that says nothing removes every file" (
     for (remark, body_type) in remarks {
       (target, body) = remark.request()
       is_silent = body.is_empty() or body.words().list().join("") == "\{}"
+
+      // The test client drops an empty query, so the next test sends that.
       if target is "/removals" | "/removals?" and is_silent { continue }
       expect post_as(cast.buyer, target, body, body_type) == 403
       expect post_as(cast.admin, target, body, body_type) == 400
@@ -208,5 +210,15 @@ test "only a request that says nothing removes every file" (
     }
 
     expect cast.admin.get("/files").int_at("items.size") == if has_sale { 0 } else { 1 }
+  })
+}
+
+test "even an empty query is refused, as a script's unset variable would leave one" with scenarios {
+  with_server(() => {
+    headers =
+      scene.signed_in("admin").headers.map(((name, value)) => "{name}: {value}\r\n").join("")
+    request = "POST /removals? HTTP/1.1\r\nhost: 127.0.0.1\r\nconnection: close\r\n{headers}\r\n"
+    reply = scenarios.write_bytes_until("removal", request, 5s, _ => false).body
+    expect reply.starts_with("HTTP/1.1 400") and reply.contains("unexpected_input")
   })
 }
