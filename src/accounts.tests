@@ -1,6 +1,6 @@
 import tasks
 import server/scenarios { anonymous }
-import ./scene { enroll, signed_in, set_up, with_server }
+import ./scene { enroll, sell_hikari, set_up, signed_in, upload_as, with_server }
 
 test "only an administrator adds people, and staff need a registered company" with scenarios {
   with_server(() => {
@@ -57,5 +57,32 @@ test "one administrator is always left" with scenarios {
       () => tasks.map_index(2, i => admins[i].delete("/people/{ids[1 - i]}").status()),
     )
     expect statuses.sorted() == [204, 401]
+  })
+}
+
+test "logging out ends one session, and a disabled account keeps its name and its receipts"
+    with scenarios {
+  with_server(() => {
+    cast = set_up()
+    deed = upload_as(cast.hikari, "owners=hikari")
+    sell_hikari(cast.admin)
+    cast.take_delivery(cast.next_manifest())
+    second_session = signed_in("buyer")
+    expect cast.buyer.post("/logout", "").status() == 204
+    expect cast.buyer.get("/manifests").status() == 401
+    expect second_session.get("/manifests").status() == 200
+
+    id = cast.admin.get("/people").text_at("items.3.id")
+    expect cast.admin.delete("/people/{id}").status() == 204
+    people = cast.admin.get("/people")
+    expect people.text_at("items.3.name") == "buyer"
+    expect List.filled_by(
+      people.int_at("items.size"),
+      at => people.json_at("items.{at}.is_disabled"),
+    ) == ["false", "false", "false", "true"]
+    expect enroll(cast.admin, "buyer", "buyer").status() == 409
+
+    expect cast.admin.get("/manifests/1").text_at("files.0.receipt.confirmed_by") == id
+    expect cast.remove_ready() == 1 and cast.admin.get("/files/{deed}").status() == 404
   })
 }

@@ -118,3 +118,38 @@ test "a version that was reverted has to be confirmed again" with scenarios {
     expect cast.remove_ready() == 1 and standing(cast, prices) == "staying 2"
   })
 }
+
+test "a kept version that's needed again can be downloaded, and needs no new offer or receipt"
+    with scenarios {
+  with_server(() => {
+    cast = set_up()
+    prices = annex_of_removed_contract(cast, "owners=sakura")
+    expect refusal(cast.buyer.get("/manifests/1/files/{prices}")) == "410 handed_over"
+
+    renewal = upload_as(cast.hikari, "owners=hikari&requires={prices}")
+    download = cast.buyer.get("/manifests/1/files/{prices}")
+    expect download.status() == 200 and download.body == "prices"
+
+    second = cast.next_manifest()
+    expect offered(second) == [(renewal, 1)]
+    expect second.json_at("withdrawn") == "[]" and second.json_at("reverted") == "[]"
+    cast.take_delivery(second)
+    expect cast.remove_ready() == 1 and cast.admin.get("/files/{renewal}").status() == 404
+  })
+}
+
+test "a kept version isn't taken back, though its file has been a secret since" with scenarios {
+  with_server(() => {
+    cast = set_up()
+    prices = annex_of_removed_contract(cast, "owners=sakura&deals=lng")
+    for confidential in [true, false] {
+      tags = tagged(["sakura"], ["lng"], [], confidential)
+      expect retag_as(cast.sakura, prices, tags).status() == 200
+    }
+
+    second = cast.next_manifest()
+    expect offered(second) == [(prices, 3)] and second.json_at("has_more") == "false"
+    expect second.json_at("withdrawn") == "[]" and second.json_at("reverted") == "[]"
+    expect refusal(cast.buyer.get("/manifests/1/files/{prices}")) == "410 handed_over"
+  })
+}

@@ -1,9 +1,9 @@
 import codec
 import sha256
 import tasks
-import server/scenarios { kill, start }
+import server/scenarios { TestClient, kill, start }
 import ./samples { tagged }
-import ./scene { retag_as, set_up, upload_as, with_server }
+import ./scene { retag_as, sell_hikari, set_up, upload_as, with_server }
 
 test "a file keeps its bytes and its tags through a crash" with scenarios {
   with_server(() => {
@@ -163,5 +163,31 @@ test "a route that takes content does all that its query asks, or else nothing" 
         }
       }
     }
+  })
+}
+
+fn upload_named(client: TestClient, name: Str, tags: Str = "") -> scenarios.Reply {
+  query = "name={name.percent_encode()}&owners=hikari&confidential=false{tags}"
+  client.post("/files?{query}", "text", :text)
+}
+
+test "a name may be a path or a repeat, and names and tags can reach their limits" with scenarios {
+  with_server(() => {
+    cast = set_up()
+    (path, longest) = ("../a/b", "契".repeat(255))
+    twins = List.filled_by(2, _ => upload_named(cast.hikari, path))
+    expect twins.all(reply => reply.status() == 201)
+    (deal, attachment) = ("&deals=lng", "&requires={twins[0].text_at("id")}")
+    expect upload_named(cast.hikari, longest, deal.repeat(20) + attachment.repeat(100)).status()
+      == 201
+
+    expect upload_named(cast.hikari, "契".repeat(256)).status() == 400
+    expect upload_named(cast.hikari, "a", deal.repeat(21)).status() == 400
+    expect upload_named(cast.hikari, "a", attachment.repeat(101)).status() == 400
+
+    sell_hikari(cast.admin)
+    manifest = cast.next_manifest()
+    expect List.filled_by(manifest.int_at("files.size"), at => manifest.text_at("files.{at}.name"))
+      == [path, path, longest]
   })
 }

@@ -207,3 +207,23 @@ test "an empty manifest says that there's no more, if the rest has stopped being
     expect scene.refusal(cast.admin.post("/manifests", "")) == "409 nothing_new"
   })
 }
+
+test "a confirmation lists 1 to 1,000 files, and a hash may be in upper case" with scenarios {
+  with_server(() => {
+    cast = set_up()
+    deed = upload_as(cast.hikari, "owners=hikari", "deed")
+    sell_hikari(cast.admin)
+    _ = cast.next_manifest()
+    for count in [0, 1_001] {
+      body = receipts_for(List.filled(count, (deed, "deed")))
+      expect cast.buyer.post("/manifests/1/receipts", body).status() == 400
+      expect cast.buyer.get("/manifests").int_at("items.0.receipts") == 0
+    }
+
+    hash = codec.hex(sha256.sha256("deed"))
+    longest = receipts_for(List.filled(1_000, (deed, "deed"))).replace(hash, hash.upper_ascii())
+    confirmed = cast.buyer.post("/manifests/1/receipts", longest)
+    expect confirmed.status() == 200 and confirmed.int_at("receipts") == 1
+    expect cast.buyer.get("/manifests/1").text_at("files.0.sha256") == hash.lower_ascii()
+  })
+}

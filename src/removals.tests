@@ -1,7 +1,9 @@
 import json
 import server/scenarios { BodyType, TestClient }
 import ./samples { tagged }
-import ./scene { receipts_for, retag_as, sell_hikari, set_up, upload_as, with_server }
+import ./scene {
+  offered, receipts_for, refusal, retag_as, sell_hikari, set_up, upload_as, with_server,
+}
 
 test "a moving file is removed once it's confirmed, and a shared one never is" with scenarios {
   with_server(() => {
@@ -220,5 +222,31 @@ test "even an empty query is refused, as a script's unset variable would leave o
     request = "POST /removals? HTTP/1.1\r\nhost: 127.0.0.1\r\nconnection: close\r\n{headers}\r\n"
     reply = scenarios.write_bytes_until("removal", request, 5s, _ => false).body
     expect reply.starts_with("HTTP/1.1 400") and reply.contains("unexpected_input")
+  })
+}
+
+test "a file that goes from shared to moving has to be confirmed again" with scenarios {
+  with_server(() => {
+    cast = set_up()
+    annex = upload_as(cast.hikari, "owners=hikari")
+    report = upload_as(cast.sakura, "owners=sakura&requires={annex}")
+    sell_hikari(cast.admin)
+    first = cast.next_manifest()
+    expect offered(first) == [(annex, 1)] and first.text_at("files.0.class") == "shared"
+    cast.take_delivery(first)
+
+    expect retag_as(cast.sakura, report, tagged(["sakura"])).status() == 200
+    expect cast.admin.get("/removals/pending").text_at("items.0.progress") == "awaiting_manifest"
+    expect cast.remove_ready() == 0
+
+    second = cast.next_manifest()
+    expect offered(second) == [(annex, 1)] and second.text_at("files.0.class") == "moving"
+    expect refusal(cast.buyer.get("/manifests/1/files/{annex}")) == "409 superseded"
+    expect cast.remove_ready() == 0
+
+    cast.take_delivery(second)
+    expect cast.remove_ready() == 1
+    records = cast.buyer.get("/removals")
+    expect records.text_at("items.0.id") == annex and records.int_at("items.0.manifest") == 2
   })
 }
