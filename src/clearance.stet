@@ -9,7 +9,8 @@ import ./classes { Class, Reason, is_in, is_sent }
 import ./division
 import ./handover
 import ./links { Links, Trails }
-import ./state { Removal, State, keeps_only_bundles, removes_whole_bundles }
+import ./rules/removing { keeps_only_bundles, removes_whole_bundles }
+import ./state { Removal, State }
 import ./tags { FileId, Name, Tags }
 
 // How far a moving file has come. Only its latest version counts.

@@ -4,6 +4,7 @@ import server/saved_state { Tx }
 import ./bundles
 import ./classes { Class }
 import ./division
+import ./rules/taking_back { is_exposed }
 import ./state { Document, Entry, Manifest, Offer, Receipt, State }
 import ./tags { FileId }
 
@@ -14,13 +15,15 @@ type Action = offer(Class) | take_back | recall
 // Issues a manifest of at most `limit` entries, and returns its number.
 pub fn issue_manifest(edit state: State, tx: Tx, limit: Int) -> Int {
   claim if succeeds and state.manifests.row(result)?.has_more == false {
-    every id: FileId { not must_take_back(state, id) and not state.is_exposed(id) }
+    every id: FileId { not must_take_back(state, id) and not is_exposed(state, id) }
   }
 
   // A buyer who was told that there's more isn't left waiting.
   claim if fails and state.sale is not none {
     state.manifests.row(state.manifests.size())?.has_more != true
   }
+
+  claim if succeeds { moves_offers_to(result, old state, state) }
 
   due = due_entries(state)
   latest = state.manifests.size()
@@ -33,7 +36,7 @@ pub fn issue_manifest(edit state: State, tx: Tx, limit: Int) -> Int {
   state.manifests.insert(number, Manifest { issued_by: tx.user_id, issued_at: tx.now, has_more })
   for at, (id, action) in due.first_items(limit) {
     invariant every held: FileId {
-      if must_take_back(state, held) or state.is_exposed(held) {
+      if must_take_back(state, held) or is_exposed(state, held) {
         any later in at..due.size { due[later].0 == held }
       }
     }
@@ -48,6 +51,24 @@ pub fn issue_manifest(edit state: State, tx: Tx, limit: Int) -> Int {
   }
 
   number
+}
+
+// Whether the new entries are all in this manifest, and `offered_in` has changed just as they say.
+spec fn moves_offers_to(number: Int, before: State, after: State) -> Bool {
+  (every key: (Int, FileId) {
+    identical(after.entries.row(key), before.entries.row(key))
+      or key.0 == number and match after.entries.row(key) {
+        some(:offered(_)) => after.offered_in.row(key.1) == number
+        some(:withdrawn | :reverted(_)) => after.offered_in.row(key.1) is none
+        none => false
+      }
+  })
+    and every id: FileId {
+      after.offered_in.row(id) == before.offered_in.row(id)
+        or after.offered_in.row(id) == number
+        or after.offered_in.row(id) is none
+          and after.entries.row((number, id)) is some(:withdrawn | :reverted(_))
+    }
 }
 
 fn entry_to_take_back(state: State, id: FileId) -> Entry {
@@ -72,14 +93,14 @@ fn due_entries(state: State) -> List<(FileId, Action)> {
       if action is :offer(_) {
         bundles.needs_no_secret(state.files, state.sale, id)
           and bundles.goes_with_sale(state.files, state.sale, id)
-          and not state.is_exposed(id)
+          and not is_exposed(state, id)
       }
     }
   }
 
   claim if succeeds {
     every id: FileId {
-      if must_take_back(state, id) or state.is_exposed(id) {
+      if must_take_back(state, id) or is_exposed(state, id) {
         any (listed, _) in result { listed == id }
       }
     }

@@ -8,13 +8,14 @@ import ./consents
 import ./disputes
 import ./division { attaches, is_departing, is_held, is_secret }
 import ./documents
+import ./rules/consenting { has_consent_for }
 import ./state { Document, FileVersion, Settlement, Signature, State }
 import ./tags { FileId }
 
 // Returns the settlement's number.
 pub fn settle(edit state: State, tx: Tx, secret: FileVersion, stand_in: FileVersion?) -> Int {
   claim if succeeds { disputes.is_dispute(old state, secret.id) }
-  claim if succeeds { (old state).has_consent_for(secret, stand_in) }
+  claim if succeeds { has_consent_for(old state, secret, stand_in) }
   claim if succeeds {
     state.settlements.row(result) is some(record)
       and record.secret == secret
@@ -77,7 +78,7 @@ pub fn settle(edit state: State, tx: Tx, secret: FileVersion, stand_in: FileVers
 
 // Returns none unless every owner has a standing consent to exactly this.
 fn signatures_for(state: State, secret: FileVersion, stand_in: FileVersion?) -> List<Signature>? {
-  claim if result is not none { state.has_consent_for(secret, stand_in) }
+  claim if result is not none { has_consent_for(state, secret, stand_in) }
 
   var signatures = List<Signature>()
   for company in consents.companies_to_ask(division.stored(state, secret.id).tags) {

@@ -1,11 +1,16 @@
-// The stored data, and the rules that every change has to pass.
+// The stored data, and the list of rules that every change has to pass. src/rules/ has what each
+// rule tests.
 import json { Json }
 import server/attachments
 import server/saved_state { Tx }
 import server/store
-import ./access { Role }
-import ./bundles
 import ./classes { Class, Sale }
+import ./rules/consenting
+import ./rules/editing
+import ./rules/naming
+import ./rules/offering
+import ./rules/removing
+import ./rules/taking_back
 import ./tags { FileId, FileName, Name, Tags, spelling_key }
 
 // The latest version of a file. `changed_by` is an account's id.
@@ -31,7 +36,8 @@ pub FileIndexes is store.Indexes<FileId, Document> {
 }
 
 // A manifest lists what has changed for the buyer since the ones before it. `has_more` means that
-// there were too many changes for one.
+// another has to follow, because the changes didn't fit in one, or because this one takes back a
+// file that the buyer still needs.
 pub data Manifest { issued_by: Text, issued_at: Moment, has_more: Bool }
 
 // The buyer is to delete every version of a withdrawn file, and those after a reverted one's kept
@@ -48,15 +54,6 @@ pub data Offer {
   sha256: Text,
   requires: List<FileId>,
   confidential: Bool,
-}
-
-fn Offer.describes(self, file: Document) -> Bool {
-  @name == file.name
-    and @version == file.version
-    and @size == file.content.blob.size
-    and @sha256 == file.content.sha256
-    and @requires == file.tags.requires
-    and @confidential == file.tags.confidential
 }
 
 // The buyer's word that it has the file that one entry offers.
@@ -135,38 +132,6 @@ pub State is store.Tables
 
 pub const database = saved_state.Database<State>.new()
 
-// Whether the file's standing offer is of this very version, and the buyer has confirmed it.
-fn State.has_receipt_for(self, id: FileId, file: Document) -> Bool {
-  @offered_in.get(id) is some(number)
-    and @receipts.has((number, id))
-    and @entries.get((number, id)) is some(:offered(offer))
-    and offer.version == file.version
-    and offer.sha256 == file.content.sha256
-}
-
-fn State.is_secret(self, file: Document) -> Bool {
-  file.tags.confidential
-    and @sale is some(terms)
-    and file.tags.owners.any(owner => owner != terms.company)
-}
-
-// Whether every owner consents to these very versions, and they're still the latest.
-pub fn State.has_consent_for(self, secret: FileVersion, stand_in: FileVersion?) -> Bool {
-  file = @files.get(secret.id) else return false
-  if stand_in is some(named) and @files.get(named.id)?.version != named.version { return false }
-  file.version == secret.version and file.tags.owners.all(owner => {
-    @consents.get((secret.id, owner)) is some(consent)
-      and consent.version == secret.version
-      and consent.stand_in == stand_in
-  })
-}
-
-fn have_same_terms(a: Tags, b: Tags) -> Bool {
-  a.confidential == b.confidential
-    and a.owners.all(owner => b.owners.has(owner))
-    and b.owners.all(owner => a.owners.has(owner))
-}
-
 pub State is saved_state.Stored {
   keeps_members = true
   keeps_files = true
@@ -177,330 +142,169 @@ pub State is saved_state.Stored {
     )
   }
 
+  // Every `guard_rule` and `keeps_rule` is checked as a change is saved, and the first that's
+  // broken is reported. A `proved require` is proved of every route, but only if it's in this
+  // function.
   fn rules(before: State, after: State, edit tx: Tx) {
-    // A new table won't compile until it's listed here.
+    // A new table won't compile until it's listed here, as a reminder to give it rules.
     State {
-      companies,
-      deals,
+      companies: _,
+      deals: _,
       employers: _,
-      files,
-      attachment_count,
-      sale,
-      manifests,
-      entries,
-      offered_in,
-      receipts,
-      removals,
-      kept_versions,
-      owed_with,
-      consents,
-      settlements,
-      settled_in,
-      secret_versions,
+      files: _,
+      attachment_count: _,
+      sale: _,
+      manifests: _,
+      entries: _,
+      offered_in: _,
+      receipts: _,
+      removals: _,
+      kept_versions: _,
+      owed_with: _,
+      consents: _,
+      settlements: _,
+      settled_in: _,
+      secret_versions: _,
     } = after
 
-    names_stay = companies.all_old_rows(before.companies, _ => false)
-      and deals.all_old_rows(before.deals, _ => false)
-    kept_names_stay = tx.keeps_rule("a registered name stays", names_stay)
-    proved require kept_names_stay
+    // Names and the sale.
+    names_stay = tx.keeps_rule("a registered name stays", naming.names_stay(before, after))
+    proved require names_stay
 
-    attachments_exist = files.all_changes(before.files, (_, _, new_file) => match new_file {
-      some(file) => file.tags.requires.all(id => files.has(id))
-      none => true
-    })
-
-    tx.guard_rule("a file requires only files that are in the store", attachments_exist)
-
-    tx.guard_rule(
-      "the files have at most 500,000 attachments in all",
-      attachment_count <= max_attachments,
-      message: "The store has too many required attachments.",
-    )
-
-    // A receipt is for one version, so this is what makes it stop counting after an edit.
-    versions_rise = files.all_changes(
-      before.files,
-      (_, old_file, new_file) => match (old_file, new_file) {
-        (some(earlier), some(later)) => later.version > earlier.version
-        else => true
-      },
-    )
-    kept_versions_rise = tx.keeps_rule("every edit makes a new version", versions_rise)
-    proved require kept_versions_rise
-
-    only_owners_edit = tx.role == Role.admin.rank or files.all_old_rows(before.files, file => {
-      before.employers.get(tx.user_id) is some(company) and file.tags.owners.has(company)
-    })
-
-    kept_only_owners_edit =
-      tx.keeps_rule("staff change only their own company's files", only_owners_edit)
-    proved require kept_only_owners_edit
-
-    company_is_fixed = before.manifests.size() == 0 or sale?.company == before.sale?.company
     tx.guard_rule(
       "the first manifest fixes the departing company",
-      company_is_fixed,
+      naming.company_is_fixed(before, after),
       message: "The departing company can't change once a manifest has been issued.",
     )
 
-    // This reads the tags for itself, so it doesn't depend on the classifier.
-    no_secret_offered = entries.all_changes(before.entries, ((_, id), _, new_entry) => {
-      if new_entry is not some(:offered(_)) { return true }
-      files.get(id) is some(file)
-        and sale is some(terms)
-        and (not file.tags.confidential or file.tags.owners.all(owner => owner == terms.company))
-    })
-
-    kept_no_secret_offered =
-      tx.keeps_rule("no manifest offers a remaining company's confidential file", no_secret_offered)
-    proved require kept_no_secret_offered
-
-    // This is how a manifest knows of a secret that has come and gone since the one before.
-    secrets_on_record = files.all_changes(
-      before.files,
-      (id, old_file, new_file) => match (old_file, new_file) {
-        (some(file), some(_)) =>
-          not before.is_secret(file) or secret_versions.get(id) == file.version
-        else => true
-      },
+    // Uploads and edits.
+    tx.guard_rule(
+      "a file requires only files that are in the store",
+      editing.attachments_exist(before, after),
     )
-      and secret_versions.all_changes(before.secret_versions, (id, _, new_version) => {
-        before.files.get(id) is some(file)
-          and before.is_secret(file)
-          and new_version == file.version
-      })
 
-    kept_secrets_on_record =
-      tx.keeps_rule("a file's last version as a secret is on record", secrets_on_record)
-    proved require kept_secrets_on_record
-
-    buyer_confirms = receipts.all_changes(before.receipts, (key, _, _) => {
-      tx.role == Role.buyer.rank and tx.user_id != "" and entries.get(key) is some(:offered(_))
-    })
-
-    kept_buyer_confirms =
-      tx.keeps_rule("only the buyer gives a receipt, and only for an offer", buyer_confirms)
-    proved require kept_buyer_confirms
-
-    removed_with_receipt = files.all_changes(
-      before.files,
-      (id, old_file, new_file) => match (old_file, new_file) {
-        (some(file), none) => before.has_receipt_for(id, file) and removals.has(id)
-        else => true
-      },
+    tx.guard_rule(
+      "the files have at most 500,000 attachments in all",
+      after.attachment_count <= max_attachments,
+      message: "The store has too many required attachments.",
     )
-    kept_removed_with_receipt = tx.keeps_rule(
-      "a file is removed only once the buyer has confirmed its latest version",
-      removed_with_receipt,
+
+    versions_rise =
+      tx.keeps_rule("every edit makes a new version", editing.versions_rise(before, after))
+    proved require versions_rise
+
+    only_owners_edit = tx.keeps_rule(
+      "staff change only their own company's files",
+      editing.only_owners_edit(before, after, tx),
     )
-    proved require kept_removed_with_receipt
+    proved require only_owners_edit
 
-    group_keeps_its_own = files.all_changes(
-      before.files,
-      (_, old_file, new_file) => match (old_file, new_file) {
-        (some(file), none) => sale is some(terms)
-          and file.tags.owners.all(owner => owner == terms.company)
-          and file.tags.deals.all(deal => terms.deals.has(deal))
-        else => true
-      },
-    )
-    kept_group_keeps_its_own =
-      tx.keeps_rule("a file that the group has a claim on isn't removed", group_keeps_its_own)
-    proved require kept_group_keeps_its_own
-
-    nothing_needs_it = files.all_changes(before.files, (id, _, _) => {
-      files.has(id) or files.count_by(it => it.required, id) == 0
-    })
-
-    kept_nothing_needs_it =
-      tx.keeps_rule("a file isn't removed while another requires it", nothing_needs_it)
-    proved require kept_nothing_needs_it
-
-    // An attachment that goes in the same change is covered by `removed_with_receipt`.
-    attachments_confirmed = files.all_changes(
-      before.files,
-      (_, old_file, new_file) => match (old_file, new_file) {
-        (some(file), none) => file.tags.requires.all(id => match files.get(id) {
-          some(attachment) =>
-            before.has_receipt_for(id, attachment) and kept_versions.get(id) == attachment.version
-          none => true
-        })
-        else => true
-      },
-    )
-    kept_attachments_confirmed = tx.keeps_rule(
-      "a document isn't removed until the buyer has its attachments",
-      attachments_confirmed,
-    )
-    proved require kept_attachments_confirmed
-
-    buyer_keeps_attachments = kept_versions.all_changes(
-      before.kept_versions,
-      (id, _, _) => kept_versions.has(id) or not files.has(id),
-    )
-      and entries.all_changes(before.entries, ((_, id), _, new_entry) => match new_entry {
-        some(:withdrawn) => not kept_versions.has(id)
-        some(:reverted(version)) => kept_versions.get(id) == version
-        some(:offered(_)) | none => true
-      })
-
-    kept_buyer_keeps_attachments =
-      tx.keeps_rule("what a removed document left with isn't taken back", buyer_keeps_attachments)
-    proved require kept_buyer_keeps_attachments
-
-    none_falls = kept_versions.all_changes(
-      before.kept_versions,
-      (_, old_version, new_version) => match (old_version, new_version) {
-        (some(earlier), some(later)) => later >= earlier
-        else => true
-      },
-    )
-    tx.guard_rule("a kept version never falls", none_falls)
-
-    // An owed file may be given a kept version with no removal.
-    none_newly_owed = owed_with.all_changes(before.owed_with, (_, _, document) => document is none)
-    kept_none_newly_owed = tx.keeps_rule("only an older store has owed files", none_newly_owed)
-    proved require kept_none_newly_owed
-
-    records_stay = manifests.all_old_rows(before.manifests, _ => false)
-      and receipts.all_old_rows(before.receipts, _ => false)
-      and removals.all_old_rows(before.removals, _ => false)
-      and settlements.all_old_rows(before.settlements, _ => false)
-      and entries.all_old_rows(before.entries, _ => false)
-      and entries.all_changes(
-        before.entries,
-        ((number, _), _, _) => not before.manifests.has(number),
-      )
-    kept_records_stay = tx.keeps_rule("the handover's records never change", records_stay)
-    proved require kept_records_stay
-
-    // Receipts count through `offered_in`, so this is what makes a withdrawal or a reversion cancel
-    // one.
-    latest_entry_stands = entries.all_changes(before.entries, ((number, id), _, new_entry) => {
-      if new_entry is some(:offered(_)) {
-        offered_in.get(id) == number
-      } else {
-        not offered_in.has(id)
-      }
-    })
-      and offered_in.all_changes(before.offered_in, (id, _, new_number) => match new_number {
-        some(number) => not before.manifests.has(number)
-        none => not files.has(id)
-          or entries.get((manifests.size(), id)) is some(:withdrawn | :reverted(_))
-      })
-
-    kept_latest_entry_stands =
-      tx.keeps_rule("only a file's latest entry stands", latest_entry_stands)
-    proved require kept_latest_entry_stands
-
-    offers_are_true = entries.all_changes(before.entries, ((_, id), _, new_entry) => {
-      some(:offered(offer)) = new_entry else return true
-      files.get(id) is some(file) and offer.describes(file)
-    })
-
-    kept_offers_are_true = tx.keeps_rule("an offer describes its file", offers_are_true)
-    proved require kept_offers_are_true
-
-    owners_keep_their_say = tx.role == Role.admin.rank
-      or files.all_changes(before.files, (_, old_file, new_file) => {
-        company = before.employers.get(tx.user_id) else return false
-        later = new_file else return false
-        earlier = old_file else later
-        later.tags.owners.has(company)
-          and (earlier.tags.owners.all(owner => owner == company)
-            or have_same_terms(earlier.tags, later.tags))
-      })
-
-    kept_owners_keep_their_say = tx.keeps_rule(
+    owners_keep_their_say = tx.keeps_rule(
       "staff keep their company as an owner, and a joint file's terms as they are",
-      owners_keep_their_say,
+      editing.owners_keep_their_say(before, after, tx),
     )
-    proved require kept_owners_keep_their_say
+    proved require owners_keep_their_say
 
-    staff_consent = consents.all_changes(before.consents, ((_, company), _, new_consent) => {
-      if new_consent is some(consent) and consent.given_by != tx.user_id { return false }
-      tx.role == Role.staff.rank and before.employers.get(tx.user_id) == company
-    })
+    // Manifests, receipts and the other records.
+    records_stay =
+      tx.keeps_rule("the handover's records never change", offering.records_stay(before, after))
+    proved require records_stay
 
-    kept_staff_consent =
-      tx.keeps_rule("only a company's staff give its consent, or take it back", staff_consent)
-    proved require kept_staff_consent
+    no_secret_offered = tx.keeps_rule(
+      "no manifest offers a remaining company's confidential file",
+      offering.no_secret_offered(before, after),
+    )
+    proved require no_secret_offered
 
-    owners_agree = settlements.all_changes(before.settlements, (_, _, new_settlement) => {
-      settlement = new_settlement else return true
-      before.has_consent_for(settlement.secret, settlement.stand_in)
-    })
+    offers_are_true =
+      tx.keeps_rule("an offer describes its file", offering.offers_are_true(before, after))
+    proved require offers_are_true
 
-    kept_owners_agree =
-      tx.keeps_rule("a settlement has every owner's standing consent", owners_agree)
-    proved require kept_owners_agree
+    latest_entry_stands = tx.keeps_rule(
+      "only a file's latest entry stands",
+      offering.latest_entry_stands(before, after),
+    )
+    proved require latest_entry_stands
 
-    settled_on_record = settled_in.all_changes(before.settled_in, (id, _, new_number) => {
-      new_number is some(number) and settlements.read(number, it => it.secret.id) == id
-    })
+    buyer_confirms = tx.keeps_rule(
+      "only the buyer gives a receipt, and only for an offer",
+      offering.buyer_confirms(before, after, tx),
+    )
+    proved require buyer_confirms
 
-    kept_settled_on_record =
-      tx.keeps_rule("a file is settled only with a record, and for good", settled_on_record)
-    proved require kept_settled_on_record
+    // Removals.
+    removed_with_receipt = tx.keeps_rule(
+      "a file is removed only once the buyer has confirmed its latest version",
+      removing.removed_with_receipt(before, after),
+    )
+    proved require removed_with_receipt
+
+    group_keeps_its_own = tx.keeps_rule(
+      "a file that the group has a claim on isn't removed",
+      removing.group_keeps_its_own(before, after),
+    )
+    proved require group_keeps_its_own
+
+    nothing_needs_it = tx.keeps_rule(
+      "a file isn't removed while another requires it",
+      removing.nothing_needs_it(before, after),
+    )
+    proved require nothing_needs_it
+
+    attachments_confirmed = tx.keeps_rule(
+      "a document isn't removed until the buyer has its attachments",
+      removing.attachments_confirmed(before, after),
+    )
+    proved require attachments_confirmed
+
+    // What's taken back from the buyer, and what it keeps.
+    secrets_on_record = tx.keeps_rule(
+      "a file's last version as a secret is on record",
+      taking_back.secrets_on_record(before, after),
+    )
+    proved require secrets_on_record
+
+    buyer_keeps_attachments = tx.keeps_rule(
+      "what a removed document left with isn't taken back",
+      taking_back.buyer_keeps_attachments(before, after),
+    )
+    proved require buyer_keeps_attachments
+
+    tx.guard_rule("a kept version never falls", taking_back.no_kept_version_falls(before, after))
+
+    none_newly_owed = tx.keeps_rule(
+      "only an older store has owed files",
+      taking_back.none_newly_owed(before, after),
+    )
+    proved require none_newly_owed
+
+    // Consents and settlements.
+    staff_consent = tx.keeps_rule(
+      "only a company's staff give its consent, or take it back",
+      consenting.staff_consent(before, after, tx),
+    )
+    proved require staff_consent
+
+    owners_agree = tx.keeps_rule(
+      "a settlement has every owner's standing consent",
+      consenting.owners_agree(before, after),
+    )
+    proved require owners_agree
+
+    settled_on_record = tx.keeps_rule(
+      "a file is settled only with a record, and for good",
+      consenting.settled_on_record(before, after),
+    )
+    proved require settled_on_record
 
     // These look at the whole store, which is too slow to do at each change, so they're only
     // proved.
     if not tx.skips_proof {
-      proved require offers_only_what_may_go(before, after)
-      proved require hides_no_exposed_offer(before, after)
+      proved require offering.offers_only_what_may_go(before, after)
+      proved require taking_back.hides_no_exposed_offer(before, after)
       proved require if before.has_every_attachment() { after.has_every_attachment() }
-      proved require removes_whole_bundles(before, after)
-      proved require keeps_only_bundles(before, after)
-    }
-  }
-}
-
-spec fn offers_only_what_may_go(before: State, after: State) -> Bool {
-  every key: (Int, FileId) {
-    if before.entries.row(key) is none and after.entries.row(key) is some(:offered(_)) {
-      bundles.needs_no_secret(after.files, after.sale, key.1)
-        and bundles.goes_with_sale(after.files, after.sale, key.1)
-    }
-  }
-}
-
-// Only a file's latest entry is looked at, so a new offer would leave the buyer the earlier one.
-spec fn hides_no_exposed_offer(before: State, after: State) -> Bool {
-  every key: (Int, FileId) {
-    if before.entries.row(key) is none and after.entries.row(key) is some(:offered(_)) {
-      not before.is_exposed(key.1)
-    }
-  }
-}
-
-// Whether the file is on offer at a version that the buyer can't keep, and was a secret at one
-// between that and its latest.
-pub spec fn State.is_exposed(self, id: FileId) -> Bool {
-  @files.row(id) is some(file)
-    and @secret_versions.row(id) is some(secret_version)
-    and @offered_in.row(id) is some(number)
-    and @entries.row((number, id)) is some(:offered(offer))
-    and offer.version < secret_version < file.version
-    and if @kept_versions.row(id) is some(kept) { offer.version > kept }
-}
-
-// The buyer has confirmed all that a removed document required, and will keep it.
-pub spec fn removes_whole_bundles(before: State, after: State) -> Bool {
-  every id: FileId, part: FileId {
-    if after.files.row(id) is none and bundles.needs(before.files, id, part) {
-      before.is_confirmed(part) and after.keeps_latest(part)
-    }
-  }
-}
-
-// A kept version can't be taken back, so keeping too much would give the group's files away.
-pub spec fn keeps_only_bundles(before: State, after: State) -> Bool {
-  every id: FileId {
-    if after.kept_versions.row(id) is some(version) and before.kept_versions.row(id) != version {
-      before.was_owed(id, version)
-        or before.files.row(id)?.version == version and any document: FileId {
-          after.files.row(document) is none and bundles.needs(before.files, document, id)
-        }
+      proved require removing.removes_whole_bundles(before, after)
+      proved require removing.keeps_only_bundles(before, after)
     }
   }
 }

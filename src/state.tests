@@ -1,5 +1,6 @@
 // These tests break each rule on purpose. The routes never do, so nothing else would notice if a
 // rule were weakened.
+import ./access { Role }
 import ./clearance
 import ./division
 import ./handover
