@@ -1,16 +1,14 @@
 // The steps of the handover, as changes to the State.
+part proofs/handover
+
 import error
 import server/saved_state { Tx }
 import ./bundles
 import ./classes { Class }
 import ./division
-import ./rules/taking_back { is_exposed }
+import ./rules/taking_back { is_exposed, must_take_back }
 import ./state { Document, Entry, Manifest, Offer, Receipt, State }
-import ./tags { FileId }
-
-// What a manifest has to do about a file. A recall takes it back too, but the buyer still needs it.
-// A manifest has one entry for a file, so a later one offers it again.
-type Action = offer(Class) | take_back | recall
+import ./tags { FileId, Tags }
 
 // Issues a manifest of at most `limit` entries, and returns its number.
 pub fn issue_manifest(edit state: State, tx: Tx, limit: Int) -> Int {
@@ -53,36 +51,8 @@ pub fn issue_manifest(edit state: State, tx: Tx, limit: Int) -> Int {
   number
 }
 
-// Whether the new entries are all in this manifest, and `offered_in` has changed just as they say.
-spec fn moves_offers_to(number: Int, before: State, after: State) -> Bool {
-  (every key: (Int, FileId) {
-    identical(after.entries.row(key), before.entries.row(key))
-      or key.0 == number and match after.entries.row(key) {
-        some(:offered(_)) => after.offered_in.row(key.1) == number
-        some(:withdrawn | :reverted(_)) => after.offered_in.row(key.1) is none
-        none => false
-      }
-  })
-    and every id: FileId {
-      after.offered_in.row(id) == before.offered_in.row(id)
-        or after.offered_in.row(id) == number
-        or after.offered_in.row(id) is none
-          and after.entries.row((number, id)) is some(:withdrawn | :reverted(_))
-    }
-}
-
 fn entry_to_take_back(state: State, id: FileId) -> Entry {
   if state.kept_versions.get(id) is some(version) { :reverted(version) } else { :withdrawn }
-}
-
-// Whether a staying or disputed file is on offer, at a version that the buyer can't keep.
-spec fn must_take_back(state: State, id: FileId) -> Bool {
-  state.files.row(id) is not none
-    and not bundles.goes_with_sale(state.files, state.sale, id)
-    and state.offered_in.row(id) is some(number)
-    and if state.kept_versions.row(id) is some(kept) {
-      state.entries.row((number, id)) is some(:offered(offer)) and offer.version > kept
-    }
 }
 
 // The files that the manifests so far are wrong or silent about. Those to take back come first.
@@ -108,49 +78,62 @@ fn due_entries(state: State) -> List<(FileId, Action)> {
 
   var taken_back = List<(FileId, Action)>(), offers = List<(FileId, Action)>()
   for id, reason in division.all_reasons(state) {
-    class = reason.class()
-    if not class.goes_to_buyer {
-      if has_unkept_offer(state, id) { taken_back.push((id, :take_back)) }
-    } else if current_offer(state, id, class) is none {
-      if has_exposed_offer(state, id) {
-        taken_back.push((id, :recall))
-      } else {
-        offers.push((id, :offer(class)))
-      }
-    }
+    action = action_for(offer_status(state, id, reason.class()), reason.class()) else continue
+    if action is :offer(_) { offers.push((id, action)) } else { taken_back.push((id, action)) }
   }
 
   taken_back + offers
 }
 
-// Whether the file is on offer, at a version after any that the buyer keeps.
-fn has_unkept_offer(state: State, id: FileId) -> Bool {
-  number = state.offered_in.get(id) else return false
-  kept = state.kept_versions.get(id) else return true
-  offer_in(state, number, id) is some(offer) and offer.version > kept
+// What a manifest has to do about a file. A recall takes it back too, but the buyer still needs it.
+// A manifest has one entry for a file, so a later one offers it again.
+type Action = offer(Class) | take_back | recall
+
+// How a file's standing offer compares with the store.
+type OfferStatus =
+  | not_offered
+  | current   // It has the file's latest version and class.
+  | kept      // It doesn't, but the buyer keeps its version for good.
+  | exposed   // Neither is so, and the file has been a secret since.
+  | outdated  // Any other.
+
+table action_for(status: OfferStatus, class: Class) -> Action? {
+  :current              | :moving or :shared    => none
+  :exposed              | :moving or :shared    => :recall
+  _                     | :moving or :shared    => :offer(class)
+  :not_offered or :kept | :staying or :disputed => none
+  _                     | :staying or :disputed => :take_back
 }
 
-// Whether it's on offer at such a version, and has been a secret since.
-fn has_exposed_offer(state: State, id: FileId) -> Bool {
-  number = state.offered_in.get(id) else return false
-  predates_secret(state, number, id) and has_unkept_offer(state, id)
-}
-
-// Whether a version after the one that this manifest offers was a secret, and has been replaced.
-pub fn predates_secret(state: State, number: Int, id: FileId) -> Bool {
-  secret_version = state.secret_versions.get(id) else return false
-  offer_in(state, number, id) is some(offer) and offer.version < secret_version
+fn offer_status(state: State, id: FileId, class: Class) -> OfferStatus {
+  (_, offer) = standing_offer(state, id) else return :not_offered
+  if is_current(state, id, offer, class) { return :current }
+  if state.kept_versions.get(id) is some(kept) and offer.version <= kept { return :kept }
+  if predates_secret(state, id, offer) { :exposed } else { :outdated }
 }
 
 // Returns the number of the manifest that offers a file, if it has the latest version and class.
 pub fn current_offer(state: State, id: FileId, class: Class) -> Int? {
+  (number, offer) = try standing_offer(state, id)
+  if is_current(state, id, offer, class) { number } else { none }
+}
+
+// Returns the file's latest entry and its manifest's number, if that entry is an offer.
+fn standing_offer(state: State, id: FileId) -> (Int, Offer)? {
   number = try state.offered_in.get(id)
-  offer = try offer_in(state, number, id)
-  is_latest = try state.files.read(
-    id,
-    file => file.version == offer.version and file.content.sha256 == offer.sha256,
-  )
-  if is_latest and offer.class == class { number } else { none }
+  (number, offer_in(state, number, id) else panic("`offered_in` names only offers"))
+}
+
+fn is_current(state: State, id: FileId, offer: Offer, class: Class) -> Bool {
+  offer.class == class
+    and state.files.read(id, file => {
+      file.version == offer.version and file.content.sha256 == offer.sha256
+    }) == true
+}
+
+// Whether a version after the offer's was a secret, and has been replaced.
+fn predates_secret(state: State, id: FileId, offer: Offer) -> Bool {
+  state.secret_versions.get(id) is some(secret_version) and offer.version < secret_version
 }
 
 pub fn offer_of(file: Document, class: Class) -> Offer {
@@ -165,8 +148,8 @@ pub fn offer_of(file: Document, class: Class) -> Offer {
   }
 }
 
-// Returns the file that a manifest offers. It's classified again, since it may have been held or
-// withdrawn after the manifest was issued.
+// Returns the file that a manifest offers. It's classified again, since its class may have changed
+// after the manifest was issued. The refusals come in the order of README.md's table.
 pub fn file_to_deliver(state: State, number: Int, id: FileId) -> Document {
   claim if succeeds {
     state.sale is some(sale) and not classes.is_groups_secret(result.tags, sale)
@@ -182,23 +165,31 @@ pub fn file_to_deliver(state: State, number: Int, id: FileId) -> Document {
   file = state.files.get(id)
     else fail error.new(410, "That file has been handed over and removed.", code: "removed")
   is_latest = state.offered_in.get(id) == number and file.version == offer.version
-  if not (is_latest and division.goes_to_buyer(state, id)) {
-    if state.kept_versions.get(id) == offer.version {
-      fail error.new(410, "That version has been handed over for good.", code: "handed_over")
-    }
+  if is_latest and division.goes_to_buyer(state, id) { return file }
 
-    // The hold may end with no new entry. Its reason is the group's own business.
-    if is_latest {
-      fail error.conflict(
-        "Try this entry again until it works, or until a later manifest mentions the file.",
-        code: "held",
-      )
-    }
+  if state.kept_versions.get(id) == offer.version {
+    fail error.new(410, "That version has been handed over for good.", code: "handed_over")
+  }
 
+  if not is_latest {
     fail error.conflict("This entry is out of date. See a later manifest.", code: "superseded")
   }
 
-  file
+  // The file is disputed or staying, which may end with no new entry. The reason is the group's own
+  // business.
+  fail error.conflict(
+    "Try this entry again until it works, or until a later manifest mentions the file.",
+    code: "held",
+  )
+}
+
+// Whether a download that has begun may go on, now that its file has these tags. It's cut off once
+// the file is a secret, or has been one.
+pub fn may_finish_delivery(state: State, number: Int, id: FileId, tags: Tags) -> Bool {
+  state.sale is some(sale)
+    and not sale.keeps_secret(tags)
+    and offer_in(state, number, id) is some(offer)
+    and not predates_secret(state, id, offer)
 }
 
 // Records that the buyer has the bytes that a manifest offers. The file may have changed since, and

@@ -3,7 +3,6 @@ import server/saved_state
 import ./samples {
   Sample, hikari_sale, new_document, sample_files, sample_tags, state_with, tagged,
 }
-import ./tags { Tags }
 
 test "changes that don't fit go in the next manifest, and withdrawals go first" {
   var state = state_with(Map.of(["a", "b", "c"], id => ("{id}", tagged(["hikari"]))))

@@ -127,9 +127,7 @@ fn download(_: Party, edit out: http.Stream, request: Request, number: Int, id: 
     edit out,
     id,
     state => handover.file_to_deliver(state, number, id),
-    (state, tags) => state.sale is some(sale)
-      and not sale.keeps_secret(tags)
-      and not handover.predates_secret(state, number, id),
+    (state, tags) => handover.may_finish_delivery(state, number, id, tags),
   )
 }
 

@@ -1,4 +1,5 @@
 // The rules about what's taken back from the buyer, and what it keeps for good.
+import /src/bundles
 import /src/state { Document, State }
 import /src/tags { FileId }
 
@@ -55,6 +56,19 @@ pub spec fn hides_no_exposed_offer(before: State, after: State) -> Bool {
       not is_exposed(before, key.1)
     }
   }
+}
+
+// There are two causes to take a file back. Only claims use these, so they share nothing with
+// src/handover.stet.
+
+// Whether a staying or disputed file is on offer, at a version that the buyer can't keep.
+pub spec fn must_take_back(state: State, id: FileId) -> Bool {
+  state.files.row(id) is not none
+    and not bundles.goes_with_sale(state.files, state.sale, id)
+    and state.offered_in.row(id) is some(number)
+    and if state.kept_versions.row(id) is some(kept) {
+      state.entries.row((number, id)) is some(:offered(offer)) and offer.version > kept
+    }
 }
 
 // Whether the file is on offer at a version that the buyer can't keep, and was a secret at one
