@@ -6,8 +6,7 @@ import ./scene {
   Cast, offered, receipts_for, refusal, retag_as, sell_hikari, set_up, upload_as, with_server,
 }
 
-// A file's class and its kept version.
-fn standing(cast: Cast, id: Str) -> Text {
+fn class_and_kept_version(cast: Cast, id: Str) -> Text {
   verdict = cast.sakura.get("/files/{id}/classification")
   "{verdict.text_at("class")} {verdict.json_at("kept_version")}"
 }
@@ -34,7 +33,7 @@ test "an annex's later versions go only for a stored document, and can be taken 
     cast = set_up()
     prices = annex_of_removed_contract(cast, "owners=sakura")
     expect cast.admin.get("/classification").text_at("items.0.reason") == "only_remaining"
-    expect standing(cast, prices) == "staying 1"
+    expect class_and_kept_version(cast, prices) == "staying 1"
     expect refusal(cast.buyer.get("/manifests/1/files/{prices}")) == "410 handed_over"
 
     expect cast.sakura.put("/files/{prices}/content?version=1", "new prices", :text).status() == 200
@@ -42,7 +41,8 @@ test "an annex's later versions go only for a stored document, and can be taken 
     open = tagged(["sakura"], requires: [customers])
     secret = tagged(["sakura"], requires: [customers], confidential: true)
     expect retag_as(cast.sakura, prices, open).status() == 200
-    expect standing(cast, prices) == "staying 1" and standing(cast, customers) == "staying null"
+    expect class_and_kept_version(cast, prices) == "staying 1"
+      and class_and_kept_version(cast, customers) == "staying null"
     expect refusal(cast.admin.post("/manifests", "")) == "409 nothing_new"
 
     renewal = upload_as(cast.hikari, "owners=hikari&requires={prices}")
@@ -50,7 +50,8 @@ test "an annex's later versions go only for a stored document, and can be taken 
     expect offered(second) == [(prices, 3), (customers, 1), (renewal, 1)]
     expect second.json_at("reverted") == "[]"
     cast.take_delivery(second)
-    expect standing(cast, prices) == "shared 1" and standing(cast, customers) == "shared null"
+    expect class_and_kept_version(cast, prices) == "shared 1"
+      and class_and_kept_version(cast, customers) == "shared null"
 
     expect retag_as(cast.sakura, prices, secret).status() == 200
     expect cast.admin.post("/manifests", "").int_at("entries") == 3
@@ -78,7 +79,8 @@ test "an annex's later versions go only for a stored document, and can be taken 
     start([])
     expect retag_as(cast.sakura, prices, secret).status() == 200
     expect retag_as(cast.sakura, customers, tagged(["sakura"], confidential: true)).status() == 200
-    expect standing(cast, prices) == "staying 5" and standing(cast, customers) == "staying 1"
+    expect class_and_kept_version(cast, prices) == "staying 5"
+      and class_and_kept_version(cast, customers) == "staying 1"
     expect refusal(cast.admin.post("/manifests", "")) == "409 nothing_new"
   })
 }
@@ -87,7 +89,7 @@ test "an annex in a departing deal is offered until the deal leaves the sale" wi
   with_server(() => {
     cast = set_up()
     prices = annex_of_removed_contract(cast, "owners=sakura&deals=lng")
-    expect standing(cast, prices) == "shared 1"
+    expect class_and_kept_version(cast, prices) == "shared 1"
     expect cast.buyer.get("/manifests/1/files/{prices}").body == "prices"
 
     expect cast.sakura.put("/files/{prices}/content?version=1", "new prices", :text).status() == 200
@@ -115,7 +117,7 @@ test "a version that was reverted has to be confirmed again" with scenarios {
       == 200
     expect cast.remove_ready() == 0
     cast.take_delivery(again)
-    expect cast.remove_ready() == 1 and standing(cast, prices) == "staying 2"
+    expect cast.remove_ready() == 1 and class_and_kept_version(cast, prices) == "staying 2"
   })
 }
 

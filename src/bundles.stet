@@ -33,7 +33,7 @@ pub spec fn needs_no_secret(files: Files, sale: Sale?, document: FileId) -> Bool
   }
 }
 
-// Whether a stored file that's departing, and isn't held, is this one or requires it.
+// Whether a stored file that's departing, and isn't disputed, is this one or requires it.
 pub spec fn goes_with_sale(files: Files, sale: Sale?, id: FileId) -> Bool {
   opaque
 

@@ -351,11 +351,11 @@ fn read_tags(
   var ties = Map<FileId, Ties>(), requires = Links()
   for id, file in files {
     invariant every known, _ in requires { files.has(known) }
-    invariant every known, held in files {
+    invariant every known, tags in files {
       _rest.has(known)
         or ties.get(known) is some(own)
-          and own.describes(held, sale, settled.has(known))
-          and requires.get(known) == held.requires
+          and own.describes(tags, sale, settled.has(known))
+          and requires.get(known) == tags.requires
     }
 
     ties[id] = sale.ties(file, settled.has(id))
@@ -417,9 +417,9 @@ fn ids_where(ties: Map<FileId, Ties>, test: pure fn(FileId, Ties) -> Bool) -> Li
   ties.keys().filter(id => test(id, ties[id]))
 }
 
-spec fn class_from(own: Ties, is_blocked: Bool, is_wanted: Bool, is_kept: Bool) -> Class {
+spec fn class_from(own: Ties, is_blocked: Bool, goes_to_buyer: Bool, is_kept: Bool) -> Class {
   if own.is_departing() and is_blocked { return :disputed }
-  if not is_wanted { :staying } else if is_kept { :shared } else { :moving }
+  if not goes_to_buyer { :staying } else if is_kept { :shared } else { :moving }
 }
 
 fn reasons_for(

@@ -163,15 +163,15 @@ fn Model.is_secret(self, id: FileId) -> Bool {
   @files[id].confidential and not @remaining_owners(id).is_empty()
 }
 
-fn Model.is_held(self, id: FileId) -> Bool {
+fn Model.is_disputed(self, id: FileId) -> Bool {
   @departs(id) and @bundle(id).any(part => @is_secret(part))
 }
 
 fn Model.class(self, id: FileId) -> Class {
-  if @is_held(id) { return :disputed }
+  if @is_disputed(id) { return :disputed }
   users = @users(id)
-  if not users.any(user => @departs(user) and not @is_held(user)) { return :staying }
-  if users.any(user => @remains(user) or @is_held(user)) { :shared } else { :moving }
+  if not users.any(user => @departs(user) and not @is_disputed(user)) { return :staying }
+  if users.any(user => @remains(user) or @is_disputed(user)) { :shared } else { :moving }
 }
 
 // Whether all that the reason's explanation says is true.

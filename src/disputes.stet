@@ -1,4 +1,4 @@
-// Finds the secrets that hold files back, and lists them.
+// Finds the secrets that make files disputed, and lists them.
 part proofs/disputes
 
 import json { Json }
@@ -7,7 +7,7 @@ import server/verbs { Verbs }
 import ./access { Insider, Worker }
 import ./bundles
 import ./consents { ConsentView }
-import ./division { attaches, is_departing, is_held, is_secret }
+import ./division { attaches, is_departing, is_disputed, is_secret }
 import ./links { Links, Trail, Trails }
 import ./paging { Page }
 import ./state { database, State }
@@ -28,13 +28,13 @@ pub fn find(state: State) -> Map<FileId, List<FileId>> {
   }
 
   claim if succeeds {
-    result.is_empty() == every id: FileId { not is_held(state, id) }
+    result.is_empty() == every id: FileId { not is_disputed(state, id) }
   }
 
   outline = Outline(state)
   reached = links.follow(outline.departing, outline.requires)
   proof search_is_exact(state, outline, reached)
-  proof secrets_match_holds(state, outline, reached)
+  proof secrets_match_disputed_files(state, outline, reached)
   var found = Map<FileId, List<FileId>>()
   for id in outline.secrets {
     if reached.has(id) { found[id] = wanted_users(state, id, outline, reached) }
@@ -131,7 +131,7 @@ fn page_for(reader: Worker, state: State, query: paging.Wanted) -> Page<DisputeV
   }
 
   claim if succeeds and reader is :admin and query.from == "" {
-    result.items.is_empty() == every id: FileId { not is_held(state, id) }
+    result.items.is_empty() == every id: FileId { not is_disputed(state, id) }
   }
 
   // As in the store's own lists, text that isn't a cursor gets the first page.

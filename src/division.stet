@@ -17,7 +17,7 @@ pub fn current_sale(state: State) -> Sale {
 pub fn all_reasons(state: State) -> Map<FileId, Reason> {
   claim if succeeds { sends_no_secret(state, result) and divides(state, result) }
   claim if succeeds { sends_only_with_cause(state, result) }
-  claim if succeeds { disputes_just_the_held(state, result) }
+  claim if succeeds { disputes_the_right_files(state, result) }
 
   var files = Map<FileId, Tags>()
   for row in state.files.all() {
@@ -43,12 +43,12 @@ pub fn reason_of(state: State, id: FileId) -> Reason {
 }
 
 // Whether the file is moving or shared. The files that require a departing one only decide which of
-// the two, so they aren't read.
+// the two, and a withheld one never goes, so they aren't read for either.
 pub fn goes_to_buyer(state: State, id: FileId) -> Bool {
   claim if succeeds and result { bundles.needs_no_secret(state.files, state.sale, id) }
 
-  is_departing = state.sale is some(sale) and sale.includes(stored(state, id).tags)
-  reason = if is_departing { classify_bundles(state, [id])[id] } else { reason_of(state, id) }
+  is_in_sale = state.sale is some(sale) and sale.includes(stored(state, id).tags)
+  reason = if is_in_sale { classify_bundles(state, [id])[id] } else { reason_of(state, id) }
   reason.class().goes_to_buyer
 }
 
@@ -85,17 +85,17 @@ pub spec fn attaches(state: State, user: FileId, id: FileId) -> Bool {
   state.files.row(user) is some(file) and file.tags.requires.has(id)
 }
 
-// Whether the file ought to be disputed.
-pub spec fn is_held(state: State, id: FileId) -> Bool {
+// Whether the file ought to be in the class `disputed`.
+pub spec fn is_disputed(state: State, id: FileId) -> Bool {
   is_departing(state, id) and any part: FileId {
     is_secret(state, part) and bundles.needs(state.files, id, part)
   }
 }
 
-spec fn disputes_just_the_held(state: State, reasons: Map<FileId, Reason>) -> Bool {
+spec fn disputes_the_right_files(state: State, reasons: Map<FileId, Reason>) -> Bool {
   opaque
 
-  every id, _ in reasons { is_in(:disputed, reasons, id) == is_held(state, id) }
+  every id, _ in reasons { is_in(:disputed, reasons, id) == is_disputed(state, id) }
 }
 
 spec fn has_stored_tags(files: Map<FileId, Tags>, state: State) -> Bool {
@@ -148,7 +148,7 @@ fn classify_stored(state: State, files: Map<FileId, Tags>) -> Map<FileId, Reason
     divides(state, result)
   }
 
-  claim if succeeds { disputes_just_the_held(state, result) }
+  claim if succeeds { disputes_the_right_files(state, result) }
 
   sale = current_sale(state)
   settled = settled_among(state, files)
@@ -166,7 +166,7 @@ fn classify_stored(state: State, files: Map<FileId, Tags>) -> Map<FileId, Reason
     cause_is_stored(state, files, sale, id)
   }
 
-  proof holds_are_stored(state, files, sale, settled, reasons)
+  proof disputed_are_stored(state, files, sale, settled, reasons)
   reasons
 }
 

@@ -33,9 +33,9 @@ pub fn issue_manifest(edit state: State, tx: Tx, limit: Int) -> Int {
   has_more = due.size > limit or due.any(((_, action)) => action is :recall)
   state.manifests.insert(number, Manifest { issued_by: tx.user_id, issued_at: tx.now, has_more })
   for at, (id, action) in due.first_items(limit) {
-    invariant every held: FileId {
-      if must_take_back(state, held) or is_exposed(state, held) {
-        any later in at..due.size { due[later].0 == held }
+    invariant every left: FileId {
+      if must_take_back(state, left) or is_exposed(state, left) {
+        any later in at..due.size { due[later].0 == left }
       }
     }
 

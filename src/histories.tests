@@ -78,7 +78,7 @@ fn World.is_exposed(self, id: FileId) -> Bool {
 }
 
 fn World.delete_after(edit self, id: FileId, last_kept: Int) {
-  expect @has_later_offer(id) and (@is_exposed(id) or not is_wanted(@state, id))
+  expect @has_later_offer(id) and (@is_exposed(id) or not buyer_needs(@state, id))
   @exposed.retain(version => version.0 != id or version.1 <= last_kept)
   @offered.retain(version => version.0 != id or version.1 <= last_kept)
   @delivered.retain((version, _) => version.0 != id or version.1 <= last_kept)
@@ -139,7 +139,7 @@ fn World.issue(edit self) -> Bool {
     _ = @to_fetch.swap_remove(id)
     match entry {
       :offered(offer) => {
-        expect is_wanted(@state, id) and not @is_exposed(id)
+        expect buyer_needs(@state, id) and not @is_exposed(id)
         @offered.add((id, offer.version))
         @to_fetch[id] = number
       }
@@ -159,7 +159,7 @@ fn World.issue(edit self) -> Bool {
 fn World.expect_nothing_due(self) {
   for (id, file) in @state.files.all().to_list() {
     expect not @is_exposed(id)
-    if is_wanted(@state, id) {
+    if buyer_needs(@state, id) {
       expect @offered.has((id, file.version))
     } else {
       expect not @has_later_offer(id)
@@ -168,14 +168,14 @@ fn World.expect_nothing_due(self) {
 }
 
 fn World.fetch(edit self, number: Int, id: FileId) {
-  file = handover.file_to_deliver(@state, number, id) catch refusal {
-    expect "{refusal.status} {refusal.code}" == @refusal_for(number, id)
-    if refusal.code != "held" { @stop_trying(number, id) }
+  file = handover.file_to_deliver(@state, number, id) catch refused {
+    expect "{refused.status} {refused.code}" == @refusal_for(number, id)
+    if refused.code != "held" { @stop_trying(number, id) }
     return
   }
 
   @stop_trying(number, id)
-  expect is_wanted(@state, id) and not needs_secret(@state, id)
+  expect buyer_needs(@state, id) and not needs_secret(@state, id)
   @delivered[(id, file.version)] = file.content.sha256
   @change(:buyer, (state, tx) => handover.confirm(edit state, tx, number, id, file.content.sha256))
 }
@@ -216,8 +216,8 @@ fn is_secret(tags: Tags) -> Bool {
   tags.confidential and tags.owners.any(owner => owner != "hikari")
 }
 
-// Whether a stored file that departs, and isn't held, is this one or requires it.
-fn is_wanted(state: State, id: FileId) -> Bool {
+// Whether a stored file that departs, and isn't disputed, is this one or requires it.
+fn buyer_needs(state: State, id: FileId) -> Bool {
   sale = state.sale else panic("every world has a sale")
   state.files.all().to_list().any(((user, file)) => {
     (file.tags.owners.has(sale.company) or file.tags.deals.any(deal => sale.deals.has(deal)))
@@ -407,7 +407,7 @@ fn finish(edit world: World) {
   for id, number in copy world.to_fetch { world.fetch(number, id) }
   expect world.to_fetch.is_empty()
   for (id, file) in world.state.files.all().to_list() {
-    expect world.has_copy(id, file) or not is_wanted(world.state, id)
+    expect world.has_copy(id, file) or not buyer_needs(world.state, id)
   }
 
   world.fetch_all()

@@ -2,7 +2,7 @@ import codec
 import sha256
 import server/scenarios
 import ./samples { tagged }
-import ./scene { receipts_for, retag_as, sell_hikari, set_up, upload_as, with_server }
+import ./scene { receipts_for, refusal, retag_as, sell_hikari, set_up, upload_as, with_server }
 
 test "a manifest offers the moving and shared files, and says nothing of the rest" with scenarios {
   with_server(() => {
@@ -10,7 +10,7 @@ test "a manifest offers the moving and shared files, and says nothing of the res
     form = upload_as(cast.sakura, "owners=sakura&deals=steel")
     contract = upload_as(cast.hikari, "owners=hikari&requires={form}", "terms")
     secret = upload_as(cast.sakura, "owners=sakura&confidential=true")
-    held = upload_as(cast.hikari, "owners=hikari&requires={secret}")
+    disputed = upload_as(cast.hikari, "owners=hikari&requires={secret}")
     expect cast.admin.post("/manifests", "").text_at("error") == "no_sale"
 
     sell_hikari(cast.admin)
@@ -20,7 +20,7 @@ test "a manifest offers the moving and shared files, and says nothing of the res
     expect manifest.text_at("files.1.id") == contract
       and manifest.text_at("files.1.class") == "moving"
     expect manifest.int_at("files.1.size") == 5 and manifest.text_at("files.1.requires.0") == form
-    expect not [secret, held, "sakura", "steel"].any(text => manifest.contains(text))
+    expect not [secret, disputed, "sakura", "steel"].any(text => manifest.contains(text))
 
     cast.take_delivery(manifest)
     confirmed = cast.buyer.get("/manifests/1")
@@ -161,8 +161,7 @@ test "the buyer sees an offer's hash only once it has sent it in a receipt" with
       == [terms_hash, json.quote(codec.hex(sha256.sha256("Memo")))]
 
     half_right = receipts_for([(terms, "Terms"), (memo, "a guess")])
-    refusal = cast.buyer.post("/manifests/1/receipts", half_right)
-    expect refusal.status() == 409 and refusal.text_at("error") == "wrong_hash"
+    expect refusal(cast.buyer.post("/manifests/1/receipts", half_right)) == "409 wrong_hash"
     expect hashes_in(cast.buyer.get("/manifests/1")) == ["null", "null"]
 
     received = receipts_for([(terms, "Terms")])
@@ -204,7 +203,7 @@ test "an empty manifest says that there's no more, if the rest has stopped being
     shown = cast.buyer.get("/manifests/2")
     for list in ["files", "withdrawn", "reverted"] { expect shown.json_at(list) == "[]" }
     expect shown.json_at("has_more") == "false"
-    expect scene.refusal(cast.admin.post("/manifests", "")) == "409 nothing_new"
+    expect refusal(cast.admin.post("/manifests", "")) == "409 nothing_new"
   })
 }
 

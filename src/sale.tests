@@ -71,7 +71,7 @@ test "a reason doesn't name a secret behind an attachment, or a removed file, to
     cast = set_up()
     prices = upload_as(cast.sakura, "owners=sakura&confidential=true")
     annex = upload_as(cast.sakura, "owners=sakura&requires={prices}")
-    held = upload_as(cast.hikari, "owners=hikari&requires={annex}")
+    disputed = upload_as(cast.hikari, "owners=hikari&requires={annex}")
     form = upload_as(cast.sakura, "owners=sakura")
     _ = upload_as(cast.hikari, "owners=hikari&confidential=true&requires={form}")
     sell_hikari(cast.admin)
@@ -80,7 +80,7 @@ test "a reason doesn't name a secret behind an attachment, or a removed file, to
     cast.take_delivery(cast.next_manifest())
     expect cast.remove_ready() == 1
 
-    expect cast.hikari.get("/files/{held}/classification").json_at("reason")
+    expect cast.hikari.get("/files/{disputed}/classification").json_at("reason")
       == `{"requires_confidential":null}`
     expect cast.sakura.get("/files/{form}/classification").text_at("reason") == "only_remaining"
   })

@@ -7,8 +7,7 @@ import ./scene {
   sell_hikari, set_up, settle_as, upload_as, with_server,
 }
 
-// A file's class and its version.
-fn standing(cast: Cast, id: Str) -> Text {
+fn class_and_version(cast: Cast, id: Str) -> Text {
   class = cast.admin.get("/files/{id}/classification").text_at("class")
   "{class} {cast.admin.get("/files/{id}").int_at("version")}"
 }
@@ -49,8 +48,9 @@ test "a stand-in takes a secret's place in the wanted files, again if a later on
     expect first.json_at("files") == json.encode([at_version(terms, 2), at_version(contract, 2)])
     expect requires_of(cast, contract) == [terms, redacted.id]
     expect requires_of(cast, budget) == [policy.id]
-    expect [contract, cover, terms, redacted.id, policy.id, budget].map(id => standing(cast, id))
-      == ["moving 2", "moving 1", "shared 2", "shared 1", "staying 1", "staying 1"]
+    expect [contract, cover, terms, redacted.id, policy.id, budget].map(
+      id => class_and_version(cast, id)
+    ) == ["moving 2", "moving 1", "shared 2", "shared 1", "staying 1", "staying 1"]
     expect reason_of(cast, policy.id) == "only_remaining"
     manifest = cast.next_manifest()
     expect offered(manifest) == [(terms, 2), (contract, 2), (cover, 1), (redacted.id, 1)]
@@ -62,21 +62,23 @@ test "a stand-in takes a secret's place in the wanted files, again if a later on
     second = settle_as(cast.admin, margins, none)
     expect second.status() == 201 and second.int_at("number") == 2
     expect second.json_at("stand_in") == "null" and second.json_at("files") == "[]"
-    expect standing(cast, margins.id) == "staying 1" and reason_of(cast, margins.id) == "withheld"
+    expect class_and_version(cast, margins.id) == "staying 1"
+      and reason_of(cast, margins.id) == "withheld"
     expect fuji.get("/files/{margins.id}").json_at("tags.deals") == `["lng"]`
     expect cast.admin.get("/disputes").json_at("items") == "[]"
     expect cast.admin.get("/sale").int_at("files.disputed") == 0
     expect refusal(settle_as(cast.admin, margins, none)) == "409 no_dispute"
     expect retag_as(fuji, margins.id, tagged(["fuji"], ["lng"])).status() == 200
-    expect standing(cast, margins.id) == "shared 2"
+    expect class_and_version(cast, margins.id) == "shared 2"
     expect retag_as(fuji, margins.id, tagged(["fuji"], ["lng"], confidential: true)).status() == 200
 
     kill()
     start([])
-    expect standing(cast, margins.id) == "staying 3" and reason_of(cast, margins.id) == "withheld"
+    expect class_and_version(cast, margins.id) == "staying 3"
+      and reason_of(cast, margins.id) == "withheld"
     attachments = "requires={policy.id}&requires={terms}&requires={redacted.id}"
     renewal = upload_as(cast.hikari, "owners=hikari&{attachments}")
-    expect standing(cast, renewal) == "disputed 1"
+    expect class_and_version(cast, renewal) == "disputed 1"
     again = cast.admin.get("/disputes")
     expect again.text_at("items.0.id") == policy.id and again.int_at("items.0.needed_by") == 1
     expect again.json_at("items.0.consents") == "[{consent.body}]"
@@ -123,8 +125,9 @@ test "a joint secret needs each owner's standing consent to the same versions" w
     }
 
     expect record.text_at("settled_by") == cast.admin.get("/files/{memo}").text_at("changed_by")
-    expect standing(cast, memo) == "moving 2"
-    expect standing(cast, venture.id) == "staying 1" and reason_of(cast, venture.id) == "withheld"
+    expect class_and_version(cast, memo) == "moving 2"
+    expect class_and_version(cast, venture.id) == "staying 1"
+      and reason_of(cast, venture.id) == "withheld"
   })
 }
 
@@ -172,7 +175,7 @@ test "a secret that only another secret requires isn't in dispute" with scenario
     expect settle_as(cast.admin, report, extract).status() == 201
     expect cast.admin.get("/disputes").json_at("items") == "[]"
     expect requires_of(cast, report.id) == [formula.id]
-    expect [bid, report.id, formula.id].map(id => standing(cast, id))
+    expect [bid, report.id, formula.id].map(id => class_and_version(cast, id))
       == ["moving 2", "staying 1", "staying 1"]
   })
 }

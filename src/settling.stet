@@ -6,7 +6,7 @@ import server/saved_state { Tx }
 import ./bundles
 import ./consents
 import ./disputes
-import ./division { attaches, is_departing, is_held, is_secret }
+import ./division { attaches, is_departing, is_disputed, is_secret }
 import ./documents
 import ./rules/consenting { has_consent_for }
 import ./state { Document, FileVersion, Settlement, Signature, State }
@@ -28,7 +28,7 @@ pub fn settle(edit state: State, tx: Tx, secret: FileVersion, stand_in: FileVers
         stand_in is some(named)
           and (old state).files.row(id) is some(earlier)
           and state.files.row(id) is some(later)
-          and is_redacted(earlier, later, secret.id, named.id)
+          and is_relinked(earlier, later, secret.id, named.id)
       } else {
         identical(state.files.row(id), (old state).files.row(id))
       }
@@ -42,7 +42,7 @@ pub fn settle(edit state: State, tx: Tx, secret: FileVersion, stand_in: FileVers
 
   claim if succeeds {
     every id: FileId {
-      if is_held(state, id) { is_held(old state, id) }
+      if is_disputed(state, id) { is_disputed(old state, id) }
     }
   }
 
@@ -72,7 +72,7 @@ pub fn settle(edit state: State, tx: Tx, secret: FileVersion, stand_in: FileVers
   })
 
   state.settled_in.put(secret.id, number)
-  proof holds_nothing_new(old state, state)
+  proof disputes_nothing_new(old state, state)
   number
 }
 
@@ -103,7 +103,7 @@ fn attach_stand_in(
     if users.has(id) {
       (old state).files.row(id) is some(earlier)
         and state.files.row(id) is some(later)
-        and is_redacted(earlier, later, secret, stand_in)
+        and is_relinked(earlier, later, secret, stand_in)
     } else {
       identical(state.files.row(id), (old state).files.row(id))
     }

@@ -59,7 +59,7 @@ fn revise(edit state: State, id: FileId, tags: Tags) {
 }
 
 // Returns the name or the message of the first rule that the edit breaks, or else "".
-fn refusal(role: Role, before: State, make_edit: fn(edit State)) -> Text {
+fn broken_rule(role: Role, before: State, make_edit: fn(edit State)) -> Text {
   var after = copy before, tx = tx_of(role)
   make_edit(edit after)
   saved_state.run_rules(before, after, edit tx)
@@ -67,11 +67,11 @@ fn refusal(role: Role, before: State, make_edit: fn(edit State)) -> Text {
 }
 
 fn breaks(words: Str, role: Role, make_edit: fn(edit State)) -> Bool {
-  refusal(role, midway(), make_edit).contains(words)
+  broken_rule(role, midway(), make_edit).contains(words)
 }
 
 fn is_allowed(role: Role, make_edit: fn(edit State)) -> Bool {
-  refusal(role, midway(), make_edit) == ""
+  broken_rule(role, midway(), make_edit) == ""
 }
 
 test "removal needs a receipt for the latest version" {
@@ -82,7 +82,7 @@ test "removal needs a receipt for the latest version" {
 
   var edited = midway()
   revise(edit edited, "own", tagged(["hikari"]))
-  expect refusal(:admin, edited, state => drop(edit state, "own")).contains("confirmed")
+  expect broken_rule(:admin, edited, state => drop(edit state, "own")).contains("confirmed")
 }
 
 test "removal needs a receipt for each attachment too" {
@@ -92,17 +92,17 @@ test "removal needs a receipt for each attachment too" {
 test "a removed document's attachments stay with the buyer" {
   var confirmed = midway()
   confirm(edit confirmed, "unconfirmed")
-  expect refusal(:admin, confirmed, state => drop(edit state, "cover"))
+  expect broken_rule(:admin, confirmed, state => drop(edit state, "cover"))
     .contains("has its attachments")
 
   confirmed.kept_versions.insert("unconfirmed", 1)
-  expect refusal(:admin, confirmed, state => drop(edit state, "cover")) == ""
-  expect refusal(:admin, confirmed, state => withdraw(edit state, "own")) == ""
-  expect refusal(:admin, confirmed, state => withdraw(edit state, "unconfirmed"))
+  expect broken_rule(:admin, confirmed, state => drop(edit state, "cover")) == ""
+  expect broken_rule(:admin, confirmed, state => withdraw(edit state, "own")) == ""
+  expect broken_rule(:admin, confirmed, state => withdraw(edit state, "unconfirmed"))
     .contains("isn't taken back")
-  expect refusal(:admin, confirmed, state => state.kept_versions.remove("unconfirmed"))
+  expect broken_rule(:admin, confirmed, state => state.kept_versions.remove("unconfirmed"))
     .contains("isn't taken back")
-  expect refusal(:admin, confirmed, state => state.kept_versions.put("unconfirmed", 0))
+  expect broken_rule(:admin, confirmed, state => state.kept_versions.put("unconfirmed", 0))
     .contains("never falls")
 }
 
@@ -111,10 +111,10 @@ test "a reversion is to the kept version, and ends the offer" {
 
   var kept = midway()
   kept.kept_versions.insert("own", 2)
-  expect refusal(:admin, kept, state => withdraw(edit state, "own", :reverted(2))) == ""
-  expect refusal(:admin, kept, state => withdraw(edit state, "own", :reverted(each(1, 3))))
+  expect broken_rule(:admin, kept, state => withdraw(edit state, "own", :reverted(2))) == ""
+  expect broken_rule(:admin, kept, state => withdraw(edit state, "own", :reverted(each(1, 3))))
     .contains("isn't taken back")
-  expect refusal(:admin, kept, state => state.entries.insert((2, "own"), :reverted(2)))
+  expect broken_rule(:admin, kept, state => state.entries.insert((2, "own"), :reverted(2)))
     .contains("latest entry")
 }
 
@@ -175,7 +175,7 @@ test "a secret's version goes on record when it's edited, and nothing else does"
   var reopened = midway()
   revise(edit reopened, "secret", open)
   reopened.secret_versions.put("secret", 1)
-  expect refusal(:admin, reopened, state => state.secret_versions.remove("secret"))
+  expect broken_rule(:admin, reopened, state => state.secret_versions.remove("secret"))
     .contains("on record")
 }
 
@@ -200,7 +200,7 @@ test "an entry replaces the file's earlier ones" {
 
   var withdrawn = midway()
   withdraw(edit withdrawn, "own")
-  expect refusal(:admin, withdrawn, state => state.offered_in.put("own", 1))
+  expect broken_rule(:admin, withdrawn, state => state.offered_in.put("own", 1))
     .contains("latest entry")
 }
 
@@ -250,8 +250,11 @@ test "only a company's staff give its consent or take it back, in their own name
 
   var given = midway()
   given.consents.put(("secret", "hikari"), consent_by("aiko"))
-  expect refusal(each(:admin, :staff), given, state => state.consents.remove(("secret", "hikari")))
-    .contains("its consent")
+  expect broken_rule(
+    each(:admin, :staff),
+    given,
+    state => state.consents.remove(("secret", "hikari")),
+  ).contains("its consent")
 }
 
 fn version_of(id: FileId, version: Int) -> FileVersion { FileVersion { id, version } }
@@ -281,7 +284,7 @@ fn record_settlement(edit state: State) {
 
 test "a settlement needs every owner's consent to the latest versions" {
   var before = agreed()
-  expect refusal(:admin, before, state => record_settlement(edit state)) == ""
+  expect broken_rule(:admin, before, state => record_settlement(edit state)) == ""
 
   match each(0..5) {
     0 => before.consents.remove(("secret", "hikari"))
@@ -291,14 +294,15 @@ test "a settlement needs every owner's consent to the latest versions" {
     else => expect before.files.update("own", file => file.version += 1)
   }
 
-  expect refusal(:admin, before, state => record_settlement(edit state)).contains("every owner")
+  expect broken_rule(:admin, before, state => record_settlement(edit state)).contains("every owner")
 }
 
 test "a file is settled only with a record, and neither is undone" {
   var settled = agreed()
   record_settlement(edit settled)
-  expect refusal(:admin, settled, state => state.settled_in.put("joint", each(1, 2)))
+  expect broken_rule(:admin, settled, state => state.settled_in.put("joint", each(1, 2)))
     .contains("a record")
-  expect refusal(:admin, settled, state => state.settled_in.remove("secret")).contains("for good")
-  expect refusal(:admin, settled, state => state.settlements.remove(1)).contains("never change")
+  expect broken_rule(:admin, settled, state => state.settled_in.remove("secret"))
+    .contains("for good")
+  expect broken_rule(:admin, settled, state => state.settlements.remove(1)).contains("never change")
 }

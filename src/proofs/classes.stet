@@ -103,21 +103,21 @@ spec fn Reason.follows_from(
   sent_with: FileId?,
   kept_with: FileId?,
 ) -> Bool {
-  is_held = own.is_departing() and secret is not none
+  is_disputed = own.is_departing() and secret is not none
   match self {
     :only_departing => kept_with is none
-    :only_remaining => not is_held and not own.is_withheld() and sent_with is none
+    :only_remaining => not is_disputed and not own.is_withheld() and sent_with is none
     :withheld => own.is_withheld()
     :jointly_owned(owner) => own.has_departing_owner and own.remaining_owner == owner
     :in_departing_deal(deal) => not own.has_departing_owner and own.departing_deal == deal
     :in_staying_deal(deal) => own.has_departing_owner and own.staying_deal == deal
     :needed_by_departing(user) => not own.is_departing() and user is not none and user == sent_with
     :needed_by_remaining(user) => own.has_departing_owner
-      and not is_held
+      and not is_disputed
       and not own.is_claimed_by_group()
       and user is not none
       and user == kept_with
-    :confidential_to(owner) => is_held and own.is_confidential and own.remaining_owner == owner
-    :requires_confidential(part) => is_held and not own.is_group_secret() and part == secret
+    :confidential_to(owner) => is_disputed and own.is_confidential and own.remaining_owner == owner
+    :requires_confidential(part) => is_disputed and not own.is_group_secret() and part == secret
   }
 }

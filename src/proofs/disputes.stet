@@ -1,4 +1,5 @@
-// What a dispute is, why the search finds just those, and why there's one just when a file is held.
+// What a dispute is, why the search finds just those, and why there's one just when a file is
+// disputed.
 part of disputes
 
 pub spec fn is_wanted(state: State, id: FileId) -> Bool {
@@ -105,22 +106,22 @@ proof fn wanted_is_reached(
   }
 }
 
-proof fn secrets_match_holds(state: State, outline: Outline, reached: Trails) {
+proof fn secrets_match_disputed_files(state: State, outline: Outline, reached: Trails) {
   require outline.describes(state) and links.are_true(reached, outline.departing, outline.requires)
   require links.is_closed(reached, outline.requires)
     and every start in outline.departing { reached.has(start) }
   claim (every id, _ in reached { not is_secret(state, id) })
-    == every id: FileId { not is_held(state, id) }
+    == every id: FileId { not is_disputed(state, id) }
 
   prove every id, trail in reached {
-    if is_secret(state, id) { is_held(state, trail.start) }
+    if is_secret(state, id) { is_disputed(state, trail.start) }
   } by {
     start_needs(state, outline, reached, id, trail, id, 0)
   }
 
   if every id, _ in reached { not is_secret(state, id) } {
     prove every id: FileId {
-      if is_departing(state, id) { not is_held(state, id) }
+      if is_departing(state, id) { not is_disputed(state, id) }
     } by {
       bundles.parts_inherit(state.files, id, part => reached.has(part))
     }

@@ -43,7 +43,7 @@ proof fn cause_is_stored(state: State, files: Map<FileId, Tags>, sale: Sale, id:
   }
 }
 
-proof fn holds_are_stored(
+proof fn disputed_are_stored(
   state: State,
   files: Map<FileId, Tags>,
   sale: Sale,
@@ -61,7 +61,7 @@ proof fn holds_are_stored(
     }
   }
 
-  claim disputes_just_the_held(state, reasons)
+  claim disputes_the_right_files(state, reasons)
 
   prove every id: FileId, secret: FileId, depth: Int {
     if files.has(secret) and classes.needs_within(files, id, secret, depth) {

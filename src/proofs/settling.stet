@@ -1,8 +1,8 @@
-// What a settlement does to the files, and why that holds none back.
+// What a settlement does to the files, and why that makes none disputed.
 part of settling
 
 // Whether `later` is the next version of `earlier`, and only has the stand-in for the secret.
-spec fn is_redacted(earlier: Document, later: Document, secret: FileId, stand_in: FileId) -> Bool {
+spec fn is_relinked(earlier: Document, later: Document, secret: FileId, stand_in: FileId) -> Bool {
   later.version == earlier.version + 1
     and later.name == earlier.name
     and identical(later.content, earlier.content)
@@ -38,10 +38,10 @@ spec fn adds_only_leaves(before: State, after: State) -> Bool {
     }
 }
 
-proof fn holds_nothing_new(before: State, after: State) {
+proof fn disputes_nothing_new(before: State, after: State) {
   require adds_only_leaves(before, after)
   claim every id: FileId {
-    if is_held(after, id) { is_held(before, id) }
+    if is_disputed(after, id) { is_disputed(before, id) }
   }
 
   prove every id: FileId, secret: FileId, depth: Int {
