@@ -132,11 +132,12 @@ pub fn Sale.takes(self, tags: Tags, is_settled: Bool) -> Bool {
   @ties(tags, is_settled).is_departing()
 }
 
-// Whether these are the tags of a confidential file that a remaining company owns.
+// Whether these are the tags of a confidential file that a remaining company owns. A settlement
+// asks this of every file that it edits, so it doesn't look at the deals as `ties` would.
 pub fn Sale.keeps_secret(self, tags: Tags) -> Bool {
   claim result == is_groups_secret(tags, self)
 
-  @ties(tags).is_group_secret()
+  tags.confidential and tags.owners.any(owner => owner != @company)
 }
 
 // The terms of the claims below. They read the tags for themselves, and share nothing with `Ties`.

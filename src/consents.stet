@@ -6,9 +6,9 @@ import server/saved_state { Tx }
 import server/verbs { Verbs }
 import ./access { Employee }
 import ./division
-import ./documents
 import ./state { database, Consent, FileVersion, State }
 import ./tags { FileId, Name, Tags }
+import ./versions
 
 pub fn add_routes(edit router: http.Router<Text>) {
   router.write("PUT /files/:id/consent", put_consent)
@@ -40,7 +40,7 @@ pub fn give(edit state: State, tx: Tx, secret: FileVersion, stand_in: FileVersio
   }
 
   if stand_in is some(named) { check_stand_in(state, named) }
-  documents.check_version(file, secret.version)
+  versions.check_version(file, secret.version)
 
   consent = Consent { version: secret.version, stand_in, given_by: tx.user_id, given_at: tx.now }
   state.consents.put((secret.id, company), consent)
@@ -51,7 +51,7 @@ pub fn give(edit state: State, tx: Tx, secret: FileVersion, stand_in: FileVersio
 pub fn check_stand_in(state: State, stand_in: FileVersion) {
   match state.files.get(stand_in.id) {
     some(file) if not file.tags.confidential and file.tags.requires.is_empty() =>
-      documents.check_version(file, stand_in.version)
+      versions.check_version(file, stand_in.version)
     else => fail error.bad_request(
       "A stand-in has to be an open file that requires nothing.",
       code: "bad_stand_in",

@@ -13,6 +13,7 @@ import ./paging { Page, Wanted }
 import ./register
 import ./state { database, Document, State }
 import ./tags { Attachments, Deals, FileId, FileName, Owners, Tags }
+import ./versions
 
 const max_file_bytes = 1 << 30
 
@@ -171,9 +172,9 @@ fn replace_content(
       tx.user_id
     },
     (state, tx, content) => {
-      file = file_at_version(state, tx, id, base.version)
-      saved = save_next_version(edit state, tx, id, Document { ..file, content })
-      http.json_of(200, view_of(id, saved))
+      _ = file_at_version(state, tx, id, base.version)
+      _ = versions.save_next(edit state, tx, id, file => file.content = content)
+      http.json_of(200, view_of(id, division.stored(state, id)))
     },
   )
 }
@@ -182,40 +183,22 @@ data Retagging is Json { version: Int, name: FileName, tags: Tags }
 
 fn retag(insider: Insider, request: Request, id: FileId, wanted: Retagging) -> Response {
   database.write(request, insider.caller, (state, tx) => {
-    file = file_at_version(state, tx, id, wanted.version)
-    access.writer(state, tx).check_retagging(file.tags, wanted.tags)
+    current = file_at_version(state, tx, id, wanted.version)
+    access.writer(state, tx).check_retagging(current.tags, wanted.tags)
     check_tags(state, wanted.tags)
-    edited = Document { ..file, name: wanted.name, tags: wanted.tags }
-    http.json_of(200, view_of(id, save_next_version(edit state, tx, id, edited)))
+    _ = versions.save_next(edit state, tx, id, file => {
+      file.name = wanted.name
+      file.tags = wanted.tags
+    })
+
+    http.json_of(200, view_of(id, division.stored(state, id)))
   })
 }
 
 fn file_at_version(state: State, tx: Tx, id: FileId, version: Int) -> Document {
   file = access.writer(state, tx).file_to_edit(state, id)
-  check_version(file, version)
+  versions.check_version(file, version)
   file
-}
-
-pub fn check_version(file: Document, version: Int) {
-  if file.version != version {
-    fail error.conflict("The file is at version {file.version}.", code: "wrong_version")
-  }
-}
-
-pub fn save_next_version(edit state: State, tx: Tx, id: FileId, edited: Document) -> Document {
-  // The edit may open the file, and what was offered before then still has to be taken back.
-  replaced = division.stored(state, id)
-  if state.sale is some(sale) and sale.keeps_secret(replaced.tags) {
-    state.secret_versions.put(id, replaced.version)
-  }
-
-  file = next_version(edited, tx)
-  state.files.put(id, file)
-  file
-}
-
-pub fn next_version(take file: Document, tx: Tx) -> Document {
-  Document { ..file, version: file.version + 1, changed_by: tx.user_id, changed_at: tx.now }
 }
 
 fn check_tags(state: State, tags: Tags) {

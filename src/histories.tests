@@ -8,7 +8,6 @@ import ./clearance { Cleared, Scope }
 import ./consents
 import ./disputes
 import ./division
-import ./documents
 import ./handover
 import ./samples {
   Company, Deal, Sample, SampleDeals, new_document, sale_of, sample_files, sample_tags, state_with,
@@ -17,6 +16,7 @@ import ./samples {
 import ./settling
 import ./state { Document, FileVersion, State }
 import ./tags { FileId, Name, Tags }
+import ./versions
 
 type Step =
   | upload(Sample)
@@ -55,8 +55,8 @@ type World {
   standing: Map<(FileId, Name), Proposal> = Map(),
 }
 
-fn latest_of(versions: [Version], id: FileId) -> Int? {
-  versions.filter(version => version.0 == id).map(version => version.1).max()
+fn latest_of(known: [Version], id: FileId) -> Int? {
+  known.filter(version => version.0 == id).map(version => version.1).max()
 }
 
 fn World.kept_version(self, id: FileId) -> Int? { latest_of(@handed_over.keys(), id) }
@@ -118,9 +118,9 @@ fn World.revise(edit self, choice: u8, make_edit: fn(edit Document, [FileId])) {
   ids = @state.files.all().keys()
   if ids.is_empty() { return }
   id = ids[Int(choice) % ids.size]
-  var file = division.stored(@state, id)
-  make_edit(edit file, ids)
-  @change(:admin, (state, tx) => _ = documents.save_next_version(edit state, tx, id, file))
+  @change(:admin, (state, tx) => {
+    _ = versions.save_next(edit state, tx, id, file => make_edit(edit file, ids))
+  })
 }
 
 // Returns false if there was nothing new.

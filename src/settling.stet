@@ -7,10 +7,10 @@ import ./bundles
 import ./consents
 import ./disputes
 import ./division { attaches, is_departing, is_disputed, is_secret }
-import ./documents
 import ./rules/consenting { has_consent_for }
 import ./state { Document, FileVersion, Settlement, Signature, State }
 import ./tags { FileId }
+import ./versions
 
 // Returns the settlement's number.
 pub fn settle(edit state: State, tx: Tx, secret: FileVersion, stand_in: FileVersion?) -> Int {
@@ -44,6 +44,13 @@ pub fn settle(edit state: State, tx: Tx, secret: FileVersion, stand_in: FileVers
     every id: FileId {
       if is_disputed(state, id) { is_disputed(old state, id) }
     }
+  }
+
+  claim if succeeds and (old state).has_every_attachment() { state.has_every_attachment() }
+
+  // It edits only wanted files, and none of those is a secret.
+  claim every id: FileId {
+    state.secret_versions.row(id) == (old state).secret_versions.row(id)
   }
 
   found = disputes.find(state)
@@ -99,6 +106,11 @@ fn attach_stand_in(
   stand_in: FileId,
 ) -> List<FileVersion> {
   proved require division.is_ascending(users)
+  proved require every id in users { not is_secret(state, id) }
+  claim every id: FileId {
+    state.secret_versions.row(id) == (old state).secret_versions.row(id)
+  }
+
   claim every id: FileId {
     if users.has(id) {
       (old state).files.row(id) is some(earlier)
@@ -109,15 +121,16 @@ fn attach_stand_in(
     }
   }
 
-  var versions = List<FileVersion>()
+  var made = List<FileVersion>()
   for id in users {
-    var file = documents.next_version(division.stored(state, id), tx)
-    file.tags.requires = substituted(file.tags.requires, secret, stand_in)
-    versions.push(FileVersion { id, version: file.version })
-    state.files.put(id, file)
+    version = versions.save_next(edit state, tx, id, file => {
+      file.tags.requires = substituted(file.tags.requires, secret, stand_in)
+    })
+
+    made.push(FileVersion { id, version })
   }
 
-  versions
+  made
 }
 
 // Puts the stand-in in the secret's place, and keeps only its first mention.

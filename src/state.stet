@@ -333,7 +333,7 @@ pub spec fn State.is_confirmed(self, id: FileId) -> Bool {
     and offer.sha256 == file.content.sha256
 }
 
-spec fn State.has_every_attachment(self) -> Bool {
+pub spec fn State.has_every_attachment(self) -> Bool {
   every id: FileId {
     if @files.row(id) is some(file) {
       every part in file.tags.requires { @files.row(part) is not none }

@@ -2,9 +2,9 @@ import json
 import server/saved_state
 import server/scenarios { kill, start }
 import ./division
-import ./documents
 import ./samples { state_with, tagged }
 import ./scene { enroll, receipts_for, signed_in, with_server_on }
+import ./versions
 
 // The data folder of a build that recorded no kept versions (saved/0002). Hikari's contract
 // required Sakura's prices, and was removed after manifest 1. Manifest 2 offers version 2 of the
@@ -74,9 +74,7 @@ test "a file that an older store left as a secret is taken back, though it's ope
     file.tags.confidential = true
   })
 
-  var opened = division.stored(state, "prices")
-  opened.tags.confidential = false
-  _ = documents.save_next_version(edit state, tx, "prices", opened)
+  _ = versions.save_next(edit state, tx, "prices", file => file.tags.confidential = false)
   _ = handover.issue_manifest(edit state, tx, 2)
   expect state.entries.get((2, "prices")) == :withdrawn
 }
