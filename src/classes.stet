@@ -307,11 +307,15 @@ pub fn classify(files: Map<FileId, Tags>, sale: Sale, settled: Set<FileId>) -> M
   }
 
   prove every id, trail in sent { needs(files, trail.start, id) } by {
-    start_needs(files, requires, sent, id, trail, id, 0)
+    links.start_needs(sent, requires, id, trail, (user, depth) => {
+      needs_within(files, user, id, depth)
+    })
   }
 
   prove every id, trail in kept { needs(files, trail.start, id) } by {
-    start_needs(files, requires, kept, id, trail, id, 0)
+    links.start_needs(kept, requires, id, trail, (user, depth) => {
+      needs_within(files, user, id, depth)
+    })
   }
 
   reasons = reasons_for(ties, blocked, sent, kept)

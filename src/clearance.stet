@@ -175,7 +175,9 @@ fn Survey.parts_of(self, batch: [FileId], state: State) -> Trails {
   prove every id, trail in parts {
     if state.files.row(id) is not none { bundles.needs(state.files, trail.start, id) }
   } by {
-    start_needs(state, @requires, parts, id, trail, id, 0)
+    links.start_needs(parts, @requires, id, trail, (user, depth) => {
+      bundles.needs_within(state.files, user, id, depth)
+    })
   }
 
   proof parts_are_complete(self, state, parts)

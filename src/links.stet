@@ -164,3 +164,51 @@ pub proof fn passes_on(
     passes_on(trails, links, trail.previous, earlier, property)
   }
 }
+
+// Whether a file is within one more step than any file that it leads to.
+spec fn counts_steps(links: Links, is_within: pure fn(FileId, Int) -> Bool) -> Bool {
+  every source, targets in links {
+    every target in targets {
+      every depth: Int {
+        if depth > 0 and is_within(target, depth - 1) { is_within(source, depth) }
+      }
+    }
+  }
+}
+
+// The start of a file's trail needs that file. `is_within(user, depth)` is the caller's own way to
+// say that `user` needs it by a chain of at most `depth` attachments.
+pub proof fn start_needs(
+  trails: Trails,
+  links: Links,
+  id: FileId,
+  trail: Trail,
+  is_within: pure fn(FileId, Int) -> Bool,
+) {
+  require run_forward(trails, links) and trails.get(id) == trail
+  require is_within(id, 0) and counts_steps(links, is_within)
+  claim is_within(trail.start, trail.steps)
+
+  // The walk back begins at the file itself, which is no steps away.
+  walk_back(trails, links, id, trail, 0, is_within)
+}
+
+// `id` is the file on the trail that's `depth` steps before its end.
+proof fn walk_back(
+  trails: Trails,
+  links: Links,
+  id: FileId,
+  trail: Trail,
+  depth: Int,
+  is_within: pure fn(FileId, Int) -> Bool,
+) {
+  require run_forward(trails, links) and trails.get(id) == trail
+  require depth >= 0 and depth + trail.steps <= Int.max_value()
+  require is_within(id, depth) and counts_steps(links, is_within)
+  claim is_within(trail.start, depth + trail.steps)
+  decreases trail.steps
+
+  if trail.steps > 0 and trails.get(trail.previous) is some(earlier) {
+    walk_back(trails, links, trail.previous, earlier, depth + 1, is_within)
+  }
+}

@@ -23,26 +23,6 @@ proof fn needs_its_start(
   }
 }
 
-// The start of a file's trail needs whatever that file does.
-proof fn start_needs(
-  files: Map<FileId, Tags>,
-  requires: Links,
-  trails: Trails,
-  id: FileId,
-  trail: Trail,
-  part: FileId,
-  depth: Int,
-) {
-  require lists_attachments(requires, files) and links.run_forward(trails, requires)
-  require trails.get(id) == trail and depth >= 0 and needs_within(files, id, part, depth)
-  claim needs_within(files, trail.start, part, trail.steps + depth)
-  decreases trail.steps
-
-  if trail.steps > 0 and trails.get(trail.previous) is some(earlier) {
-    start_needs(files, requires, trails, trail.previous, earlier, part, depth + 1)
-  }
-}
-
 // A reason is true if the facts that it was chosen from are.
 proof fn reasons_are_true(
   files: Map<FileId, Tags>,

@@ -148,25 +148,3 @@ proof fn parts_are_complete(survey: Survey, state: State, parts: Trails) {
     if survey.is_complete(id) { state.is_confirmed(id) }
   }
 }
-
-// The start of a stored file's trail needs whatever that file does.
-proof fn start_needs(
-  state: State,
-  requires: Links,
-  parts: Trails,
-  id: FileId,
-  trail: links.Trail,
-  part: FileId,
-  depth: Int,
-) {
-  require are_stored(requires, state) and links.run_forward(parts, requires)
-  require parts.get(id) == trail
-    and depth >= 0
-    and bundles.needs_within(state.files, id, part, depth)
-  claim bundles.needs_within(state.files, trail.start, part, trail.steps + depth)
-  decreases trail.steps
-
-  if trail.steps > 0 and parts.get(trail.previous) is some(earlier) {
-    start_needs(state, requires, parts, trail.previous, earlier, part, depth + 1)
-  }
-}

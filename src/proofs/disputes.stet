@@ -116,7 +116,9 @@ proof fn secrets_match_disputed_files(state: State, outline: Outline, reached: T
   prove every id, trail in reached {
     if is_secret(state, id) { is_disputed(state, trail.start) }
   } by {
-    start_needs(state, outline, reached, id, trail, id, 0)
+    links.start_needs(reached, outline.requires, id, trail, (user, depth) => {
+      bundles.needs_within(state.files, user, id, depth)
+    })
   }
 
   if every id, _ in reached { not is_secret(state, id) } {
@@ -125,27 +127,5 @@ proof fn secrets_match_disputed_files(state: State, outline: Outline, reached: T
     } by {
       bundles.parts_inherit(state.files, id, part => reached.has(part))
     }
-  }
-}
-
-// The start of a file's trail needs whatever that file does.
-proof fn start_needs(
-  state: State,
-  outline: Outline,
-  reached: Trails,
-  id: FileId,
-  trail: Trail,
-  part: FileId,
-  depth: Int,
-) {
-  require outline.describes(state) and links.run_forward(reached, outline.requires)
-  require reached.get(id) == trail
-    and depth >= 0
-    and bundles.needs_within(state.files, id, part, depth)
-  claim bundles.needs_within(state.files, trail.start, part, trail.steps + depth)
-  decreases trail.steps
-
-  if trail.steps > 0 and reached.get(trail.previous) is some(earlier) {
-    start_needs(state, outline, reached, trail.previous, earlier, part, depth + 1)
   }
 }
