@@ -1,19 +1,14 @@
 // What becomes of a file once the document that required it has been removed.
-import json
 import server/scenarios { Reply, kill, start }
 import ./samples { tagged }
 import ./scene {
-  Cast, offered, receipts_for, refusal, retag_as, sell_hikari, set_up, upload_as, with_server,
+  Cast, expect_only, offered, receipts_for, refusal, retag_as, rewrite_as, sell_hikari, set_up,
+  upload_as, with_server,
 }
 
 fn class_and_kept_version(cast: Cast, id: Str) -> Text {
   verdict = cast.sakura.get("/files/{id}/classification")
   "{verdict.text_at("class")} {verdict.json_at("kept_version")}"
-}
-
-fn reverts_only(manifest: Reply, id: Str, version: Int) -> Bool {
-  reversion = json.object().put("id", id).put("version", version).finish()
-  manifest.json_at("reverted") == "[{reversion}]"
 }
 
 // Hands over and removes a contract of Hikari's that requires a new annex, and returns the annex.
@@ -36,7 +31,7 @@ test "an annex's later versions go only for a stored document, and can be taken 
     expect class_and_kept_version(cast, prices) == "staying 1"
     expect refusal(cast.buyer.get("/manifests/1/files/{prices}")) == "410 handed_over"
 
-    expect cast.sakura.put("/files/{prices}/content?version=1", "new prices", :text).status() == 200
+    expect rewrite_as(cast.sakura, prices, 1, "new prices").status() == 200
     customers = upload_as(cast.sakura, "owners=sakura", "customers")
     open = tagged(["sakura"], requires: [customers])
     secret = tagged(["sakura"], requires: [customers], confidential: true)
@@ -47,8 +42,7 @@ test "an annex's later versions go only for a stored document, and can be taken 
 
     renewal = upload_as(cast.hikari, "owners=hikari&requires={prices}")
     second = cast.next_manifest()
-    expect offered(second) == [(prices, 3), (customers, 1), (renewal, 1)]
-    expect second.json_at("reverted") == "[]"
+    expect_only(second, offers: [(prices, 3), (customers, 1), (renewal, 1)])
     cast.take_delivery(second)
     expect class_and_kept_version(cast, prices) == "shared 1"
       and class_and_kept_version(cast, customers) == "shared null"
@@ -56,8 +50,7 @@ test "an annex's later versions go only for a stored document, and can be taken 
     expect retag_as(cast.sakura, prices, secret).status() == 200
     expect cast.admin.post("/manifests", "").int_at("entries") == 3
     third = cast.buyer.get("/manifests/3")
-    expect third.json_at("withdrawn") == json.encode([customers, renewal])
-    expect reverts_only(third, prices, 1)
+    expect_only(third, withdrawn: [customers, renewal], reverted: [(prices, 1)])
     expect refusal(cast.buyer.get("/manifests/2/files/{prices}")) == "409 superseded"
     expect cast.buyer.get("/manifests/3/files/{prices}").status() == 404
     expect refusal(cast.admin.post("/manifests", "")) == "409 nothing_new"
@@ -92,11 +85,11 @@ test "an annex in a departing deal is offered until the deal leaves the sale" wi
     expect class_and_kept_version(cast, prices) == "shared 1"
     expect cast.buyer.get("/manifests/1/files/{prices}").body == "prices"
 
-    expect cast.sakura.put("/files/{prices}/content?version=1", "new prices", :text).status() == 200
+    expect rewrite_as(cast.sakura, prices, 1, "new prices").status() == 200
     expect offered(cast.next_manifest()) == [(prices, 2)]
-    expect cast.admin.put("/sale", `{"company":"hikari","deals":[]}`).status() == 200
+    sell_hikari(cast.admin, [])
     expect cast.admin.post("/manifests", "").int_at("entries") == 1
-    expect reverts_only(cast.buyer.get("/manifests/3"), prices, 1)
+    expect_only(cast.buyer.get("/manifests/3"), reverted: [(prices, 1)])
   })
 }
 
@@ -104,11 +97,11 @@ test "a version that was reverted has to be confirmed again" with scenarios {
   with_server(() => {
     cast = set_up()
     prices = annex_of_removed_contract(cast, "owners=sakura")
-    expect cast.sakura.put("/files/{prices}/content?version=1", "new prices", :text).status() == 200
+    expect rewrite_as(cast.sakura, prices, 1, "new prices").status() == 200
     renewal = upload_as(cast.hikari, "owners=hikari&requires={prices}")
     cast.take_delivery(cast.next_manifest())
     expect retag_as(cast.hikari, renewal, tagged(["hikari"])).status() == 200
-    expect reverts_only(cast.next_manifest(), prices, 1)
+    expect_only(cast.next_manifest(), offers: [(renewal, 2)], reverted: [(prices, 1)])
 
     expect retag_as(cast.hikari, renewal, tagged(["hikari"], requires: [prices])).status() == 200
     again = cast.next_manifest()
@@ -133,8 +126,7 @@ test "a kept version that's needed again can be downloaded, and needs no new off
     expect download.status() == 200 and download.body == "prices"
 
     second = cast.next_manifest()
-    expect offered(second) == [(renewal, 1)]
-    expect second.json_at("withdrawn") == "[]" and second.json_at("reverted") == "[]"
+    expect_only(second, offers: [(renewal, 1)])
     cast.take_delivery(second)
     expect cast.remove_ready() == 1 and cast.admin.get("/files/{renewal}").status() == 404
   })
@@ -149,9 +141,7 @@ test "a kept version isn't taken back, though its file has been a secret since" 
       expect retag_as(cast.sakura, prices, tags).status() == 200
     }
 
-    second = cast.next_manifest()
-    expect offered(second) == [(prices, 3)] and second.json_at("has_more") == "false"
-    expect second.json_at("withdrawn") == "[]" and second.json_at("reverted") == "[]"
+    expect_only(cast.next_manifest(), offers: [(prices, 3)])
     expect refusal(cast.buyer.get("/manifests/1/files/{prices}")) == "410 handed_over"
   })
 }

@@ -3,14 +3,17 @@ import json
 import tasks
 import server/scenarios { kill, power_loss, start, wait }
 import ./samples { tagged }
-import ./scene { Cast, named, offered, refusal, remove_deals_as, set_up, upload_as, with_server }
+import ./scene {
+  Cast, named, offered, refusal, remove_deals_as, rewrite_as, sell_hikari, set_up, upload_as,
+  with_server,
+}
 
 const removed_none = `{"removed":0,"has_more":false}`
 const removed_one = `{"removed":1,"has_more":false}`
 
 // Hikari departs with "lng" and "steel", and the buyer confirms all that it's offered.
 fn sell_and_deliver(cast: Cast) {
-  expect cast.admin.put("/sale", `{"company":"hikari","deals":["lng","steel"]}`).status() == 200
+  sell_hikari(cast.admin, ["lng", "steel"])
   cast.take_delivery(cast.next_manifest())
 }
 
@@ -68,7 +71,7 @@ test "a closed deal's file still has to be moving and confirmed" with scenarios 
     venture = upload_as(cast.hikari, "owners=hikari&owners=sakura&deals=lng")
     forecast = upload_as(cast.hikari, "owners=hikari&deals=lng&deals=rice")
     sell_and_deliver(cast)
-    expect cast.hikari.put("/files/{draft}/content?version=1", "final", :text).status() == 200
+    expect rewrite_as(cast.hikari, draft, 1, "final").status() == 200
 
     expect remove_deals_as(cast.admin, ["lng"]).body == removed_one
     expect removed_ids(cast) == [contract]
@@ -141,8 +144,7 @@ test "a removal can name 1,000 deals of the greatest length, even with escapes" 
     cast = set_up()
     deal = "𠮷".repeat(100)
     expect cast.admin.post("/deals", named(deal)).status() == 201
-    expect cast.admin.put("/sale", "\{\"company\":\"hikari\",\"deals\":[\"{deal}\"]}").status()
-      == 200
+    sell_hikari(cast.admin, [deal])
     body =
       json.object().put("deals", List.filled(1_000, deal)).finish().replace("𠮷", `\ud842\udfb7`)
     expect cast.admin.post("/removals/by-deal", body).body == removed_none

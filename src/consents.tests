@@ -1,7 +1,7 @@
 import server/scenarios { kill, start }
-import ./samples { tagged }
+import ./samples { at_version, tagged }
 import ./scene {
-  Cast, add_fuji, at_version, consent_as, enroll, refusal, retag_as, sell_hikari, set_up, signed_in,
+  Cast, add_fuji, consent_as, enroll, refusal, retag_as, rewrite_as, sell_hikari, set_up, signed_in,
   upload_as, with_server,
 }
 
@@ -92,8 +92,7 @@ test "a consent lapses once either file is edited, or the stand-in is removed" w
     expect listed_consents(cast) == "[{given.body}]"
 
     match change {
-      "secret" =>
-        expect cast.sakura.put("/files/{margins}/content?version=1", "new", :text).status() == 200
+      "secret" => expect rewrite_as(cast.sakura, margins, 1, "new").status() == 200
       "stand-in" => expect retag_as(cast.hikari, summary, tagged(["hikari"])).status() == 200
       else => expect cast.remove_ready() == 1
     }

@@ -3,7 +3,7 @@ import sha256
 import tasks
 import server/scenarios { TestClient, kill, start }
 import ./samples { tagged }
-import ./scene { retag_as, sell_hikari, set_up, upload_as, with_server }
+import ./scene { retag_as, rewrite_as, sell_hikari, set_up, upload_as, with_server }
 
 test "a file keeps its bytes and its tags through a crash" with scenarios {
   with_server(() => {
@@ -76,10 +76,10 @@ test "new content and new tags each make a version" with scenarios {
   with_server(() => {
     cast = set_up()
     id = upload_as(cast.hikari, "owners=hikari", "draft")
-    expect cast.hikari.put("/files/{id}/content?version=1", "final", :text).int_at("version") == 2
+    expect rewrite_as(cast.hikari, id, 1, "final").int_at("version") == 2
     expect retag_as(cast.hikari, id, tagged(["hikari"], ["lng"])).int_at("version") == 3
     expect retag_as(cast.hikari, id, tagged(["hikari"], ["tin"])).status() == 400
-    expect cast.hikari.put("/files/{id}/content?version=2", "stale", :text).status() == 409
+    expect rewrite_as(cast.hikari, id, 2, "stale").status() == 409
     expect cast.hikari.get("/files/{id}/content").body == "final"
     expect cast.hikari.get("/files/{id}").json_at("tags.deals") == `["lng"]`
   })
@@ -90,7 +90,7 @@ test "of two edits to the same version, one wins" with scenarios {
     cast = set_up()
     id = upload_as(cast.hikari, "owners=hikari")
     statuses = simulate(only: [], () => tasks.map_index(2, i => {
-      cast.hikari.put("/files/{id}/content?version=1", "edit {i}", :text).status()
+      rewrite_as(cast.hikari, id, 1, "edit {i}").status()
     }))
 
     expect statuses.sorted() == [200, 409]
@@ -103,7 +103,7 @@ test "staff can't take or publish another company's file" with scenarios {
   with_server(() => {
     cast = set_up()
     theirs = upload_as(cast.sakura, "owners=sakura")
-    expect cast.hikari.put("/files/{theirs}/content?version=1", "mine", :text).status() == 403
+    expect rewrite_as(cast.hikari, theirs, 1, "mine").status() == 403
     expect retag_as(cast.hikari, theirs, tagged(["hikari"])).status() == 403
     expect retag_as(cast.sakura, theirs, tagged(["hikari"])).status() == 403
     expect retag_as(cast.sakura, theirs, tagged(["sakura", "hikari"], confidential: true)).status()

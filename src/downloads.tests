@@ -3,7 +3,8 @@ import tasks
 import server/scenarios { TestClient, wait, write_bytes_until }
 import ./samples { tagged }
 import ./scene {
-  enroll, named, receipts_for, retag_as, sell_hikari, set_up, signed_in, upload_as, with_server,
+  add_confirmed_file, raw_request, retag_as, rewrite_as, sell_hikari, set_up, short_set_up,
+  upload_as, with_server,
 }
 import ./tags { Tags }
 
@@ -13,9 +14,7 @@ fn long_content() -> Text { "x".repeat(300_000) + "the end" }
 // Whether a client gets the whole file, if it stops reading while `meanwhile` runs and for 2 s
 // more.
 fn gets_to_the_end(client: TestClient, path: Str, meanwhile: fn()) -> Bool {
-  headers = client.headers.map(((name, value)) => "{name}: {value}\r\n").join("")
-  request = "GET {path} HTTP/1.1\r\nhost: 127.0.0.1\r\nconnection: close\r\n{headers}\r\n"
-  _ = write_bytes_until("download", request, 0s, _ => true)
+  _ = write_bytes_until("download", raw_request(client, "GET", path), 0s, _ => true)
   wait(1s)
   meanwhile()
   wait(2s)
@@ -82,11 +81,10 @@ test "after any retagging, just those who may have the file finish their downloa
 
 test "a download that races with new content gets one version or the other" with scenarios {
   with_server(() => {
-    admin = signed_in("admin")
-    expect admin.post("/companies", named("hikari")).status() == 201
-    path = "/files/{upload_as(admin, "owners=hikari", "draft")}/content"
+    admin = short_set_up(["hikari"])
+    id = upload_as(admin, "owners=hikari", "draft")
     replies = simulate(only: [], () => tasks.map_index(2, i => {
-      if i == 0 { admin.get(path) } else { admin.put("{path}?version=1", "final", :text) }
+      if i == 0 { admin.get("/files/{id}/content") } else { rewrite_as(admin, id, 1, "final") }
     }))
 
     expect replies[0].body is "draft" | "final"
@@ -98,18 +96,8 @@ test "a download that races with a change is answered as it would be before or a
   set_time_limit(5m)
   change = each("content", "tags", "removal")
   with_server(() => {
-    admin = signed_in("admin")
-    for company in ["hikari", "sakura"] {
-      expect admin.post("/companies", named(company)).status() == 201
-    }
-
-    id = upload_as(admin, "owners=hikari", "draft")
-    expect admin.put("/sale", `{"company":"hikari","deals":[]}`).status() == 200
-    expect admin.post("/manifests", "").status() == 201
-    expect enroll(admin, "buyer", "buyer").status() == 201
-    buyer = signed_in("buyer")
-    expect buyer.post("/manifests/1/receipts", receipts_for([(id, "draft")])).status() == 200
-
+    admin = short_set_up(["hikari", "sakura"])
+    (buyer, id) = add_confirmed_file(admin, "draft")
     secret = `{"version":1,"name":"b","tags":{"owners":["sakura"],"deals":[],"requires":[],"confidential":true}}`
     readers = [(admin, "/files/{id}/content"), (buyer, "/manifests/1/files/{id}")]
     before = readers.map(((client, path)) => client.get(path).body)
@@ -118,7 +106,7 @@ test "a download that races with a change is answered as it would be before or a
       () => tasks.all(
         () => tasks.map(readers, ((client, path)) => client.get(path).body),
         () => match change {
-          "content" => admin.put("/files/{id}/content?version=1", "final", :text)
+          "content" => rewrite_as(admin, id, 1, "final")
           "tags" => admin.put("/files/{id}", secret)
           else => admin.post("/removals", "")
         },

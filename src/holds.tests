@@ -1,9 +1,9 @@
 // Downloads that are refused for a while, though nobody has edited their file.
 import json
 import server/scenarios
-import ./samples { tagged }
+import ./samples { at_version, tagged }
 import ./scene {
-  at_version, consent_as, offered, refusal, retag_as, sell_hikari, set_up, settle_as, upload_as,
+  consent_as, expect_only, offered, refusal, retag_as, sell_hikari, set_up, settle_as, upload_as,
   with_server,
 }
 
@@ -27,9 +27,7 @@ test "an entry is held while its file is disputed, and works once that's settled
     expect cast.buyer.get("/manifests/1/files/{cover}").body == "cover"
 
     second = cast.next_manifest()
-    expect offered(second) == [(contract, 2), (redacted, 1)]
-    expect second.json_at("withdrawn") == json.encode([policy])
-    expect second.json_at("has_more") == "false"
+    expect_only(second, offers: [(contract, 2), (redacted, 1)], withdrawn: [policy])
   })
 }
 
@@ -40,9 +38,8 @@ test "an entry is held while its deal is out of the sale, until it's withdrawn" 
     sell_hikari(cast.admin)
     expect offered(cast.next_manifest()) == [(survey, 1)]
     path = "/manifests/1/files/{survey}"
-    no_deals = `{"company":"hikari","deals":[]}`
 
-    expect cast.admin.put("/sale", no_deals).status() == 200
+    sell_hikari(cast.admin, [])
     held = cast.buyer.get(path)
     expect refusal(held) == "409 held"
     expect held.text_at("message")
@@ -52,7 +49,7 @@ test "an entry is held while its deal is out of the sale, until it's withdrawn" 
     expect cast.buyer.get(path).body == "survey"
     expect refusal(cast.admin.post("/manifests", "")) == "409 nothing_new"
 
-    expect cast.admin.put("/sale", no_deals).status() == 200
+    sell_hikari(cast.admin, [])
     expect cast.next_manifest().json_at("withdrawn") == json.encode([survey])
     expect refusal(cast.buyer.get(path)) == "409 superseded"
   })

@@ -3,10 +3,10 @@ import tasks
 import server/access_test { Customer }
 import server/request_search
 import server/scenarios { Reply, TestClient, power_loss, start }
-import ./samples { tagged }
+import ./samples { at_version, tagged }
 import ./scene {
-  at_version, consent_as, settle_as, enroll, named, receipts_for, remove_deals_as, retag_as,
-  sell_hikari, set_up, signed_in, upload_as, with_server,
+  add_confirmed_file, consent_as, enroll, named, receipts_for, remove_deals_as, retag_as,
+  rewrite_as, sell_hikari, set_up, settle_as, short_set_up, signed_in, upload_as, with_server,
 }
 
 test "an edit or a new dependent that races with a removal is never lost" with scenarios {
@@ -17,7 +17,7 @@ test "an edit or a new dependent that races with a removal is never lost" with s
     sell_hikari(cast.admin)
     cast.take_delivery(cast.next_manifest())
     replies = simulate(only: [], () => tasks.map_index(3, i => match i {
-      0 => cast.hikari.put("/files/{edited}/content?version=1", "new work", :text)
+      0 => rewrite_as(cast.hikari, edited, 1, "new work")
       1 => cast.sakura.post(
         "/files?name=a&owners=sakura&confidential=false&requires={needed}",
         "",
@@ -36,18 +36,11 @@ test "an edit or a new dependent that races with a removal is never lost" with s
   })
 }
 
-// This has a short set-up and two requests, so that the simulation can try many more orders.
+// This has just two requests, so that the simulation can try many more orders.
 test "a file that's edited as it's removed is kept, or else the edit is refused" with scenarios {
   with_server(() => {
-    admin = signed_in("admin")
-    expect admin.post("/companies", named("hikari")).status() == 201
-    expect enroll(admin, "buyer", "buyer").status() == 201
-    id = upload_as(admin, "owners=hikari", "terms")
-    expect admin.put("/sale", `{"company":"hikari","deals":[]}`).status() == 200
-    expect admin.post("/manifests", "").status() == 201
-    expect signed_in("buyer").post("/manifests/1/receipts", receipts_for([(id, "terms")])).status()
-      == 200
-
+    admin = short_set_up(["hikari"])
+    (_, id) = add_confirmed_file(admin, "terms")
     renamed = `{"version":1,"name":"b","tags":{"owners":["hikari"],"deals":[],"requires":[],"confidential":false}}`
     replies = simulate(only: [], () => tasks.map_index(2, i => {
       if i == 0 { admin.put("/files/{id}", renamed) } else { admin.post("/removals", "") }
@@ -121,8 +114,7 @@ test "whatever fails, a file is either whole or removed with its receipt" with s
 
 fn with_sale(play: fn()) {
   with_server(() => {
-    admin = signed_in("admin")
-    expect admin.post("/companies", named("hikari")).status() == 201
+    admin = short_set_up(["hikari"])
     expect admin.post("/deals", named("lng")).status() == 201
     sell_hikari(admin)
     play()
@@ -142,7 +134,7 @@ fn set_up_customer(name: Str) -> Customer {
   (staff, buyer) = (signed_in(name), signed_in("{name}-buyer"))
 
   form = upload_as(staff, "owners={name}&deals={name}")
-  expect staff.put("/files/{form}/content?version=1", "form", :text).status() == 200
+  expect rewrite_as(staff, form, 1, "form").status() == 200
   annexes = List.filled_by(2, _ => upload_as(staff, "owners={name}"))
   expect retag_as(staff, form, tagged([name], ["lng"], annexes)).status() == 200
   contract = upload_as(admin, "owners=hikari&requires={form}", "terms")

@@ -2,7 +2,9 @@ import codec
 import sha256
 import server/scenarios
 import ./samples { tagged }
-import ./scene { receipts_for, refusal, retag_as, sell_hikari, set_up, upload_as, with_server }
+import ./scene {
+  receipts_for, refusal, retag_as, rewrite_as, sell_hikari, set_up, upload_as, with_server,
+}
 
 test "a manifest offers the moving and shared files, and says nothing of the rest" with scenarios {
   with_server(() => {
@@ -43,7 +45,7 @@ test "later manifests have just what changed, and earlier ones stay as they were
     first = cast.next_manifest()
     expect cast.admin.post("/manifests", "").text_at("error") == "nothing_new"
 
-    expect cast.hikari.put("/files/{ids[1]}/content?version=1", "more", :text).status() == 200
+    expect rewrite_as(cast.hikari, ids[1], 1, "more").status() == 200
     expect retag_as(cast.sakura, ids[2], tagged(["sakura"], ["lng"], confidential: true)).status()
       == 200
     second = cast.next_manifest()
@@ -87,7 +89,7 @@ test "the buyer downloads just what a manifest offers, while that's still true" 
 
     // The contract itself isn't edited, and no manifest says so yet, but it's held at once.
     expect retag_as(cast.sakura, form, tagged(["sakura"], confidential: true)).status() == 200
-    expect cast.hikari.put("/files/{memo}/content?version=1", "final", :text).status() == 200
+    expect rewrite_as(cast.hikari, memo, 1, "final").status() == 200
     expect [form, contract, memo].map(
       id => cast.buyer.get("/manifests/1/files/{id}").text_at("error")
     ) == ["superseded", "held", "superseded"]

@@ -3,9 +3,9 @@ import codec
 import sha256
 import server/scenarios { Reply, anonymous }
 import server/two_worlds
-import ./samples { tagged }
+import ./samples { at_version, tagged }
 import ./scene {
-  Cast, at_version, consent_as, receipts_for, retag_as, sell_hikari, set_up, upload_as, with_server,
+  Cast, consent_as, receipts_for, retag_as, rewrite_as, sell_hikari, set_up, upload_as, with_server,
 }
 
 const secret_upload = "/files?name=plan.txt&owners=sakura&confidential=true"
@@ -32,7 +32,7 @@ test "nobody outside Sakura can tell that it has a confidential file" with scena
       cast.take_delivery(cast.next_manifest())
       expect cast.remove_ready() == 1
       _ = consent_as(cast.hikari, at_version(secret), none)
-      _ = cast.hikari.put("/files/{secret}/content?version=1", "mine", :text)
+      _ = rewrite_as(cast.hikari, secret, 1, "mine")
       _ = cast.buyer.post("/manifests/1/receipts", receipts_for([(secret, "plan")]))
       _ = upload_as(cast.hikari, "owners=hikari")
       worlds.also_get(["/files?limit=1"])
@@ -80,11 +80,11 @@ test "a dispute tells nobody else what the confidential attachment holds" with s
     _ = worlds.secretly(
       owner: cast.sakura,
       outsiders: [cast.hikari, cast.buyer],
-      () => cast.sakura.put("/files/{prices}/content?version=2", "new prices", :text),
+      () => rewrite_as(cast.sakura, prices, 2, "new prices"),
     )
 
     // The refusal of an outdated edit names the current version.
-    _ = cast.hikari.put("/files/{prices}/content?version=2", "mine", :text)
+    _ = rewrite_as(cast.hikari, prices, 2, "mine")
     for client in [cast.hikari, cast.buyer] { _ = consent_as(client, at_version(prices, 2), none) }
     expect cast.next_manifest().int_at("withdrawn.size") == 2
   })
@@ -139,8 +139,7 @@ fn Contents.play(edit self, cast: Cast, step: Step) {
       (id, _) = @chosen(choice)
       file = cast.admin.get("/files/{id}")
       if file.status() == 404 { return }
-      path = "/files/{id}/content?version={file.int_at("version")}"
-      expect cast.admin.put(path, fresh, :text).status() == 200
+      expect rewrite_as(cast.admin, id, file.int_at("version"), fresh).status() == 200
       @versions.push((id, fresh))
     }
     :retag(choice, confidential) => {

@@ -1,5 +1,5 @@
 import server/scenarios { anonymous, kill, start }
-import ./scene { signed_in, named, set_up, with_server }
+import ./scene { named, set_up, signed_in, with_server }
 
 test "a company is registered once, and survives a crash" with scenarios {
   with_server(() => {

@@ -2,7 +2,8 @@ import json
 import server/scenarios { BodyType, TestClient }
 import ./samples { tagged }
 import ./scene {
-  offered, receipts_for, refusal, retag_as, sell_hikari, set_up, upload_as, with_server,
+  offered, raw_request, receipts_for, refusal, retag_as, rewrite_as, sell_hikari, set_up, signed_in,
+  upload_as, with_server,
 }
 
 test "a moving file is removed once it's confirmed, and a shared one never is" with scenarios {
@@ -43,13 +44,13 @@ test "a receipt for an earlier version removes nothing" with scenarios {
     id = upload_as(cast.hikari, "owners=hikari", "draft")
     sell_hikari(cast.admin)
     _ = cast.next_manifest()
-    expect cast.hikari.put("/files/{id}/content?version=1", "final", :text).status() == 200
+    expect rewrite_as(cast.hikari, id, 1, "final").status() == 200
     second = cast.next_manifest()
     expect cast.buyer.post("/manifests/1/receipts", receipts_for([(id, "draft")])).status() == 200
     expect cast.remove_ready() == 0
 
     cast.take_delivery(second)
-    expect cast.hikari.put("/files/{id}/content?version=2", "signed", :text).status() == 200
+    expect rewrite_as(cast.hikari, id, 2, "signed").status() == 200
     expect cast.remove_ready() == 0
 
     cast.take_delivery(cast.next_manifest())
@@ -111,7 +112,7 @@ test "a document stays until the buyer has the latest of all that it requires" w
     expect cast.admin.get("/removals/pending").text_at("items.0.progress.awaiting_attachment")
       == rates
     cast.take_delivery(manifest)
-    expect cast.sakura.put("/files/{rates}/content?version=1", "new rates", :text).status() == 200
+    expect rewrite_as(cast.sakura, rates, 1, "new rates").status() == 200
     expect cast.remove_ready() == 0
 
     cast.take_delivery(cast.next_manifest())
@@ -217,9 +218,7 @@ test "only a request that says nothing removes every file" (
 
 test "even an empty query is refused, as a script's unset variable would leave one" with scenarios {
   with_server(() => {
-    headers =
-      scene.signed_in("admin").headers.map(((name, value)) => "{name}: {value}\r\n").join("")
-    request = "POST /removals? HTTP/1.1\r\nhost: 127.0.0.1\r\nconnection: close\r\n{headers}\r\n"
+    request = raw_request(signed_in("admin"), "POST", "/removals?")
     reply = scenarios.write_bytes_until("removal", request, 5s, _ => false).body
     expect reply.starts_with("HTTP/1.1 400") and reply.contains("unexpected_input")
   })

@@ -1,31 +1,12 @@
 // Files that were a secret for a while between two manifests, and are open again.
-import json
 import server/scenarios { Reply, kill, start }
 import ./samples { tagged }
-import ./scene { Cast, offered, refusal, retag_as, sell_hikari, set_up, upload_as, with_server }
-
-// The rest of a manifest is checked to be empty.
-fn expect_only(
-  manifest: Reply,
-  offers: List<(Text, Int)> = [],
-  withdrawn: List<Text> = [],
-  reverted: List<(Text, Int)> = [],
-  has_more: Bool = false,
-) {
-  expect offered(manifest) == offers
-  expect manifest.json_at("withdrawn") == json.encode(withdrawn)
-  expect manifest.json_at("reverted")
-    == json.encode(reverted.map(((id, version)) => scene.at_version(id, version)))
-  expect manifest.json_at("has_more") == "{has_more}"
+import ./scene {
+  Cast, expect_only, refusal, retag_as, rewrite_as, sell_hikari, set_up, upload_as, with_server,
 }
 
 fn set_confidential(cast: Cast, id: Str, confidential: Bool) {
   expect retag_as(cast.sakura, id, tagged(["sakura"], confidential: confidential)).status() == 200
-}
-
-fn rewrite(cast: Cast, id: Str, version: Int) {
-  expect cast.sakura.put("/files/{id}/content?version={version}", "after {version}", :text).status()
-    == 200
 }
 
 test "a secret that's redacted in place is taken back, and then offered again" with scenarios {
@@ -37,7 +18,7 @@ test "a secret that's redacted in place is taken back, and then offered again" w
     cast.take_delivery(cast.next_manifest())
 
     set_confidential(cast, prices, true)
-    rewrite(cast, prices, 2)
+    expect rewrite_as(cast.sakura, prices, 2, "after 2").status() == 200
     set_confidential(cast, prices, false)
     kill()
     start([])
@@ -51,7 +32,7 @@ test "a secret that's redacted in place is taken back, and then offered again" w
     expect cast.sakura.get("/files/{prices}/classification").int_at("kept_version") == 4
 
     order = upload_as(cast.hikari, "owners=hikari&requires={prices}")
-    rewrite(cast, prices, 4)
+    expect rewrite_as(cast.sakura, prices, 4, "after 4").status() == 200
     expect_only(cast.next_manifest(), offers: [(prices, 5), (order, 1)])
     set_confidential(cast, prices, true)
     set_confidential(cast, prices, false)
@@ -74,7 +55,7 @@ test "an edit takes nothing back if the file was never a secret" with scenarios 
       expect retag_as(cast.hikari, contract, tags).status() == 200
     }
 
-    rewrite(cast, prices, 1)
+    expect rewrite_as(cast.sakura, prices, 1, "after 1").status() == 200
     expect_only(cast.next_manifest(), offers: [(prices, 2), (contract, 3)])
   })
 }

@@ -2,7 +2,7 @@
 // and the deals "steel" and "rice" stay.
 import server/attachments
 import ./classes { Sale }
-import ./state { Document, State }
+import ./state { Document, FileVersion, State }
 import ./tags { FileId, Name, Tags }
 
 pub fn hikari_sale() -> Sale { sale_of(:hikari, [:lng, :solar]) }
@@ -15,6 +15,8 @@ pub fn tagged(
 ) -> Tags {
   Tags { owners, deals, requires, confidential }
 }
+
+pub fn at_version(id: Str, version: Int = 1) -> FileVersion { FileVersion { id, version } }
 
 pub type Company = sakura | fuji | hikari
 pub type Deal = lng | steel | solar | rice

@@ -4,6 +4,7 @@ import json
 import sha256
 import server/scenarios { Reply, TestClient, anonymous, as_user }
 import ./main
+import ./samples { at_version }
 import ./state { FileVersion }
 import ./tags { Tags }
 
@@ -26,6 +27,23 @@ pub fn enroll(admin: TestClient, name: Str, role: Str, company: Str? = none) -> 
   var person = json.object().put("name", name).put("password", "{name} password").put("role", role)
   if company is some(employer) { person = person.put("company", employer) }
   admin.post("/people", person.finish())
+}
+
+// Adds someone's account, and returns them signed in.
+pub fn add_person(admin: TestClient, name: Str, role: Str, company: Str? = none) -> TestClient {
+  expect enroll(admin, name, role, company).status() == 201
+  signed_in(name)
+}
+
+// Registers just these companies, and returns the administrator. A simulation can try many more
+// orders after this than after `set_up`.
+pub fn short_set_up(companies: [Str]) -> TestClient {
+  admin = signed_in("admin")
+  for company in companies {
+    expect admin.post("/companies", named(company)).status() == 201
+  }
+
+  admin
 }
 
 // The people in most scenes. Hikari is the company that will be sold, and Sakura is its sister.
@@ -51,8 +69,7 @@ pub fn set_up() -> Cast {
 // Registers a second company that remains, and returns one of its staff.
 pub fn add_fuji(admin: TestClient) -> TestClient {
   expect admin.post("/companies", named("fuji")).status() == 201
-  expect enroll(admin, "fuji", "staff", "fuji").status() == 201
-  signed_in("fuji")
+  add_person(admin, "fuji", "staff", "fuji")
 }
 
 pub fn refusal(reply: Reply) -> Text { "{reply.status()} {reply.text_at("error")}" }
@@ -74,8 +91,24 @@ pub fn retag_as(client: TestClient, id: Str, tags: Tags) -> Reply {
   )
 }
 
-pub fn sell_hikari(admin: TestClient) {
-  expect admin.put("/sale", `{"company":"hikari","deals":["lng"]}`).status() == 200
+// Replaces the content of this version.
+pub fn rewrite_as(client: TestClient, id: Str, version: Int, content: Str) -> Reply {
+  client.put("/files/{id}/content?version={version}", content, :text)
+}
+
+pub fn sell_hikari(admin: TestClient, deals: List<Text> = ["lng"]) {
+  terms = json.object().put("company", "hikari").put("deals", deals).finish()
+  expect admin.put("/sale", terms).status() == 200
+}
+
+// After `short_set_up`, this leaves one file ready to be removed. Returns the buyer and its id.
+pub fn add_confirmed_file(admin: TestClient, content: Str) -> (TestClient, Text) {
+  id = upload_as(admin, "owners=hikari", content)
+  sell_hikari(admin, [])
+  expect admin.post("/manifests", "").status() == 201
+  buyer = add_person(admin, "buyer", "buyer")
+  expect buyer.post("/manifests/1/receipts", receipts_for([(id, content)])).status() == 200
+  (buyer, id)
 }
 
 // Issues the next manifest, and returns it as the buyer reads it.
@@ -87,6 +120,21 @@ pub fn offered(manifest: Reply) -> List<(Text, Int)> {
   List.filled_by(manifest.int_at("files.size"), at => {
     (manifest.text_at("files.{at}.id"), manifest.int_at("files.{at}.version"))
   })
+}
+
+// The rest of a manifest is checked to be empty.
+pub fn expect_only(
+  manifest: Reply,
+  offers: List<(Text, Int)> = [],
+  withdrawn: List<Text> = [],
+  reverted: List<(Text, Int)> = [],
+  has_more: Bool = false,
+) {
+  expect offered(manifest) == offers
+  expect manifest.json_at("withdrawn") == json.encode(withdrawn)
+  expect manifest.json_at("reverted")
+    == json.encode(reverted.map(((id, version)) => at_version(id, version)))
+  expect manifest.json_at("has_more") == "{has_more}"
 }
 
 // The body of a confirmation, for pairs of a file's id and its bytes.
@@ -116,8 +164,6 @@ pub fn remove_deals_as(client: TestClient, deals: List<Text>) -> Reply {
   client.post("/removals/by-deal", json.object().put("deals", deals).finish())
 }
 
-pub fn at_version(id: Str, version: Int = 1) -> FileVersion { FileVersion { id, version } }
-
 pub fn consent_as(client: TestClient, secret: FileVersion, stand_in: FileVersion?) -> Reply {
   body = "\{\"version\":{secret.version},\"stand_in\":{json.encode(stand_in)}}"
   client.put("/files/{secret.id}/consent", body)
@@ -126,4 +172,10 @@ pub fn consent_as(client: TestClient, secret: FileVersion, stand_in: FileVersion
 pub fn settle_as(client: TestClient, secret: FileVersion, stand_in: FileVersion?) -> Reply {
   body = "\{\"secret\":{json.encode(secret)},\"stand_in\":{json.encode(stand_in)}}"
   client.post("/settlements", body)
+}
+
+// A request with no body, for a test that sends the bytes itself.
+pub fn raw_request(client: TestClient, method: Str, target: Str) -> Text {
+  headers = client.headers.map(((name, value)) => "{name}: {value}\r\n").join("")
+  "{method} {target} HTTP/1.1\r\nhost: 127.0.0.1\r\nconnection: close\r\n{headers}\r\n"
 }

@@ -1,10 +1,10 @@
 import json
 import tasks
 import server/scenarios { TestClient, kill, power_loss, start }
-import ./samples { tagged }
+import ./samples { at_version, tagged }
 import ./scene {
-  Cast, add_fuji, at_version, consent_as, enroll, named, signed_in, offered, refusal, retag_as,
-  sell_hikari, set_up, settle_as, upload_as, with_server,
+  Cast, add_fuji, add_person, consent_as, expect_only, named, offered, refusal, retag_as,
+  rewrite_as, sell_hikari, set_up, settle_as, short_set_up, upload_as, with_server,
 }
 
 fn class_and_version(cast: Cast, id: Str) -> Text {
@@ -101,7 +101,7 @@ test "a joint secret needs each owner's standing consent to the same versions" w
     expect refusal(settle_as(cast.admin, venture, draft)) == "409 not_agreed"
 
     expect consent_as(cast.hikari, venture, draft).status() == 200
-    expect cast.sakura.put("/files/{summary}/content?version=1", "new", :text).status() == 200
+    expect rewrite_as(cast.sakura, summary, 1, "new").status() == 200
     expect cast.admin.get("/disputes").json_at("items.0.consents") == "[]"
     for stand_in in [draft, final] {
       expect refusal(settle_as(cast.admin, venture, stand_in)) == "409 not_agreed"
@@ -188,7 +188,7 @@ test "a settlement is an ordinary edit to manifests, receipts and kept versions"
     _ = upload_as(cast.hikari, "owners=hikari&requires={prices}")
     cast.take_delivery(cast.next_manifest())
     expect cast.remove_ready() == 1
-    expect cast.sakura.put("/files/{prices}/content?version=1", "new prices", :text).status() == 200
+    expect rewrite_as(cast.sakura, prices, 1, "new prices").status() == 200
     renewal = upload_as(cast.hikari, "owners=hikari&requires={prices}")
     cast.take_delivery(cast.next_manifest())
 
@@ -203,8 +203,7 @@ test "a settlement is an ordinary edit to manifests, receipts and kept versions"
     }
 
     third = cast.next_manifest()
-    expect third.json_at("reverted") == json.encode([at_version(prices)])
-    expect offered(third) == [(renewal, 2), (bands.id, 1)]
+    expect_only(third, offers: [(renewal, 2), (bands.id, 1)], reverted: [(prices, 1)])
     cast.take_delivery(third)
     expect cast.remove_ready() == 1 and cast.admin.get("/files/{renewal}").status() == 404
     for id in [prices, bands.id] {
@@ -213,18 +212,13 @@ test "a settlement is an ordinary edit to manifests, receipts and kept versions"
   })
 }
 
-// A dispute that's ready to be settled. Its set-up is short, so that a simulation can try more.
+// A dispute that's ready to be settled.
 data Agreed { admin: TestClient, sakura: TestClient, policy: Text, redacted: Text, contract: Text }
 
 fn Agreed.new() -> Agreed {
-  admin = signed_in("admin")
-  for company in ["hikari", "sakura"] {
-    expect admin.post("/companies", named(company)).status() == 201
-  }
-
-  expect enroll(admin, "sakura", "staff", "sakura").status() == 201
-  expect admin.put("/sale", `{"company":"hikari","deals":[]}`).status() == 200
-  sakura = signed_in("sakura")
+  admin = short_set_up(["hikari", "sakura"])
+  sakura = add_person(admin, "sakura", "staff", "sakura")
+  sell_hikari(admin, [])
   policy = upload_as(sakura, "owners=sakura&confidential=true")
   redacted = upload_as(sakura, "owners=sakura")
   contract = upload_as(admin, "owners=hikari&requires={policy}")

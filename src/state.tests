@@ -4,7 +4,7 @@ import ./access { Role }
 import ./clearance
 import ./division
 import ./handover
-import ./samples { new_document, state_with, tagged }
+import ./samples { at_version, new_document, state_with, tagged }
 
 fn tx_of(role: Role) -> Tx { saved_state.fake_tx(role.name, Moment.epoch(), role.rank) }
 
@@ -257,13 +257,11 @@ test "only a company's staff give its consent or take it back, in their own name
   ).contains("its consent")
 }
 
-fn version_of(id: FileId, version: Int) -> FileVersion { FileVersion { id, version } }
-
 // Both owners of "secret" have consented to it, with "own" as its stand-in.
 fn agreed() -> State {
   var state = midway()
   for company in ["hikari", "sakura"] {
-    state.consents.put(("secret", company), consent_by("staff", version_of("own", 1)))
+    state.consents.put(("secret", company), consent_by("staff", at_version("own")))
   }
 
   state
@@ -271,8 +269,8 @@ fn agreed() -> State {
 
 fn record_settlement(edit state: State) {
   state.settlements.insert(1, Settlement {
-    secret: version_of("secret", 1),
-    stand_in: version_of("own", 1),
+    secret: at_version("secret"),
+    stand_in: at_version("own"),
     consents: [],
     settled_by: "admin",
     settled_at: Moment.epoch(),

@@ -1,9 +1,8 @@
-import json
 import server/saved_state
 import server/scenarios { kill, start }
 import ./division
 import ./samples { state_with, tagged }
-import ./scene { enroll, receipts_for, signed_in, with_server_on }
+import ./scene { add_person, expect_only, receipts_for, signed_in, with_server_on }
 import ./versions
 
 // The data folder of a build that recorded no kept versions (saved/0002). Hikari's contract
@@ -17,8 +16,7 @@ test "an older store keeps the version that the buyer had confirmed, and reverts
   files = List.filled_by(paths.size, at => (paths[at][..], older_store[at].1[..]))
   with_server_on(files, () => {
     admin = signed_in("admin")
-    expect enroll(admin, "buyer", "buyer").status() == 201
-    buyer = signed_in("buyer")
+    buyer = add_person(admin, "buyer", "buyer")
     verdicts = admin.get("/classification")
     expect verdicts.text_at("items.0.class") == "staying"
     expect verdicts.int_at("items.0.kept_version") == 1
@@ -31,8 +29,7 @@ test "an older store keeps the version that the buyer had confirmed, and reverts
     start([])
 
     expect admin.post("/manifests", "").int_at("entries") == 1
-    reversion = json.object().put("id", prices).put("version", 1).finish()
-    expect buyer.get("/manifests/3").json_at("reverted") == "[{reversion}]"
+    expect_only(buyer.get("/manifests/3"), reverted: [(prices, 1)])
     expect buyer.get("/manifests/1/files/{prices}").text_at("error") == "handed_over"
     expect admin.get("/files/{prices}/content").body == "new prices"
   })
