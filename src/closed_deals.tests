@@ -22,15 +22,6 @@ fn removed_ids(cast: Cast) -> List<Text> {
   List.filled_by(page.int_at("items.size"), at => page.text_at("items.{at}.id"))
 }
 
-// Every moving file has to be ready.
-fn ready_ids(cast: Cast) -> List<Text> {
-  page = cast.admin.get("/removals/pending")
-  List.filled_by(page.int_at("items.size"), at => {
-    expect page.text_at("items.{at}.progress") == "ready"
-    page.text_at("items.{at}.id")
-  })
-}
-
 test "a file goes when all of its deals are named at once, and one in no deal doesn't"
     with scenarios {
   with_server(() => {
@@ -47,16 +38,16 @@ test "a file goes when all of its deals are named at once, and one in no deal do
     records = cast.buyer.get("/removals")
     expect records.int_at("items.0.version") == 1 and records.int_at("items.0.manifest") == 1
     expect refusal(cast.buyer.get("/manifests/1/files/{charter}")) == "410 removed"
-    expect ready_ids(cast) == [order, hedge, handbook]
+    expect cast.ready_ids() == [order, hedge, handbook]
     again = remove_deals_as(cast.admin, ["lng"])
     expect again.status() == 200 and again.body == removed_none
 
     kill()
     start([])
     expect remove_deals_as(cast.admin, ["steel"]).body == removed_one
-    expect ready_ids(cast) == [hedge, handbook]
+    expect cast.ready_ids() == [hedge, handbook]
     expect remove_deals_as(cast.admin, ["steel", "lng", "steel"]).body == removed_one
-    expect ready_ids(cast) == [handbook]
+    expect cast.ready_ids() == [handbook]
     expect cast.remove_ready() == 1 and removed_ids(cast) == [charter, order, hedge, handbook]
   })
 }
@@ -96,10 +87,10 @@ test "a closed deal's file waits for the open deal's document that requires it" 
     order = upload_as(cast.hikari, "owners=hikari&deals=steel&requires={rates}")
     sell_and_deliver(cast)
     expect remove_deals_as(cast.admin, ["lng"]).body == removed_none
-    expect ready_ids(cast) == [rates, order]
+    expect cast.ready_ids() == [rates, order]
 
     expect remove_deals_as(cast.admin, ["steel"]).body == removed_one
-    expect ready_ids(cast) == [rates]
+    expect cast.ready_ids() == [rates]
     expect cast.admin.get("/files/{rates}/classification").int_at("kept_version") == 1
     expect cast.buyer.get("/manifests/1/files/{rates}").status() == 200
     expect remove_deals_as(cast.admin, ["lng"]).body == removed_one
@@ -121,7 +112,7 @@ test "a removal by deal is refused for its role, its body, no sale, and then a d
     expect_bad_requests_refused(cast)
     expect refusal(remove_deals_as(cast.admin, ["lng", "rice"])) == "409 not_in_sale"
     expect refusal(remove_deals_as(cast.admin, ["LNG"])) == "409 not_in_sale"
-    expect ready_ids(cast) == [charter]
+    expect cast.ready_ids() == [charter]
     expect remove_deals_as(cast.admin, List.filled(1_000, "lng")).body == removed_one
   })
 }
@@ -203,25 +194,6 @@ test "whatever fails, a removal by deal is saved whole or not at all" with scena
     expect cast.admin.post("/deals", named("tin")).status() == 201
     power_loss()
     start([])
-    expect removed_ids(cast) == [charter] and ready_ids(cast) == [rates]
-  })
-}
-
-test "leaving /by-deal off the path removes nothing" with scenarios {
-  with_server(() => {
-    cast = set_up()
-    charter = upload_as(cast.hikari, "owners=hikari&deals=lng")
-    order = upload_as(cast.hikari, "owners=hikari&deals=steel")
-    lng = `{"deals":["lng"]}`
-    sell_and_deliver(cast)
-    for body in [lng, `{"deal":"lng"}`, `["lng"]`] {
-      expect cast.admin.post("/removals", body).status() == 400
-    }
-
-    expect cast.admin.post("/removals?deals=lng", "").status() == 400
-    expect cast.buyer.post("/removals", lng).status() == 403
-    expect cast.admin.post("/removals", lng, :form).status() == 400
-    expect ready_ids(cast) == [charter, order]
-    expect cast.admin.post("/removals", "\{}").body == `{"removed":2,"has_more":false}`
+    expect removed_ids(cast) == [charter] and cast.ready_ids() == [rates]
   })
 }

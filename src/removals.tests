@@ -1,3 +1,5 @@
+// Tests of POST /removals. closed_deals.tests has removal by deal, and kept_versions.tests has what
+// a removal leaves the buyer.
 import json
 import server/scenarios { BodyType, TestClient }
 import ./samples { tagged }
@@ -140,25 +142,49 @@ test "a confirmed document is still held if its annex turns confidential before 
   })
 }
 
-test "the buyer keeps the attachments of a document that has been removed" with scenarios {
+test "a file that goes from shared to moving has to be confirmed again" with scenarios {
   with_server(() => {
     cast = set_up()
-    form = upload_as(cast.sakura, "owners=sakura", "form")
-    _ = upload_as(cast.hikari, "owners=hikari&requires={form}", "terms")
+    annex = upload_as(cast.hikari, "owners=hikari")
+    report = upload_as(cast.sakura, "owners=sakura&requires={annex}")
     sell_hikari(cast.admin)
-    cast.take_delivery(cast.next_manifest())
-    expect cast.admin.get("/classification").json_at("items.0.kept_version") == "null"
+    first = cast.next_manifest()
+    expect offered(first) == [(annex, 1)] and first.text_at("files.0.class") == "shared"
+    cast.take_delivery(first)
+
+    expect retag_as(cast.sakura, report, tagged(["sakura"])).status() == 200
+    expect cast.admin.get("/removals/pending").text_at("items.0.progress") == "awaiting_manifest"
+    expect cast.remove_ready() == 0
+
+    second = cast.next_manifest()
+    expect offered(second) == [(annex, 1)] and second.text_at("files.0.class") == "moving"
+    expect refusal(cast.buyer.get("/manifests/1/files/{annex}")) == "409 superseded"
+    expect cast.remove_ready() == 0
+
+    cast.take_delivery(second)
     expect cast.remove_ready() == 1
+    records = cast.buyer.get("/removals")
+    expect records.text_at("items.0.id") == annex and records.int_at("items.0.manifest") == 2
+  })
+}
 
-    expect cast.admin.get("/classification").int_at("items.0.kept_version") == 1
-    expect cast.admin.post("/manifests", "").text_at("error") == "nothing_new"
+test "leaving /by-deal off the path removes nothing" with scenarios {
+  with_server(() => {
+    cast = set_up()
+    charter = upload_as(cast.hikari, "owners=hikari&deals=lng")
+    order = upload_as(cast.hikari, "owners=hikari&deals=steel")
+    lng = `{"deals":["lng"]}`
+    sell_hikari(cast.admin, ["lng", "steel"])
+    cast.take_delivery(cast.next_manifest())
+    for body in [lng, `{"deal":"lng"}`, `["lng"]`] {
+      expect cast.admin.post("/removals", body).status() == 400
+    }
 
-    expect retag_as(cast.sakura, form, tagged(["sakura"], confidential: true)).status() == 200
-    expect cast.admin.get("/files/{form}/classification").text_at("class") == "staying"
-    expect cast.buyer.get("/manifests/1/files/{form}").text_at("error") == "handed_over"
-
-    // The confidential version isn't offered, and the one that the buyer has isn't withdrawn.
-    expect cast.admin.post("/manifests", "").text_at("error") == "nothing_new"
+    expect cast.admin.post("/removals?deals=lng", "").status() == 400
+    expect cast.buyer.post("/removals", lng).status() == 403
+    expect cast.admin.post("/removals", lng, :form).status() == 400
+    expect cast.ready_ids() == [charter, order]
+    expect cast.admin.post("/removals", "\{}").body == `{"removed":2,"has_more":false}`
   })
 }
 
@@ -221,31 +247,5 @@ test "even an empty query is refused, as a script's unset variable would leave o
     request = raw_request(signed_in("admin"), "POST", "/removals?")
     reply = scenarios.write_bytes_until("removal", request, 5s, _ => false).body
     expect reply.starts_with("HTTP/1.1 400") and reply.contains("unexpected_input")
-  })
-}
-
-test "a file that goes from shared to moving has to be confirmed again" with scenarios {
-  with_server(() => {
-    cast = set_up()
-    annex = upload_as(cast.hikari, "owners=hikari")
-    report = upload_as(cast.sakura, "owners=sakura&requires={annex}")
-    sell_hikari(cast.admin)
-    first = cast.next_manifest()
-    expect offered(first) == [(annex, 1)] and first.text_at("files.0.class") == "shared"
-    cast.take_delivery(first)
-
-    expect retag_as(cast.sakura, report, tagged(["sakura"])).status() == 200
-    expect cast.admin.get("/removals/pending").text_at("items.0.progress") == "awaiting_manifest"
-    expect cast.remove_ready() == 0
-
-    second = cast.next_manifest()
-    expect offered(second) == [(annex, 1)] and second.text_at("files.0.class") == "moving"
-    expect refusal(cast.buyer.get("/manifests/1/files/{annex}")) == "409 superseded"
-    expect cast.remove_ready() == 0
-
-    cast.take_delivery(second)
-    expect cast.remove_ready() == 1
-    records = cast.buyer.get("/removals")
-    expect records.text_at("items.0.id") == annex and records.int_at("items.0.manifest") == 2
   })
 }

@@ -157,6 +157,15 @@ pub fn Cast.take_delivery(self, manifest: Reply) {
   expect @buyer.post("/manifests/{number}/receipts", receipts_for(files)).status() == 200
 }
 
+// Every moving file has to be ready.
+pub fn Cast.ready_ids(self) -> List<Text> {
+  page = @admin.get("/removals/pending")
+  List.filled_by(page.int_at("items.size"), at => {
+    expect page.text_at("items.{at}.progress") == "ready"
+    page.text_at("items.{at}.id")
+  })
+}
+
 // Returns how many files were removed.
 pub fn Cast.remove_ready(self) -> Int { @admin.post("/removals", "").int_at("removed") }
 

@@ -22,6 +22,28 @@ fn annex_of_removed_contract(cast: Cast, tags: Str) -> Text {
   annex
 }
 
+test "the buyer keeps the attachments of a document that has been removed" with scenarios {
+  with_server(() => {
+    cast = set_up()
+    form = upload_as(cast.sakura, "owners=sakura", "form")
+    _ = upload_as(cast.hikari, "owners=hikari&requires={form}", "terms")
+    sell_hikari(cast.admin)
+    cast.take_delivery(cast.next_manifest())
+    expect cast.admin.get("/classification").json_at("items.0.kept_version") == "null"
+    expect cast.remove_ready() == 1
+
+    expect cast.admin.get("/classification").int_at("items.0.kept_version") == 1
+    expect cast.admin.post("/manifests", "").text_at("error") == "nothing_new"
+
+    expect retag_as(cast.sakura, form, tagged(["sakura"], confidential: true)).status() == 200
+    expect cast.admin.get("/files/{form}/classification").text_at("class") == "staying"
+    expect cast.buyer.get("/manifests/1/files/{form}").text_at("error") == "handed_over"
+
+    // The confidential version isn't offered, and the one that the buyer has isn't withdrawn.
+    expect cast.admin.post("/manifests", "").text_at("error") == "nothing_new"
+  })
+}
+
 test "an annex's later versions go only for a stored document, and can be taken back"
     with scenarios {
   with_server(() => {
