@@ -1,11 +1,11 @@
 // Tests of POST /removals/by-deal. test/closed_deal.stet has one that takes several batches.
 import json
 import tasks
-import server/scenarios { kill, power_loss, start, wait }
+import server/scenarios { kill, power_loss, start }
 import ./samples { tagged }
 import ./scene {
   Cast, named, offered, refusal, remove_deals_as, rewrite_as, sell_hikari, set_up, upload_as,
-  with_server,
+  wait_for_cut_off_writes, with_server,
 }
 
 const removed_none = `{"removed":0,"has_more":false}`
@@ -182,7 +182,7 @@ test "whatever fails, a removal by deal is saved whole or not at all" with scena
     charter = upload_as(cast.hikari, "owners=hikari&deals=lng&requires={rates}")
     sell_and_deliver(cast)
     first = simulate(() => remove_deals_as(cast.admin, ["lng"]))
-    wait(1m)  // A removal whose connection was cut may still be on its way to a slow disk.
+    wait_for_cut_off_writes()
 
     is_saved = removed_ids(cast) == [charter]
     expect is_saved or first.end is not :status(200)

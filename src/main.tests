@@ -6,7 +6,8 @@ import server/scenarios { Reply, TestClient, power_loss, start }
 import ./samples { at_version, tagged }
 import ./scene {
   add_confirmed_file, consent_as, enroll, named, receipts_for, remove_deals_as, retag_as,
-  rewrite_as, sell_hikari, set_up, settle_as, short_set_up, signed_in, upload_as, with_server,
+  rewrite_as, sell_hikari, set_up, settle_as, short_set_up, signed_in, upload_as,
+  wait_for_cut_off_writes, with_server,
 }
 
 test "an edit or a new dependent that races with a removal is never lost" with scenarios {
@@ -95,6 +96,7 @@ test "whatever fails, a file is either whole or removed with its receipt" with s
       _ = cast.admin.post("/removals", "")
     })
 
+    wait_for_cut_off_writes()
     if cast.admin.get("/removals").int_at("items.size") == 1 {
       expect cast.buyer.get("/manifests").int_at("items.0.receipts") == 1
     } else {

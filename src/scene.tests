@@ -183,6 +183,10 @@ pub fn settle_as(client: TestClient, secret: FileVersion, stand_in: FileVersion?
   client.post("/settlements", body)
 }
 
+// A write whose connection was cut may still be on its way to a slow disk. Call this after a
+// simulation, before reading what was saved.
+pub fn wait_for_cut_off_writes() { scenarios.wait(1m) }
+
 // A request with no body, for a test that sends the bytes itself.
 pub fn raw_request(client: TestClient, method: Str, target: Str) -> Text {
   headers = client.headers.map(((name, value)) => "{name}: {value}\r\n").join("")

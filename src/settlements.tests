@@ -4,7 +4,8 @@ import server/scenarios { TestClient, kill, power_loss, start }
 import ./samples { at_version, tagged }
 import ./scene {
   Cast, add_fuji, add_person, consent_as, expect_only, named, offered, refusal, retag_as,
-  rewrite_as, sell_hikari, set_up, settle_as, short_set_up, upload_as, with_server,
+  rewrite_as, sell_hikari, set_up, settle_as, short_set_up, upload_as, wait_for_cut_off_writes,
+  with_server,
 }
 
 fn class_and_version(cast: Cast, id: Str) -> Text {
@@ -272,6 +273,7 @@ test "whatever fails, a settlement is saved with its edits or not at all" with s
   with_server(() => {
     agreed = Agreed()
     first = simulate(() => agreed.settle())
+    wait_for_cut_off_writes()
     if agreed.outcome() != (1, 2) {
       expect first.end is not :status(201) and agreed.outcome() == (0, 1)
       expect agreed.settle().status() == 201
