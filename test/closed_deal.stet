@@ -1,23 +1,17 @@
 // Removes one deal's 2,500 files from a store that has as many in another, and times that route
 // against POST /removals.
-import exec
-import json
 import tasks
 import web
-import ./built_server { log_in, password, start }
+import ./built_server {
+  Received, add_person, confirm, log_in, name_sale, register, start, stop, upload,
+}
 
 const deal_size = 2_500
 
-data Received is json.Json { id: Text, sha256: Text }
-
 fn fill_deal(admin: web.Client, deal: Str) -> List<Text> {
-  _ = admin.post("/deals", :json(json.object().put("name", deal).finish()))
-  tasks
-    .map_index(deal_size, max_tasks: 32, _ => {
-      path: Url = "/files?name=a&owners=hikari&deals={deal}&confidential=false"
-      admin.post(path, :bytes("text/plain", "text")).json().at("id").text()
-    })
-    .sorted()
+  register(admin, "/deals", deal)
+  path: Url = "/files?name=a&owners=hikari&deals={deal}&confidential=false"
+  tasks.map_index(deal_size, max_tasks: 32, _ => upload(admin, path)).sorted()
 }
 
 // This borrows the administrator's hashes, in place of downloading each file.
@@ -29,10 +23,7 @@ fn confirm_all(admin: web.Client, buyer: web.Client) {
       Received { id: file.at("id").text(), sha256: file.at("sha256").text() }
     })
 
-    _ = buyer.post(
-      "/manifests/{number}/receipts",
-      :json(json.object().put("files", files).finish()),
-    )
+    confirm(buyer, number, files)
     if not issued.at("has_more").bool() { return }
   }
 }
@@ -72,19 +63,14 @@ fn compare_costs(admin: web.Client, closed: web.Body) {
 fn main() {
   server = start()
   admin = log_in("admin")
-  _ = admin.post("/companies", :json(`{"name":"hikari"}`))
-  person = json.object().put("name", "buyer").put("password", password).put("role", "buyer")
-  _ = admin.post("/people", :json(person.finish()))
+  register(admin, "/companies", "hikari")
   _ = fill_deal(admin, "lng")
   steel = fill_deal(admin, "steel")
-  _ = admin.request("/sale", web.Request {
-    method: "PUT",
-    body: :json(`{"company":"hikari","deals":["lng","steel"]}`),
-  })
+  name_sale(admin, "hikari", ["lng", "steel"])
 
   closed: web.Body = :json(`{"deals":["lng"]}`)
   compare_costs(admin, closed)
-  confirm_all(admin, log_in("buyer"))
+  confirm_all(admin, add_person(admin, "buyer", "buyer"))
 
   for (removed, has_more) in [(1_000, true), (1_000, true), (500, false), (0, false)] {
     reply = admin.post("/removals/by-deal", closed).json()
@@ -94,5 +80,5 @@ fn main() {
   }
 
   if ready_files(admin) != steel { panic("the files that are left aren't the other deal's") }
-  if exec.stop(server, :term, 10s) is not :exited(0) { panic("the server didn't stop cleanly") }
+  stop(server)
 }

@@ -1,28 +1,24 @@
 // Times downloads from a store of 30,000 files, before and after they're put under indexes.
-import exec
 import json
 import tasks
 import web
-import ./built_server { log_in, start }
+import ./built_server { log_in, name_sale, put, register, start, stop, upload }
 import /src/tags { Tags }
 
-fn upload(admin: web.Client, owner: Str, confidential: Str = "false") -> Text {
-  body: web.Body = :bytes("text/plain", "text")
-  admin.post("/files?name=a&owners={owner}&confidential={confidential}", body)
-    .json()
-    .at("id")
-    .text()
-}
+const open_file: Url = "/files?name=a&owners=hikari&confidential=false"
 
 fn attach(admin: web.Client, id: Str, requires: [Text]) {
   tags = Tags { owners: ["hikari"], deals: [], requires: copy requires, confidential: false }
-  body = json.object().put("version", 1).put("name", "a").put("tags", tags).finish()
-  _ = admin.request("/files/{id}", web.Request { method: "PUT", body: :json(body) })
+  put(
+    admin,
+    "/files/{id}",
+    json.object().put("version", 1).put("name", "a").put("tags", tags).finish(),
+  )
 }
 
 fn add_indexes(admin: web.Client, files: [Text]) -> List<Text> {
   files.chunks(100).map(listed => {
-    index = upload(admin, "hikari")
+    index = upload(admin, open_file)
     attach(admin, index, listed)
     index
   })
@@ -56,14 +52,10 @@ fn download_status(admin: web.Client, number: Int, id: Str) -> Int {
 fn main() {
   server = start()
   admin = log_in("admin")
-  _ = admin.post("/companies", :json(`{"name":"hikari"}`))
-  _ = admin.post("/companies", :json(`{"name":"sakura"}`))
-  _ = admin.request("/sale", web.Request {
-    method: "PUT",
-    body: :json(`{"company":"hikari","deals":[]}`),
-  })
+  for company in ["hikari", "sakura"] { register(admin, "/companies", company) }
+  name_sale(admin, "hikari")
 
-  files = tasks.map_index(30_000, max_tasks: 32, _ => upload(admin, "hikari")).sorted()
+  files = tasks.map_index(30_000, max_tasks: 32, _ => upload(admin, open_file)).sorted()
   _ = offer_all(admin)
   alone = fastest_download(admin, files[..200])
 
@@ -76,7 +68,7 @@ fn main() {
     panic("a download took {alone} alone, and {indexed} under the indexes")
   }
 
-  attach(admin, files[0], [upload(admin, "sakura", confidential: "true")])
+  attach(admin, files[0], [upload(admin, "/files?name=a&owners=sakura&confidential=true")])
   held = [(1, files[0]), (last, lower[0]), (last, upper[0]), (last, top[0])]
   if held.any(((number, id)) => download_status(admin, number, id) != 409) {
     panic("a file that requires a secret wasn't refused")
@@ -87,5 +79,5 @@ fn main() {
     panic("a held file's neighbor was refused")
   }
 
-  if exec.stop(server, :term, 10s) is not :exited(0) { panic("the server didn't stop cleanly") }
+  stop(server)
 }

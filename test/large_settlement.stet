@@ -4,30 +4,18 @@ import exec
 import json
 import tasks
 import web
-import ./built_server { log_in, password, start }
+import ./built_server { add_person, log_in, name_sale, put, register, start, stop, upload }
 
 const file_count = 30_000
-
-fn upload(admin: web.Client, path: Url) -> Text {
-  admin.post(path, :bytes("text/plain", "text")).json().at("id").text()
-}
-
-fn put(client: web.Client, path: Url, body: Str) {
-  _ = client.request(path, web.Request { method: "PUT", body: :json(body) })
-}
 
 fn first_version(id: Str) -> Text { json.object().put("id", id).put("version", 1).finish() }
 
 // Returns the body of the request that settles it.
 fn set_up_dispute(admin: web.Client) -> Text {
   hikari = "𠮷".repeat(100)
-  for company in [hikari, "sakura"] {
-    _ = admin.post("/companies", :json(json.object().put("name", company).finish()))
-  }
-
-  person = json.object().put("name", "sora").put("password", password).put("role", "staff")
-  _ = admin.post("/people", :json(person.put("company", "sakura").finish()))
-  put(admin, "/sale", "\{\"company\":\"{hikari}\",\"deals\":[]}")
+  for company in [hikari, "sakura"] { register(admin, "/companies", company) }
+  sora = add_person(admin, "sora", "staff", "sakura")
+  name_sale(admin, hikari)
 
   policy = upload(admin, "/files?name=policy&owners=sakura&confidential=true")
   var path: Url = "/files?name=a&confidential=false&requires={policy}"
@@ -35,7 +23,7 @@ fn set_up_dispute(admin: web.Client) -> Text {
   _ = tasks.map_index(file_count, max_tasks: 32, _ => upload(admin, path))
 
   stand_in = first_version(upload(admin, "/files?name=redacted&owners=sakura&confidential=false"))
-  put(log_in("sora"), "/files/{policy}/consent", "\{\"version\":1,\"stand_in\":{stand_in}}")
+  put(sora, "/files/{policy}/consent", "\{\"version\":1,\"stand_in\":{stand_in}}")
   "\{\"secret\":{first_version(policy)},\"stand_in\":{stand_in}}"
 }
 
@@ -89,5 +77,5 @@ fn main() {
     delay = delay * 2
   }
 
-  if exec.stop(server, :term, 10s) is not :exited(0) { panic("the server didn't stop cleanly") }
+  stop(server)
 }

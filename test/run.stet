@@ -3,35 +3,20 @@
 import codec
 import exec
 import io
-import json
 import sha256
 import tasks
-import web
-import ./built_server { log_in, password, start }
-
-data Received is json.Json { id: Text, sha256: Text }
+import ./built_server {
+  Received, add_person, confirm, log_in, name_sale, register, start, stop, upload,
+}
 
 fn main() {
   var server = start()
   admin = log_in("admin")
-  _ = admin.post("/companies", :json(`{"name":"hikari"}`))
-  _ = admin.post(
-    "/people",
-    :json(
-      json.object().put("name", "buyer").put("password", password).put("role", "buyer").finish()
-    ),
-  )
+  register(admin, "/companies", "hikari")
+  _ = add_person(admin, "buyer", "buyer")
   content = List.filled_by(12 << 20, at => u8(at % 251))
-  upload = admin.post(
-    "/files?name=scan.tif&owners=hikari&confidential=true",
-    :bytes("image/tiff", content),
-  )
-  id = upload.json().at("id").text()
-  _ = admin.request("/sale", web.Request {
-    method: "PUT",
-    body: :json(`{"company":"hikari","deals":[]}`),
-  })
-
+  id = upload(admin, "/files?name=scan.tif&owners=hikari&confidential=true", content)
+  name_sale(admin, "hikari")
   _ = admin.post("/manifests", :empty)
 
   _ = exec.stop(server, :kill, 0s)
@@ -43,8 +28,7 @@ fn main() {
   buyer = log_in("buyer")
   received = buyer.get("/manifests/1/files/{id}").body
   if received != content { panic("the download differs") }
-  receipt = Received { id, sha256: codec.hex(sha256.sha256(received)) }
-  _ = buyer.post("/manifests/1/receipts", :json(json.object().put("files", [receipt]).finish()))
+  confirm(buyer, 1, [Received { id, sha256: codec.hex(sha256.sha256(received)) }])
   if admin.post("/removals", :empty).json().at("removed").int() != 1 {
     panic("the file wasn't removed")
   }
@@ -56,7 +40,7 @@ fn main() {
   }
 
   if stored_bytes("data") >= content.size { panic("the file is still on the disk") }
-  if exec.stop(server, :term, 10s) is not :exited(0) { panic("the server didn't stop cleanly") }
+  stop(server)
 }
 
 fn stored_bytes(folder: Path) -> Int { io.walk(folder, _ => true).sum(entry => entry.stat.size) }
