@@ -185,7 +185,7 @@ and takes `?limit=` (100 by default, and up to 1,000) and `?from=NEXT`. An error
 - Give the server 16 GiB of memory for a full store with the largest names and tags. That's what the largest
   settlement needs.
 - Other writes wait for a manifest, a removal or a settlement. In such a store a manifest took up to 5 s, and
-  removing or settling every file at once took about 25 s. The scripts in slow/ measure these.
+  removing or settling every file at once took about 30 s. The scripts in slow/ measure these.
 - A download reads all that its file requires. Unless the file is departing, it does the same for each file
   that requires it. That takes 0.4 to 4 s or more if it's the whole store, so a full store that's one long
   chain, or a remaining company's files under one index, takes many hours to download.
